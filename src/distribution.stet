@@ -1,0 +1,186 @@
+// Exact chances over any kind of outcome. Only this module can make or change a Distribution, so
+// its claims hold for every one in the program.
+import big { Nat }
+import ./fraction { Fraction, cancel }
+
+// An outcome's chance is its weight divided by `total`. `cut_off` is the weight of the runs that
+// hit the limit before they had an outcome. With one denominator for all, merging is just adding.
+pub type Distribution<T: Key + Copy + Owned> {
+  pub readonly weights: Map<T, Nat>,
+  pub readonly cut_off: Nat,
+  pub readonly total: Nat,
+}
+  // The chances add up to exactly one, counting the share that was cut off.
+  claim weight_sum(@weights) + @cut_off.value() == @total.value()
+  claim @total.value() > 0
+
+pub spec fn weight_sum<T: Key + Copy + Owned>(weights: Map<T, Nat>) -> Int {
+  weights.entry_list().sum(entry => entry.value.value())
+}
+
+pub spec fn weight_of<T: Key + Copy + Owned>(weights: Map<T, Nat>, outcome: T) -> Int {
+  if weights.get(outcome) is some(weight) { weight.value() } else { 0 }
+}
+
+pub fn certain<T: Key + Copy + Owned>(take outcome: T) -> Distribution<T> {
+  var weights = Map<T, Nat>()
+  weights.put(outcome, Nat.from_u64(1))
+  Distribution { weights, cut_off: Nat.zero(), total: Nat.from_u64(1) }
+}
+
+// Picks one of the outcomes fairly. One that's listed twice is twice as likely.
+pub fn uniform<T: Key + Copy + Owned>(outcomes: [T]) -> Distribution<T> {
+  require not outcomes.is_empty()
+  claim every outcome: T {
+    weight_of(result.weights, outcome) == outcomes.count_of(outcome)
+  }
+
+  claim result.total.value() == outcomes.size
+
+  var weights = Map<T, Nat>()
+  for at, outcome in outcomes {
+    invariant weight_sum(weights) == at
+    invariant every other: T { weight_of(weights, other) == outcomes[..at].count_of(other) }
+
+    add_weight(edit weights, outcome, Nat.from_u64(1))
+  }
+
+  Distribution { weights, cut_off: Nat.zero(), total: Nat.from_u64(u64(outcomes.size)) }
+}
+
+// Returns the chance that a weight stands for.
+pub fn Distribution.share(self, weight: Nat) -> Fraction {
+  claim result.numerator.value() * @total.value() == weight.value() * result.denominator.value()
+
+  Fraction(weight.to_integer(), @total)
+}
+
+// Changes each outcome, and merges those that become equal.
+pub fn Distribution.map<T: Key + Copy + Owned, U: Key + Copy + Owned, E>(
+  self,
+  change: fn(T) -> U fails E,
+) -> Distribution<U> {
+  claim if succeeds { result.cut_off == @cut_off and result.total == @total }
+
+  var weights = Map<U, Nat>()
+  for at in 0..@weights.size {
+    invariant weight_sum(weights) == @weights.entry_list()[..at].sum(entry => entry.value.value())
+
+    add_weight(edit weights, change(@weights.key_at(at)), @weights.value_at(at))
+  }
+
+  Distribution { weights, cut_off: @cut_off, total: @total }
+}
+
+// Follows each outcome with a further chance event, and merges the results that are equal.
+pub fn Distribution.then<T: Key + Copy + Owned, U: Key + Copy + Owned, E>(
+  self,
+  next: fn(T) -> Distribution<U> fails E,
+) -> Distribution<U> {
+  if @weights.size == 1 and @cut_off.is_zero() { return next(@weights.key_at(0)) }
+
+  var mixture = Mixture { weights: Map<U, Nat>(), cut_off: @cut_off, scale: Nat.from_u64(1) }
+  spec var poured = @cut_off.value()
+  for at in 0..@weights.size {
+    invariant poured
+      == @cut_off.value() + @weights.entry_list()[..at].sum(entry => entry.value.value())
+    invariant mixture.scale.value() > 0 and mixture.sum() == poured * mixture.scale.value()
+
+    mixture.pour(@weights.value_at(at), next(@weights.key_at(at)))
+    spec poured += @weights.value_at(at).value()
+  }
+
+  Mixture { weights, cut_off, scale } = take mixture
+  Distribution { weights, cut_off, total: @total.mul(scale) }
+}
+
+// A Distribution that's being put together from parts. Its weights have been multiplied by `scale`
+// to keep them whole.
+type Mixture<T: Key + Copy + Owned> { weights: Map<T, Nat>, cut_off: Nat, scale: Nat }
+
+spec fn Mixture.sum(self) -> Int { weight_sum(@weights) + @cut_off.value() }
+
+// Whether `sum` is `a` plus `b`, where each is a numerator and a denominator.
+spec fn is_sum(sum: (Int, Int), a: (Int, Int), b: (Int, Int)) -> Bool {
+  sum.0 * a.1 * b.1 == (a.0 * b.1 + b.0 * a.1) * sum.1
+}
+
+// Shares out `weight` among the outcomes of `part`, in proportion to their chances.
+fn Mixture.pour<T: Key + Copy + Owned>(edit self, weight: Nat, part: Distribution<T>) {
+  claim if old @scale.value() > 0 { @scale.value() > 0 }
+  claim @sum() * old @scale.value()
+    == (old @sum() + weight.value() * old @scale.value()) * @scale.value()
+
+  // Each outcome gains `weight` times its chance in `part`, and so does the cut-off share.
+  claim every outcome: T {
+    is_sum(
+      (weight_of(@weights, outcome), @scale.value()),
+      (weight_of(old @weights, outcome), old @scale.value()),
+      (weight.value() * weight_of(part.weights, outcome), part.total.value()),
+    )
+  }
+
+  claim is_sum(
+    (@cut_off.value(), @scale.value()),
+    (old @cut_off.value(), old @scale.value()),
+    (weight.value() * part.cut_off.value(), part.total.value()),
+  )
+
+  (factor, growth) = cancel(weight.mul(@scale), part.total)
+  if growth.to_u64() != 1 {
+    multiply_weights(edit @weights, growth)
+    @cut_off = @cut_off.mul(growth)
+    @scale = @scale.mul(growth)
+  }
+
+  add_weights(edit @weights, part.weights, factor)
+  @cut_off = @cut_off.add(part.cut_off.mul(factor))
+}
+
+fn multiply_weights<T: Key + Copy + Owned>(edit weights: Map<T, Nat>, factor: Nat) {
+  claim weight_sum(weights) == weight_sum(old weights) * factor.value()
+  claim every outcome: T {
+    weight_of(weights, outcome) == weight_of(old weights, outcome) * factor.value()
+  }
+
+  var multiplied = Map<T, Nat>()
+  add_weights(edit multiplied, weights, factor)
+  weights = multiplied
+}
+
+fn add_weights<T: Key + Copy + Owned>(edit weights: Map<T, Nat>, more: Map<T, Nat>, factor: Nat) {
+  claim weight_sum(weights) == weight_sum(old weights) + weight_sum(more) * factor.value()
+  claim every outcome: T {
+    weight_of(weights, outcome)
+      == weight_of(old weights, outcome) + weight_of(more, outcome) * factor.value()
+  }
+
+  for at in 0..more.size {
+    invariant weight_sum(weights)
+      == weight_sum(old weights)
+        + more.entry_list()[..at].sum(entry => entry.value.value()) * factor.value()
+    invariant every outcome: T {
+      weight_of(weights, outcome)
+        == weight_of(old weights, outcome)
+          + if more.position(outcome) is some(place) and place < at {
+            weight_of(more, outcome) * factor.value()
+          } else {
+            0
+          }
+    }
+
+    add_weight(edit weights, more.key_at(at), more.value_at(at).mul(factor))
+  }
+}
+
+// This is where equal states merge.
+fn add_weight<T: Key + Copy + Owned>(edit weights: Map<T, Nat>, outcome: T, weight: Nat) {
+  claim weight_sum(weights) == weight_sum(old weights) + weight.value()
+  claim every other: T {
+    weight_of(weights, other)
+      == weight_of(old weights, other) + if other == outcome { weight.value() } else { 0 }
+  }
+
+  edit sum = weights.get_or_insert(outcome, Nat.zero())
+  sum = sum.add(weight)
+}

@@ -1,0 +1,47 @@
+// Exact fractions, for chances and averages.
+import big { Integer, Nat }
+
+// A fraction in lowest terms, so `==` compares values.
+pub type Fraction { pub readonly numerator: Integer, pub readonly denominator: Nat }
+  claim @denominator.value() > 0
+
+pub fn Fraction.new(numerator: Integer, denominator: Nat) -> Fraction {
+  require not denominator.is_zero()
+  claim result.numerator.value() * denominator.value()
+    == numerator.value() * result.denominator.value()
+
+  (top, bottom) = cancel(numerator.magnitude, denominator)
+  Fraction {
+    numerator: Integer.from_sign_and_magnitude(numerator.negative, top),
+    denominator: bottom,
+  }
+}
+
+pub fn Fraction.text(self) -> Text {
+  if @denominator.to_u64() == 1 { "{@numerator}" } else { "{@numerator}/{@denominator}" }
+}
+
+// Divides both numbers by their greatest common divisor.
+pub fn cancel(top: Nat, bottom: Nat) -> (Nat, Nat) {
+  require not bottom.is_zero()
+  claim result.0.value() * bottom.value() == top.value() * result.1.value()
+  claim result.1.value() > 0
+
+  divisor = top.gcd(bottom)
+  (divide_exactly(top, divisor), divide_exactly(bottom, divisor))
+}
+
+// The library's `gcd` isn't proved, so this checks that what it found is a divisor.
+fn divide_exactly(number: Nat, divisor: Nat) -> Nat {
+  claim result.value() * divisor.value() == number.value() and divisor.value() > 0
+
+  division = number.div_rem(divisor) else panic("a common divisor is never zero")
+  if not division.remainder.is_zero() { panic("a common divisor leaves no remainder") }
+  division.quotient
+}
+
+test "a fraction is written in lowest terms" {
+  for (top, bottom, text) in [(6, 36, "1/6"), (-14, 4, "-7/2"), (0, 9, "0"), (12, 4, "3")] {
+    expect Fraction(Integer.from_int(top), Nat.from_u64(u64(bottom))).text() == text
+  }
+}
