@@ -1,0 +1,120 @@
+// Reads a script by recursive descent. README.md describes the language.
+part parser/expressions
+
+import ./mistake { Mistake }
+import ./syntax {
+  Builtin, Comparison, Expression, Form, Link, Operator, Part, Question, Roll, Script, Slot,
+  Statement,
+}
+import ./tokens { Token }
+
+type Parser {
+  tokens: List<Token>,
+  position: Size = 0,
+  slots: Map<Text, Slot> = Map(),
+  words: Map<Text, Size> = Map(),
+}
+
+pub fn parse(source: Str) -> Script {
+  var parser = Parser { tokens: tokens.split(source) }
+  parts = parser.parts() catch TooDeep {} { fail parser.mistake("this is nested too deeply") }
+  Script { parts, variable_count: parser.slots.size, words: parser.words.keys() }
+}
+
+fn Parser.parts(edit self) -> List<Part> {
+  var parts = List<Part>()
+  loop {
+    @skip_line_ends()
+    if @next().kind is :end { return parts }
+    parts.push(if @eat("show") { :question(@question()) } else { :statement(@statement()) })
+    if @next().kind is not :line_end | :end { fail @expected("the end of the line") }
+  }
+}
+
+fn Parser.question(edit self) -> Question {
+  start = @position
+  subject = @expression()
+  var title = @text_since(start)
+  if @eat("as") {
+    :quoted(label) = @next().kind else fail @expected("a title in quotes")
+    title = label
+    @position += 1
+  }
+
+  Question { title, subject }
+}
+
+fn Parser.statement(edit self) -> Statement {
+  if @next().kind is not :name { fail @expected("a line such as `x = 2d6` or `show x`") }
+  @assignment()
+}
+
+fn Parser.assignment(edit self) -> Statement {
+  target = @advance()
+  if @eat("=") {
+    value = @expression()  // This comes first, so that `x = x` can't read a new x.
+    return :assign(@declare(target.text), value)
+  }
+
+  if @next().text is not "+=" | "-=" { fail @expected("`=`, `+=` or `-=`") }
+  sign = @advance()
+  slot = @slot_of(target)
+  operator = Operator.arithmetic(if sign.text == "+=" { :add } else { :subtract })
+  link = Link { at: sign.at, operator, operand: @expression() }
+  current = Expression { at: target.at, form: :variable(slot, target.text) }
+  :assign(slot, Expression { at: target.at, form: :chain(current, [link]) })
+}
+
+fn Parser.declare(edit self, name: Str) -> Slot { @slots.get_or_insert(name, @slots.size) }
+
+fn Parser.slot_of(self, name: Token) -> Slot {
+  @slots.get(name.text)
+    else fail Mistake { at: name.at, message: "`{name.text}` hasn't been given a value above" }
+}
+
+fn Parser.next(self) -> read Token { @tokens[@position] }
+
+fn Parser.advance(edit self) -> Token {
+  @position += 1
+  @tokens[@position - 1]
+}
+
+fn Parser.eat(edit self, text: Str) -> Bool {
+  if @next().text != text { return false }
+  @position += 1
+  true
+}
+
+fn Parser.demand(edit self, text: Str) {
+  if not @eat(text) { fail @expected("`{text}`") }
+}
+
+fn Parser.skip_line_ends(edit self) {
+  while @next().kind is :line_end { @position += 1 }
+}
+
+// Returns what has been read since a position, on one line and without comments.
+fn Parser.text_since(self, start: Size) -> Text {
+  var text = ""
+  for at in start..@position {
+    if at > start and @tokens[at].at > @tokens[at - 1].at + @tokens[at - 1].text.size {
+      text.add(" ")
+    }
+
+    text.add(@tokens[at].text)
+  }
+
+  text
+}
+
+fn Parser.mistake(self, message: Str) -> Mistake { Mistake { at: @next().at, message } }
+
+fn Parser.expected(self, wanted: Str) -> Mistake {
+  found = match @next().kind {
+    :end => "the end of the script"
+    :line_end => "the end of the line"
+    :number(_) | :name | :keyword | :symbol | :quoted(_) => "`{@next().text}`"
+  }
+
+  @mistake("expected {wanted}, but found {found}")
+}

@@ -1,0 +1,107 @@
+// Expressions, from the loosest operator to the tightest.
+part of parser
+
+type Level = disjunction | conjunction | comparison | sum | product
+
+fn operator_at(level: Level, text: Str) -> Operator? {
+  match (level, text) {
+    (:disjunction, "or") => :either
+    (:conjunction, "and") => :both
+    (:comparison, _) => :compare(try comparison_named(text))
+    (:sum, "+") => :arithmetic(:add)
+    (:sum, "-") => :arithmetic(:subtract)
+    (:product, "*") => :arithmetic(:multiply)
+    (:product, "/") => :arithmetic(:divide)
+    (:product, "%") => :arithmetic(:remainder)
+    else => none
+  }
+}
+
+fn comparison_named(text: Str) -> Comparison? {
+  Comparison.all.first_where(comparison => comparison.symbol == text)
+}
+
+fn Parser.expression(edit self) -> Expression { @chain(:disjunction) }
+
+fn Parser.chain(edit self, level: Level) -> Expression {
+  first = @operand(level)
+  var links = List<Link>()
+  while operator_at(level, @next().text) is some(operator) {
+    if level is :comparison and not links.is_empty() {
+      fail @mistake("join two comparisons with `and`")
+    }
+
+    links.push(Link { at: @advance().at, operator, operand: @operand(level) })
+  }
+
+  if links.is_empty() { first } else { Expression { at: first.at, form: :chain(first, links) } }
+}
+
+fn Parser.operand(edit self, level: Level) -> Expression {
+  // A pair of brackets takes five of these. Without a limit, the stack could run out.
+  max_depth 1000
+
+  at = @next().at
+  match level {
+    :disjunction => @chain(:conjunction)
+    :conjunction if @eat("not") => Expression { at, form: :opposite(@operand(level)) }
+    :conjunction => @chain(:comparison)
+    :comparison => @chain(:sum)
+    :sum => @chain(:product)
+    :product if @eat("-") => Expression { at, form: :negative(@operand(level)) }
+    :product => @roll()
+  }
+}
+
+// Reads `3d6`, `d6`, `n d6` or `2d(n + 1)`, or else just an atom.
+fn Parser.roll(edit self) -> Expression {
+  at = @next().at
+  count = if @next().text == "d" { Expression { at, form: :constant(:number(1)) } } else { @atom() }
+  if not @eat("d") { return count }
+  Expression { at, form: :roll(Roll { count, sides: @atom() }) }
+}
+
+fn Parser.atom(edit self) -> Expression {
+  if @eat("(") {
+    inner = @expression()
+    @demand(")")
+    return inner
+  }
+
+  token = copy @next()
+  form: Form = match token.kind {
+    :number(number) => :constant(:number(number))
+    :quoted(word) => :constant(:word(@words.get_or_insert(word, @words.size)))
+    :keyword if token.text is "yes" | "no" => :constant(:truth(token.text == "yes"))
+    :name if @tokens[@position + 1].text == "(" => return @call()
+    :name => :variable(@slot_of(token), token.text)
+    :keyword | :symbol | :line_end | :end => fail @expected("a value")
+  }
+
+  @position += 1
+  Expression { at: token.at, form }
+}
+
+fn Parser.call(edit self) -> Expression {
+  name = @advance()
+  builtin = Builtin.from_name(name.text)
+    else fail Mistake { at: name.at, message: "`{name.text}` hasn't been defined above" }
+  arguments = @expression_list("(", ")")
+  if arguments.is_empty() or (arguments.size > 1) != builtin.takes_many {
+    wanted = if builtin.takes_many { "two or more values" } else { "one value" }
+    fail Mistake { at: name.at, message: "`{name.text}` takes {wanted}" }
+  }
+
+  Expression { at: name.at, form: :builtin(builtin, arguments) }
+}
+
+fn Parser.expression_list(edit self, open: Str, close: Str) -> List<Expression> {
+  @demand(open)
+  var items = List<Expression>()
+  while not @eat(close) {
+    if not items.is_empty() and not @eat(",") { fail @expected("`,` or `{close}`") }
+    items.push(@expression())
+  }
+
+  items
+}

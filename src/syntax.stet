@@ -1,0 +1,47 @@
+// A script as the parser leaves it. Each `at` is the byte offset to blame for a mistake.
+import ./value { Value }
+
+pub data Script { parts: List<Part>, variable_count: Size, words: List<Text> }
+
+pub type Part = statement(Statement) | question(Question)
+
+pub data Question { title: Text, subject: Expression }
+
+// A variable's position in a state.
+pub type Slot = Size
+
+pub type Statement = assign(Slot, Expression)
+
+pub data Expression { at: Size, form: Form }
+
+pub type Form =
+  | constant(Value)
+  | variable(Slot, Text)
+  | roll(Roll)
+  | negative(Expression)
+  | opposite(Expression)
+  | chain(Expression, List<Link>)  // Operators of one precedence, applied from the left.
+  | builtin(Builtin, List<Expression>)
+
+pub data Roll { count: Expression, sides: Expression }
+
+pub data Link { at: Size, operator: Operator, operand: Expression }
+
+pub type Operator = both | either | compare(Comparison) | arithmetic(Arithmetic)
+
+pub table Comparison | symbol: Str {
+  equal              | "=="
+  unequal            | "!="
+  less               | "<"
+  at_most            | "<="
+  greater            | ">"
+  at_least           | ">="
+}
+
+pub type Arithmetic = add | subtract | multiply | divide | remainder
+
+pub table Builtin | takes_many: Bool {
+  min             | true
+  max             | true
+  abs             | false
+}
