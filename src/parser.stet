@@ -3,8 +3,8 @@ part parser/expressions
 
 import ./mistake { Mistake }
 import ./syntax {
-  Builtin, Comparison, Expression, Form, Link, Operator, Part, Question, Roll, Script, Slot,
-  Statement,
+  Arithmetic, Comparison, Expression, Form, Link, Operator, Part, Question, Roll, Script, Slot,
+  Statement, Unary,
 }
 import ./tokens { Token }
 

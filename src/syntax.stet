@@ -18,10 +18,8 @@ pub type Form =
   | constant(Value)
   | variable(Slot, Text)
   | roll(Roll)
-  | negative(Expression)
-  | opposite(Expression)
+  | unary(Unary, Expression)
   | chain(Expression, List<Link>)  // Operators of one precedence, applied from the left.
-  | builtin(Builtin, List<Expression>)
 
 pub data Roll { count: Expression, sides: Expression }
 
@@ -38,10 +36,6 @@ pub table Comparison | symbol: Str {
   at_least           | ">="
 }
 
-pub type Arithmetic = add | subtract | multiply | divide | remainder
+pub type Arithmetic = add | subtract | multiply | divide | remainder | min | max
 
-pub table Builtin | takes_many: Bool {
-  min             | true
-  max             | true
-  abs             | false
-}
+pub type Unary = opposite | negative | absolute

@@ -44,11 +44,11 @@ fn Parser.operand(edit self, level: Level) -> Expression {
   at = @next().at
   match level {
     :disjunction => @chain(:conjunction)
-    :conjunction if @eat("not") => Expression { at, form: :opposite(@operand(level)) }
+    :conjunction if @eat("not") => Expression { at, form: :unary(:opposite, @operand(level)) }
     :conjunction => @chain(:comparison)
     :comparison => @chain(:sum)
     :sum => @chain(:product)
-    :product if @eat("-") => Expression { at, form: :negative(@operand(level)) }
+    :product if @eat("-") => Expression { at, form: :unary(:negative, @operand(level)) }
     :product => @roll()
   }
 }
@@ -82,17 +82,35 @@ fn Parser.atom(edit self) -> Expression {
   Expression { at: token.at, form }
 }
 
+// The built-in functions are operators that are written as calls.
+fn builtin_named(name: Str) -> Builtin? {
+  match name {
+    "min" => :many(:min)
+    "max" => :many(:max)
+    "abs" => :one(:absolute)
+    else => none
+  }
+}
+
+type Builtin = one(Unary) | many(Arithmetic)
+
 fn Parser.call(edit self) -> Expression {
-  name = @advance()
-  builtin = Builtin.from_name(name.text)
-    else fail Mistake { at: name.at, message: "`{name.text}` hasn't been defined above" }
+  Token { text: name, at, .. } = @advance()
+  builtin = builtin_named(name)
+    else fail Mistake { at, message: "`{name}` hasn't been defined above" }
   arguments = @expression_list("(", ")")
-  if arguments.is_empty() or (arguments.size > 1) != builtin.takes_many {
-    wanted = if builtin.takes_many { "two or more values" } else { "one value" }
-    fail Mistake { at: name.at, message: "`{name.text}` takes {wanted}" }
+  form: Form = match (builtin, arguments.size) {
+    (:one(operator), 1) => :unary(operator, arguments[0])
+    (:one(_), _) => fail Mistake { at, message: "`{name}` takes one value" }
+    (:many(_), 0 | 1) => fail Mistake { at, message: "`{name}` takes two or more values" }
+    (:many(kind), _) => :chain(arguments[0], arguments[1..].map(operand => Link {
+      at,
+      operator: :arithmetic(kind),
+      operand,
+    }))
   }
 
-  Expression { at: name.at, form: :builtin(builtin, arguments) }
+  Expression { at, form }
 }
 
 fn Parser.expression_list(edit self, open: Str, close: Str) -> List<Expression> {

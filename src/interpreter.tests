@@ -1,0 +1,73 @@
+import ./parser
+
+// Lists the last answer's chances, or else says what the mistake was.
+fn odds(source: Str) -> Text {
+  script = parser.parse(source) catch mistake { return "can't parse: {mistake.message}" }
+  answers = run(script) catch mistake { return "{mistake.at}: {mistake.message}" }
+  chances = answers[answers.size - 1].odds
+  var rows = chances.weights
+    .map((value, weight) => {
+      (place, label) = match value {
+        :number(number) => (number, "{number}")
+        :truth(truth) => (0, if truth { "yes" } else { "no" })
+        :word(word) => (0, copy script.words[word])
+      }
+
+      (place, "{label}:{chances.share(weight).text()}")
+    })
+    .sorted()
+    .map(row => copy row.1)
+  if not chances.cut_off.is_zero() { rows.push("cut:{chances.share(chances.cut_off).text()}") }
+  rows.join(" ")
+}
+
+test "a saved roll is one roll, and a roll that's written twice is two" {
+  expect odds("x = d3; show x + x") == "2:1/3 4:1/3 6:1/3"
+  expect odds("show d3 + d3") == "2:1/9 3:2/9 4:1/3 5:2/9 6:1/9"
+  expect odds("x = 3d6; y = x; show x - y") == "0:1"
+  expect odds("x = d6; y = d6; show x == y") == "no:5/6 yes:1/6"
+  expect odds("x = d2; y = x; x = d2; show x == y") == "no:1/2 yes:1/2"
+  expect odds("x = d2; show x; show x * x") == "1:1/2 4:1/2"
+}
+
+test "the number of dice and of sides can be rolled too" {
+  expect odds("show (d2)d2") == "1:1/4 2:3/8 3:1/4 4:1/8"
+  expect odds("n = 2; show n d(d2)") == "2:5/8 3:1/4 4:1/8"
+  expect odds("show 0d6") == "0:1"
+}
+
+test "chances stay exact when they outgrow 64 bits" {
+  expect odds("show 30d6 == 30")
+    == "no:221073919720733357899775/221073919720733357899776 yes:1/221073919720733357899776"
+}
+
+test odds {
+  "show 2 + 3 * 4 - 10 - 1"                => "3:1"
+  "show -7 / 2"                            => "-4:1"
+  "show -7 % 2"                            => "1:1"
+  "show -d2 + 1"                           => "-1:1/2 0:1/2"
+  "x = 5; x -= 1 + 1; x += 10; show x"     => "13:1"
+  "show max(d2, d2, 0)"                    => "1:1/4 2:3/4"
+  "show min(d2, d2)"                       => "1:3/4 2:1/4"
+  "show abs(d3 - 2)"                       => "0:1/3 1:2/3"
+  "show yes or no and no"                  => "yes:1"
+  "show not 1 > 2 and 2 <= 2"              => "yes:1"
+  "x = d2 - 1; show x != 0 and 4 / x == 4" => "no:1/2 yes:1/2"
+  "x = d2 - 1; show x == 0 or 4 / x < 4"   => "no:1/2 yes:1/2"
+  `x = "hit"; show x == "hit" and x != "miss" and x != 0` => "yes:1"
+  "show (-9223372036854775807 - 1) % -1"   => "0:1"
+}
+
+test "a mistake is reported however few runs reach it" {
+  expect odds("show 1 / (20d6 - 120)") == "7: this can divide by zero"
+  expect odds("show (d6 - 2)d6") == "6: this has to be at least 0, but can be -1"
+  expect odds("show d0") == "6: this has to be at least 1, but can be 0"
+  expect odds("show 1 + (d6 > 3)") == "7: this needs a number, but can get a yes or no"
+  expect odds("show d6 and yes")
+    == "8: this needs a yes or no, such as `x > 0`, but can get a number"
+  expect odds("show 1 == yes") == "7: this needs a number, but can get a yes or no"
+  expect odds("show 9223372036854775806 + d2") == "25: this can give a number that's too large"
+  expect odds("show (-9223372036854775807 - 1) / -1")
+    == "32: this can give a number that's too large"
+  expect odds("show abs(-9223372036854775807 - 1)") == "5: this can give a number that's too large"
+}
