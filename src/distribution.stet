@@ -79,7 +79,7 @@ pub fn Distribution.then<T: Key + Copy + Owned, U: Key + Copy + Owned, E>(
 ) -> Distribution<U> {
   if @weights.size == 1 and @cut_off.is_zero() { return next(@weights.key_at(0)) }
 
-  var mixture = Mixture { weights: Map<U, Nat>(), cut_off: @cut_off, scale: Nat.from_u64(1) }
+  var mixture = Mixture { weights: Map<U, Nat>(), cut_off: copy @cut_off, scale: Nat.from_u64(1) }
   spec var poured = @cut_off.value()
   for at in 0..@weights.size {
     invariant poured

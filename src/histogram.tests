@@ -1,0 +1,55 @@
+import ./parser
+
+fn drawn(source: Str, shows_fractions: Bool = true) -> Text {
+  script = parser.parse(source)
+  draw(interpreter.run(script)[0], script.words, shows_fractions).trim_end()
+}
+
+fn ratio(top: Int, bottom: u64) -> Fraction {
+  Fraction(Integer.from_int(top), Nat.from_u64(bottom))
+}
+
+test "numbers get bars, running totals and an average" {
+  expect drawn("show 2d3 - 5") == """
+    2d3 - 5
+          chance  at least                                  exactly
+      -3  11.11%   100.00%  ██████████                      1/9
+      -2  22.22%    88.89%  ████████████████████            2/9
+      -1  33.33%    66.67%  ██████████████████████████████  1/3
+       0  22.22%    33.33%  ████████████████████            2/9
+       1  11.11%    11.11%  ██████████                      1/9
+      Average: -1.00 (exactly -1)
+    """
+}
+
+test "a yes or no has no running totals and no average" {
+  expect drawn(`show d20 > 13 as "Hit"`, shows_fractions: false) == """
+    Hit
+           chance
+      yes  35.00%  ████████████████▎
+       no  65.00%  ██████████████████████████████
+    """
+}
+
+test "long fractions are listed below" {
+  expect drawn("show 30d6 == 30") == """
+    30d6 == 30
+            chance
+      yes   <0.01%  ▏
+       no  >99.99%  ██████████████████████████████
+      Exactly:
+        yes: 1/221073919720733357899776
+        no: 221073919720733357899775/221073919720733357899776
+    """
+}
+
+test "rounding never suggests that something is impossible or certain" {
+  expect percent(ratio(0, 1)) == "0.00%" and percent(ratio(1, 1)) == "100.00%"
+  expect percent(ratio(1, 20_001)) == "<0.01%" and percent(ratio(1, 20_000)) == "0.01%"
+  expect percent(ratio(19_999, 20_000)) == ">99.99%" and percent(ratio(2, 3)) == "66.67%"
+}
+
+test "an average is rounded to two places" {
+  expect two_places(ratio(-1, 8)) == "-0.13" and two_places(ratio(-1, 1000)) == "0.00"
+  expect two_places(ratio(701, 2)) == "350.50"
+}
