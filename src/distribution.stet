@@ -28,6 +28,11 @@ pub fn certain<T: Key + Copy + Owned>(take outcome: T) -> Distribution<T> {
   Distribution { weights, cut_off: Nat.zero(), total: Nat.from_u64(1) }
 }
 
+// Every run has hit the limit.
+pub fn all_cut_off<T: Key + Copy + Owned>() -> Distribution<T> {
+  Distribution { weights: Map(), cut_off: Nat.from_u64(1), total: Nat.from_u64(1) }
+}
+
 // Picks one of the outcomes fairly. One that's listed twice is twice as likely.
 pub fn uniform<T: Key + Copy + Owned>(outcomes: [T]) -> Distribution<T> {
   require not outcomes.is_empty()
@@ -69,7 +74,7 @@ pub fn Distribution.map<T: Key + Copy + Owned, U: Key + Copy + Owned, E>(
     add_weight(edit weights, change(@weights.key_at(at)), @weights.value_at(at))
   }
 
-  Distribution { weights, cut_off: @cut_off, total: @total }
+  Distribution { weights, cut_off: copy @cut_off, total: copy @total }
 }
 
 // Follows each outcome with a further chance event, and merges the results that are equal.
@@ -92,6 +97,38 @@ pub fn Distribution.then<T: Key + Copy + Owned, U: Key + Copy + Owned, E>(
 
   Mixture { weights, cut_off, scale } = take mixture
   Distribution { weights, cut_off, total: @total.mul(scale) }
+}
+
+// Divides the runs by their case, carries each group forward as a whole, and merges the results.
+// `next` gets a group's chances as they are within that group.
+pub fn Distribution.by_cases<T: Key + Copy + Owned, K: Key + Copy + Owned, U: Key + Copy + Owned, E>(
+  self,
+  case_of: fn(T) -> K,
+  next: fn(K, Distribution<T>) -> Distribution<U> fails E,
+) -> Distribution<U> {
+  cases = @map(case_of)
+  cases.then(case => {
+    weights = @weights.filter((outcome, _) => case_of(outcome) == case)
+    next(case, rescaled(weights, Nat.zero()) else panic("each case has an outcome with a chance"))
+  })
+}
+
+// Makes some weights the whole of a Distribution. Returns none if they come to nothing.
+fn rescaled<T: Key + Copy + Owned>(take weights: Map<T, Nat>, cut_off: Nat) -> Distribution<T>? {
+  claim (result is none) == (weight_sum(old weights) + cut_off.value() == 0)
+  claim if result is some(odds) {
+    identical(odds.weights, old weights) and odds.cut_off == cut_off
+  }
+
+  var total = copy cut_off
+  for at in 0..weights.size {
+    invariant total.value()
+      == cut_off.value() + weights.entry_list()[..at].sum(entry => entry.value.value())
+
+    total = total.add(weights.value_at(at))
+  }
+
+  if total.is_zero() { none } else { Distribution { weights, cut_off, total } }
 }
 
 // A Distribution that's being put together from parts. Its weights have been multiplied by `scale`

@@ -19,3 +19,22 @@ test "parts with different denominators are mixed exactly" {
   expect chances(die(3).then(sides => die(Size(sides)))) == "1:11/18 2:5/18 3:1/9"
   expect chances(certain(2).then(sides => die(Size(sides)))) == "1:1/2 2:1/2"
 }
+
+test "runs that are cut off keep their share through later steps" {
+  odds = die(3).then(face => if face == 3 { all_cut_off() } else { certain(face) })
+  expect chances(odds) == "1:1/3 2:1/3 cut:1/3"
+  expect chances(odds.then(sides => die(Size(sides)))) == "1:1/2 2:1/6 cut:1/3"
+  expect chances(odds.by_cases(face => face, (_, group) => group)) == chances(odds)
+}
+
+test "each case is carried forward by itself" {
+  odds = die(6).by_cases(
+    face => face > 2,
+    (is_high, group) => {
+      expect chances(group) == if is_high { "3:1/4 4:1/4 5:1/4 6:1/4" } else { "1:1/2 2:1/2" }
+      if is_high { group.map(face => face / 5) } else { group }
+    },
+  )
+
+  expect chances(odds) == "0:1/3 1:1/2 2:1/6"
+}

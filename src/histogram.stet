@@ -15,6 +15,7 @@ const widest_inline_fraction = 32
 type Line { label: Text, chance: Fraction, at_least: Text = "", bar: Text }
 
 pub fn draw(answer: Answer, words: [Text], shows_fractions: Bool) -> Text {
+  is_whole = answer.odds.cut_off.is_zero()
   lines = outcome_lines(answer.odds, words)
   fractions = if shows_fractions { lines.map(line => line.chance.text()) } else { [] }
   is_inline = fractions.all(text => text.size <= widest_inline_fraction)
@@ -25,7 +26,8 @@ pub fn draw(answer: Answer, words: [Text], shows_fractions: Bool) -> Text {
   }
 
   if average(answer.odds) is some(mean) {
-    text.add(note("Average", two_places(mean), mean, shows_fractions))
+    label = if is_whole { "Average" } else { "Average of the runs that finished" }
+    text.add(note(label, two_places(mean), mean, shows_fractions))
   }
 
   text
@@ -72,7 +74,16 @@ fn outcome_lines(odds: Distribution<Value>, words: [Text]) -> List<Line> {
     lines.push(Line { label, chance, at_least, bar: bar(row.value, tallest) })
   }
 
-  lines.reversed()
+  lines.reverse()
+  if not odds.cut_off.is_zero() {
+    lines.push(Line {
+      label: "(cut off)",
+      chance: odds.share(odds.cut_off),
+      bar: bar(odds.cut_off, tallest),
+    })
+  }
+
+  lines
 }
 
 // Numbers come first, then yes and no, and then words in the order that the script mentions them.

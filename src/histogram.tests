@@ -2,7 +2,7 @@ import ./parser
 
 fn drawn(source: Str, shows_fractions: Bool = true) -> Text {
   script = parser.parse(source)
-  draw(interpreter.run(script)[0], script.words, shows_fractions).trim_end()
+  draw(interpreter.run(script, 2)[0], script.words, shows_fractions).trim_end()
 }
 
 fn ratio(top: Int, bottom: u64) -> Fraction {
@@ -29,6 +29,29 @@ test "a yes or no has no running totals and no average" {
       yes  35.00%  ████████████████▎
        no  65.00%  ██████████████████████████████
     """
+}
+
+test "the share that was cut off has its own row, and counts toward no other" {
+  expect drawn(`n = 0; while d2 == 1 { n += 1 }; show n`) == """
+    n
+                 chance  at least                                  exactly
+              0  50.00%    87.50%  ██████████████████████████████  1/2
+              1  25.00%    37.50%  ███████████████                 1/4
+              2  12.50%    12.50%  ███████▌                        1/8
+      (cut off)  12.50%            ███████▌                        1/8
+      Average of the runs that finished: 0.57 (exactly 4/7)
+    """
+  expect drawn(`while yes {}; show 1`, shows_fractions: false) == """
+    1
+                  chance
+      (cut off)  100.00%  ██████████████████████████████
+    """
+}
+
+test "numbers come first, and then words in the script's order" {
+  source = `r = d4; if r == 4 { r = "zap" } else if r == 1 { r = "miss" }; show r`
+  expect drawn(source).lines()[2..].map(line => copy (line.words().first() else ""))
+    == ["2", "3", "zap", "miss"]
 }
 
 test "long fractions are listed below" {

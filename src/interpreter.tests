@@ -1,9 +1,9 @@
 import ./parser
 
 // Lists the last answer's chances, or else says what the mistake was.
-fn odds(source: Str) -> Text {
+fn odds(source: Str, limit: Size = 20) -> Text {
   script = parser.parse(source) catch mistake { return "can't parse: {mistake.message}" }
-  answers = run(script) catch mistake { return "{mistake.at}: {mistake.message}" }
+  answers = run(script, limit) catch mistake { return "{mistake.at}: {mistake.message}" }
   chances = answers[answers.size - 1].odds
   var rows = chances.weights
     .map((value, weight) => {
@@ -70,4 +70,36 @@ test "a mistake is reported however few runs reach it" {
   expect odds("show (-9223372036854775807 - 1) / -1")
     == "32: this can give a number that's too large"
   expect odds("show abs(-9223372036854775807 - 1)") == "5: this can give a number that's too large"
+}
+
+test "each run takes its own branch" {
+  expect odds(`r = d6; if r == 6 { x = d2 } else if r > 3 { x = 1 } else { x = 0 }; show x`)
+    == "0:1/2 1:5/12 2:1/12"
+  expect odds("if d2 == 1 \{\n  x = 1\n}\nelse \{\n  x = 2\n}\nshow x") == "1:1/2 2:1/2"
+  expect odds(`x = d2 - 1; if x > 0 { x = 4 / x }; show x`) == "0:1/2 4:1/2"
+  expect odds(`if d6 > 1 { x = 1 }; show x`) == "26: some runs get here before `x` has a value"
+}
+
+test "a while loop gets exactly as many passes as the limit, and then the run is cut off" {
+  flips = `n = 0; while d2 == 1 { n += 1 }; show n`
+  expect odds(flips, limit: 0) == "0:1/2 cut:1/2"
+  expect odds(flips, limit: 2) == "0:1/2 1:1/4 2:1/8 cut:1/8"
+  expect odds(`n = 0; while n < 20 { n += 1 }; show n`) == "20:1"
+  expect odds(`n = 0; while n < 21 { n += 1 }; show n`) == "cut:1"
+}
+
+test "a run that's cut off stays cut off, but earlier questions still see it" {
+  script = parser.parse(`x = d2; show x; while x == 1 {}; x = 7; show x`)
+  expect run(script, 3).map(answer => answer.odds.share(answer.odds.cut_off).text()) == ["0", "1/2"]
+}
+
+test "each loop has the whole limit, even inside another" {
+  expect odds(`n = 0; while n < 4 { k = 0; while k < 2 { k += 1; n += 1 } }; show n`, limit: 2)
+    == "4:1"
+}
+
+test "repeat rolls its count once, and isn't limited" {
+  expect odds(`n = 0; repeat d3 { n += 1 }; show n`, limit: 0) == "1:1/3 2:1/3 3:1/3"
+  expect odds(`n = 3; repeat n { n += 1 }; show n`) == "6:1"
+  expect odds(`n = 0; repeat 30 { n += d6 }; show n`) == odds("show 30d6")
 }

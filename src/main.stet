@@ -12,6 +12,7 @@ import ./parser
 data Options {
   file: cli.FileOrDash?,  // the script, which is otherwise read from standard input
   script: Text?,          // run this text as the script, as in -e 'show 3d6'
+  limit: Size = 20,       // cut a run off if a while loop needs more passes than this
   no_fractions: Bool,     // print only percentages
 } where file is none or script is none, "give a FILE or -e, but not both"
 
@@ -34,7 +35,7 @@ fn script_name(options: Options) -> Str {
 // Nothing is printed until the whole script has run, so one with a mistake gives no odds.
 fn report(source: Str, options: Options) -> Text {
   script = parser.parse(source)
-  answers = interpreter.run(script)
+  answers = interpreter.run(script, options.limit)
   if answers.is_empty() {
     fail Mistake {
       at: source.trim_end().size,
@@ -42,7 +43,15 @@ fn report(source: Str, options: Options) -> Text {
     }
   }
 
-  answers.map(answer => histogram.draw(answer, script.words, not options.no_fractions)).join("\n")
+  var sections =
+    answers.map(answer => histogram.draw(answer, script.words, not options.no_fractions))
+  if answers.any(answer => not answer.odds.cut_off.is_zero()) {
+    sections.push(
+      "Some runs were cut off by the limit of {options.limit}. Raise --limit to follow them further.\n"
+    )
+  }
+
+  sections.join("\n")
 }
 
 fn main() -> u8 {

@@ -24,6 +24,17 @@ test "the script can be a file, standard input or an argument" with scenarios {
   })
 }
 
+test "the limit can be chosen, and is mentioned only if it cut something off" with scenarios {
+  with_tool(() => {
+    write_file("count.dice", `n = 0; while n < 21 { n += 1 }; show n`)
+    expect run_command("count.dice").stdout.ends_with(
+      "\n\nSome runs were cut off by the limit of 20. Raise --limit to follow them further.\n"
+    )
+    expect run_command("count.dice --limit 21").stdout.ends_with("Average: 21.00 (exactly 21)\n")
+    expect run_command("count.dice --limit -1").exit_code == 2
+  })
+}
+
 test "a script with a mistake gives no odds" with scenarios {
   with_tool(() => {
     write_file("bad.dice", "show d6\nshow 6 / (d6 - 1)\n")

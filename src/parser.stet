@@ -3,8 +3,8 @@ part parser/expressions
 
 import ./mistake { Mistake }
 import ./syntax {
-  Arithmetic, Comparison, Expression, Form, Link, Operator, Part, Question, Roll, Script, Slot,
-  Statement, Unary,
+  Arithmetic, Block, Comparison, Expression, Form, Link, Operator, Part, Question, Roll, Script,
+  Slot, Statement, Unary,
 }
 import ./tokens { Token }
 
@@ -27,7 +27,7 @@ fn Parser.parts(edit self) -> List<Part> {
     @skip_line_ends()
     if @next().kind is :end { return parts }
     parts.push(if @eat("show") { :question(@question()) } else { :statement(@statement()) })
-    if @next().kind is not :line_end | :end { fail @expected("the end of the line") }
+    @demand_line_end()
   }
 }
 
@@ -45,8 +45,38 @@ fn Parser.question(edit self) -> Question {
 }
 
 fn Parser.statement(edit self) -> Statement {
+  max_depth 1000  // Each `else if` takes one of these.
+
+  if @eat("if") { return :branch(@expression(), @block(), @else_block()) }
+  if @eat("while") { return :loop_while(@expression(), @block()) }
+  if @eat("repeat") { return :repeat(@expression(), @block()) }
+  if @next().text == "show" { fail @mistake("`show` can't be inside \{ }") }
   if @next().kind is not :name { fail @expected("a line such as `x = 2d6` or `show x`") }
   @assignment()
+}
+
+fn Parser.block(edit self) -> Block {
+  @demand("\{")
+  var statements = Block()
+  loop {
+    @skip_line_ends()
+    if @eat("}") { return statements }
+    if @next().kind is :end { fail @expected("`}`") }
+    statements.push(@statement())
+    if @next().text != "}" { @demand_line_end() }
+  }
+}
+
+// An `else` may be on the line of the closing brace, or below it.
+fn Parser.else_block(edit self) -> Block {
+  after_brace = @position
+  @skip_line_ends()
+  if @eat("else") {
+    return if @next().text == "if" { [@statement()] } else { @block() }
+  }
+
+  @position = after_brace
+  []
 }
 
 fn Parser.assignment(edit self) -> Statement {
@@ -87,6 +117,10 @@ fn Parser.eat(edit self, text: Str) -> Bool {
 
 fn Parser.demand(edit self, text: Str) {
   if not @eat(text) { fail @expected("`{text}`") }
+}
+
+fn Parser.demand_line_end(self) {
+  if @next().kind is not :line_end | :end { fail @expected("the end of the line") }
 }
 
 fn Parser.skip_line_ends(edit self) {

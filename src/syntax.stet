@@ -10,7 +10,13 @@ pub data Question { title: Text, subject: Expression }
 // A variable's position in a state.
 pub type Slot = Size
 
-pub type Statement = assign(Slot, Expression)
+pub type Statement =
+  | assign(Slot, Expression)
+  | branch(condition: Expression, when_yes: Block, when_no: Block)
+  | loop_while(condition: Expression, body: Block)
+  | repeat(times: Expression, body: Block)
+
+pub type Block = List<Statement>
 
 pub data Expression { at: Size, form: Form }
 

@@ -9,7 +9,10 @@ pub data Token { kind: Kind, text: Text, at: Size }
 
 const digits = ascii_set("0123456789")
 const blanks = ascii_set(" \t\r")
-const keywords: List<Text> = ["and", "as", "d", "no", "not", "or", "show", "yes"]
+
+const keywords: List<Text> = [
+  "and", "as", "d", "else", "if", "no", "not", "or", "repeat", "show", "while", "yes",
+]
 
 // A symbol comes before any other that it starts with.
 const symbols: List<Text> =

@@ -38,7 +38,7 @@ fn Machine.number(edit self, expression: Expression, state: State) -> Distributi
   @evaluate(expression, state).map(value => value.to_number(expression.at))
 }
 
-// Evaluates a number of dice or of sides.
+// Evaluates a number of dice, of sides or of times.
 fn Machine.amount(
   edit self,
   expression: Expression,
