@@ -99,6 +99,26 @@ pub fn Distribution.then<T: Key + Copy + Owned, U: Key + Copy + Owned, E>(
   Distribution { weights, cut_off, total: @total.mul(scale) }
 }
 
+// Assumes that an event happened. Runs that were cut off can't be ruled out, so they stay. Returns
+// none if no run is left.
+pub fn Distribution.given<T: Key + Copy + Owned>(
+  self,
+  has_happened: fn(T) -> Bool,
+) -> Distribution<T>? {
+  claim if result is some(odds) {
+    odds.cut_off == @cut_off and every outcome: T {
+      weight_of(odds.weights, outcome)
+        == if has_happened(outcome) { weight_of(@weights, outcome) } else { 0 }
+    }
+  }
+
+  claim (result is none)
+    == (@cut_off.value() == 0
+      and every outcome, weight in @weights { weight.value() == 0 or not has_happened(outcome) })
+
+  rescaled(@weights.filter((outcome, _) => has_happened(outcome)), @cut_off)
+}
+
 // Divides the runs by their case, carries each group forward as a whole, and merges the results.
 // `next` gets a group's chances as they are within that group.
 pub fn Distribution.by_cases<T: Key + Copy + Owned, K: Key + Copy + Owned, U: Key + Copy + Owned, E>(

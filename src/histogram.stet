@@ -15,21 +15,35 @@ const widest_inline_fraction = 32
 type Line { label: Text, chance: Fraction, at_least: Text = "", bar: Text }
 
 pub fn draw(answer: Answer, words: [Text], shows_fractions: Bool) -> Text {
-  is_whole = answer.odds.cut_off.is_zero()
-  lines = outcome_lines(answer.odds, words)
-  fractions = if shows_fractions { lines.map(line => line.chance.text()) } else { [] }
-  is_inline = fractions.all(text => text.size <= widest_inline_fraction)
-  var text = "{answer.title}\n" + table(lines, if is_inline { fractions } else { [] })
-  if not is_inline {
-    text.add("  Exactly:\n")
-    for at, line in lines { text.add("    {line.label}: {fractions[at]}\n") }
-  }
-
-  if average(answer.odds) is some(mean) {
-    label = if is_whole { "Average" } else { "Average of the runs that finished" }
+  odds =
+    answer.odds else return "{answer.title}\n  What this assumes can't happen, so it has no odds.\n"
+  var text = "{answer.title}\n" + chart(outcome_lines(odds, words), shows_fractions)
+  if average(odds) is some(mean) {
+    label = if odds.cut_off.is_zero() { "Average" } else { "Average of the runs that finished" }
     text.add(note(label, two_places(mean), mean, shows_fractions))
   }
 
+  if answer.assumption is some(event) {
+    chance = event.share(event.weights.get(true) else Nat.zero())
+    label = if event.cut_off.is_zero() {
+      "Chance of what's assumed"
+    } else {
+      "Chance of what's assumed, within the limit"
+    }
+
+    text.add(note(label, percent(chance), chance, shows_fractions))
+  }
+
+  text
+}
+
+fn chart(lines: [Line], shows_fractions: Bool) -> Text {
+  if not shows_fractions { return table(lines, []) }
+  fractions = lines.map(line => line.chance.text())
+  if fractions.all(text => text.size <= widest_inline_fraction) { return table(lines, fractions) }
+
+  var text = table(lines, []) + "  Exactly:\n"
+  for at, line in lines { text.add("    {line.label}: {fractions[at]}\n") }
   text
 }
 

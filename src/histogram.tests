@@ -54,6 +54,20 @@ test "numbers come first, and then words in the script's order" {
     == ["2", "3", "zap", "miss"]
 }
 
+test "an answer says how likely its assumption is, or that it's impossible" {
+  expect drawn("x = d6; show x == 6 given x > 3") == """
+    x == 6 given x > 3
+           chance                                  exactly
+      yes  33.33%  ███████████████                 1/3
+       no  66.67%  ██████████████████████████████  2/3
+      Chance of what's assumed: 50.00% (exactly 1/2)
+    """
+  expect drawn(`n = 0; while d2 == 1 { n += 1 }; show n given n > 0`)
+    .ends_with("Chance of what's assumed, within the limit: 37.50% (exactly 3/8)")
+  expect drawn("show 1 given d6 > 6")
+    == "1 given d6 > 6\n  What this assumes can't happen, so it has no odds."
+}
+
 test "long fractions are listed below" {
   expect drawn("show 30d6 == 30") == """
     30d6 == 30

@@ -11,7 +11,11 @@ import ./value { Value }
 // which is why a name means the same value everywhere that it's used.
 type State = List<Value?>
 
-pub data Answer { title: Text, odds: Distribution<Value> }
+pub data Answer {
+  title: Text,
+  odds: Distribution<Value>?,  // This is none if what the question assumes can't happen.
+  assumption: Distribution<Bool>? = none,  // The chances that it does happen.
+}
 
 // A state, with whether a condition came out true in it.
 type Tested { state: State, passed: Bool }
@@ -33,7 +37,19 @@ pub fn run(script: Script, limit: Size) -> List<Answer> {
 }
 
 fn Machine.answer(edit self, question: Question, states: Distribution<State>) -> Answer {
-  Answer { title: question.title, odds: states.then(state => @evaluate(question.subject, state)) }
+  Question { title, subject, .. } = question
+  assumption = question.assumption
+    else return Answer { title, odds: states.then(state => @evaluate(subject, state)) }
+
+  // The subject is only evaluated where the assumption holds, as in `show 6 / x given x > 0`.
+  tested = @test(assumption, states)
+  Answer {
+    title,
+    odds: tested
+      .given(each => each.passed)
+      .map(kept => kept.then(each => @evaluate(subject, each.state))),
+    assumption: tested.map(each => each.passed),
+  }
 }
 
 fn Machine.execute(

@@ -4,7 +4,7 @@ import ./parser
 fn odds(source: Str, limit: Size = 20) -> Text {
   script = parser.parse(source) catch mistake { return "can't parse: {mistake.message}" }
   answers = run(script, limit) catch mistake { return "{mistake.at}: {mistake.message}" }
-  chances = answers[answers.size - 1].odds
+  chances = answers[answers.size - 1].odds else return "impossible"
   var rows = chances.weights
     .map((value, weight) => {
       (place, label) = match value {
@@ -90,7 +90,9 @@ test "a while loop gets exactly as many passes as the limit, and then the run is
 
 test "a run that's cut off stays cut off, but earlier questions still see it" {
   script = parser.parse(`x = d2; show x; while x == 1 {}; x = 7; show x`)
-  expect run(script, 3).map(answer => answer.odds.share(answer.odds.cut_off).text()) == ["0", "1/2"]
+  expect run(script, 3)
+      .filter_map(answer => answer.odds.map(each => each.share(each.cut_off).text()))
+    == ["0", "1/2"]
 }
 
 test "each loop has the whole limit, even inside another" {
@@ -102,4 +104,18 @@ test "repeat rolls its count once, and isn't limited" {
   expect odds(`n = 0; repeat d3 { n += 1 }; show n`, limit: 0) == "1:1/3 2:1/3 3:1/3"
   expect odds(`n = 3; repeat n { n += 1 }; show n`) == "6:1"
   expect odds(`n = 0; repeat 30 { n += d6 }; show n`) == odds("show 30d6")
+}
+
+test "a question can assume that an event happened" {
+  expect odds("a = d6; b = d6; show a given a + b >= 11") == "5:1/3 6:2/3"
+  expect odds("show d2 given d2 == 1") == "1:1/2 2:1/2"
+  expect odds("x = d3 - 1; show 2 / x given x > 0") == "1:1/2 2:1/2"
+  expect odds("x = d6; show x given x > 6") == "impossible"
+  expect odds("x = d2; show x given x == 1; show x") == "1:1/2 2:1/2"
+}
+
+test "an assumption doesn't rule out the runs that were cut off" {
+  flips = `n = 0; while d2 == 1 { n += 1 }; show n`
+  expect odds(flips + " given n > 0", limit: 2) == "1:1/2 2:1/4 cut:1/4"
+  expect odds(flips + " given n > 5", limit: 2) == "cut:1"
 }

@@ -45,7 +45,7 @@ fn report(source: Str, options: Options) -> Text {
 
   var sections =
     answers.map(answer => histogram.draw(answer, script.words, not options.no_fractions))
-  if answers.any(answer => not answer.odds.cut_off.is_zero()) {
+  if answers.any(answer => answer.odds is some(odds) and not odds.cut_off.is_zero()) {
     sections.push(
       "Some runs were cut off by the limit of {options.limit}. Raise --limit to follow them further.\n"
     )

@@ -34,6 +34,7 @@ fn Parser.parts(edit self) -> List<Part> {
 fn Parser.question(edit self) -> Question {
   start = @position
   subject = @expression()
+  assumption: Expression? = if @eat("given") { @expression() } else { none }
   var title = @text_since(start)
   if @eat("as") {
     :quoted(label) = @next().kind else fail @expected("a title in quotes")
@@ -41,7 +42,7 @@ fn Parser.question(edit self) -> Question {
     @position += 1
   }
 
-  Question { title, subject }
+  Question { title, subject, assumption }
 }
 
 fn Parser.statement(edit self) -> Statement {

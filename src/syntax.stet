@@ -5,7 +5,7 @@ pub data Script { parts: List<Part>, variable_count: Size, words: List<Text> }
 
 pub type Part = statement(Statement) | question(Question)
 
-pub data Question { title: Text, subject: Expression }
+pub data Question { title: Text, subject: Expression, assumption: Expression? }
 
 // A variable's position in a state.
 pub type Slot = Size

@@ -11,7 +11,7 @@ const digits = ascii_set("0123456789")
 const blanks = ascii_set(" \t\r")
 
 const keywords: List<Text> = [
-  "and", "as", "d", "else", "if", "no", "not", "or", "repeat", "show", "while", "yes",
+  "and", "as", "d", "else", "given", "if", "no", "not", "or", "repeat", "show", "while", "yes",
 ]
 
 // A symbol comes before any other that it starts with.
