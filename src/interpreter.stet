@@ -3,8 +3,9 @@ part interpreter/expressions
 
 import ./distribution { Distribution, all_cut_off, certain, uniform }
 import ./mistake { Mistake }
+import ./needs { Needs }
 import ./operators
-import ./syntax { Block, Expression, Link, Question, Roll, Script, Statement }
+import ./syntax { Block, Expression, Link, Question, Roll, Script, Slot, Statement }
 import ./value { Value }
 
 // The variables of one run, by slot. A roll's result is stored here, and never the roll itself,
@@ -26,10 +27,13 @@ type Machine { limit: Size }
 pub fn run(script: Script, limit: Size) -> List<Answer> {
   var machine = Machine { limit }, answers = List<Answer>()
   var states = certain(List<Value?>.filled(script.variable_count, none))
-  for part in script.parts {
-    match part {
-      :statement(statement) => states = machine.execute(statement, states)
-      :question(question) => answers.push(machine.answer(question, states))
+  for at, after in needs.after_each_part(script.parts, script.variable_count) {
+    match script.parts[at] {
+      :statement(statement) => states = machine.execute(statement, states, after)
+      :question(question) => {
+        answers.push(machine.answer(question, states))
+        states = states.map(state => trimmed(state, after))
+      }
     }
   }
 
@@ -42,7 +46,7 @@ fn Machine.answer(edit self, question: Question, states: Distribution<State>) ->
     else return Answer { title, odds: states.then(state => @evaluate(subject, state)) }
 
   // The subject is only evaluated where the assumption holds, as in `show 6 / x given x > 0`.
-  tested = @test(assumption, states)
+  tested = @test(assumption, states, (state, _) => copy state)
   Answer {
     title,
     odds: tested
@@ -52,23 +56,32 @@ fn Machine.answer(edit self, question: Question, states: Distribution<State>) ->
   }
 }
 
+// `after` is what the rest of the script needs. The states that are returned hold no more than
+// that.
 fn Machine.execute(
   edit self,
   statement: Statement,
   states: Distribution<State>,
+  after: Needs,
 ) -> Distribution<State> {
   match statement {
-    :assign(slot, expression) => states.then(state => {
-      @evaluate(expression, state).map(value => with_value(state, slot, value))
-    })
-    :branch(condition, when_yes, when_no) => @test(condition, states).by_cases(
-      each => each.passed,
-      (passed, group) => {
-        @execute_block(if passed { when_yes } else { when_no }, states_of(group))
-      },
-    )
-    :loop_while(condition, body) => @loop_while(condition, body, states)
-    :repeat(times, body) => @repeat(times, body, states)
+    :assign(slot, expression) => @assign(slot, expression, states, after)
+    :branch(condition, when_yes, when_no) => {
+      (if_yes, if_no) = (needs.before_block(when_yes, after), needs.before_block(when_no, after))
+      tested = @test(
+        condition,
+        states,
+        (state, passed) => trimmed(state, if passed { if_yes } else { if_no }),
+      )
+      tested.by_cases(
+        each => each.passed,
+        (passed, group) => {
+          @execute_block(if passed { when_yes } else { when_no }, states_of(group), after)
+        },
+      )
+    }
+    :loop_while(condition, body) => @loop_while(condition, body, states, after)
+    :repeat(times, body) => @repeat(times, body, states, after)
   }
 }
 
@@ -76,19 +89,40 @@ fn Machine.execute_block(
   edit self,
   block: Block,
   take states: Distribution<State>,
+  after: Needs,
 ) -> Distribution<State> {
-  for statement in block { states = @execute(statement, states) }
+  for at, after_statement in needs.after_each(block, after) {
+    states = @execute(block[at], states, after_statement)
+  }
+
   states
 }
 
+fn Machine.assign(
+  edit self,
+  slot: Slot,
+  expression: Expression,
+  states: Distribution<State>,
+  after: Needs,
+) -> Distribution<State> {
+  states.then(state => @evaluate(expression, state).map(value => {
+    var next = trimmed(state, after)
+    next[slot] = after[slot].keep(value)
+    next
+  }))
+}
+
+// Evaluates a condition in each state. `trim` gets the state and the result.
 fn Machine.test(
   edit self,
   condition: Expression,
   states: Distribution<State>,
+  trim: fn(State, Bool) -> State,
 ) -> Distribution<Tested> {
-  states.then(state => {
-    @evaluate(condition, state).map(value => Tested { state, passed: value.to_truth(condition.at) })
-  })
+  states.then(state => @evaluate(condition, state).map(value => {
+    passed = value.to_truth(condition.at)
+    Tested { state: trim(state, passed), passed }
+  }))
 }
 
 fn states_of(tested: Distribution<Tested>) -> Distribution<State> { tested.map(each => each.state) }
@@ -98,14 +132,26 @@ fn Machine.loop_while(
   condition: Expression,
   body: Block,
   states: Distribution<State>,
+  after: Needs,
 ) -> Distribution<State> {
-  var tested = @test(condition, states)
+  between = needs.between_passes(body, needs.with_reads(after, condition))
+  var tested = @test(
+    condition,
+    states,
+    (state, passed) => trimmed(state, if passed { between } else { after }),
+  )
   for _ in 0..@limit {
     if not tested.weights.any((each, _) => each.passed) { break }
     tested = tested.by_cases(
       each => each.passed,
-      (passed, group) => {
-        if passed { @test(condition, @execute_block(body, states_of(group))) } else { group }
+      (is_looping, group) => {
+        if not is_looping { return group }
+        next = @execute_block(body, states_of(group), between)
+        @test(
+          condition,
+          next,
+          (state, passed) => trimmed(state, if passed { between } else { after }),
+        )
       },
     )
   }
@@ -118,19 +164,22 @@ fn Machine.repeat(
   times: Expression,
   body: Block,
   states: Distribution<State>,
+  after: Needs,
 ) -> Distribution<State> {
-  counted = states.then(state => @amount(times, state, 0).map(count => (copy state, count)))
+  between = needs.between_passes(body, after)
+  counted =
+    states.then(state => @amount(times, state, 0).map(count => (trimmed(state, between), count)))
   counted.by_cases(
     each => each.1,
     (count, group) => {
       var repeated = group.map(each => copy each.0)
-      for _ in 0..count { repeated = @execute_block(body, repeated) }
-      repeated
+      for _ in 0..count { repeated = @execute_block(body, repeated, between) }
+      repeated.map(state => trimmed(state, after))
     },
   )
 }
 
-fn with_value(take state: State, slot: Size, value: Value) -> State {
-  state[slot] = value
-  state
+// Forgets what isn't needed, so that states which differ only in that are equal.
+fn trimmed(state: State, needed: Needs) -> State {
+  List.filled_by(state.size, slot => needed[slot].keep(try state[slot]))
 }

@@ -119,3 +119,14 @@ test "an assumption doesn't rule out the runs that were cut off" {
   expect odds(flips + " given n > 0", limit: 2) == "1:1/2 2:1/4 cut:1/4"
   expect odds(flips + " given n > 5", limit: 2) == "cut:1"
 }
+
+// Without forgetting, there would be 20^12 states.
+test "rolls that have been used up don't multiply the states" {
+  attacks = List.filled_by(12, n => "roll{n} = d20; if roll{n} > 10 \{ hits += 1 }\n").join("")
+  expect odds("hits = 0\n{attacks}show hits == 12") == "no:4095/4096 yes:1/4096"
+}
+
+test "a value is remembered for a later pass, and a mistake in an unused one is still found" {
+  expect odds(`a = 0; b = 0; c = d2; repeat 2 { a = b; b = c }; show a`) == "1:1/2 2:1/2"
+  expect odds(`x = d2; unused = 1 / (x - 1); show 1`) == "19: this can divide by zero"
+}

@@ -1,0 +1,103 @@
+// Works out, from the end of a script backward, what the rest of it needs of each variable. States
+// that differ only in what isn't needed can merge, which is what keeps a long fight small.
+import ./syntax { Block, Expression, Part, Statement }
+import ./value { Value }
+
+// From the least to the most.
+pub type Need = nothing | value
+
+// A need for each variable, by slot.
+pub type Needs = List<Need>
+
+// Returns as much of a value as is needed.
+pub fn Need.keep(self, value: Value) -> Value? {
+  match self {
+    :nothing => none
+    :value => value
+  }
+}
+
+// Returns what's needed after each of a script's parts.
+pub fn after_each_part(parts: [Part], variable_count: Size) -> List<Needs> {
+  var needs = List.filled(variable_count, Need.nothing), found = List<Needs>()
+  for part in reverse parts {
+    found.push(needs)
+    match part {
+      :statement(statement) => needs = before(statement, needs)
+      :question(question) => {
+        add_reads(edit needs, question.subject)
+        if question.assumption is some(assumption) { add_reads(edit needs, assumption) }
+      }
+    }
+  }
+
+  found.reversed()
+}
+
+// Returns what's needed after each of a block's statements.
+pub fn after_each(block: Block, after: Needs) -> List<Needs> {
+  var needs = copy after, found = List<Needs>()
+  for statement in reverse block {
+    found.push(needs)
+    needs = before(statement, needs)
+  }
+
+  found.reversed()
+}
+
+pub fn before_block(block: Block, after: Needs) -> Needs {
+  var needs = copy after
+  for statement in reverse block { needs = before(statement, needs) }
+  needs
+}
+
+fn before(statement: Statement, take after: Needs) -> Needs {
+  match statement {
+    :assign(slot, value) => {
+      after[slot] = :nothing
+
+      // Even a value that nobody uses is worked out, since it may hold a mistake.
+      with_reads(after, value)
+    }
+    :branch(condition, when_yes, when_no) =>
+      with_reads(union(before_block(when_yes, after), before_block(when_no, after)), condition)
+    :loop_while(condition, body) => between_passes(body, with_reads(after, condition))
+    :repeat(times, body) => with_reads(between_passes(body, after), times)
+  }
+}
+
+// Returns what's needed when a loop may either end or take any number of further passes.
+pub fn between_passes(body: Block, take needs: Needs) -> Needs {
+  loop {
+    wider = union(needs, before_block(body, needs))
+    if wider == needs { return needs }
+    needs = wider
+  }
+}
+
+pub fn with_reads(take needs: Needs, expression: Expression) -> Needs {
+  add_reads(edit needs, expression)
+  needs
+}
+
+fn add_reads(edit needs: Needs, expression: Expression) {
+  match expression.form {
+    :constant(_) => {}
+    :variable(slot, _) => needs[slot] = :value
+    :roll(roll) => {
+      add_reads(edit needs, roll.count)
+      add_reads(edit needs, roll.sides)
+    }
+    :unary(_, operand) => add_reads(edit needs, operand)
+    :chain(first, links) => {
+      add_reads(edit needs, first)
+      for link in links { add_reads(edit needs, link.operand) }
+    }
+  }
+}
+
+fn union(a: Needs, b: Needs) -> Needs { List.filled_by(a.size, slot => greater(a[slot], b[slot])) }
+
+fn greater(a: Need, b: Need) -> Need {
+  if Int(a) > Int(b) { a } else { b }
+}
