@@ -4,7 +4,7 @@ import unicode
 import ./distribution { Distribution }
 import ./fraction { Fraction }
 import ./interpreter { Answer }
-import ./value { Value }
+import ./value { Outcome }
 
 const bar_width = 30
 const partial_blocks: List<Text> = ["", "▏", "▎", "▍", "▌", "▋", "▊", "▉"]
@@ -69,7 +69,7 @@ fn table(lines: [Line], fractions: [Text]) -> Text {
   unicode.format_table(rows, alignments).lines().map(line => "  {line}".trim_end() + "\n").join("")
 }
 
-fn outcome_lines(odds: Distribution<Value>, words: [Text]) -> List<Line> {
+fn outcome_lines(odds: Distribution<Outcome>, words: [Text]) -> List<Line> {
   var tallest = copy odds.cut_off
   for _, weight in odds.weights {
     if weight.compare(tallest) > 0 { tallest = weight }
@@ -101,7 +101,7 @@ fn outcome_lines(odds: Distribution<Value>, words: [Text]) -> List<Line> {
 }
 
 // Numbers come first, then yes and no, and then words in the order that the script mentions them.
-fn sorted_rows(odds: Distribution<Value>) -> List<MapEntry<Value, Nat>> {
+fn sorted_rows(odds: Distribution<Outcome>) -> List<MapEntry<Outcome, Nat>> {
   claim result.sum(row => row.value.value()) + odds.cut_off.value() == odds.total.value()
 
   odds.weights.entry_list().sorted_by(row => match row.key {
@@ -111,7 +111,7 @@ fn sorted_rows(odds: Distribution<Value>) -> List<MapEntry<Value, Nat>> {
   })
 }
 
-fn label_of(value: Value, words: [Text]) -> Text {
+fn label_of(value: Outcome, words: [Text]) -> Text {
   match value {
     :number(number) => "{number}"
     :truth(truth) => if truth { "yes" } else { "no" }
@@ -120,7 +120,7 @@ fn label_of(value: Value, words: [Text]) -> Text {
 }
 
 // Returns the average of the runs that finished, if they all gave numbers.
-fn average(odds: Distribution<Value>) -> Fraction? {
+fn average(odds: Distribution<Outcome>) -> Fraction? {
   var sum = Integer.from_int(0), finished = Nat.zero()
   for value, weight in odds.weights {
     :number(number) = value else return none

@@ -1,12 +1,14 @@
 // Runs a script on all of its possible states at once.
 part interpreter/expressions
 
-import ./distribution { Distribution, all_cut_off, certain, uniform }
+import ./dice { Die, Kind }
+import ./distribution { Distribution, all_cut_off, certain }
 import ./mistake { Mistake }
-import ./needs { Needs }
+import ./needs { Need, Needs }
 import ./operators
-import ./syntax { Block, Expression, Link, Question, Roll, Script, Slot, Statement }
-import ./value { Value }
+import ./pools { Roller }
+import ./syntax { Block, Expression, Link, Question, Roll, Script, Slot, Statement, Step }
+import ./value { Outcome, Value }
 
 // The variables of one run, by slot. A roll's result is stored here, and never the roll itself,
 // which is why a name means the same value everywhere that it's used.
@@ -14,18 +16,18 @@ type State = List<Value?>
 
 pub data Answer {
   title: Text,
-  odds: Distribution<Value>?,  // This is none if what the question assumes can't happen.
+  odds: Distribution<Outcome>?,  // This is none if what the question assumes can't happen.
   assumption: Distribution<Bool>? = none,  // The chances that it does happen.
 }
 
 // A state, with whether a condition came out true in it.
 type Tested { state: State, passed: Bool }
 
-type Machine { limit: Size }
+type Machine { limit: Size, roller: Roller }
 
 // A run is cut off if a `while` loop would need more than `limit` passes.
 pub fn run(script: Script, limit: Size) -> List<Answer> {
-  var machine = Machine { limit }, answers = List<Answer>()
+  var machine = Machine { limit, roller: Roller(script.custom_dice) }, answers = List<Answer>()
   var states = certain(List<Value?>.filled(script.variable_count, none))
   for at, after in needs.after_each_part(script.parts, script.variable_count) {
     match script.parts[at] {
@@ -43,7 +45,7 @@ pub fn run(script: Script, limit: Size) -> List<Answer> {
 fn Machine.answer(edit self, question: Question, states: Distribution<State>) -> Answer {
   Question { title, subject, .. } = question
   assumption = question.assumption
-    else return Answer { title, odds: states.then(state => @evaluate(subject, state)) }
+    else return Answer { title, odds: states.then(state => @outcome(subject, state)) }
 
   // The subject is only evaluated where the assumption holds, as in `show 6 / x given x > 0`.
   tested = @test(assumption, states, (state, _) => copy state)
@@ -51,7 +53,7 @@ fn Machine.answer(edit self, question: Question, states: Distribution<State>) ->
     title,
     odds: tested
       .given(each => each.passed)
-      .map(kept => kept.then(each => @evaluate(subject, each.state))),
+      .map(kept => kept.then(each => @outcome(subject, each.state))),
     assumption: tested.map(each => each.passed),
   }
 }
@@ -105,7 +107,7 @@ fn Machine.assign(
   states: Distribution<State>,
   after: Needs,
 ) -> Distribution<State> {
-  states.then(state => @evaluate(expression, state).map(value => {
+  states.then(state => @evaluate(expression, state, after[slot]).map(value => {
     var next = trimmed(state, after)
     next[slot] = after[slot].keep(value)
     next

@@ -130,3 +130,35 @@ test "a value is remembered for a later pass, and a mistake in an unused one is 
   expect odds(`a = 0; b = 0; c = d2; repeat 2 { a = b; b = c }; show a`) == "1:1/2 2:1/2"
   expect odds(`x = d2; unused = 1 / (x - 1); show 1`) == "19: this can divide by zero"
 }
+
+test "dice are kept, dropped and counted" {
+  expect odds("show 4d6 keep highest 3 == 18") == "no:425/432 yes:7/432"
+  expect odds("show 2d4 keep lowest - 1") == "0:7/16 1:5/16 2:3/16 3:1/16"
+  expect odds("show 3d3 drop highest drop lowest") == "1:7/27 2:13/27 3:7/27"
+  expect odds("show 2d2 keep highest 5") == odds("show 2d2")
+  expect odds("show 2d2 drop lowest 5") == "0:1"
+  expect odds("show 2d6 count >= 5") == "0:4/9 1:4/9 2:1/9"
+  expect odds("show 2d[-1, 0, 0] count -1") == "0:4/9 1:4/9 2:1/9"
+  expect odds("show [1, 2] count d2") == "1:1"
+}
+
+test "a saved pool has the same dice everywhere" {
+  expect odds("p = 2d6; show p - highest(p) - lowest(p)") == "0:1"
+  expect odds("p = 3d4; q = p drop lowest; show p - q == lowest(p) and size(q) == 2") == "yes:1"
+}
+
+test "brackets put dice and numbers in one pool" {
+  expect odds("show [d2, d3] keep highest") == "1:1/6 2:1/2 3:1/3"
+  expect odds("show size([2d6, total(2d6), 5, []])") == "4:1"
+}
+
+test "a pool's mistakes are reported" {
+  expect odds("show (2d6 + 1) keep highest")
+    == "15: this needs a pool of dice, but can get a number"
+  expect odds("show 2d6 count 1 keep lowest")
+    == "17: this needs a pool of dice, but can get a number"
+  expect odds("show 2d6 keep highest (d2 - 2)") == "9: this has to be at least 0, but can be -1"
+  expect odds("show highest((d2 - 1)d6)") == "5: this pool can be empty"
+  expect odds("p = 2d[9223372036854775807]; show size(p); show p")
+    == "48: this can give a number that's too large"
+}

@@ -1,10 +1,11 @@
 // Works out, from the end of a script backward, what the rest of it needs of each variable. States
 // that differ only in what isn't needed can merge, which is what keeps a long fight small.
-import ./syntax { Block, Expression, Part, Statement }
+import ./dice
+import ./syntax { Block, Expression, Part, Statement, Unary }
 import ./value { Value }
 
-// From the least to the most.
-pub type Need = nothing | value
+// From the least to the most. `value` is all of a value, except that a pool's total will do.
+pub type Need = nothing | value | dice
 
 // A need for each variable, by slot.
 pub type Needs = List<Need>
@@ -13,7 +14,8 @@ pub type Needs = List<Need>
 pub fn Need.keep(self, value: Value) -> Value? {
   match self {
     :nothing => none
-    :value => value
+    :value if value is :pool(pool) and dice.total(pool) is some(total) => :number(total)
+    :value | :dice => value
   }
 }
 
@@ -25,8 +27,8 @@ pub fn after_each_part(parts: [Part], variable_count: Size) -> List<Needs> {
     match part {
       :statement(statement) => needs = before(statement, needs)
       :question(question) => {
-        add_reads(edit needs, question.subject)
-        if question.assumption is some(assumption) { add_reads(edit needs, assumption) }
+        add_reads(edit needs, question.subject, :value)
+        if question.assumption is some(assumption) { add_reads(edit needs, assumption, :value) }
       }
     }
   }
@@ -54,10 +56,8 @@ pub fn before_block(block: Block, after: Needs) -> Needs {
 fn before(statement: Statement, take after: Needs) -> Needs {
   match statement {
     :assign(slot, value) => {
-      after[slot] = :nothing
-
-      // Even a value that nobody uses is worked out, since it may hold a mistake.
-      with_reads(after, value)
+      need = replace(edit after[slot], :nothing)
+      with_reads(after, value, need)
     }
     :branch(condition, when_yes, when_no) =>
       with_reads(union(before_block(when_yes, after), before_block(when_no, after)), condition)
@@ -75,25 +75,37 @@ pub fn between_passes(body: Block, take needs: Needs) -> Needs {
   }
 }
 
-pub fn with_reads(take needs: Needs, expression: Expression) -> Needs {
-  add_reads(edit needs, expression)
+// Adds what an expression reads, when `need` is needed of its result.
+pub fn with_reads(take needs: Needs, expression: Expression, need: Need = :value) -> Needs {
+  add_reads(edit needs, expression, need)
   needs
 }
 
-fn add_reads(edit needs: Needs, expression: Expression) {
+fn add_reads(edit needs: Needs, expression: Expression, need: Need) {
   match expression.form {
     :constant(_) => {}
-    :variable(slot, _) => needs[slot] = :value
+
+    // Even a result that nobody uses is worked out, since it may hold a mistake.
+    :variable(slot, _) => needs[slot] = greater(needs[slot], greater(need, :value))
     :roll(roll) => {
-      add_reads(edit needs, roll.count)
-      add_reads(edit needs, roll.sides)
+      add_reads(edit needs, roll.count, :value)
+      if roll.faces is :numbered(sides) { add_reads(edit needs, sides, :value) }
     }
-    :unary(_, operand) => add_reads(edit needs, operand)
+    :gather(items) => for item in items { add_reads(edit needs, item, :dice) }
+    :steps(pool, steps) => {
+      add_reads(edit needs, pool, :dice)
+      for step in steps { add_reads(edit needs, step.argument, :value) }
+    }
+    :unary(operator, operand) => add_reads(edit needs, operand, of_operand(operator))
     :chain(first, links) => {
-      add_reads(edit needs, first)
-      for link in links { add_reads(edit needs, link.operand) }
+      add_reads(edit needs, first, :value)
+      for link in links { add_reads(edit needs, link.operand, :value) }
     }
   }
+}
+
+pub fn of_operand(operator: Unary) -> Need {
+  if operator.needs_dice { :dice } else { :value }
 }
 
 fn union(a: Needs, b: Needs) -> Needs { List.filled_by(a.size, slot => greater(a[slot], b[slot])) }

@@ -13,6 +13,7 @@ fn needed_at_mark(source: Str) -> Text {
 }
 
 test needed_at_mark {
+  `a = 2d6; b = 2d6; c = 0; mark = 0; c = a; show b + highest(c)`     => "dice value nothing"
   `a = 1; b = 1; mark = 0; show a`                                    => "value nothing"
   `a = 1; b = 1; mark = 0; a = 2; show a given b > 0`                 => "nothing value"
   `a = 1; b = 1; mark = 0; if d2 == 1 { a = 2; b = 2 } else { b = 3 }; show a + b` => "value nothing"

@@ -1,4 +1,5 @@
 // What operators and built-in functions do to values that are already known.
+import ./dice { Die }
 import ./mistake { Mistake }
 import ./syntax { Arithmetic, Comparison, Operator, Unary }
 import ./value { Value, too_large }
@@ -84,6 +85,17 @@ pub fn apply_unary(operator: Unary, operand: Value, at: Size) -> Value {
     :opposite => :truth(not operand.to_truth(at))
     :negative => :number(calculate(:subtract, 0, operand.to_number(at), at))
     :absolute if operand.to_number(at) < 0 => apply_unary(:negative, operand, at)
-    :absolute => :number(operand.to_number(at))
+    :absolute | :total => :number(operand.to_number(at))
+    :size => :number(operand.to_pool(at).size)
+    :only_face => {
+      die = operand.to_pool(at).first() else fail Mistake { at, message: "this pool can be empty" }
+      :number(die.face)
+    }
   }
+}
+
+// Puts a pool's dice, or a plain number, in with some other dice.
+pub fn gather(pool: [Die], more: Value, at: Size) -> List<Die> {
+  if more is :pool(others) { return dice.in_order(pool + others) }
+  dice.in_order(pool + [Die { face: more.to_number(at), kind: :plain }])
 }

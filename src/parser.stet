@@ -1,10 +1,11 @@
 // Reads a script by recursive descent. README.md describes the language.
-part parser/expressions
+part parser/expressions, parser/pools
 
+import ./dice { End }
 import ./mistake { Mistake }
 import ./syntax {
-  Arithmetic, Block, Comparison, Expression, Form, Link, Operator, Part, Question, Roll, Script,
-  Slot, Statement, Unary,
+  Arithmetic, Block, Comparison, Expression, Faces, Form, Link, Operator, Part, Question, Roll,
+  Script, Slot, Statement, Step, Unary,
 }
 import ./tokens { Token }
 
@@ -13,12 +14,18 @@ type Parser {
   position: Size = 0,
   slots: Map<Text, Slot> = Map(),
   words: Map<Text, Size> = Map(),
+  custom_dice: Map<List<Int>, Size> = Map(),
 }
 
 pub fn parse(source: Str) -> Script {
   var parser = Parser { tokens: tokens.split(source) }
   parts = parser.parts() catch TooDeep {} { fail parser.mistake("this is nested too deeply") }
-  Script { parts, variable_count: parser.slots.size, words: parser.words.keys() }
+  Script {
+    parts,
+    variable_count: parser.slots.size,
+    words: parser.words.keys(),
+    custom_dice: parser.custom_dice.keys(),
+  }
 }
 
 fn Parser.parts(edit self) -> List<Part> {
@@ -47,6 +54,10 @@ fn Parser.question(edit self) -> Question {
 
 fn Parser.statement(edit self) -> Statement {
   max_depth 1000  // Each `else if` takes one of these.
+
+  if @next().kind is :keyword and @tokens[@position + 1].text == "=" {
+    fail @mistake("`{@next().text}` is part of the language, so choose another name")
+  }
 
   if @eat("if") { return :branch(@expression(), @block(), @else_block()) }
   if @eat("while") { return :loop_while(@expression(), @block()) }

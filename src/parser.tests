@@ -20,6 +20,9 @@ test complaint {
   "if yes \{ x = 1"      => "14: expected `}`, but found the end of the script"
   "while yes x = 1"      => "10: expected `\{`, but found `x`"
   "repeat 2 \{ show 1 }" => "11: `show` can't be inside \{ }"
+  "count = 0"            => "0: `count` is part of the language, so choose another name"
+  "show 4d6 keep 3"      => "14: expected `highest` or `lowest`, but found `3`"
+  "show d[]"             => "7: expected a number for a face, but found `]`"
   "show best(1)"         => "5: `best` hasn't been defined above"
   "show max(d6)"         => "5: `max` takes two or more values"
   "show abs()"           => "5: `abs` takes one value"

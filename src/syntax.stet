@@ -1,7 +1,13 @@
 // A script as the parser leaves it. Each `at` is the byte offset to blame for a mistake.
+import ./dice { End }
 import ./value { Value }
 
-pub data Script { parts: List<Part>, variable_count: Size, words: List<Text> }
+pub data Script {
+  parts: List<Part>,
+  variable_count: Size,
+  words: List<Text>,
+  custom_dice: List<List<Int>>,
+}
 
 pub type Part = statement(Statement) | question(Question)
 
@@ -24,10 +30,19 @@ pub type Form =
   | constant(Value)
   | variable(Slot, Text)
   | roll(Roll)
+  | gather(List<Expression>)  // One pool, of all these dice and numbers.
+  | steps(Expression, List<Step>)
   | unary(Unary, Expression)
   | chain(Expression, List<Link>)  // Operators of one precedence, applied from the left.
 
-pub data Roll { count: Expression, sides: Expression }
+pub data Roll { count: Expression, faces: Faces }
+
+pub type Faces = numbered(sides: Expression) | custom(Size)
+
+// The argument is a number of dice, or the face that's compared with.
+pub data Step { at: Size, action: Action, argument: Expression }
+
+pub type Action = keep(End) | drop(End) | count(Comparison)
 
 pub data Link { at: Size, operator: Operator, operand: Expression }
 
@@ -44,4 +59,11 @@ pub table Comparison | symbol: Str {
 
 pub type Arithmetic = add | subtract | multiply | divide | remainder | min | max
 
-pub type Unary = opposite | negative | absolute
+pub table Unary | needs_dice: Bool {
+  opposite      | false
+  negative      | false
+  absolute      | false
+  total         | false
+  size          | true
+  only_face     | true
+}

@@ -11,7 +11,8 @@ const digits = ascii_set("0123456789")
 const blanks = ascii_set(" \t\r")
 
 const keywords: List<Text> = [
-  "and", "as", "d", "else", "given", "if", "no", "not", "or", "repeat", "show", "while", "yes",
+  "and", "as", "count", "d", "drop", "else", "given", "highest", "if", "keep", "lowest", "no",
+  "not", "or", "repeat", "show", "while", "yes",
 ]
 
 // A symbol comes before any other that it starts with.

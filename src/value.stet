@@ -1,12 +1,20 @@
 // The values that a script works with.
+import ./dice { Die }
 import ./mistake { Mistake }
 
 // A word is its position in the script's list of words, which is also its place in a histogram.
-pub type Value = number(Int) | truth(Bool) | word(Size)
+// A pool's dice are sorted by `dice.in_order`. Wherever a number is wanted, a pool is its total.
+pub type Value = number(Int) | truth(Bool) | word(Size) | pool(List<Die>)
+
+// What a question can show.
+pub type Outcome = number(Int) | truth(Bool) | word(Size)
 
 pub fn Value.to_number(self, at: Size) -> Int {
-  :number(number) = self else fail @mismatch("a number", at)
-  number
+  match self {
+    :number(number) => number
+    :pool(pool) => dice.total(pool) else fail too_large(at)
+    :truth(_) | :word(_) => fail @mismatch("a number", at)
+  }
 }
 
 pub fn Value.to_truth(self, at: Size) -> Bool {
@@ -14,14 +22,37 @@ pub fn Value.to_truth(self, at: Size) -> Bool {
   truth
 }
 
+pub fn Value.to_pool(self, at: Size) -> [Die] {
+  :pool(pool) = self else fail @mismatch("a pool of dice", at)
+  pool
+}
+
+pub fn Value.to_outcome(self, at: Size) -> Outcome {
+  match self {
+    :number(_) | :pool(_) => :number(@to_number(at))
+    :truth(truth) => :truth(truth)
+    :word(word) => :word(word)
+  }
+}
+
 fn Value.mismatch(self, wanted: Str, at: Size) -> Mistake {
   found = match self {
-    :number(_) => "a number"
+    :number(_) | :pool(_) => "a number"
     :truth(_) => "a yes or no"
     :word(_) => "a word"
   }
 
   Mistake { at, message: "this needs {wanted}, but can get {found}" }
+}
+
+// Checks a number of dice, of sides or of times.
+pub fn to_amount(number: Int, least: Size, at: Size) -> Size {
+  if number < least {
+    fail Mistake { at, message: "this has to be at least {least}, but can be {number}" }
+  }
+
+  if number > Size.max_items() { fail too_large(at) }
+  number
 }
 
 pub fn too_large(at: Size) -> Mistake {

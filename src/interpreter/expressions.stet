@@ -1,15 +1,23 @@
 // Works out the chances of an expression's values in one state.
 part of interpreter
 
-fn Machine.evaluate(edit self, expression: Expression, state: State) -> Distribution<Value> {
+// Unless `need` is `:dice`, a pool may be given as its total.
+fn Machine.evaluate(
+  edit self,
+  expression: Expression,
+  state: State,
+  need: Need = :value,
+) -> Distribution<Value> {
   at = expression.at
   match expression.form {
     :constant(value) => certain(value)
     :variable(slot, name) => certain(state[slot]
       else fail Mistake { at, message: "some runs get here before `{name}` has a value" })
-    :roll(roll) => @roll(roll, state, at)
-    :unary(operator, operand) =>
-      @evaluate(operand, state).map(value => operators.apply_unary(operator, value, at))
+    :roll(_) => @pool(expression, [], state, need)
+    :steps(pool, steps) => @arguments(steps, state).then(known => @pool(pool, known, state, need))
+    :gather(items) => @gather(items, state).map(pool => Value.pool(pool))
+    :unary(operator, operand) => @evaluate(operand, state, needs.of_operand(operator))
+      .map(value => operators.apply_unary(operator, value, at))
     :chain(first, links) => {
       var values = @evaluate(first, state)
       for link in links { values = @follow(values, link, state) }
@@ -38,31 +46,58 @@ fn Machine.number(edit self, expression: Expression, state: State) -> Distributi
   @evaluate(expression, state).map(value => value.to_number(expression.at))
 }
 
-// Evaluates a number of dice, of sides or of times.
+fn Machine.outcome(edit self, expression: Expression, state: State) -> Distribution<Outcome> {
+  @evaluate(expression, state).map(value => value.to_outcome(expression.at))
+}
+
 fn Machine.amount(
   edit self,
   expression: Expression,
   state: State,
   least: Size,
 ) -> Distribution<Size> {
-  at = expression.at
-  @number(expression, state).map(number => {
-    if number < least {
-      fail Mistake { at, message: "this has to be at least {least}, but can be {number}" }
-    }
-
-    Size.of(number) else fail value.too_large(at)
-  })
+  @number(expression, state).map(number => value.to_amount(number, least, expression.at))
 }
 
-fn Machine.roll(edit self, roll: Roll, state: State, at: Size) -> Distribution<Value> {
-  @amount(roll.count, state, 0).then(count => @amount(roll.sides, state, 1).then(sides => {
-    die = uniform(List.filled_by(sides, index => index + 1))
-    var totals = certain(0)
-    for _ in 0..count {
-      totals = totals.then(total => die.map(face => operators.calculate(:add, total, face, at)))
-    }
+// A step's argument is worked out once for the whole pool, and not for each die.
+fn Machine.arguments(edit self, steps: [Step], state: State) -> Distribution<List<pools.Step>> {
+  var known = certain(List<pools.Step>())
+  for step in steps {
+    known = known.then(earlier => @number(step.argument, state).map(argument => {
+      earlier + [pools.Step { at: step.at, action: step.action, argument }]
+    }))
+  }
 
-    totals.map(total => Value.number(total))
+  known
+}
+
+fn Machine.pool(
+  edit self,
+  pool: Expression,
+  steps: [pools.Step],
+  state: State,
+  need: Need,
+) -> Distribution<Value> {
+  :roll(roll) = pool.form else return @roller.apply(@evaluate(pool, state, :dice), steps)
+  @amount(roll.count, state, 0).then(count => @kind(roll, state).then(kind => {
+    @roller.roll(pools.Request { at: pool.at, count, kind, steps, needs_dice: need is :dice })
   }))
+}
+
+fn Machine.kind(edit self, roll: Roll, state: State) -> Distribution<Kind> {
+  match roll.faces {
+    :numbered(sides) => @amount(sides, state, 1).map(amount => Kind.sided(amount))
+    :custom(index) => certain(Kind.custom(index))
+  }
+}
+
+fn Machine.gather(edit self, items: [Expression], state: State) -> Distribution<List<Die>> {
+  var gathered = certain(List<Die>())
+  for item in items {
+    gathered = gathered.then(pool => {
+      @evaluate(item, state, :dice).map(more => operators.gather(pool, more, item.at))
+    })
+  }
+
+  gathered
 }

@@ -49,16 +49,8 @@ fn Parser.operand(edit self, level: Level) -> Expression {
     :comparison => @chain(:sum)
     :sum => @chain(:product)
     :product if @eat("-") => Expression { at, form: :unary(:negative, @operand(level)) }
-    :product => @roll()
+    :product => @pool()
   }
-}
-
-// Reads `3d6`, `d6`, `n d6` or `2d(n + 1)`, or else just an atom.
-fn Parser.roll(edit self) -> Expression {
-  at = @next().at
-  count = if @next().text == "d" { Expression { at, form: :constant(:number(1)) } } else { @atom() }
-  if not @eat("d") { return count }
-  Expression { at, form: :roll(Roll { count, sides: @atom() }) }
 }
 
 fn Parser.atom(edit self) -> Expression {
@@ -73,6 +65,11 @@ fn Parser.atom(edit self) -> Expression {
     :number(number) => :constant(:number(number))
     :quoted(word) => :constant(:word(@words.get_or_insert(word, @words.size)))
     :keyword if token.text is "yes" | "no" => :constant(:truth(token.text == "yes"))
+    :symbol if token.text == "[" => return Expression {
+      at: token.at,
+      form: :gather(@expression_list("[", "]")),
+    }
+    :keyword if token.text is "highest" | "lowest" => return @call()
     :name if @tokens[@position + 1].text == "(" => return @call()
     :name => :variable(@slot_of(token), token.text)
     :keyword | :symbol | :line_end | :end => fail @expected("a value")
@@ -88,11 +85,15 @@ fn builtin_named(name: Str) -> Builtin? {
     "min" => :many(:min)
     "max" => :many(:max)
     "abs" => :one(:absolute)
+    "total" => :one(:total)
+    "size" => :one(:size)
+    "highest" => :face_at(:highest)
+    "lowest" => :face_at(:lowest)
     else => none
   }
 }
 
-type Builtin = one(Unary) | many(Arithmetic)
+type Builtin = one(Unary) | face_at(End) | many(Arithmetic)
 
 fn Parser.call(edit self) -> Expression {
   Token { text: name, at, .. } = @advance()
@@ -101,7 +102,12 @@ fn Parser.call(edit self) -> Expression {
   arguments = @expression_list("(", ")")
   form: Form = match (builtin, arguments.size) {
     (:one(operator), 1) => :unary(operator, arguments[0])
-    (:one(_), _) => fail Mistake { at, message: "`{name}` takes one value" }
+    (:face_at(end), 1) => :unary(:only_face, with_step(arguments[0], Step {
+      at,
+      action: :keep(end),
+      argument: number_at(at, 1),
+    }))
+    (:one(_) | :face_at(_), _) => fail Mistake { at, message: "`{name}` takes one value" }
     (:many(_), 0 | 1) => fail Mistake { at, message: "`{name}` takes two or more values" }
     (:many(kind), _) => :chain(arguments[0], arguments[1..].map(operand => Link {
       at,

@@ -1,0 +1,90 @@
+// Rolls, and the steps that follow a pool.
+part of parser
+
+// Reads `4d6 reroll 1 keep highest 3`, or else just a roll or an atom.
+fn Parser.pool(edit self) -> Expression {
+  var pool = @roll()
+  while @step() is some(step) { pool = with_step(pool, step) }
+  pool
+}
+
+// All of a pool's steps go in one list, so that they can be worked out together with its roll.
+fn with_step(take pool: Expression, take step: Step) -> Expression {
+  if edit pool.form is :steps(_, steps) {
+    steps.push(step)
+    return pool
+  }
+
+  Expression { at: pool.at, form: :steps(pool, [step]) }
+}
+
+// Reads `3d6`, `d6`, `n d6`, `2d(n + 1)` or `4d[-1, 0, 1]`, or else just an atom.
+fn Parser.roll(edit self) -> Expression {
+  at = @next().at
+  count = if @next().text == "d" { number_at(at, 1) } else { @atom() }
+  if not @eat("d") { return count }
+  faces: Faces = if @next().text == "[" { :custom(@custom_die()) } else { :numbered(@atom()) }
+  Expression { at, form: :roll(Roll { count, faces }) }
+}
+
+fn Parser.custom_die(edit self) -> Size {
+  @demand("[")
+  var faces = List<Int>()
+  while faces.is_empty() or @eat(",") {
+    is_negative = @eat("-")
+    :number(face) = @next().kind else fail @expected("a number for a face")
+    faces.push(if is_negative { -face } else { face })
+    @position += 1
+  }
+
+  @demand("]")
+  @custom_dice.get_or_insert(faces.sorted(), @custom_dice.size)
+}
+
+fn Parser.step(edit self) -> Step? {
+  at = @next().at
+  if @eat("keep") {
+    return Step { at, action: :keep(@end()), argument: @amount_or_one() }
+  }
+
+  if @eat("drop") {
+    return Step { at, action: :drop(@end()), argument: @amount_or_one() }
+  }
+
+  if @eat("count") {
+    return Step { at, action: :count(@comparison()), argument: @face() }
+  }
+
+  none
+}
+
+fn Parser.end(edit self) -> End {
+  end = End.from_name(@next().text) else fail @expected("`highest` or `lowest`")
+  @position += 1
+  end
+}
+
+// In `2d20 keep highest - 1`, the minus is a subtraction, so an amount can't begin with one.
+fn Parser.amount_or_one(edit self) -> Expression {
+  if @is_at_roll() { @roll() } else { number_at(@next().at, 1) }
+}
+
+fn Parser.is_at_roll(self) -> Bool {
+  @next().kind is :number(_) | :name or @next().text is "(" | "[" | "d" | "highest" | "lowest"
+}
+
+// `count 6` is short for `count == 6`.
+fn Parser.comparison(edit self) -> Comparison {
+  comparison = comparison_named(@next().text) else return :equal
+  @position += 1
+  comparison
+}
+
+fn Parser.face(edit self) -> Expression {
+  at = @next().at
+  if @eat("-") { Expression { at, form: :unary(:negative, @roll()) } } else { @roll() }
+}
+
+fn number_at(at: Size, number: Int) -> Expression {
+  Expression { at, form: :constant(:number(number)) }
+}
