@@ -25,9 +25,11 @@ type Tested { state: State, passed: Bool }
 
 type Machine { limit: Size, roller: Roller }
 
-// A run is cut off if a `while` loop would need more than `limit` passes.
+// A run is cut off if a `while` loop would need more than `limit` passes, or an exploding die more
+// than `limit` extra rolls.
 pub fn run(script: Script, limit: Size) -> List<Answer> {
-  var machine = Machine { limit, roller: Roller(script.custom_dice) }, answers = List<Answer>()
+  var machine = Machine { limit, roller: Roller(script.custom_dice, limit) }
+  var answers = List<Answer>()
   var states = certain(List<Value?>.filled(script.variable_count, none))
   for at, after in needs.after_each_part(script.parts, script.variable_count) {
     match script.parts[at] {

@@ -162,3 +162,36 @@ test "a pool's mistakes are reported" {
   expect odds("p = 2d[9223372036854775807]; show size(p); show p")
     == "48: this can give a number that's too large"
 }
+
+test "a die is rerolled once, and the new face stands" {
+  expect odds("show d4 reroll <= 2") == "1:1/8 2:1/8 3:3/8 4:3/8"
+  expect odds("show d2 reroll 1 reroll 1") == "1:1/8 2:7/8"
+  expect odds("show 2d2 reroll lowest") == "2:1/8 3:1/2 4:3/8"
+  expect odds("show 2d3 reroll highest 9") == odds("show 2d3")
+  expect odds("show [d2, 5] reroll 1") == "6:1/4 7:3/4"
+  expect odds("show [d2, 1] reroll 1")
+    == "13: this can reach a plain number, which has no die to roll"
+}
+
+test "rerolling a saved pool leaves it as it was, and each reroll is a new one" {
+  expect odds("p = d2; q = p reroll 1; show q - p") == "0:3/4 1:1/4"
+  expect odds("p = d2; show p reroll 1 == p reroll 1") == "no:1/4 yes:3/4"
+}
+
+test "of two equal faces, the die with fewer sides is the lower" {
+  expect odds("p = [d3, d2]; show p reroll lowest given p == 2") == "2:1/2 3:1/2"
+}
+
+test "an exploding die gets as many extra rolls as the limit" {
+  expect odds("show d2 explode", limit: 0) == "1:1/2 cut:1/2"
+  expect odds("show d2 explode", limit: 2) == "1:1/2 3:1/4 5:1/8 cut:1/8"
+  expect odds("show d3 explode on >= 2", limit: 1) == "1:1/3 3:1/9 4:1/9 cut:4/9"
+  expect odds("show d2 explode >= 2", limit: 1) == "no:1/2 yes:1/4 cut:1/4"
+  expect odds("show 2d2 explode keep lowest", limit: 1) == "1:1/2 3:1/16 cut:7/16"
+  expect odds("show size([d[1, 0] explode, 7] explode on 9)", limit: 1) == "2:3/4 cut:1/4"
+  expect odds("show d1 explode") == "cut:1" and odds("show 0d1 explode") == "0:1"
+}
+
+test "a roll that's cut off in one question doesn't affect the next" {
+  expect odds("show d2 explode; show d2", limit: 1) == "1:1/2 2:1/2"
+}

@@ -12,7 +12,7 @@ import ./parser
 data Options {
   file: cli.FileOrDash?,  // the script, which is otherwise read from standard input
   script: Text?,          // run this text as the script, as in -e 'show 3d6'
-  limit: Size = 20,       // cut a run off if a while loop needs more passes than this
+  limit: Size = 20,       // the most passes of a while loop, or extra rolls of an exploding die
   no_fractions: Bool,     // print only percentages
 } where file is none or script is none, "give a FILE or -e, but not both"
 

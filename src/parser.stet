@@ -4,8 +4,8 @@ part parser/expressions, parser/pools
 import ./dice { End }
 import ./mistake { Mistake }
 import ./syntax {
-  Arithmetic, Block, Comparison, Expression, Faces, Form, Link, Operator, Part, Question, Roll,
-  Script, Slot, Statement, Step, Unary,
+  Action, Arithmetic, Block, Comparison, Expression, Faces, Form, Link, Operator, Part, Question,
+  Roll, Script, Slot, Statement, Step, Unary,
 }
 import ./tokens { Token }
 

@@ -42,7 +42,10 @@ pub type Faces = numbered(sides: Expression) | custom(Size)
 // The argument is a number of dice, or the face that's compared with.
 pub data Step { at: Size, action: Action, argument: Expression }
 
-pub type Action = keep(End) | drop(End) | count(Comparison)
+pub type Action = keep(End) | drop(End) | count(Comparison) | reroll_from(End) | each_die(Change)
+
+// What may happen to a die because of its own face. `explode_on_top` ignores its argument.
+pub type Change = reroll(Comparison) | explode(Comparison) | explode_on_top
 
 pub data Link { at: Size, operator: Operator, operand: Expression }
 

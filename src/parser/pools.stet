@@ -43,19 +43,32 @@ fn Parser.custom_die(edit self) -> Size {
 
 fn Parser.step(edit self) -> Step? {
   at = @next().at
-  if @eat("keep") {
-    return Step { at, action: :keep(@end()), argument: @amount_or_one() }
+  (action, argument): (Action, Expression) = if @eat("keep") {
+    (:keep(@end()), @amount_or_one())
+  } else if @eat("drop") {
+    (:drop(@end()), @amount_or_one())
+  } else if @eat("count") {
+    (:count(@comparison()), @face())
+  } else if @eat("reroll") {
+    @reroll()
+  } else if @eat("explode") {
+    @explode(at)
+  } else {
+    return none
   }
 
-  if @eat("drop") {
-    return Step { at, action: :drop(@end()), argument: @amount_or_one() }
-  }
+  Step { at, action, argument }
+}
 
-  if @eat("count") {
-    return Step { at, action: :count(@comparison()), argument: @face() }
-  }
+fn Parser.reroll(edit self) -> (Action, Expression) {
+  if @next().text is "highest" | "lowest" { return (:reroll_from(@end()), @amount_or_one()) }
+  (:each_die(:reroll(@comparison())), @face())
+}
 
-  none
+// A test needs `on`, so that `d6 explode >= 8` asks about the result.
+fn Parser.explode(edit self, at: Size) -> (Action, Expression) {
+  if not @eat("on") { return (:each_die(:explode_on_top), number_at(at, 0)) }
+  (:each_die(:explode(@comparison())), @face())
 }
 
 fn Parser.end(edit self) -> End {
