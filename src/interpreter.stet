@@ -4,10 +4,13 @@ part interpreter/expressions
 import ./dice { Die, Kind }
 import ./distribution { Distribution, all_cut_off, certain }
 import ./mistake { Mistake }
-import ./needs { Need, Needs }
+import ./needs { Need, Needs, Planner }
 import ./operators
 import ./pools { Roller }
-import ./syntax { Block, Expression, Link, Question, Roll, Script, Slot, Statement, Step }
+import ./syntax {
+  Block, Expression, Link, Procedure, Question, Roll, Script, Slot, Statement, Step, parameter_slot,
+  result_slot,
+}
 import ./value { Outcome, Value }
 
 // The variables of one run, by slot. A roll's result is stored here, and never the roll itself,
@@ -23,15 +26,31 @@ pub data Answer {
 // A state, with whether a condition came out true in it.
 type Tested { state: State, passed: Bool }
 
-type Machine { limit: Size, roller: Roller }
+type Machine {
+  limit: Size,
+  procedures: [Procedure],
+  planner: Planner,
+  roller: Roller,
+
+  // What's remembered of a call is its chances, so two calls are still independent rolls.
+  calls: Map<Call, Distribution<Value>> = Map(),
+}
+
+type Call { procedure: Size, start: State, need: Need }
 
 // A run is cut off if a `while` loop would need more than `limit` passes, or an exploding die more
 // than `limit` extra rolls.
 pub fn run(script: Script, limit: Size) -> List<Answer> {
-  var machine = Machine { limit, roller: Roller(script.custom_dice, limit) }
+  var machine = Machine {
+    limit,
+    procedures: script.procedures,
+    planner: Planner(script.procedures),
+    roller: Roller(script.custom_dice, limit),
+  }
+
   var answers = List<Answer>()
   var states = certain(List<Value?>.filled(script.variable_count, none))
-  for at, after in needs.after_each_part(script.parts, script.variable_count) {
+  for at, after in machine.planner.after_each_part(script.parts, script.variable_count) {
     match script.parts[at] {
       :statement(statement) => states = machine.execute(statement, states, after)
       :question(question) => {
@@ -71,7 +90,8 @@ fn Machine.execute(
   match statement {
     :assign(slot, expression) => @assign(slot, expression, states, after)
     :branch(condition, when_yes, when_no) => {
-      (if_yes, if_no) = (needs.before_block(when_yes, after), needs.before_block(when_no, after))
+      (if_yes, if_no) =
+        (@planner.before_block(when_yes, after), @planner.before_block(when_no, after))
       tested = @test(
         condition,
         states,
@@ -86,6 +106,8 @@ fn Machine.execute(
     }
     :loop_while(condition, body) => @loop_while(condition, body, states, after)
     :repeat(times, body) => @repeat(times, body, states, after)
+    :give_back(value) =>
+      @assign(result_slot, value, states, needs.only_result(after.size, after[result_slot]))
   }
 }
 
@@ -95,7 +117,7 @@ fn Machine.execute_block(
   take states: Distribution<State>,
   after: Needs,
 ) -> Distribution<State> {
-  for at, after_statement in needs.after_each(block, after) {
+  for at, after_statement in @planner.after_each(block, after) {
     states = @execute(block[at], states, after_statement)
   }
 
@@ -109,11 +131,14 @@ fn Machine.assign(
   states: Distribution<State>,
   after: Needs,
 ) -> Distribution<State> {
-  states.then(state => @evaluate(expression, state, after[slot]).map(value => {
-    var next = trimmed(state, after)
-    next[slot] = after[slot].keep(value)
-    next
-  }))
+  states.then(state => {
+    if has_returned(state) { return certain(state) }
+    @evaluate(expression, state, after[slot]).map(value => {
+      var next = trimmed(state, after)
+      next[slot] = after[slot].keep(value)
+      next
+    })
+  })
 }
 
 // Evaluates a condition in each state. `trim` gets the state and the result.
@@ -123,10 +148,13 @@ fn Machine.test(
   states: Distribution<State>,
   trim: fn(State, Bool) -> State,
 ) -> Distribution<Tested> {
-  states.then(state => @evaluate(condition, state).map(value => {
-    passed = value.to_truth(condition.at)
-    Tested { state: trim(state, passed), passed }
-  }))
+  states.then(state => {
+    if has_returned(state) { return certain(Tested { state, passed: false }) }
+    @evaluate(condition, state).map(value => {
+      passed = value.to_truth(condition.at)
+      Tested { state: trim(state, passed), passed }
+    })
+  })
 }
 
 fn states_of(tested: Distribution<Tested>) -> Distribution<State> { tested.map(each => each.state) }
@@ -138,7 +166,7 @@ fn Machine.loop_while(
   states: Distribution<State>,
   after: Needs,
 ) -> Distribution<State> {
-  between = needs.between_passes(body, needs.with_reads(after, condition))
+  between = @planner.between_passes(body, @planner.with_reads(after, condition))
   var tested = @test(
     condition,
     states,
@@ -170,9 +198,12 @@ fn Machine.repeat(
   states: Distribution<State>,
   after: Needs,
 ) -> Distribution<State> {
-  between = needs.between_passes(body, after)
-  counted =
-    states.then(state => @amount(times, state, 0).map(count => (trimmed(state, between), count)))
+  between = @planner.between_passes(body, after)
+  counted = states.then(state => {
+    counts = if has_returned(state) { certain<Size>(0) } else { @amount(times, state, 0) }
+    counts.map(count => (trimmed(state, between), count))
+  })
+
   counted.by_cases(
     each => each.1,
     (count, group) => {
@@ -182,6 +213,21 @@ fn Machine.repeat(
     },
   )
 }
+
+fn Machine.call(edit self, call: Call) -> Distribution<Value> {
+  if @calls.get(call) is some(known) { return known }
+  Procedure { at, name, variable_count, body, .. } = @procedures[call.procedure]
+  ends = @execute_block(body, certain(call.start), needs.only_result(variable_count, call.need))
+  results = ends.map(state => {
+    state[result_slot] else fail Mistake { at, message: "`{name}` can end without a `return`" }
+  })
+
+  @calls[call] = results
+  results
+}
+
+// A run that has returned passes through the rest of its procedure untouched.
+fn has_returned(state: State) -> Bool { state[result_slot] is not none }
 
 // Forgets what isn't needed, so that states which differ only in that are equal.
 fn trimmed(state: State, needed: Needs) -> State {

@@ -195,3 +195,23 @@ test "an exploding die gets as many extra rolls as the limit" {
 test "a roll that's cut off in one question doesn't affect the next" {
   expect odds("show d2 explode; show d2", limit: 1) == "1:1/2 2:1/2"
 }
+
+test "each call is a new roll, and an argument is one roll" {
+  expect odds(`define coin() { return d2 }; show coin() + coin()`) == "2:1/4 3:1/2 4:1/4"
+  expect odds(`define twice(x) { return x + x }; show twice(d2)`) == "2:1/2 4:1/2"
+  expect odds(`define bump(x) { x += 1; return x }; x = d2; show bump(x) - x`) == "1:1"
+}
+
+test "a run that returns skips the rest of its procedure" {
+  first_two = `define f() { n = 0; while yes { n += 1; if d2 == 2 { return n } }; return 1 / 0 }`
+  expect odds(first_two + "; show f()", limit: 2) == "1:1/2 2:1/4 cut:1/4"
+  expect odds(`define f(x) { if x == 1 { return 0 }; repeat x - 2 {}; return x }; show f(d2)`)
+    == "0:1/2 2:1/2"
+  expect odds(`define f() { if d2 == 1 { return 0 } }; show f()`)
+    == "7: `f` can end without a `return`"
+}
+
+test "procedures take and return pools, and call earlier procedures" {
+  procedures = `define best(p) { return p keep highest }; define edge() { return best(2d2) }; `
+  expect odds(procedures + "show edge() + edge() reroll 1") == "2:1/32 3:5/16 4:21/32"
+}

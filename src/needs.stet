@@ -1,7 +1,9 @@
 // Works out, from the end of a script backward, what the rest of it needs of each variable. States
 // that differ only in what isn't needed can merge, which is what keeps a long fight small.
 import ./dice
-import ./syntax { Block, Expression, Part, Statement, Unary }
+import ./syntax {
+  Block, Expression, Part, Procedure, Statement, Unary, parameter_slot, result_slot,
+}
 import ./value { Value }
 
 // From the least to the most. `value` is all of a value, except that a pool's total will do.
@@ -19,16 +21,52 @@ pub fn Need.keep(self, value: Value) -> Value? {
   }
 }
 
+// Knows what each procedure needs as it starts.
+pub type Planner { procedures: List<Start> = [] }
+
+// That depends on what the caller needs of the result.
+type Start { for_value: Needs, for_dice: Needs }
+
+pub fn Planner.new(procedures: [Procedure]) -> Planner {
+  var planner = Planner {}
+  for procedure in procedures {
+    planner.procedures.push(Start {
+      for_value: planner.before_block(
+        procedure.body,
+        only_result(procedure.variable_count, :value),
+      ),
+      for_dice: planner.before_block(procedure.body, only_result(procedure.variable_count, :dice)),
+    })
+  }
+
+  planner
+}
+
+pub fn Planner.of_parameter(self, procedure: Size, position: Size, of_result: Need) -> Need {
+  start = @procedures[procedure]
+  slot = parameter_slot(position)
+  if of_result is :dice { start.for_dice[slot] } else { start.for_value[slot] }
+}
+
+// A result is always kept, since it's what marks a run as having returned.
+pub fn only_result(variable_count: Size, need: Need) -> Needs {
+  List.filled_by(variable_count, slot => if slot == result_slot {
+    greater(need, :value)
+  } else {
+    :nothing
+  })
+}
+
 // Returns what's needed after each of a script's parts.
-pub fn after_each_part(parts: [Part], variable_count: Size) -> List<Needs> {
+pub fn Planner.after_each_part(self, parts: [Part], variable_count: Size) -> List<Needs> {
   var needs = List.filled(variable_count, Need.nothing), found = List<Needs>()
   for part in reverse parts {
     found.push(needs)
     match part {
-      :statement(statement) => needs = before(statement, needs)
+      :statement(statement) => needs = @before(statement, needs)
       :question(question) => {
-        add_reads(edit needs, question.subject, :value)
-        if question.assumption is some(assumption) { add_reads(edit needs, assumption, :value) }
+        @add_reads(edit needs, question.subject, :value)
+        if question.assumption is some(assumption) { @add_reads(edit needs, assumption, :value) }
       }
     }
   }
@@ -37,69 +75,79 @@ pub fn after_each_part(parts: [Part], variable_count: Size) -> List<Needs> {
 }
 
 // Returns what's needed after each of a block's statements.
-pub fn after_each(block: Block, after: Needs) -> List<Needs> {
+pub fn Planner.after_each(self, block: Block, after: Needs) -> List<Needs> {
   var needs = copy after, found = List<Needs>()
   for statement in reverse block {
     found.push(needs)
-    needs = before(statement, needs)
+    needs = @before(statement, needs)
   }
 
   found.reversed()
 }
 
-pub fn before_block(block: Block, after: Needs) -> Needs {
+pub fn Planner.before_block(self, block: Block, after: Needs) -> Needs {
   var needs = copy after
-  for statement in reverse block { needs = before(statement, needs) }
+  for statement in reverse block { needs = @before(statement, needs) }
   needs
 }
 
-fn before(statement: Statement, take after: Needs) -> Needs {
+fn Planner.before(self, statement: Statement, take after: Needs) -> Needs {
   match statement {
     :assign(slot, value) => {
       need = replace(edit after[slot], :nothing)
-      with_reads(after, value, need)
+      @with_reads(after, value, need)
     }
     :branch(condition, when_yes, when_no) =>
-      with_reads(union(before_block(when_yes, after), before_block(when_no, after)), condition)
-    :loop_while(condition, body) => between_passes(body, with_reads(after, condition))
-    :repeat(times, body) => with_reads(between_passes(body, after), times)
+      @with_reads(union(@before_block(when_yes, after), @before_block(when_no, after)), condition)
+    :loop_while(condition, body) => @between_passes(body, @with_reads(after, condition))
+    :repeat(times, body) => @with_reads(@between_passes(body, after), times)
+    :give_back(value) =>
+      @with_reads(only_result(after.size, after[result_slot]), value, after[result_slot])
   }
 }
 
 // Returns what's needed when a loop may either end or take any number of further passes.
-pub fn between_passes(body: Block, take needs: Needs) -> Needs {
+pub fn Planner.between_passes(self, body: Block, take needs: Needs) -> Needs {
   loop {
-    wider = union(needs, before_block(body, needs))
+    wider = union(needs, @before_block(body, needs))
     if wider == needs { return needs }
     needs = wider
   }
 }
 
 // Adds what an expression reads, when `need` is needed of its result.
-pub fn with_reads(take needs: Needs, expression: Expression, need: Need = :value) -> Needs {
-  add_reads(edit needs, expression, need)
+pub fn Planner.with_reads(
+  self,
+  take needs: Needs,
+  expression: Expression,
+  need: Need = :value,
+) -> Needs {
+  @add_reads(edit needs, expression, need)
   needs
 }
 
-fn add_reads(edit needs: Needs, expression: Expression, need: Need) {
+fn Planner.add_reads(self, edit needs: Needs, expression: Expression, need: Need) {
   match expression.form {
     :constant(_) => {}
 
     // Even a result that nobody uses is worked out, since it may hold a mistake.
     :variable(slot, _) => needs[slot] = greater(needs[slot], greater(need, :value))
+    :call(procedure, arguments) => for at, argument in arguments {
+      @add_reads(edit needs, argument, @of_parameter(procedure, at, need))
+    }
     :roll(roll) => {
-      add_reads(edit needs, roll.count, :value)
-      if roll.faces is :numbered(sides) { add_reads(edit needs, sides, :value) }
+      @add_reads(edit needs, roll.count, :value)
+      if roll.faces is :numbered(sides) { @add_reads(edit needs, sides, :value) }
     }
-    :gather(items) => for item in items { add_reads(edit needs, item, :dice) }
+    :gather(items) => for item in items { @add_reads(edit needs, item, :dice) }
     :steps(pool, steps) => {
-      add_reads(edit needs, pool, :dice)
-      for step in steps { add_reads(edit needs, step.argument, :value) }
+      @add_reads(edit needs, pool, :dice)
+      for step in steps { @add_reads(edit needs, step.argument, :value) }
     }
-    :unary(operator, operand) => add_reads(edit needs, operand, of_operand(operator))
+    :unary(operator, operand) => @add_reads(edit needs, operand, of_operand(operator))
     :chain(first, links) => {
-      add_reads(edit needs, first, :value)
-      for link in links { add_reads(edit needs, link.operand, :value) }
+      @add_reads(edit needs, first, :value)
+      for link in links { @add_reads(edit needs, link.operand, :value) }
     }
   }
 }

@@ -7,12 +7,14 @@ fn needed_at_mark(source: Str) -> Text {
   mark = script.parts.find_last_where(
     part => part is :statement(:assign(slot, _)) and slot == script.variable_count - 1
   ) else panic("the script has no mark")
-  after_each_part(script.parts, script.variable_count)[mark][..script.variable_count - 1]
+  Planner(script.procedures)
+    .after_each_part(script.parts, script.variable_count)[mark][1..script.variable_count - 1]
     .map(need => copy need.name)
     .join(" ")
 }
 
 test needed_at_mark {
+  `define f(x) { return x }; a = d6; b = d6; mark = 0; show f(a) + size(f(b))` => "value dice"
   `a = 2d6; b = 2d6; c = 0; mark = 0; c = a; show b + highest(c)`     => "dice value nothing"
   `a = 1; b = 1; mark = 0; show a`                                    => "value nothing"
   `a = 1; b = 1; mark = 0; a = 2; show a given b > 0`                 => "nothing value"

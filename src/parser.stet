@@ -4,27 +4,34 @@ part parser/expressions, parser/pools
 import ./dice { End }
 import ./mistake { Mistake }
 import ./syntax {
-  Action, Arithmetic, Block, Comparison, Expression, Faces, Form, Link, Operator, Part, Question,
-  Roll, Script, Slot, Statement, Step, Unary,
+  Action, Arithmetic, Block, Comparison, Expression, Faces, Form, Link, Operator, Part, Procedure,
+  Question, Roll, Script, Slot, Statement, Step, Unary,
 }
 import ./tokens { Token }
 
 type Parser {
   tokens: List<Token>,
   position: Size = 0,
-  slots: Map<Text, Slot> = Map(),
+  scope: Scope = Scope {},
+  procedures: List<Procedure> = [],
   words: Map<Text, Size> = Map(),
   custom_dice: Map<List<Int>, Size> = Map(),
 }
+
+// The variables of the script, or of the procedure that's being read.
+type Scope { slots: Map<Text, Slot> = Map(), is_procedure: Bool = false }
+
+fn Scope.variable_count(self) -> Size { @slots.size + 1 }
 
 pub fn parse(source: Str) -> Script {
   var parser = Parser { tokens: tokens.split(source) }
   parts = parser.parts() catch TooDeep {} { fail parser.mistake("this is nested too deeply") }
   Script {
     parts,
-    variable_count: parser.slots.size,
+    variable_count: parser.scope.variable_count(),
     words: parser.words.keys(),
     custom_dice: parser.custom_dice.keys(),
+    procedures: parser.procedures,
   }
 }
 
@@ -33,9 +40,43 @@ fn Parser.parts(edit self) -> List<Part> {
   loop {
     @skip_line_ends()
     if @next().kind is :end { return parts }
-    parts.push(if @eat("show") { :question(@question()) } else { :statement(@statement()) })
+    @refuse_keyword_as_name()
+    if @eat("define") {
+      @procedures.push(@procedure())
+    } else {
+      parts.push(if @eat("show") { :question(@question()) } else { :statement(@statement()) })
+    }
+
     @demand_line_end()
   }
+}
+
+fn Parser.refuse_keyword_as_name(self) {
+  if @next().kind is :keyword and @tokens[@position + 1].text == "=" {
+    fail @mistake("`{@next().text}` is part of the language, so choose another name")
+  }
+}
+
+fn Parser.procedure(edit self) -> Procedure {
+  Token { text: name, at, .. } = @new_name(is_taken: @callee_named(@next().text) is not none)
+  outer = replace(edit @scope, Scope { is_procedure: true })
+  @demand("(")
+  while not @eat(")") {
+    if not @scope.slots.is_empty() and not @eat(",") { fail @expected("`,` or `)`") }
+    parameter = @new_name(is_taken: @scope.slots.has(@next().text))
+    _ = @declare(parameter.text)
+  }
+
+  parameter_count = @scope.slots.size
+  body = @block()
+  variable_count = replace(edit @scope, outer).variable_count()
+  Procedure { at, name, parameter_count, variable_count, body }
+}
+
+fn Parser.new_name(edit self, is_taken: Bool) -> Token {
+  if @next().kind is not :name { fail @expected("a name") }
+  if is_taken { fail @mistake("the name `{@next().text}` is taken") }
+  @advance()
 }
 
 fn Parser.question(edit self) -> Question {
@@ -55,14 +96,13 @@ fn Parser.question(edit self) -> Question {
 fn Parser.statement(edit self) -> Statement {
   max_depth 1000  // Each `else if` takes one of these.
 
-  if @next().kind is :keyword and @tokens[@position + 1].text == "=" {
-    fail @mistake("`{@next().text}` is part of the language, so choose another name")
-  }
-
+  @refuse_keyword_as_name()
   if @eat("if") { return :branch(@expression(), @block(), @else_block()) }
   if @eat("while") { return :loop_while(@expression(), @block()) }
   if @eat("repeat") { return :repeat(@expression(), @block()) }
-  if @next().text == "show" { fail @mistake("`show` can't be inside \{ }") }
+  if @scope.is_procedure and @eat("return") { return :give_back(@expression()) }
+  if @next().text == "return" { fail @mistake("`return` has to be inside a `define`") }
+  if @next().text is "show" | "define" { fail @mistake("`{@next().text}` can't be inside \{ }") }
   if @next().kind is not :name { fail @expected("a line such as `x = 2d6` or `show x`") }
   @assignment()
 }
@@ -107,11 +147,14 @@ fn Parser.assignment(edit self) -> Statement {
   :assign(slot, Expression { at: target.at, form: :chain(current, [link]) })
 }
 
-fn Parser.declare(edit self, name: Str) -> Slot { @slots.get_or_insert(name, @slots.size) }
+fn Parser.declare(edit self, name: Str) -> Slot {
+  @scope.slots.get_or_insert(name, @scope.variable_count())
+}
 
 fn Parser.slot_of(self, name: Token) -> Slot {
-  @slots.get(name.text)
-    else fail Mistake { at: name.at, message: "`{name.text}` hasn't been given a value above" }
+  if @scope.slots.get(name.text) is some(slot) { return slot }
+  place = if @scope.is_procedure { "in this procedure" } else { "above" }
+  fail Mistake { at: name.at, message: "`{name.text}` hasn't been given a value {place}" }
 }
 
 fn Parser.next(self) -> read Token { @tokens[@position] }

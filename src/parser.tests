@@ -5,28 +5,35 @@ fn complaint(source: Str) -> Text {
 }
 
 test complaint {
-  ""                     => "accepted"
+  ""                               => "accepted"
   "\n# nothing yet\n\nx = -(1 + d6) * 2; x += 1; show not x > 3 or no" => "accepted"
-  "3d6"                  => "0: expected a line such as `x = 2d6` or `show x`, but found `3`"
-  "x == 3"               => "2: expected `=`, `+=` or `-=`, but found `==`"
-  "x = x"                => "4: `x` hasn't been given a value above"
-  "hp -= 1"              => "0: `hp` hasn't been given a value above"
-  "show 3d"              => "7: expected a value, but found the end of the script"
-  "show 1 +\n2"          => "8: expected a value, but found the end of the line"
-  "show (1"              => "7: expected `)`, but found the end of the script"
-  "show 1 2"             => "7: expected the end of the line, but found `2`"
-  "show 1 < d6 < 4"      => "12: join two comparisons with `and`"
-  "show 1 as one"        => "10: expected a title in quotes, but found `one`"
-  "if yes \{ x = 1"      => "14: expected `}`, but found the end of the script"
-  "while yes x = 1"      => "10: expected `\{`, but found `x`"
-  "repeat 2 \{ show 1 }" => "11: `show` can't be inside \{ }"
-  "count = 0"            => "0: `count` is part of the language, so choose another name"
-  "show 4d6 keep 3"      => "14: expected `highest` or `lowest`, but found `3`"
-  "show d[]"             => "7: expected a number for a face, but found `]`"
-  "show best(1)"         => "5: `best` hasn't been defined above"
-  "show max(d6)"         => "5: `max` takes two or more values"
-  "show abs()"           => "5: `abs` takes one value"
-  "show min(1 2)"        => "11: expected `,` or `)`, but found `2`"
+  "3d6"                            => "0: expected a line such as `x = 2d6` or `show x`, but found `3`"
+  "x == 3"                         => "2: expected `=`, `+=` or `-=`, but found `==`"
+  "x = x"                          => "4: `x` hasn't been given a value above"
+  "hp -= 1"                        => "0: `hp` hasn't been given a value above"
+  "show 3d"                        => "7: expected a value, but found the end of the script"
+  "show 1 +\n2"                    => "8: expected a value, but found the end of the line"
+  "show (1"                        => "7: expected `)`, but found the end of the script"
+  "show 1 2"                       => "7: expected the end of the line, but found `2`"
+  "show 1 < d6 < 4"                => "12: join two comparisons with `and`"
+  "show 1 as one"                  => "10: expected a title in quotes, but found `one`"
+  "if yes \{ x = 1"                => "14: expected `}`, but found the end of the script"
+  "while yes x = 1"                => "10: expected `\{`, but found `x`"
+  "repeat 2 \{ show 1 }"           => "11: `show` can't be inside \{ }"
+  "count = 0"                      => "0: `count` is part of the language, so choose another name"
+  "show 4d6 keep 3"                => "14: expected `highest` or `lowest`, but found `3`"
+  "show d[]"                       => "7: expected a number for a face, but found `]`"
+  `return 1`                       => "0: `return` has to be inside a `define`"
+  `x = 1; define f() { return x }` => "27: `x` hasn't been given a value in this procedure"
+  `define f() { x = 1 }; show x`   => "27: `x` hasn't been given a value above"
+  `define f() { return f() }`      => "20: `f` hasn't been defined above"
+  `define f(a, a) {}`              => "12: the name `a` is taken"
+  `define max(a) {}`               => "7: the name `max` is taken"
+  `define f(a, b) {}; show f(1)`   => "24: `f` takes 2 values"
+  "show best(1)"                   => "5: `best` hasn't been defined above"
+  "show max(d6)"                   => "5: `max` takes 2 or more values"
+  "show abs()"                     => "5: `abs` takes 1 value"
+  "show min(1 2)"                  => "11: expected `,` or `)`, but found `2`"
 }
 
 test "deep nesting is a mistake, and not a crash" {

@@ -7,6 +7,7 @@ pub data Script {
   variable_count: Size,
   words: List<Text>,
   custom_dice: List<List<Int>>,
+  procedures: List<Procedure>,
 }
 
 pub type Part = statement(Statement) | question(Question)
@@ -16,11 +17,26 @@ pub data Question { title: Text, subject: Expression, assumption: Expression? }
 // A variable's position in a state.
 pub type Slot = Size
 
+// The first slot holds what a procedure has returned, and its parameters come next.
+pub const result_slot = 0
+
+pub fn parameter_slot(position: Size) -> Slot { position + 1 }
+
+// A procedure sees only its own variables, and calls only the procedures before it.
+pub data Procedure {
+  at: Size,
+  name: Text,
+  parameter_count: Size,
+  variable_count: Size,
+  body: Block,
+}
+
 pub type Statement =
   | assign(Slot, Expression)
   | branch(condition: Expression, when_yes: Block, when_no: Block)
   | loop_while(condition: Expression, body: Block)
   | repeat(times: Expression, body: Block)
+  | give_back(Expression)
 
 pub type Block = List<Statement>
 
@@ -29,6 +45,7 @@ pub data Expression { at: Size, form: Form }
 pub type Form =
   | constant(Value)
   | variable(Slot, Text)
+  | call(procedure: Size, arguments: List<Expression>)
   | roll(Roll)
   | gather(List<Expression>)  // One pool, of all these dice and numbers.
   | steps(Expression, List<Step>)

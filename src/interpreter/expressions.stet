@@ -13,6 +13,8 @@ fn Machine.evaluate(
     :constant(value) => certain(value)
     :variable(slot, name) => certain(state[slot]
       else fail Mistake { at, message: "some runs get here before `{name}` has a value" })
+    :call(procedure, arguments) => @starts(procedure, arguments, state, need)
+      .then(start => @call(Call { procedure, start, need }))
     :roll(_) => @pool(expression, [], state, need)
     :steps(pool, steps) => @arguments(steps, state).then(known => @pool(pool, known, state, need))
     :gather(items) => @gather(items, state).map(pool => Value.pool(pool))
@@ -57,6 +59,27 @@ fn Machine.amount(
   least: Size,
 ) -> Distribution<Size> {
   @number(expression, state).map(number => value.to_amount(number, least, expression.at))
+}
+
+// Returns the states that a procedure may start in. Each argument is worked out once.
+fn Machine.starts(
+  edit self,
+  procedure: Size,
+  arguments: [Expression],
+  state: State,
+  need: Need,
+) -> Distribution<State> {
+  var starts = certain(State.filled(@procedures[procedure].variable_count, none))
+  for at, argument in arguments {
+    needed = @planner.of_parameter(procedure, at, need)
+    starts = starts.then(start => @evaluate(argument, state, needed).map(value => {
+      var next = copy start
+      next[parameter_slot(at)] = needed.keep(value)
+      next
+    }))
+  }
+
+  starts
 }
 
 // A step's argument is worked out once for the whole pool, and not for each die.

@@ -80,7 +80,7 @@ fn Parser.atom(edit self) -> Expression {
 }
 
 // The built-in functions are operators that are written as calls.
-fn builtin_named(name: Str) -> Builtin? {
+fn Parser.callee_named(self, name: Str) -> Callee? {
   match name {
     "min" => :many(:min)
     "max" => :many(:max)
@@ -89,26 +89,34 @@ fn builtin_named(name: Str) -> Builtin? {
     "size" => :one(:size)
     "highest" => :face_at(:highest)
     "lowest" => :face_at(:lowest)
-    else => none
+    else => :procedure(try @procedures.find_where(procedure => procedure.name == name))
   }
 }
 
-type Builtin = one(Unary) | face_at(End) | many(Arithmetic)
+type Callee = one(Unary) | face_at(End) | many(Arithmetic) | procedure(Size)
 
 fn Parser.call(edit self) -> Expression {
   Token { text: name, at, .. } = @advance()
-  builtin = builtin_named(name)
+  callee = @callee_named(name)
     else fail Mistake { at, message: "`{name}` hasn't been defined above" }
   arguments = @expression_list("(", ")")
-  form: Form = match (builtin, arguments.size) {
+  form: Form = match (callee, arguments.size) {
+    (:procedure(index), given) => {
+      wanted = @procedures[index].parameter_count
+      if given != wanted {
+        fail Mistake { at, message: "`{name}` takes {wanted.with_noun("value", "values")}" }
+      }
+
+      :call(index, arguments)
+    }
     (:one(operator), 1) => :unary(operator, arguments[0])
     (:face_at(end), 1) => :unary(:only_face, with_step(arguments[0], Step {
       at,
       action: :keep(end),
       argument: number_at(at, 1),
     }))
-    (:one(_) | :face_at(_), _) => fail Mistake { at, message: "`{name}` takes one value" }
-    (:many(_), 0 | 1) => fail Mistake { at, message: "`{name}` takes two or more values" }
+    (:one(_) | :face_at(_), _) => fail Mistake { at, message: "`{name}` takes 1 value" }
+    (:many(_), 0 | 1) => fail Mistake { at, message: "`{name}` takes 2 or more values" }
     (:many(kind), _) => :chain(arguments[0], arguments[1..].map(operand => Link {
       at,
       operator: :arithmetic(kind),
