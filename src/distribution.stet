@@ -119,6 +119,14 @@ pub fn Distribution.given<T: Key + Copy + Owned>(
   rescaled(@weights.filter((outcome, _) => has_happened(outcome)), @cut_off)
 }
 
+// Returns the chances within a group of the runs that finished, or none if it has no runs.
+pub fn Distribution.among<T: Key + Copy + Owned>(
+  self,
+  is_in_group: fn(T) -> Bool,
+) -> Distribution<T>? {
+  rescaled(@weights.filter((outcome, _) => is_in_group(outcome)), Nat.zero())
+}
+
 // Divides the runs by their case, carries each group forward as a whole, and merges the results.
 // `next` gets a group's chances as they are within that group.
 pub fn Distribution.by_cases<T: Key + Copy + Owned, K: Key + Copy + Owned, U: Key + Copy + Owned, E>(
@@ -128,8 +136,8 @@ pub fn Distribution.by_cases<T: Key + Copy + Owned, K: Key + Copy + Owned, U: Ke
 ) -> Distribution<U> {
   cases = @map(case_of)
   cases.then(case => {
-    weights = @weights.filter((outcome, _) => case_of(outcome) == case)
-    next(case, rescaled(weights, Nat.zero()) else panic("each case has an outcome with a chance"))
+    group = @among(outcome => case_of(outcome) == case) else panic("each case has some chance")
+    next(case, group)
   })
 }
 

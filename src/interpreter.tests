@@ -215,3 +215,35 @@ test "procedures take and return pools, and call earlier procedures" {
   procedures = `define best(p) { return p keep highest }; define edge() { return best(2d2) }; `
   expect odds(procedures + "show edge() + edge() reroll 1") == "2:1/32 3:5/16 4:21/32"
 }
+
+table SampleStep | text: Str {
+  keep_highest   | "keep highest 2"
+  keep_lowest    | "keep lowest 3"
+  keep_none      | "keep lowest 0"
+  drop_highest   | "drop highest"
+  drop_lowest    | "drop lowest"
+  reroll         | "reroll 1"
+  reroll_lowest  | "reroll lowest 2"
+  explode        | "explode"
+}
+
+type SampleSteps = List<SampleStep> where it.size <= 4
+type SampleCount = Int where 0 <= it <= 5
+
+test "a roll's shortcuts agree with changing its dice one step at a time" (
+  count: SampleCount,
+  steps: SampleSteps,
+  is_counted: Bool,
+) {
+  ending = if is_counted { " count >= 3" } else { "" }
+  var by_steps = "p = []; repeat {count} \{ p = [p, d3] }\n"
+  for step in steps { by_steps.add("p = p {step.text}\n") }
+  at_once = "show {count}d3 " + steps.map(step => step.text).join(" ") + ending
+  expect odds(at_once, limit: 1) == odds("{by_steps}show p{ending} given size(p) >= 0", limit: 1)
+}
+
+test "large pools are worked out without listing them" {
+  expect odds("show 40d10 count >= 6 == 40") == "no:1099511627775/1099511627776 yes:1/1099511627776"
+  expect odds("show highest(20d20) <= 10") == "no:1048575/1048576 yes:1/1048576"
+  expect odds("show 21d10 drop lowest 10 keep lowest > 5") == "no:1/2 yes:1/2"
+}

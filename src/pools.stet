@@ -1,8 +1,9 @@
 // Rolls pools of dice, and applies steps such as `keep highest 3` to them.
-import ./dice { Die, Kind }
+import ./dice { Die, Kind, Span }
 import ./distribution { Distribution, all_cut_off, certain, uniform }
 import ./mistake { Mistake }
 import ./operators
+import ./sums
 import ./syntax { Action, Change, Comparison }
 import ./value { Value }
 
@@ -12,64 +13,112 @@ pub data Step { at: Size, action: Action, argument: Int }
 // A roll of fresh dice, and the steps that follow it.
 pub data Request { at: Size, count: Size, kind: Kind, steps: List<Step>, needs_dice: Bool }
 
-pub type Roller { custom_dice: List<List<Int>>, limit: Size }
+pub type Roller {
+  custom_dice: List<List<Int>>,
+  limit: Size,
+
+  // What's remembered of a roll is its chances, so rolling it again is still a new roll.
+  rolls: Map<Request, Distribution<Value>> = Map(),
+}
 
 // A run is cut off if one die would explode more than `limit` times.
 pub fn Roller.new(custom_dice: [List<Int>], limit: Size) -> Roller { Roller { custom_dice, limit } }
 
 // Unless the request needs the dice, the result may be their total.
 pub fn Roller.roll(edit self, request: Request) -> Distribution<Value> {
-  die = @fresh_die(request.kind)
-  if request.steps.is_empty() and not request.needs_dice {
-    return sum_of(request.count, die.map(each => each.face), request.at)
-      .map(sum => Value.number(sum))
-  }
-
-  var pools = certain(List<Die>())
-  for _ in 0..request.count { pools = with_another(pools, die) }
-  @apply(pools.map(pool => Value.pool(pool)), request.steps)
+  if @rolls.get(request) is some(known) { return known }
+  values = @work_out(request)
+  @rolls[request] = values
+  values
 }
 
+// The usual order of steps is to change each die, then to keep some, and then to count them. As
+// far as the steps follow it, they're done without listing the pools.
+fn Roller.work_out(self, request: Request) -> Distribution<Value> {
+  Request { at, count, needs_dice, .. } = request
+  var die = @fresh_die(request.kind)
+  var kept = Span { start: 0, end: count }
+  var steps = request.steps[..]
+  while steps.first() is some(step) and step.action is :each_die(change) {
+    die = die.then(each => @changed(each, change, step))
+    steps = steps[1..]
+  }
+
+  while steps.first() is some(step) and step.action is :keep(end) | :drop(end) {
+    (chosen, rest) = kept.divide(end, step.amount())
+    kept = if step.action is :keep(_) { chosen } else { rest }
+    steps = steps[1..]
+  }
+
+  match steps {
+    [] if not needs_dice => numbers(sums.of_kept(die, count, kept, at, each => each.face))
+    [step] if step.action is :count(test) =>
+      numbers(sums.of_kept(die, count, kept, at, each => Int(step.matches(test, each.face))))
+    else =>
+      @apply(sums.kept_dice(die, count, kept).map(pool => Value.pool(pool)), steps, needs_dice)
+  }
+}
+
+// Applies steps to dice that have already been rolled.
 pub fn Roller.apply(
-  edit self,
+  self,
   take values: Distribution<Value>,
   steps: [Step],
+  needs_dice: Bool,
 ) -> Distribution<Value> {
-  for step in steps {
-    values = values.then(value => @apply_step(value.to_pool(step.at), step))
+  for at, step in steps {
+    is_last = at == steps.size - 1
+    values =
+      values.then(value => @apply_step(value.to_pool(step.at), step, needs_dice or not is_last))
   }
 
   values
 }
 
-fn Roller.apply_step(edit self, pool: [Die], step: Step) -> Distribution<Value> {
+fn Roller.apply_step(self, pool: [Die], step: Step, needs_dice: Bool) -> Distribution<Value> {
   match step.action {
     :keep(end) => certain(Value.pool(dice.divide(pool, end, step.amount()).0))
     :drop(end) => certain(Value.pool(dice.divide(pool, end, step.amount()).1))
     :count(test) => certain(Value.number(pool.count(die => step.matches(test, die.face))))
     :reroll_from(end) => {
       (chosen, rest) = dice.divide(pool, end, step.amount())
-      replacing(chosen, rest, die => @rolled_again(die, step))
+      together(
+        chosen.map(die => @rolled_again(die, step)) + rest.map(die => certain(die)),
+        needs_dice,
+        step.at,
+      )
     }
-    :each_die(change) => replacing(pool, [], die => @changed(die, change, step))
+    :each_die(change) => together(pool.map(die => @changed(die, change, step)), needs_dice, step.at)
   }
+}
+
+// Returns the pools that some independent dice can make, or just their totals.
+fn together(each_die: [Distribution<Die>], needs_dice: Bool, at: Size) -> Distribution<Value> {
+  if not needs_dice {
+    var totals = certain(0)
+    for die in each_die {
+      totals = sums.plus(totals, die.map(rolled => rolled.face), at)
+    }
+
+    return numbers(totals)
+  }
+
+  var pools = certain(List<Die>())
+  for die in each_die {
+    pools = pools.then(pool => die.map(rolled => dice.in_order(pool + [rolled])))
+  }
+
+  pools.map(pool => Value.pool(pool))
+}
+
+fn numbers(odds: Distribution<Int>) -> Distribution<Value> {
+  odds.map(number => Value.number(number))
 }
 
 fn Step.amount(self) -> Size { value.to_amount(@argument, 0, @at) }
 
 fn Step.matches(self, test: Comparison, face: Int) -> Bool {
   operators.holds(test, face, @argument)
-}
-
-// Returns the pools that hold `others`, and a replacement for each of `chosen`.
-fn replacing<E>(
-  chosen: [Die],
-  others: [Die],
-  replacement: fn(Die) -> Distribution<Die> fails E,
-) -> Distribution<Value> {
-  var pools = certain(copy others)
-  for die in chosen { pools = with_another(pools, replacement(die)) }
-  pools.map(pool => Value.pool(pool))
 }
 
 fn Roller.changed(self, die: Die, change: Change, step: Step) -> Distribution<Die> {
@@ -123,17 +172,4 @@ fn Roller.faces(self, kind: Kind) -> List<Int> {
     :custom(index) => @custom_dice[index]
     :plain => []
   }
-}
-
-fn with_another(pools: Distribution<List<Die>>, die: Distribution<Die>) -> Distribution<List<Die>> {
-  pools.then(pool => die.map(rolled => dice.in_order(pool + [rolled])))
-}
-
-fn sum_of(count: Size, each: Distribution<Int>, at: Size) -> Distribution<Int> {
-  var sums = certain(0)
-  for _ in 0..count {
-    sums = sums.then(sum => each.map(number => operators.calculate(:add, sum, number, at)))
-  }
-
-  sums
 }

@@ -1,0 +1,89 @@
+// Works out a roll of many like dice without listing every way that they can fall.
+import ./dice { Die, Span }
+import ./distribution { Distribution, all_cut_off, certain }
+import ./operators
+
+// Returns the chances of the sum of two independent numbers.
+pub fn plus(a: Distribution<Int>, b: Distribution<Int>, at: Size) -> Distribution<Int> {
+  a.then(first => b.map(second => operators.calculate(:add, first, second, at)))
+}
+
+// Rolls `count` dice, and adds up the scores of those whose places, in order, are within `kept`.
+pub fn of_kept(
+  die: Distribution<Die>,
+  count: Size,
+  kept: Span,
+  at: Size,
+  score: fn(Die) -> Int,
+) -> Distribution<Int> {
+  if kept.end - kept.start < count {
+    return fold_kept(die, count, kept, 0, (sum, each, copies) => {
+      operators.calculate(:add, sum, operators.calculate(:multiply, score(each), copies, at), at)
+    })
+  }
+
+  scores = die.map(score)
+  var sums = certain(0)
+  for _ in 0..count { sums = plus(sums, scores, at) }
+  sums
+}
+
+// The same, but returns the dice themselves.
+pub fn kept_dice(die: Distribution<Die>, count: Size, kept: Span) -> Distribution<List<Die>> {
+  fold_kept(die, count, kept, List<Die>(), (pool, each, copies) => {
+    dice.in_order(pool + List.filled(copies, each))
+  })
+}
+
+// `placed` is how many of the dice are known so far, and `tally` sums up the kept ones among them.
+type Progress<T> { placed: Size, tally: T }
+
+// Goes through the faces in order, and for each, decides how many of the remaining dice show it.
+// That fixes those dice's places in the sorted pool, so it's known at once whether they're kept.
+fn fold_kept<T: Key + Copy + Owned, E>(
+  die: Distribution<Die>,
+  count: Size,
+  kept: Span,
+  start: T,
+  add_copies: fn(T, Die, Size) -> T fails E,
+) -> Distribution<T> {
+  if count == 0 { return certain(start) }
+
+  // Starting at the end that's nearer the kept dice lets the rest be skipped sooner.
+  var faces = dice.in_order(die.weights.keys()), span = kept
+  if kept.start > count - kept.end {
+    faces.reverse()
+    span = Span { start: count - kept.end, end: count - kept.start }
+  }
+
+  // A die that's cut off cuts off the whole roll. The first face accounts for that, for every die.
+  var progress = certain(Progress { placed: 0, tally: start }), remaining = copy die
+  if faces.is_empty() { return all_cut_off() }
+  for face in faces {
+    showing = how_many(remaining.map(each => each == face), count)
+    progress = progress.then(so_far => showing[count - so_far.placed].map(copies => {
+      placed = so_far.placed + copies
+      kept_copies = max(min(placed, span.end) - max(so_far.placed, span.start), 0)
+      Progress {
+        placed: if placed >= span.end { count } else { placed },
+        tally: add_copies(so_far.tally, face, kept_copies),
+      }
+    }))
+
+    remaining = remaining.among(each => each != face) else break
+  }
+
+  progress.map(finished => finished.tally)
+}
+
+// For each number of tries from 0 to `most`, returns the chances of how many succeed.
+fn how_many(attempt: Distribution<Bool>, most: Size) -> List<Distribution<Size>> {
+  var table: List<Distribution<Size>> = [certain<Size>(0)]
+  for tries in 0..most {
+    table.push(
+      table[tries].then(so_far => attempt.map(is_success => Size(so_far + Int(is_success))))
+    )
+  }
+
+  table
+}
