@@ -41,6 +41,10 @@ type Call { procedure: Size, start: State, need: Need }
 // A run is cut off if a `while` loop would need more than `limit` passes, or an exploding die more
 // than `limit` extra rolls.
 pub fn run(script: Script, limit: Size) -> List<Answer> {
+  answer_all(script, limit) catch TooDeep {} { panic("only calls can nest this deeply") }
+}
+
+fn answer_all(script: Script, limit: Size) -> List<Answer> {
   var machine = Machine {
     limit,
     procedures: script.procedures,
@@ -87,6 +91,8 @@ fn Machine.execute(
   states: Distribution<State>,
   after: Needs,
 ) -> Distribution<State> {
+  max_depth 2000  // The parser keeps to this, except through calls.
+
   match statement {
     :assign(slot, expression) => @assign(slot, expression, states, after)
     :branch(condition, when_yes, when_no) => {
@@ -217,7 +223,14 @@ fn Machine.repeat(
 fn Machine.call(edit self, call: Call) -> Distribution<Value> {
   if @calls.get(call) is some(known) { return known }
   Procedure { at, name, variable_count, body, .. } = @procedures[call.procedure]
-  ends = @execute_block(body, certain(call.start), needs.only_result(variable_count, call.need))
+  ends = @execute_block(
+    body,
+    certain(call.start),
+    needs.only_result(variable_count, call.need),
+  ) catch TooDeep {} {
+    fail Mistake { at, message: "the calls that lead to `{name}` are nested too deeply" }
+  }
+
   results = ends.map(state => {
     state[result_slot] else fail Mistake { at, message: "`{name}` can end without a `return`" }
   })

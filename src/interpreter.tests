@@ -247,3 +247,15 @@ test "large pools are worked out without listing them" {
   expect odds("show highest(20d20) <= 10") == "no:1048575/1048576 yes:1/1048576"
   expect odds("show 21d10 drop lowest 10 keep lowest > 5") == "no:1/2 yes:1/2"
 }
+
+test "a very long chain of calls is a mistake, and not a crash" {
+  chain = List.filled_by(20_000, n => "define f{n + 1}(x) \{ return f{n}(x) + 1 }\n").join("")
+  source = `define f0(x) { return x };` + chain
+  expect odds(source + "show f500(d2)") == "501:1/2 502:1/2"
+  expect odds(source + "show f20000(d2)").ends_with("are nested too deeply")
+}
+
+test "nesting that's near the parser's limits can be run" {
+  deepest = "0 + 1 * highest((".repeat(99) + "1" + ")d1)".repeat(99)
+  expect odds("repeat 1 \{".repeat(998) + "x = {deepest}" + "}".repeat(998) + "; show x") == "1:1"
+}

@@ -8,6 +8,8 @@ fn Machine.evaluate(
   state: State,
   need: Need = :value,
 ) -> Distribution<Value> {
+  max_depth 2000  // The parser keeps to this, except through calls.
+
   at = expression.at
   match expression.form {
     :constant(value) => certain(value)
