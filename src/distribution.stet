@@ -82,6 +82,11 @@ pub fn Distribution.then<T: Key + Copy + Owned, U: Key + Copy + Owned, E>(
   self,
   next: fn(T) -> Distribution<U> fails E,
 ) -> Distribution<U> {
+  // Nothing that happens later brings back a run that was cut off.
+  claim if succeeds {
+    result.cut_off.value() * @total.value() >= @cut_off.value() * result.total.value()
+  }
+
   if @weights.size == 1 and @cut_off.is_zero() { return next(@weights.key_at(0)) }
 
   var mixture = Mixture { weights: Map<U, Nat>(), cut_off: copy @cut_off, scale: Nat.from_u64(1) }
@@ -90,6 +95,8 @@ pub fn Distribution.then<T: Key + Copy + Owned, U: Key + Copy + Owned, E>(
     invariant poured
       == @cut_off.value() + @weights.entry_list()[..at].sum(entry => entry.value.value())
     invariant mixture.scale.value() > 0 and mixture.sum() == poured * mixture.scale.value()
+
+    invariant mixture.cut_off.value() >= @cut_off.value() * mixture.scale.value()
 
     mixture.pour(@weights.value_at(at), next(@weights.key_at(at)))
     spec poured += @weights.value_at(at).value()
@@ -172,9 +179,11 @@ spec fn is_sum(sum: (Int, Int), a: (Int, Int), b: (Int, Int)) -> Bool {
 
 // Shares out `weight` among the outcomes of `part`, in proportion to their chances.
 fn Mixture.pour<T: Key + Copy + Owned>(edit self, weight: Nat, part: Distribution<T>) {
-  claim if old @scale.value() > 0 { @scale.value() > 0 }
+  proved require @scale.value() > 0
+  claim @scale.value() > 0
   claim @sum() * old @scale.value()
     == (old @sum() + weight.value() * old @scale.value()) * @scale.value()
+  claim @cut_off.value() * old @scale.value() >= old @cut_off.value() * @scale.value()
 
   // Each outcome gains `weight` times its chance in `part`, and so does the cut-off share.
   claim every outcome: T {
