@@ -1,0 +1,25 @@
+#!/bin/sh
+# Runs the scripts in examples/, and some large ones, through the built program.
+set -eu
+examples=$(dirname "$0")/../examples
+
+# Runs the program with the other arguments, and looks for the first in what it prints.
+expect_printed() {
+  expected=$1
+  shift
+  "$PROGRAM" "$@" > out
+  grep -qF -- "$expected" out || { echo "$*: expected '$expected', but got:"; head -40 out; exit 1; }
+}
+
+expect_printed 'Average: 12.24 (exactly 15869/1296)' "$examples/stats.dice"
+expect_printed '763/3888' "$examples/pool.dice"
+
+# These two were also worked out by a separate program, which knew only this duel.
+expect_printed 'falls: 1915961143389006362137285812637/5033164800000000000000000000000' \
+  "$examples/duel.dice"
+expect_printed '(cut off): 73230188218631829/335544320000000000000000000000' "$examples/duel.dice"
+
+expect_printed 'Average: 3500.00 (exactly 3500)' -e 'show 1000d6'
+expect_printed 'Average: 60.00 (exactly 60)' -e 'show 200d10 count >= 8'
+expect_printed 'Average: 504.00 (exactly 504)' -e 'show 50d20 drop lowest drop highest'
+expect_printed 'finished: 5.00' -e 'n = 0; while d6 < 6 { n += 1 }; show n' --limit 1000
