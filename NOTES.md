@@ -20,3 +20,27 @@
 5. A question that assumes an event rules out only the runs where it didn't happen, keeps the others
    in proportion, and has no effect on later questions.
 6. If my script has a mistake that any run can reach, I'm told where it is, and I get no odds.
+
+## Other rules
+- Of two dice with the same face, the one with more sides counts as the higher. A plain number is
+  below any die, and dice with their own faces are above the rest, in the order they're first written.
+- Keeping, dropping or rerolling more dice than a pool has takes them all. A pool may be empty, and
+  its total is 0. `highest` or `lowest` of an empty pool is a mistake.
+- A step's number is worked out once for the whole pool, and so is the count of a `repeat`.
+- `repeat` isn't subject to the limit. Each `while` gets the whole limit each time that it starts.
+- A die that's cut off cuts off its run, even if that die would have been dropped or never used. If
+  it's rolled in a question, only that answer is affected.
+- A rerolled die is a fresh throw, which doesn't explode unless a later step says so. Rerolling or
+  exploding a plain number is a mistake, but `explode` without `on` leaves one alone.
+- `and` and `or` skip their right side when the left settles it. `given` is tested first, so what's
+  shown needn't make sense in the other runs.
+- A yes or no isn't a number. A word can be compared with anything, by `==` and `!=` only.
+- Numbers have 64 bits, and a result that doesn't fit is a mistake. Chances have no such limit.
+- A name has to be given a value somewhere above its use, and in every run that reads it.
+- A question whose assumption can't happen says so in place of its histogram, and isn't a mistake.
+  A script with no question is one.
+- Rows are numbers in order, then yes and no, and then words as the script first mentions them.
+  Outcomes that can't happen have no row. "At least" and the average leave out the cut-off runs.
+- A percentage is never rounded to 0 or 100 unless it's exactly that.
+- So that the stack can't run out, it's a mistake to nest about 200 brackets, 1,000 blocks or
+  `else if`s, or 1,000 calls.
