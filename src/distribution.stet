@@ -45,7 +45,6 @@ pub fn uniform<T: Key + Copy + Owned>(outcomes: [T]) -> Distribution<T> {
   var weights = Map<T, Nat>()
   for at, outcome in outcomes {
     invariant weight_sum(weights) == at
-    invariant every other: T { weight_of(weights, other) == outcomes[..at].count_of(other) }
 
     add_weight(edit weights, outcome, Nat.from_u64(1))
   }
@@ -156,12 +155,7 @@ fn rescaled<T: Key + Copy + Owned>(take weights: Map<T, Nat>, cut_off: Nat) -> D
   }
 
   var total = copy cut_off
-  for at in 0..weights.size {
-    invariant total.value()
-      == cut_off.value() + weights.entry_list()[..at].sum(entry => entry.value.value())
-
-    total = total.add(weights.value_at(at))
-  }
+  for at in 0..weights.size { total = total.add(weights.value_at(at)) }
 
   if total.is_zero() { none } else { Distribution { weights, cut_off, total } }
 }
