@@ -64,6 +64,8 @@ test "an answer says how likely its assumption is, or that it's impossible" {
     """
   expect drawn(`n = 0; while d2 == 1 { n += 1 }; show n given n > 0`)
     .ends_with("Chance of what's assumed, within the limit: 37.50% (exactly 3/8)")
+  expect drawn(`while d2 == 1 {}; show 1 given no`)
+    .ends_with("Chance of what's assumed, within the limit: 0.00% (exactly 0)")
   expect drawn("show 1 given d6 > 6")
     == "1 given d6 > 6\n  What this assumes can't happen, so it has no odds."
 }

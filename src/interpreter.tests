@@ -50,6 +50,7 @@ test odds {
   "show max(d2, d2, 0)"                    => "1:1/4 2:3/4"
   "show min(d2, d2)"                       => "1:3/4 2:1/4"
   "show abs(d3 - 2)"                       => "0:1/3 1:2/3"
+  "show (d2 == 1) != yes"                  => "no:1/2 yes:1/2"
   "show yes or no and no"                  => "yes:1"
   "show not 1 > 2 and 2 <= 2"              => "yes:1"
   "x = d2 - 1; show x != 0 and 4 / x == 4" => "no:1/2 yes:1/2"
@@ -65,6 +66,8 @@ test "a mistake is reported however few runs reach it" {
   expect odds("show 1 + (d6 > 3)") == "7: this needs a number, but can get a yes or no"
   expect odds("show d6 and yes")
     == "8: this needs a yes or no, such as `x > 0`, but can get a number"
+  expect odds(`show "hit" + 1`) == "11: this needs a number, but can get a word"
+  expect odds("show d999999999999999999") == "6: this can give a number that's too large"
   expect odds("show 1 == yes") == "7: this needs a number, but can get a yes or no"
   expect odds("show 9223372036854775806 + d2") == "25: this can give a number that's too large"
   expect odds("show (-9223372036854775807 - 1) / -1")
@@ -189,6 +192,7 @@ test "an exploding die gets as many extra rolls as the limit" {
   expect odds("show d2 explode >= 2", limit: 1) == "no:1/2 yes:1/4 cut:1/4"
   expect odds("show 2d2 explode keep lowest", limit: 1) == "1:1/2 3:1/16 cut:7/16"
   expect odds("show size([d[1, 0] explode, 7] explode on 9)", limit: 1) == "2:3/4 cut:1/4"
+  expect odds("show [5] explode") == "5:1"
   expect odds("show d1 explode") == "cut:1" and odds("show 0d1 explode") == "0:1"
 }
 

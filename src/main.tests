@@ -43,6 +43,7 @@ test "a script with a mistake gives no odds" with scenarios {
       stderr: "bad.dice:2:8: this can divide by zero\n  show 6 / (d6 - 1)\n         ^\n",
     }
 
+    expect run_command("", input: "show ?").stderr.starts_with("-:1:6: ")
     expect run_command("-e 'x = 1'") == CommandResult {
       exit_code: 1,
       stderr: "-e:1:6: the script asks nothing, so add a line such as `show 2d6`\n  x = 1\n       ^\n",

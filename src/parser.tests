@@ -27,6 +27,8 @@ test complaint {
   `x = 1; define f() { return x }` => "27: `x` hasn't been given a value in this procedure"
   `define f() { x = 1 }; show x`   => "27: `x` hasn't been given a value above"
   `define f() { return f() }`      => "20: `f` hasn't been defined above"
+  `define f(a b) {}`               => "11: expected `,` or `)`, but found `b`"
+  `define f(count) {}`             => "9: expected a name, but found `count`"
   `define f(a, a) {}`              => "12: the name `a` is taken"
   `define max(a) {}`               => "7: the name `max` is taken"
   `define f(a, b) {}; show f(1)`   => "24: `f` takes 2 values"
