@@ -59,6 +59,17 @@ test odds {
   "show (-9223372036854775807 - 1) % -1"   => "0:1"
 }
 
+test "operators bind from `or`, the loosest, to steps, the tightest" {
+  expect odds("show no and no or yes") == "yes:1"
+  expect odds("show not no and no") == "no:1" and odds("show not yes or yes") == "yes:1"
+  expect odds("show not not 1 == 1") == "yes:1"
+  expect odds("show 1 + 1 == 4 - 2") == "yes:1"
+  expect odds("show 1 + 7 % 4 - 6 / 2") == "1:1"
+  expect odds("show 2 * 7 / 4 % 2") == "1:1"
+  expect odds("show -[1, 2] keep highest") == "-2:1"
+  expect odds("show 3d1 keep highest 2 * 2") == "4:1"
+}
+
 test "a mistake is reported however few runs reach it" {
   expect odds("show 1 / (20d6 - 120)") == "7: this can divide by zero"
   expect odds("show (d6 - 2)d6") == "6: this has to be at least 0, but can be -1"
@@ -153,6 +164,7 @@ test "a saved pool has the same dice everywhere" {
 test "brackets put dice and numbers in one pool" {
   expect odds("show [d2, d3] keep highest") == "1:1/6 2:1/2 3:1/3"
   expect odds("show size([2d6, total(2d6), 5, []])") == "4:1"
+  expect odds("show highest([d4, 9, 0])") == "9:1" and odds("show lowest([d4, 9, 0])") == "0:1"
 }
 
 test "a pool's mistakes are reported" {
@@ -183,6 +195,18 @@ test "rerolling a saved pool leaves it as it was, and each reroll is a new one" 
 
 test "of two equal faces, the die with fewer sides is the lower" {
   expect odds("p = [d3, d2]; show p reroll lowest given p == 2") == "2:1/2 3:1/2"
+}
+
+test "of two equal faces, a plain number is the lower, and a die with its own faces the higher" {
+  expect odds("show [1, d1] drop lowest reroll 1") == "1:1"
+  expect odds("show [d[1, 9], d1] keep highest reroll 1") == "1:1/4 9:3/4"
+}
+
+test "of two equal faces on dice with their own faces, the die that's first written is the lower" {
+  expect odds("show [d[1,1,2], d[1,1,9]] keep highest reroll 1") == "1:8/27 2:2/9 9:13/27"
+  expect odds("show [d[1,1,9], d[1,1,2]] keep highest reroll 1") == "1:8/27 2:10/27 9:1/3"
+  expect odds("x = d[9,1,1]; show [d[1,1,2], d[1,1,9]] keep highest reroll 1")
+    == "1:8/27 2:10/27 9:1/3"
 }
 
 test "an exploding die gets as many extra rolls as the limit" {
