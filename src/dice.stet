@@ -9,11 +9,27 @@ pub data Die { face: Int, kind: Kind }
 
 pub type End = highest | lowest
 
-// Sorts dice from the lowest to the highest. Every pool is kept so, and that lets pools merge
-// whatever order their dice fell in. Of two equal faces, the die with more sides is the higher.
-pub fn in_order(take dice: List<Die>) -> List<Die> {
-  claim is_permutation(result, old dice)
-  claim every at in 1..result.size { result[at - 1].face <= result[at].face }
+// Dice from the lowest to the highest. Keeping and dropping rely on that order, and it lets pools
+// merge whatever order their dice fell in. Only this module can make or change a Pool.
+pub type Pool { pub readonly dice: List<Die> }
+  claim every later in 0..@dice.size {
+    every earlier in 0..later { not is_below(@dice[later], @dice[earlier]) }
+  }
+
+// Of two equal faces, a plain number is the lowest, then come numbered dice by their sides, and
+// then custom dice in the order that they're first written.
+pub spec fn is_below(a: Die, b: Die) -> Bool {
+  if a.face != b.face { return a.face < b.face }
+  match (a.kind, b.kind) {
+    (:plain, :sided(_) | :custom(_)) | (:sided(_), :custom(_)) => true
+    (:sided(sides), :sided(other_sides)) => sides < other_sides
+    (:custom(index), :custom(other_index)) => index < other_index
+    else => false
+  }
+}
+
+pub fn Pool.new(take dice: List<Die>) -> Pool {
+  claim is_permutation(result.dice, old dice)
 
   dice.sort_by(die => match die.kind {
     :plain => (die.face, 0, 0)
@@ -21,15 +37,21 @@ pub fn in_order(take dice: List<Die>) -> List<Die> {
     :custom(index) => (die.face, 2, Int(index))
   })
 
-  dice
+  Pool { dice }
+}
+
+pub fn Pool.plus(self, more: [Die]) -> Pool {
+  claim is_permutation(result.dice, @dice + more)
+
+  Pool(@dice + more)
 }
 
 // Returns none if the total doesn't fit in an Int.
-pub fn total(dice: [Die]) -> Int? {
-  claim if result is some(sum) { sum == dice.sum(die => die.face) }
+pub fn Pool.total(self) -> Int? {
+  claim if result is some(sum) { sum == @dice.sum(die => die.face) }
 
   var sum = 0
-  for die in dice { sum = try sum.checked_add(die.face) }
+  for die in @dice { sum = try sum.checked_add(die.face) }
   sum
 }
 
@@ -52,8 +74,21 @@ pub fn Span.divide(self, from_end: End, amount: Size) -> (Span, Span) {
   }
 }
 
-// Returns the `amount` highest or lowest dice of a sorted pool, and then the rest.
-pub fn divide(dice: [Die], from_end: End, amount: Size) -> ([Die], [Die]) {
-  (taken, rest) = Span { start: 0, end: dice.size }.divide(from_end, amount)
-  (dice[taken.start..taken.end], dice[rest.start..rest.end])
+// Returns the `amount` highest or lowest dice, and then the rest.
+pub fn Pool.divide(self, from_end: End, amount: Size) -> (Pool, Pool) {
+  claim result.0.dice.size == min(amount, @dice.size)
+  claim @dice == match from_end {
+    :lowest => result.0.dice + result.1.dice
+    :highest => result.1.dice + result.0.dice
+  }
+
+  // A better die is never passed over.
+  claim every chosen in result.0.dice {
+    every other in result.1.dice {
+      if from_end is :highest { not is_below(chosen, other) } else { not is_below(other, chosen) }
+    }
+  }
+
+  (taken, rest) = Span { start: 0, end: @dice.size }.divide(from_end, amount)
+  (Pool { dice: @dice[taken.start..taken.end] }, Pool { dice: @dice[rest.start..rest.end] })
 }

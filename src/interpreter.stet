@@ -1,7 +1,7 @@
 // Runs a script on all of its possible states at once.
 part interpreter/expressions
 
-import ./dice { Die, Kind }
+import ./dice { Kind, Pool }
 import ./distribution { Distribution, all_cut_off, certain }
 import ./mistake { Mistake }
 import ./needs { Need, Needs, Planner }

@@ -1,6 +1,5 @@
 // Works out, from the end of a script backward, what the rest of it needs of each variable. States
 // that differ only in what isn't needed can merge, which is what keeps a long fight small.
-import ./dice
 import ./syntax {
   Block, Expression, Part, Procedure, Statement, Unary, parameter_slot, result_slot,
 }
@@ -16,7 +15,7 @@ pub type Needs = List<Need>
 pub fn Need.keep(self, value: Value) -> Value? {
   match self {
     :nothing => none
-    :value if value is :pool(pool) and dice.total(pool) is some(total) => :number(total)
+    :value if value is :pool(pool) and pool.total() is some(total) => :number(total)
     :value | :dice => value
   }
 }

@@ -1,5 +1,5 @@
 // What operators and built-in functions do to values that are already known.
-import ./dice { Die }
+import ./dice { Die, Pool }
 import ./mistake { Mistake }
 import ./syntax { Arithmetic, Comparison, Operator, Unary }
 import ./value { Value, too_large }
@@ -86,16 +86,17 @@ pub fn apply_unary(operator: Unary, operand: Value, at: Size) -> Value {
     :negative => :number(calculate(:subtract, 0, operand.to_number(at), at))
     :absolute if operand.to_number(at) < 0 => apply_unary(:negative, operand, at)
     :absolute | :total => :number(operand.to_number(at))
-    :size => :number(operand.to_pool(at).size)
+    :size => :number(operand.to_pool(at).dice.size)
     :only_face => {
-      die = operand.to_pool(at).first() else fail Mistake { at, message: "this pool can be empty" }
+      die = operand.to_pool(at).dice.first()
+        else fail Mistake { at, message: "this pool can be empty" }
       :number(die.face)
     }
   }
 }
 
 // Puts a pool's dice, or a plain number, in with some other dice.
-pub fn gather(pool: [Die], more: Value, at: Size) -> List<Die> {
-  if more is :pool(others) { return dice.in_order(pool + others) }
-  dice.in_order(pool + [Die { face: more.to_number(at), kind: :plain }])
+pub fn gather(pool: Pool, more: Value, at: Size) -> Pool {
+  if more is :pool(others) { return pool.plus(others.dice) }
+  pool.plus([Die { face: more.to_number(at), kind: :plain }])
 }

@@ -1,5 +1,5 @@
 // Rolls pools of dice, and applies steps such as `keep highest 3` to them.
-import ./dice { Die, Kind, Span }
+import ./dice { Die, Kind, Pool, Span }
 import ./distribution { Distribution, all_cut_off, certain, uniform }
 import ./mistake { Mistake }
 import ./operators
@@ -75,20 +75,21 @@ pub fn Roller.apply(
   values
 }
 
-fn Roller.apply_step(self, pool: [Die], step: Step, needs_dice: Bool) -> Distribution<Value> {
+fn Roller.apply_step(self, pool: Pool, step: Step, needs_dice: Bool) -> Distribution<Value> {
   match step.action {
-    :keep(end) => certain(Value.pool(dice.divide(pool, end, step.amount()).0))
-    :drop(end) => certain(Value.pool(dice.divide(pool, end, step.amount()).1))
-    :count(test) => certain(Value.number(pool.count(die => step.matches(test, die.face))))
+    :keep(end) => certain(Value.pool(pool.divide(end, step.amount()).0))
+    :drop(end) => certain(Value.pool(pool.divide(end, step.amount()).1))
+    :count(test) => certain(Value.number(pool.dice.count(die => step.matches(test, die.face))))
     :reroll_from(end) => {
-      (chosen, rest) = dice.divide(pool, end, step.amount())
+      (chosen, rest) = pool.divide(end, step.amount())
       together(
-        chosen.map(die => @rolled_again(die, step)) + rest.map(die => certain(die)),
+        chosen.dice.map(die => @rolled_again(die, step)) + rest.dice.map(die => certain(die)),
         needs_dice,
         step.at,
       )
     }
-    :each_die(change) => together(pool.map(die => @changed(die, change, step)), needs_dice, step.at)
+    :each_die(change) =>
+      together(pool.dice.map(die => @changed(die, change, step)), needs_dice, step.at)
   }
 }
 
@@ -103,9 +104,9 @@ fn together(each_die: [Distribution<Die>], needs_dice: Bool, at: Size) -> Distri
     return numbers(totals)
   }
 
-  var pools = certain(List<Die>())
+  var pools = certain(Pool([]))
   for die in each_die {
-    pools = pools.then(pool => die.map(rolled => dice.in_order(pool + [rolled])))
+    pools = pools.then(pool => die.map(rolled => pool.plus([rolled])))
   }
 
   pools.map(pool => Value.pool(pool))

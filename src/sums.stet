@@ -1,5 +1,5 @@
 // Works out a roll of many like dice without listing every way that they can fall.
-import ./dice { Die, Span }
+import ./dice { Die, Pool, Span }
 import ./distribution { Distribution, all_cut_off, certain }
 import ./operators
 
@@ -29,10 +29,14 @@ pub fn of_kept(
 }
 
 // The same, but returns the dice themselves.
-pub fn kept_dice(die: Distribution<Die>, count: Size, kept: Span) -> Distribution<List<Die>> {
-  fold_kept(die, count, kept, List<Die>(), (pool, each, copies) => {
-    dice.in_order(pool + List.filled(copies, each))
-  })
+pub fn kept_dice(die: Distribution<Die>, count: Size, kept: Span) -> Distribution<Pool> {
+  fold_kept(
+    die,
+    count,
+    kept,
+    Pool([]),
+    (pool, each, copies) => pool.plus(List.filled(copies, each)),
+  )
 }
 
 // `placed` is how many of the dice are known so far, and `tally` sums up the kept ones among them.
@@ -50,7 +54,7 @@ fn fold_kept<T: Key + Copy + Owned, E>(
   if count == 0 { return certain(start) }
 
   // Starting at the end that's nearer the kept dice lets the rest be skipped sooner.
-  var faces = dice.in_order(die.weights.keys()), span = kept
+  var faces = copy Pool(die.weights.keys()).dice, span = kept
   if kept.start > count - kept.end {
     faces.reverse()
     span = Span { start: count - kept.end, end: count - kept.start }

@@ -1,10 +1,10 @@
 // The values that a script works with.
-import ./dice { Die }
+import ./dice { Pool }
 import ./mistake { Mistake }
 
 // A word is its position in the script's list of words, which is also its place in a histogram.
-// A pool's dice are sorted by `dice.in_order`. Wherever a number is wanted, a pool is its total.
-pub type Value = number(Int) | truth(Bool) | word(Size) | pool(List<Die>)
+// Wherever a number is wanted, a pool is its total.
+pub type Value = number(Int) | truth(Bool) | word(Size) | pool(Pool)
 
 // What a question can show.
 pub type Outcome = number(Int) | truth(Bool) | word(Size)
@@ -12,7 +12,7 @@ pub type Outcome = number(Int) | truth(Bool) | word(Size)
 pub fn Value.to_number(self, at: Size) -> Int {
   match self {
     :number(number) => number
-    :pool(pool) => dice.total(pool) else fail too_large(at)
+    :pool(pool) => pool.total() else fail too_large(at)
     :truth(_) | :word(_) => fail @mismatch("a number", at)
   }
 }
@@ -22,7 +22,7 @@ pub fn Value.to_truth(self, at: Size) -> Bool {
   truth
 }
 
-pub fn Value.to_pool(self, at: Size) -> [Die] {
+pub fn Value.to_pool(self, at: Size) -> read Pool {
   :pool(pool) = self else fail @mismatch("a pool of dice", at)
   pool
 }

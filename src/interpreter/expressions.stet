@@ -117,8 +117,8 @@ fn Machine.kind(edit self, roll: Roll, state: State) -> Distribution<Kind> {
   }
 }
 
-fn Machine.gather(edit self, items: [Expression], state: State) -> Distribution<List<Die>> {
-  var gathered = certain(List<Die>())
+fn Machine.gather(edit self, items: [Expression], state: State) -> Distribution<Pool> {
+  var gathered = certain(Pool([]))
   for item in items {
     gathered = gathered.then(pool => {
       @evaluate(item, state, :dice).map(more => operators.gather(pool, more, item.at))
