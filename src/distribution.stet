@@ -14,6 +14,13 @@ pub type Distribution<T: Key + Copy + Owned> {
   claim weight_sum(@weights) + @cut_off.value() == @total.value()
   claim @total.value() > 0
 
+  // Only what can happen is listed, so no row or mistake comes from an outcome with no chance.
+  claim are_positive(@weights)
+
+pub spec fn are_positive<T: Key + Copy + Owned>(weights: Map<T, Nat>) -> Bool {
+  every _, weight in weights { weight.value() > 0 }
+}
+
 pub spec fn weight_sum<T: Key + Copy + Owned>(weights: Map<T, Nat>) -> Int {
   weights.entry_list().sum(entry => entry.value.value())
 }
@@ -23,6 +30,8 @@ pub spec fn weight_of<T: Key + Copy + Owned>(weights: Map<T, Nat>, outcome: T) -
 }
 
 pub fn certain<T: Key + Copy + Owned>(take outcome: T) -> Distribution<T> {
+  claim weight_of(result.weights, old outcome) == result.total.value()
+
   var weights = Map<T, Nat>()
   weights.put(outcome, Nat.from_u64(1))
   Distribution { weights, cut_off: Nat.zero(), total: Nat.from_u64(1) }
@@ -30,6 +39,8 @@ pub fn certain<T: Key + Copy + Owned>(take outcome: T) -> Distribution<T> {
 
 // Every run has hit the limit.
 pub fn all_cut_off<T: Key + Copy + Owned>() -> Distribution<T> {
+  claim result.cut_off == result.total
+
   Distribution { weights: Map(), cut_off: Nat.from_u64(1), total: Nat.from_u64(1) }
 }
 
@@ -66,14 +77,54 @@ pub fn Distribution.map<T: Key + Copy + Owned, U: Key + Copy + Owned, E>(
 ) -> Distribution<U> {
   claim if succeeds { result.cut_off == @cut_off and result.total == @total }
 
+  // A new outcome is as likely as all those that it came from.
+  claim every changed: List<U> {
+    if succeeds and changed.size == @weights.size and every at in 0..changed.size {
+      change(@weights.key_at(at)) returns outcome and outcome == changed[at]
+    } {
+      every outcome: U {
+        weight_of(result.weights, outcome) == weight_becoming(@weights, changed, outcome)
+      }
+    }
+  }
+
+  // A mistake in any outcome is passed on.
+  claim if succeeds {
+    every outcome, _ in @weights { change(outcome) succeeds }
+  }
+
   var weights = Map<U, Nat>()
+  spec var results = List<U>()
   for at in 0..@weights.size {
     invariant weight_sum(weights) == @weights.entry_list()[..at].sum(entry => entry.value.value())
+    invariant results.size == at and every done in 0..at {
+      change(@weights.key_at(done)) returns outcome and outcome == results[done]
+    }
 
-    add_weight(edit weights, change(@weights.key_at(at)), @weights.value_at(at))
+    invariant every outcome: U {
+      weight_of(weights, outcome) == weight_becoming(@weights, results, outcome)
+    }
+
+    next = change(@weights.key_at(at))
+    add_weight(edit weights, next, @weights.value_at(at))
+    spec results = results + [next]
   }
 
   Distribution { weights, cut_off: copy @cut_off, total: copy @total }
+}
+
+// The weight that goes to `outcome`, if each key of `weights` becomes the same item of `changed`.
+pub spec fn weight_becoming<T: Key + Copy + Owned, U: Key + Copy + Owned>(
+  weights: Map<T, Nat>,
+  changed: [U],
+  outcome: U,
+) -> Int {
+  require changed.size <= weights.size
+
+  last = changed.last() else return 0
+  at = changed.size - 1
+  weight_becoming(weights, changed[..at], outcome)
+    + if last == outcome { weights.value_at(at).value() } else { 0 }
 }
 
 // Follows each outcome with a further chance event, and merges the results that are equal.
@@ -95,6 +146,7 @@ pub fn Distribution.then<T: Key + Copy + Owned, U: Key + Copy + Owned, E>(
       == @cut_off.value() + @weights.entry_list()[..at].sum(entry => entry.value.value())
     invariant mixture.scale.value() > 0 and mixture.sum() == poured * mixture.scale.value()
 
+    invariant are_positive(mixture.weights)
     invariant mixture.cut_off.value() >= @cut_off.value() * mixture.scale.value()
 
     mixture.pour(@weights.value_at(at), next(@weights.key_at(at)))
@@ -130,6 +182,15 @@ pub fn Distribution.among<T: Key + Copy + Owned>(
   self,
   is_in_group: fn(T) -> Bool,
 ) -> Distribution<T>? {
+  claim if result is some(group) {
+    group.cut_off.value() == 0 and every outcome: T {
+      weight_of(group.weights, outcome)
+        == if is_in_group(outcome) { weight_of(@weights, outcome) } else { 0 }
+    }
+  }
+
+  claim (result is none) == every outcome, _ in @weights { not is_in_group(outcome) }
+
   rescaled(@weights.filter((outcome, _) => is_in_group(outcome)), Nat.zero())
 }
 
@@ -149,6 +210,7 @@ pub fn Distribution.by_cases<T: Key + Copy + Owned, K: Key + Copy + Owned, U: Ke
 
 // Makes some weights the whole of a Distribution. Returns none if they come to nothing.
 fn rescaled<T: Key + Copy + Owned>(take weights: Map<T, Nat>, cut_off: Nat) -> Distribution<T>? {
+  proved require are_positive(weights)
   claim (result is none) == (weight_sum(old weights) + cut_off.value() == 0)
   claim if result is some(odds) {
     identical(odds.weights, old weights) and odds.cut_off == cut_off
@@ -175,6 +237,7 @@ spec fn is_sum(sum: (Int, Int), a: (Int, Int), b: (Int, Int)) -> Bool {
 fn Mixture.pour<T: Key + Copy + Owned>(edit self, weight: Nat, part: Distribution<T>) {
   proved require @scale.value() > 0
   claim @scale.value() > 0
+  claim if are_positive(old @weights) and weight.value() > 0 { are_positive(@weights) }
   claim @sum() * old @scale.value()
     == (old @sum() + weight.value() * old @scale.value()) * @scale.value()
   claim @cut_off.value() * old @scale.value() >= old @cut_off.value() * @scale.value()
@@ -207,6 +270,7 @@ fn Mixture.pour<T: Key + Copy + Owned>(edit self, weight: Nat, part: Distributio
 
 fn multiply_weights<T: Key + Copy + Owned>(edit weights: Map<T, Nat>, factor: Nat) {
   claim weight_sum(weights) == weight_sum(old weights) * factor.value()
+  claim if are_positive(old weights) and factor.value() > 0 { are_positive(weights) }
   claim every outcome: T {
     weight_of(weights, outcome) == weight_of(old weights, outcome) * factor.value()
   }
@@ -218,6 +282,10 @@ fn multiply_weights<T: Key + Copy + Owned>(edit weights: Map<T, Nat>, factor: Na
 
 fn add_weights<T: Key + Copy + Owned>(edit weights: Map<T, Nat>, more: Map<T, Nat>, factor: Nat) {
   claim weight_sum(weights) == weight_sum(old weights) + weight_sum(more) * factor.value()
+  claim if are_positive(old weights) and are_positive(more) and factor.value() > 0 {
+    are_positive(weights)
+  }
+
   claim every outcome: T {
     weight_of(weights, outcome)
       == weight_of(old weights, outcome) + weight_of(more, outcome) * factor.value()
@@ -244,6 +312,7 @@ fn add_weights<T: Key + Copy + Owned>(edit weights: Map<T, Nat>, more: Map<T, Na
 // This is where equal states merge.
 fn add_weight<T: Key + Copy + Owned>(edit weights: Map<T, Nat>, outcome: T, weight: Nat) {
   claim weight_sum(weights) == weight_sum(old weights) + weight.value()
+  claim if are_positive(old weights) and weight.value() > 0 { are_positive(weights) }
   claim every other: T {
     weight_of(weights, other)
       == weight_of(old weights, other) + if other == outcome { weight.value() } else { 0 }
