@@ -1,5 +1,7 @@
 // Exact chances over any kind of outcome. Only this module can make or change a Distribution, so
 // its claims hold for every one in the program.
+part distribution/proofs
+
 import big { Nat }
 import ./fraction { Fraction, cancel }
 
@@ -78,13 +80,15 @@ pub fn Distribution.map<T: Key + Copy + Owned, U: Key + Copy + Owned, E>(
   claim if succeeds { result.cut_off == @cut_off and result.total == @total }
 
   // A new outcome is as likely as all those that it came from.
-  claim every changed: List<U> {
-    if succeeds and changed.size == @weights.size and every at in 0..changed.size {
-      change(@weights.key_at(at)) returns outcome and outcome == changed[at]
-    } {
-      every outcome: U {
-        weight_of(result.weights, outcome) == weight_becoming(@weights, changed, outcome)
-      }
+  claim if succeeds {
+    any changed: List<U> {
+      changed.size == @weights.size
+        and every at in 0..changed.size {
+          change(@weights.key_at(at)) returns outcome and outcome == changed[at]
+        }
+        and every outcome: U {
+          weight_of(result.weights, outcome) == weight_becoming(@weights, changed, outcome)
+        }
     }
   }
 
@@ -137,10 +141,26 @@ pub fn Distribution.then<T: Key + Copy + Owned, U: Key + Copy + Owned, E>(
     result.cut_off.value() * @total.value() >= @cut_off.value() * result.total.value()
   }
 
-  if @weights.size == 1 and @cut_off.is_zero() { return next(@weights.key_at(0)) }
+  // A result's chance is the sum, over the outcomes, of an outcome's chance times that of the
+  // result following it. A claim can only call a `next` that edits nothing.
+  claim if succeeds {
+    any parts: List<Distribution<U>> {
+      is_mixture(result, self, parts)
+        and parts.size == @weights.size
+        and every at in 0..parts.size {
+          next(@weights.key_at(at)) returns part and identical(part, parts[at])
+        }
+    }
+  }
+
+  if @weights.size == 1 and @cut_off.is_zero() {
+    only = next(@weights.key_at(0))
+    return proved_mixture(only, self, proof_only([only]))
+  }
 
   var mixture = Mixture { weights: Map<U, Nat>(), cut_off: copy @cut_off, scale: Nat.from_u64(1) }
   spec var poured = @cut_off.value()
+  spec var results = List<Distribution<U>>()
   for at in 0..@weights.size {
     invariant poured
       == @cut_off.value() + @weights.entry_list()[..at].sum(entry => entry.value.value())
@@ -148,13 +168,74 @@ pub fn Distribution.then<T: Key + Copy + Owned, U: Key + Copy + Owned, E>(
 
     invariant are_positive(mixture.weights)
     invariant mixture.cut_off.value() >= @cut_off.value() * mixture.scale.value()
+    invariant results.size == at and mixture.is_made_of(self, results)
+    invariant every done in 0..at {
+      next(@weights.key_at(done)) returns part and identical(part, results[done])
+    }
 
-    mixture.pour(@weights.value_at(at), next(@weights.key_at(at)))
+    part = next(@weights.key_at(at))
+    spec before = mixture
+    mixture.pour(@weights.value_at(at), part)
+    proof pouring_adds_a_part(before, mixture, self, results, part)
     spec poured += @weights.value_at(at).value()
+    spec results = results + [part]
   }
 
   Mixture { weights, cut_off, scale } = take mixture
-  Distribution { weights, cut_off, total: @total.mul(scale) }
+  odds = Distribution { weights, cut_off, total: @total.mul(scale) }
+  proved_mixture(odds, self, proof_only(results))
+}
+
+// `then` returns through this, with what its calls of `next` returned. So its rule is also proved
+// for a `next` that edits something, as the interpreter's do when they remember a roll.
+fn proved_mixture<T: Key + Copy + Owned, U: Key + Copy + Owned>(
+  take odds: Distribution<U>,
+  _first: Distribution<T>,
+  _parts: ProofOnly<List<Distribution<U>>>,
+) -> Distribution<U> {
+  proved require is_mixture(odds, _first, _parts)
+  claim identical(result, old odds)
+
+  odds
+}
+
+// Whether `odds` is what comes of following each outcome of `first` with the same item of `parts`.
+pub spec fn is_mixture<T: Key + Copy + Owned, U: Key + Copy + Owned>(
+  odds: Distribution<U>,
+  first: Distribution<T>,
+  parts: [Distribution<U>],
+) -> Bool {
+  opaque
+  parts.size == first.weights.size and every ending: U? {
+    weight = mixed_weight(first, parts, ending)
+    weight_of_ending(odds.weights, odds.cut_off, ending) * weight.1 * first.total.value()
+      == weight.0 * odds.total.value()
+  }
+}
+
+// A run's ending is its outcome, or none if it was cut off.
+pub spec fn weight_of_ending<T: Key + Copy + Owned>(
+  weights: Map<T, Nat>,
+  cut_off: Nat,
+  ending: T?,
+) -> Int {
+  if ending is some(outcome) { weight_of(weights, outcome) } else { cut_off.value() }
+}
+
+// How much of the weight of `first` goes to an ending, as a numerator and a denominator.
+pub spec fn mixed_weight<T: Key + Copy + Owned, U: Key + Copy + Owned>(
+  first: Distribution<T>,
+  parts: [Distribution<U>],
+  ending: U?,
+) -> (Int, Int) {
+  require parts.size <= first.weights.size
+  claim result.1 > 0
+
+  last = parts.last() else return (if ending is none { first.cut_off.value() } else { 0 }, 1)
+  at = parts.size - 1
+  earlier = mixed_weight(first, parts[..at], ending)
+  gain = first.weights.value_at(at).value() * weight_of_ending(last.weights, last.cut_off, ending)
+  (earlier.0 * last.total.value() + gain * earlier.1, earlier.1 * last.total.value())
 }
 
 // Assumes that an event happened. Runs that were cut off can't be ruled out, so they stay. Returns
