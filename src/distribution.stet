@@ -270,6 +270,11 @@ pub fn Distribution.among<T: Key + Copy + Owned>(
     }
   }
 
+  claim if result is some(group) {
+    group.total.value() == @weights.entry_list()
+      .sum(entry => if is_in_group(entry.key) { entry.value.value() } else { 0 })
+  }
+
   claim (result is none) == every outcome, _ in @weights { not is_in_group(outcome) }
 
   rescaled(@weights.filter((outcome, _) => is_in_group(outcome)), Nat.zero())
@@ -282,11 +287,35 @@ pub fn Distribution.by_cases<T: Key + Copy + Owned, K: Key + Copy + Owned, U: Ke
   case_of: fn(T) -> K,
   next: fn(K, Distribution<T>) -> Distribution<U> fails E,
 ) -> Distribution<U> {
-  cases = @map(case_of)
-  cases.then(case => {
-    group = @among(outcome => case_of(outcome) == case) else panic("each case has some chance")
-    next(case, group)
-  })
+  claim if succeeds {
+    cases = @map(case_of)
+    any parts: List<Distribution<U>> {
+      is_mixture(result, cases, parts)
+        and parts.size == cases.weights.size
+        and every at in 0..parts.size {
+          case = cases.weights.key_at(at)
+          next(case, @group(case_of, case)) returns part and identical(part, parts[at])
+        }
+    }
+  }
+
+  @map(case_of).then(case => next(case, @group(case_of, case)))
+}
+
+fn Distribution.group<T: Key + Copy + Owned, K: Key + Copy + Owned>(
+  self,
+  case_of: fn(T) -> K,
+  case: K,
+) -> Distribution<T> {
+  claim result.cut_off.value() == 0 and every outcome: T {
+    weight_of(result.weights, outcome)
+      == if case_of(outcome) == case { weight_of(@weights, outcome) } else { 0 }
+  }
+
+  // So a run's chance within its group, times the chance of its case, is the chance that it had.
+  claim if @map(case_of) returns cases { result.total.value() == weight_of(cases.weights, case) }
+
+  @among(outcome => case_of(outcome) == case) else panic("each case has some chance")
 }
 
 // Makes some weights the whole of a Distribution. Returns none if they come to nothing.

@@ -38,3 +38,15 @@ test "each case is carried forward by itself" {
 
   expect chances(odds) == "0:1/3 1:1/2 2:1/6"
 }
+
+type Faces = List<u8> where 1 <= it.size <= 12
+
+test "carrying each case forward by itself is the same as following each outcome" (faces: Faces) {
+  odds = uniform(faces.map(face => Int(face))).then(follow_up)
+  in_groups = odds.by_cases(face => face % 3, (_, group) => group.then(follow_up))
+  expect chances(in_groups) == chances(odds.then(follow_up))
+}
+
+fn follow_up(face: Int) -> Distribution<Int> {
+  if face % 7 == 6 { all_cut_off() } else { die(Size(face % 7 + 1)).map(more => face + more) }
+}
