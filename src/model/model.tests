@@ -5,10 +5,13 @@ import big { Nat }
 import random
 import ../interpreter
 import ../parser
-import ./scripts { Check, Line, Number, Pool, Sample, Shape, Side, Sign }
+import ./maker
+import ./scripts { Action, Builtin, Line, Operator, Sample, Shape, Side, Term }
+import ./writer
 
 type Die { face: Int, shape: Shape }
-type Variables { numbers: List<Int> = [0, 0], pools: List<List<Die>> = [[], []] }
+type Value = number(Int) | truth(Bool) | pool(List<Die>)
+type Variables = Map<Text, Value>
 
 // Which side came up in one throw of one die.
 type Throw { side: Size, sides: Size }
@@ -27,7 +30,7 @@ fn faces(shape: Shape) -> List<Int> {
   }
 }
 
-fn is_so(a: Int, sign: Sign, b: Int) -> Bool {
+fn is_so(a: Int, sign: Operator, b: Int) -> Bool {
   if a < b { return sign is :less | :at_most | :unequal }
   if a > b {
     sign is :greater | :at_least | :unequal
@@ -47,7 +50,7 @@ fn Player.throw(edit self, shape: Shape) -> Die {
   Die { face: faces(shape)[@throws[@used - 1].side], shape }
 }
 
-fn Player.explode(edit self, die: Die, sign: Sign, face: Int) -> Die {
+fn Player.explode(edit self, die: Die, sign: Operator, face: Int) -> Die {
   var latest = die.face, sum = die.face, extra_rolls = 0
   while is_so(latest, sign, face) {
     if extra_rolls == @limit { fail CutOff {} }
@@ -59,73 +62,98 @@ fn Player.explode(edit self, die: Die, sign: Sign, face: Int) -> Die {
   Die { ..die, face: sum }
 }
 
-fn Player.pool(edit self, pool: Pool, known: Variables) -> List<Die> {
-  match pool {
-    :roll(count, shape) => List.filled_by(Size(@number(count, known)), _ => @throw(shape))
-    :saved(index) => known.pools[index]
-    :joined(a, b) => @pool(a, known) + @pool(b, known)
-    :keep(inner, side, amount) =>
-      lined_up(@pool(inner, known), side).first_items(Size(@number(amount, known)))
-    :drop(inner, side, amount) => {
-      dice = lined_up(@pool(inner, known), side)
-      dice[min(@number(amount, known), dice.size)..]
-    }
-    :reroll_side(inner, side, amount) => {
-      var dice = lined_up(@pool(inner, known), side)
-      for at in 0..min(@number(amount, known), dice.size) { dice[at] = @throw(dice[at].shape) }
-      dice
-    }
-    :reroll(inner, sign, number) => {
-      face = @number(number, known)
-      @pool(inner, known)
-        .map(die => if is_so(die.face, sign, face) { @throw(die.shape) } else { die })
-    }
-    :explode(inner) => @pool(inner, known)
-      .map(die => @explode(die, :equal, faces(die.shape).max() else panic("no faces")))
-    :explode_on(inner, sign, number) => {
-      face = @number(number, known)
-      @pool(inner, known).map(die => @explode(die, sign, face))
-    }
-    :call(number, inner) => {
-      var own = Variables { numbers: [@number(number, known), 0], pools: [@pool(inner, known), []] }
+fn as_number(value: Value) -> Int {
+  match value {
+    :number(number) => number
+    :pool(dice) => dice.sum(die => die.face)
+    :truth(_) => panic("not a number")
+  }
+}
+
+fn as_truth(value: Value) -> Bool {
+  :truth(truth) = value else panic("not a yes or no")
+  truth
+}
+
+fn as_dice(value: Value) -> List<Die> {
+  :pool(dice) = value else panic("not a pool")
+  dice
+}
+
+fn Player.number(edit self, term: Term, known: Variables) -> Int { as_number(@value(term, known)) }
+
+fn Player.check(edit self, term: Term, known: Variables) -> Bool { as_truth(@value(term, known)) }
+
+fn Player.value(edit self, term: Term, known: Variables) -> Value {
+  match term.form {
+    :number(number) => :number(number)
+    :saved(name) => known[name]
+    :binary(left, :both, right) => :truth(@check(left, known) and @check(right, known))
+    :binary(left, :either, right) => :truth(@check(left, known) or @check(right, known))
+    :binary(left, operator, right) => combined(@value(left, known), operator, @value(right, known))
+    :opposite(inner) => :truth(not @check(inner, known))
+    :negative(inner) => :number(-@number(inner, known))
+    :builtin(builtin, arguments) => :number(@builtin(builtin, arguments, known))
+    :call(arguments) => {
+      var own = Variables()
+      own["a0"] = @value(arguments[0], known)
+      own["p0"] = @value(arguments[1], known)
       @play(copy @sample.procedure, edit own) else panic("a procedure ends with a return")
     }
+    :roll(count, shape) => :pool(List.filled_by(Size(@number(count, known)), _ => @throw(shape)))
+    :joined(items) => :pool(items.flat_map(item => as_dice(@value(item, known))))
+    :step(pool, action, number) =>
+      @step(as_dice(@value(pool, known)), action, @number(number, known))
   }
 }
 
-fn Player.number(edit self, number: Number, known: Variables) -> Int {
-  match number {
-    :constant(constant) => constant
-    :saved(index) => known.numbers[index]
-    :total(pool) => @pool(pool, known).sum(die => die.face)
-    :size(pool) => @pool(pool, known).size
-    :count(pool, sign, other) => {
-      face = @number(other, known)
-      @pool(pool, known).count(die => is_so(die.face, sign, face))
+fn combined(left: Value, operator: Operator, right: Value) -> Value {
+  (a, b) = (as_number(left), as_number(right))
+  match operator {
+    :plus => :number(a + b)
+    :minus => :number(a - b)
+    :times => :number(a * b)
+    :divided => :number(rounded_down(a, b))
+    :modulo => :number(a - b * rounded_down(a, b))
+    else => :truth(is_so(a, operator, b))
+  }
+}
+
+fn rounded_down(a: Int, b: Int) -> Int {
+  if a % b != 0 and (a < 0) != (b < 0) { a / b - 1 } else { a / b }
+}
+
+fn Player.builtin(edit self, builtin: Builtin, arguments: [Term], known: Variables) -> Int {
+  match builtin {
+    :max => max(@number(arguments[0], known), @number(arguments[1], known))
+    :size => as_dice(@value(arguments[0], known)).size
+  }
+}
+
+fn Player.step(edit self, dice: [Die], action: Action, number: Int) -> Value {
+  :pool(match action {
+    :count(sign) => return :number(dice.count(die => is_so(die.face, sign, number)))
+    :keep(side) => lined_up(dice, side).first_items(Size(number))
+    :drop(side) => lined_up(dice, side)[min(number, dice.size)..]
+    :reroll_side(side) => {
+      var line = lined_up(dice, side)
+      for at in 0..min(number, line.size) { line[at] = @throw(line[at].shape) }
+      line
     }
-    :plus(a, b) => @number(a, known) + @number(b, known)
-    :minus(a, b) => @number(a, known) - @number(b, known)
-    :larger(a, b) => max(@number(a, known), @number(b, known))
-    :modulo_3(a) => (@number(a, known) % 3 + 3) % 3
-  }
-}
-
-fn Player.check(edit self, check: Check, known: Variables) -> Bool {
-  match check {
-    :compare(a, sign, b) => is_so(@number(a, known), sign, @number(b, known))
-    :both(a, b) => @check(a, known) and @check(b, known)
-    :either(a, b) => @check(a, known) or @check(b, known)
-    :opposite(a) => not @check(a, known)
-  }
+    :reroll(sign) =>
+      dice.map(die => if is_so(die.face, sign, number) { @throw(die.shape) } else { die })
+    :explode =>
+      dice.map(die => @explode(die, :equal, faces(die.shape).max() else panic("no faces")))
+    :explode_on(sign) => dice.map(die => @explode(die, sign, number))
+  })
 }
 
 // Returns what the lines returned, if they did.
-fn Player.play(edit self, lines: [Line], edit known: Variables) -> List<Die>? {
+fn Player.play(edit self, lines: [Line], edit known: Variables) -> Value? {
   for line in lines {
     match line {
-      :set_number(index, number) => known.numbers[index] = @number(number, known)
-      :set_pool(index, pool) => known.pools[index] = @pool(pool, known)
-      :give_back(pool) => return @pool(pool, known)
+      :set(name, term) => known[name] = @value(term, known)
+      :give_back(term) => return @value(term, known)
       :branch(check, yes, no) => {
         chosen = if @check(check, known) { yes } else { no }
         if @play(chosen, edit known) is some(returned) { return returned }
@@ -149,7 +177,7 @@ fn Player.play(edit self, lines: [Line], edit known: Variables) -> List<Die>? {
 
 fn Player.ending(edit self, question: Size) -> Ending {
   sections = copy @sample.sections
-  var known = Variables {}
+  var known = Variables()
   for section in sections[..question + 1] { _ = @play(section.lines, edit known) }
   if sections[question].assumption is some(check) and not @check(check, known) { return :ruled_out }
   :shown(@number(sections[question].subject, known))
@@ -207,11 +235,11 @@ test "every answer is what playing out each run gives" (seed: u64) {
   set_time_limit(120s)
   var rng = random.new(seed), compared = 0
   while compared < 5 {
-    sample = scripts.made_up(edit rng)
+    sample = maker.made_up(edit rng)
     limit = Size(rng.below(4))
     second = play_every_run(sample, 1, limit) else continue
     first = play_every_run(sample, 0, limit) else continue
-    source = sample.text()
+    source = writer.written(sample, seed)
     answers = interpreter.run(parser.parse(source), limit)
 
     // If they differ, this shows the script.
