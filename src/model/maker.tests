@@ -1,25 +1,50 @@
-// Makes up small scripts that have no mistakes. Every scope has the numbers a0 and a1 and the pools
-// p0 and p1.
+// Makes up small scripts that have no mistakes. Every scope has the numbers a0 and a1, the pools p0
+// and p1, the condition c0, and w0, which is a word or a number.
 import random
-import ./scripts { Action, Form, Line, Operator, Sample, Section, Shape, Side, Term }
+import ./scripts {
+  Action, Builtin, Form, Line, Operator, OwnFaces, Sample, Section, Shape, Side, Term,
+}
 
-type Maker { rng: random.Rng, is_in_procedure: Bool }
+// A `loose` pool may hold plain numbers, and a `label` may be a word.
+type Sort = number | pool | loose | check | label
+
+type Maker {
+  rng: random.Rng,
+  callable: List<Sort> = [],  // What each of the procedures above returns.
+  returns: Sort? = none,      // This is none outside a procedure.
+}
 
 pub fn made_up(edit rng: random.Rng) -> Sample {
-  var maker = Maker { rng, is_in_procedure: true }
-  var procedure: List<Line> = [:set("a1", constant(0)), :set("p1", term(:saved("p0")))]
-  procedure += maker.lines(1) + [Line.give_back(maker.pool(1))]
-
-  maker.is_in_procedure = false
+  var maker = Maker { rng }
+  procedures = List.filled_by(3, _ => maker.procedure())
   var sections = List.filled_by(2, _ => maker.section())
   sections[0].lines = [
     Line.set("a0", constant(1)),
     :set("a1", maker.roll(0)),
     :set("p0", maker.roll(0)),
-    :set("p1", term(:roll(constant(1), :d2))),
-  ] + sections[0].lines
+    :set("p1", term(:roll(constant(1), :numbered(constant(2))))),
+  ]
+    + other_variables()
+    + sections[0].lines
   rng = maker.rng
-  Sample { procedure, sections }
+  Sample { procedures, sections }
+}
+
+fn other_variables() -> List<Line> {
+  [
+    :set("c0", term(:binary(term(:saved("p1")), :greater, constant(1)))),
+    :set("w0", term(:word("miss"))),
+  ]
+}
+
+fn Maker.procedure(edit self) -> List<Line> {
+  sort = @one_of([Sort.pool, :pool, :number, :check, :label])
+  @returns = sort
+  var body: List<Line> = [:set("a1", constant(0)), :set("p1", term(:saved("p0")))]
+  body += other_variables() + @lines(1) + [Line.give_back(@any_of(sort, 2))]
+  @returns = none
+  @callable.push(sort)
+  body
 }
 
 fn term(take form: Form) -> Term { Term { form } }
@@ -41,7 +66,7 @@ fn Maker.name(edit self, letter: Str) -> Text { "{letter}{@below(2)}" }
 fn Maker.section(edit self) -> Section {
   Section {
     lines: @lines(2),
-    subject: @number(3),
+    subject: @any_of(@one_of([Sort.number, :number, :number, :check, :label]), 3),
     assumption: if @below(2) == 0 { @check(2) } else { none },
   }
 }
@@ -49,20 +74,60 @@ fn Maker.section(edit self) -> Section {
 fn Maker.lines(edit self, depth: Int) -> List<Line> { List.filled_by(@below(4), _ => @line(depth)) }
 
 fn Maker.line(edit self, depth: Int) -> Line {
-  match @below(if depth > 0 { 8 } else { 4 }) {
-    0 | 1 => :set(@name("a"), @number(2))
-    2 if @is_in_procedure => :give_back(@pool(1))
-    2 | 3 => :set(@name("p"), @pool(2))
-    4 | 5 => :branch(@check(2), @lines(depth - 1), @lines(depth - 1))
-    6 => :loop_while(@check(1), @lines(depth - 1))
+  match @below(if depth > 0 { 13 } else { 7 }) {
+    0 => :set(@name("a"), @number(2))
+    1 => :set(@name("a"), @loose(2))
+    2 => :adjust(@name("a"), @one_of([Operator.plus, :minus]), @number(2))
+    3 | 4 if @returns is some(sort) => :give_back(@any_of(sort, 1))
+    3 => :set("w0", @label(1))
+    4 => :set("c0", @check(1))
+    5 | 6 => :set(@name("p"), @pool(2))
+    7..=9 => :branch(
+      @check(2),
+      @lines(depth - 1),
+      if @below(4) == 0 { [@line(depth)] } else { @lines(depth - 1) },
+    )
+    10 | 11 => :loop_while(@check(1), @lines(depth - 1))
     else => :repeat(@amount(1), @lines(depth - 1))
   }
 }
 
+fn Maker.any_of(edit self, sort: Sort, depth: Int) -> Term {
+  match sort {
+    :number => @number(depth)
+    :pool => @pool(depth)
+    :loose => @loose(depth)
+    :check => @check(depth)
+    :label => @label(depth)
+  }
+}
+
+// Calls a procedure that returns this sort, if there's one above.
+fn Maker.call(edit self, sort: Sort, depth: Int) -> Term {
+  suitable = List.filled_by(@callable.size, at => Size(at)).filter(at => @callable[at] == sort)
+  if suitable.is_empty() { return @any_of(sort, depth - 1) }
+  term(:call(@one_of(suitable), [@number(depth - 1), @pool(depth - 1)]))
+}
+
+fn Maker.label(edit self, depth: Int) -> Term {
+  match @below(if depth > 0 { 5 } else { 3 }) {
+    0 => term(:word(@one_of(["hit", "miss", "fumble"])))
+    1 | 2 => term(:saved("w0"))
+    3 => @number(depth - 1)
+    else => @call(:label, depth)
+  }
+}
+
 fn Maker.check(edit self, depth: Int) -> Term {
-  term(match @below(if depth > 0 { 6 } else { 3 }) {
-    3 | 4 => :binary(@check(depth - 1), @one_of([Operator.both, :either]), @check(depth - 1))
-    5 => :opposite(@check(depth - 1))
+  is_same = @one_of([Operator.equal, :unequal])
+  term(match @below(if depth > 0 { 14 } else { 6 }) {
+    0 => :truth(@below(2) == 0)
+    1 => :saved("c0")
+    2 => :binary(@label(0), is_same, @label(0))
+    6..=8 => :binary(@check(depth - 1), @one_of([Operator.both, :either]), @check(depth - 1))
+    9 | 10 => :opposite(@check(depth - 1))
+    11 => :binary(@check(depth - 1), is_same, @check(depth - 1))
+    12 => return @call(:check, depth)
     else => :binary(@number(1), @comparison(), @number(0))
   })
 }
@@ -74,12 +139,12 @@ fn Maker.amount(edit self, depth: Int) -> Term {
 }
 
 fn Maker.number(edit self, depth: Int) -> Term {
-  term(match if depth > 0 { 1 + @below(13) } else { @below(2) } {
+  term(match if depth > 0 { 1 + @below(17) } else { @below(2) } {
     0 => return constant(@below(5) - 1)
     1 => :saved(@name("a"))
-    2..=5 => return @pool(depth - 1)
-    6 => :builtin(:size, [@pool(depth - 1)])
-    7 => :step(@pool(depth - 1), :count(@comparison()), @number(depth - 1))
+    2..=5 => return @loose(depth - 1)
+    6 => :builtin(:size, [@loose(depth - 1)])
+    7 => :step(@loose(depth - 1), :count(@comparison()), @number(depth - 1))
     8..=10 =>
       :binary(@number(depth - 1), @one_of([Operator.plus, :minus, :times]), @number(depth - 1))
     11 => :binary(
@@ -88,29 +153,53 @@ fn Maker.number(edit self, depth: Int) -> Term {
       constant(@one_of([2, 3, -2])),
     )
     12 => :negative(@number(depth - 1))
-    else => :builtin(:max, [@number(depth - 1), @number(depth - 1)])
+    13 => :builtin(
+      @one_of([Builtin.min, :max]),
+      List.filled_by(2 + @below(2), _ => @number(depth - 1)),
+    )
+    14 => :builtin(@one_of([Builtin.abs, :total]), [@number(depth - 1)])
+    15 | 16 => :builtin(@one_of([Builtin.highest, :lowest]), [
+      term(:joined([@loose(depth - 1), constant(@below(4))])),
+    ])
+    else => return @call(:number, depth)
   })
 }
 
-fn Maker.roll(edit self, depth: Int) -> Term { term(:roll(@amount(depth), @one_of(Shape.all))) }
+fn Maker.roll(edit self, depth: Int) -> Term {
+  shape: Shape = match @below(if depth > 0 { 7 } else { 6 }) {
+    0..=2 => :numbered(constant(@one_of([1, 2, 2, 3, 3])))
+    3..=5 => :own(@one_of(OwnFaces.all))
+    else => :numbered(term(:binary(@amount(depth), :plus, constant(1))))
+  }
 
+  term(:roll(@amount(depth), shape))
+}
+
+fn Maker.loose(edit self, depth: Int) -> Term {
+  term(match @below(if depth > 0 { 9 } else { 5 }) {
+    0 => :joined(List.filled_by(@below(4), _ => if @below(2) == 0 { @number(0) } else { @pool(0) }))
+    5 => :step(@loose(depth - 1), @one_of([Action.keep(@side()), :drop(@side())]), @amount(depth))
+    6 => :step(@loose(depth - 1), :explode, constant(0))
+    else => return @pool(depth)
+  })
+}
+
+fn Maker.side(edit self) -> Side { @one_of(Side.all) }
+
+// A pool of dice alone, so that any of them can be rolled again.
 fn Maker.pool(edit self, depth: Int) -> Term {
   term(match @below(if depth > 0 { 11 } else { 2 }) {
     0 => :saved(@name("p"))
     1 => return @roll(depth)
     2 => :joined([@pool(depth - 1), @pool(depth - 1)])
-    3..=5 => {
-      side = @one_of(Side.all)
-      :step(
-        @pool(depth - 1),
-        @one_of([Action.keep(side), :drop(side), :reroll_side(side)]),
-        @amount(depth),
-      )
-    }
+    3..=5 => :step(
+      @pool(depth - 1),
+      @one_of([Action.keep(@side()), :drop(@side()), :reroll_side(@side())]),
+      @amount(depth),
+    )
     6 => :step(@pool(depth - 1), :reroll(@comparison()), @number(depth - 1))
     7 => :step(@pool(depth - 1), :explode, constant(0))
     8 => :step(@pool(depth - 1), :explode_on(@comparison()), @number(depth - 1))
-    _ if @is_in_procedure => :saved(@name("p"))
-    else => :call([@number(depth - 1), @pool(depth - 1)])
+    _ => return @call(:pool, depth)
   })
 }

@@ -6,27 +6,30 @@ import random
 import ../interpreter
 import ../parser
 import ./maker
-import ./scripts { Action, Builtin, Line, Operator, Sample, Shape, Side, Term }
+import ./scripts { Action, Builtin, Line, Operator, OwnFaces, Sample, Side, Term }
 import ./writer
 
-type Die { face: Int, shape: Shape }
-type Value = number(Int) | truth(Bool) | pool(List<Die>)
+type Kind = plain | numbered(Int) | own(OwnFaces)
+type Die { face: Int, kind: Kind }
+type Value = number(Int) | truth(Bool) | word(Text) | pool(List<Die>)
 type Variables = Map<Text, Value>
 
 // Which side came up in one throw of one die.
 type Throw { side: Size, sides: Size }
 
 // A player repeats the throws that it's given, and after those, always throws the first side.
-type Player { sample: Sample, limit: Size, throws: List<Throw>, used: Size = 0 }
+type Player { sample: Sample, source: Str, limit: Size, throws: List<Throw>, used: Size = 0 }
 
 type CutOff {}
-type Ending = shown(Int) | ruled_out | cut_off
+type Ending = shown(Value) | ruled_out | cut_off
 
-fn faces(shape: Shape) -> List<Int> {
-  match shape {
-    :d2 => [1, 2]
-    :d3 => [1, 2, 3]
-    :lopsided => [1, -1, -1]
+fn faces(kind: Kind) -> List<Int> {
+  match kind {
+    :plain => []
+    :numbered(sides) => List.filled_by(Size(sides), at => at + 1)
+    :own(:lopsided) => [1, -1, -1]
+    :own(:coin) => [2, 1]
+    :own(:lucky) => [1, 4]
   }
 }
 
@@ -39,15 +42,20 @@ fn is_so(a: Int, sign: Operator, b: Int) -> Bool {
   }
 }
 
-fn lined_up(dice: [Die], first: Side) -> List<Die> {
-  rising = dice.sorted_by(die => (die.face, Int(die.shape)))
+fn Player.lined_up(self, dice: [Die], first: Side) -> List<Die> {
+  rising = dice.sorted_by(die => match die.kind {
+    :plain => (die.face, 0)
+    :numbered(sides) => (die.face, sides)
+    :own(own) => (die.face, 100 + (@source.find_bytes(own.text) else panic("it's in the script")))
+  })
+
   if first is :lowest { rising } else { rising.reversed() }
 }
 
-fn Player.throw(edit self, shape: Shape) -> Die {
-  if @used == @throws.size { @throws.push(Throw { side: 0, sides: faces(shape).size }) }
+fn Player.throw(edit self, kind: Kind) -> Die {
+  if @used == @throws.size { @throws.push(Throw { side: 0, sides: faces(kind).size }) }
   @used += 1
-  Die { face: faces(shape)[@throws[@used - 1].side], shape }
+  Die { face: faces(kind)[@throws[@used - 1].side], kind }
 }
 
 fn Player.explode(edit self, die: Die, sign: Operator, face: Int) -> Die {
@@ -55,7 +63,7 @@ fn Player.explode(edit self, die: Die, sign: Operator, face: Int) -> Die {
   while is_so(latest, sign, face) {
     if extra_rolls == @limit { fail CutOff {} }
     extra_rolls += 1
-    latest = @throw(die.shape).face
+    latest = @throw(die.kind).face
     sum += latest
   }
 
@@ -66,7 +74,7 @@ fn as_number(value: Value) -> Int {
   match value {
     :number(number) => number
     :pool(dice) => dice.sum(die => die.face)
-    :truth(_) => panic("not a number")
+    :truth(_) | :word(_) => panic("not a number")
   }
 }
 
@@ -87,6 +95,8 @@ fn Player.check(edit self, term: Term, known: Variables) -> Bool { as_truth(@val
 fn Player.value(edit self, term: Term, known: Variables) -> Value {
   match term.form {
     :number(number) => :number(number)
+    :truth(truth) => :truth(truth)
+    :word(word) => :word(word)
     :saved(name) => known[name]
     :binary(left, :both, right) => :truth(@check(left, known) and @check(right, known))
     :binary(left, :either, right) => :truth(@check(left, known) or @check(right, known))
@@ -94,20 +104,33 @@ fn Player.value(edit self, term: Term, known: Variables) -> Value {
     :opposite(inner) => :truth(not @check(inner, known))
     :negative(inner) => :number(-@number(inner, known))
     :builtin(builtin, arguments) => :number(@builtin(builtin, arguments, known))
-    :call(arguments) => {
+    :call(procedure, arguments) => {
       var own = Variables()
       own["a0"] = @value(arguments[0], known)
       own["p0"] = @value(arguments[1], known)
-      @play(copy @sample.procedure, edit own) else panic("a procedure ends with a return")
+      @play(copy @sample.procedures[procedure], edit own)
+        else panic("a procedure ends with a return")
     }
-    :roll(count, shape) => :pool(List.filled_by(Size(@number(count, known)), _ => @throw(shape)))
-    :joined(items) => :pool(items.flat_map(item => as_dice(@value(item, known))))
+    :roll(count, shape) => {
+      amount = @number(count, known)
+      kind: Kind = match shape {
+        :numbered(sides) => :numbered(@number(sides, known))
+        :own(own) => :own(own)
+      }
+
+      :pool(List.filled_by(Size(amount), _ => @throw(kind)))
+    }
+    :joined(items) => :pool(items.flat_map(item => match @value(item, known) {
+      :pool(dice) => dice
+      other => [Die { face: as_number(other), kind: :plain }]
+    }))
     :step(pool, action, number) =>
       @step(as_dice(@value(pool, known)), action, @number(number, known))
   }
 }
 
 fn combined(left: Value, operator: Operator, right: Value) -> Value {
+  if operator is :equal | :unequal { return :truth(is_same(left, right) == (operator is :equal)) }
   (a, b) = (as_number(left), as_number(right))
   match operator {
     :plus => :number(a + b)
@@ -119,31 +142,44 @@ fn combined(left: Value, operator: Operator, right: Value) -> Value {
   }
 }
 
+fn is_same(left: Value, right: Value) -> Bool {
+  if left is :word(_) or right is :word(_) { return left == right }
+  if left is :truth(truth) { truth == as_truth(right) } else { as_number(left) == as_number(right) }
+}
+
 fn rounded_down(a: Int, b: Int) -> Int {
   if a % b != 0 and (a < 0) != (b < 0) { a / b - 1 } else { a / b }
 }
 
 fn Player.builtin(edit self, builtin: Builtin, arguments: [Term], known: Variables) -> Int {
   match builtin {
-    :max => max(@number(arguments[0], known), @number(arguments[1], known))
+    :min => arguments.map(each => @number(each, known)).sorted()[0]
+    :max => arguments.map(each => @number(each, known)).sorted().reversed()[0]
+    :abs => @number(arguments[0], known).abs()
+    :total => @number(arguments[0], known)
     :size => as_dice(@value(arguments[0], known)).size
+    :highest => @lined_up(as_dice(@value(arguments[0], known)), :highest)[0].face
+    :lowest => @lined_up(as_dice(@value(arguments[0], known)), :lowest)[0].face
   }
 }
 
 fn Player.step(edit self, dice: [Die], action: Action, number: Int) -> Value {
   :pool(match action {
     :count(sign) => return :number(dice.count(die => is_so(die.face, sign, number)))
-    :keep(side) => lined_up(dice, side).first_items(Size(number))
-    :drop(side) => lined_up(dice, side)[min(number, dice.size)..]
+    :keep(side) => @lined_up(dice, side).first_items(Size(number))
+    :drop(side) => @lined_up(dice, side)[min(number, dice.size)..]
     :reroll_side(side) => {
-      var line = lined_up(dice, side)
-      for at in 0..min(number, line.size) { line[at] = @throw(line[at].shape) }
+      var line = @lined_up(dice, side)
+      for at in 0..min(number, line.size) { line[at] = @throw(line[at].kind) }
       line
     }
     :reroll(sign) =>
-      dice.map(die => if is_so(die.face, sign, number) { @throw(die.shape) } else { die })
-    :explode =>
-      dice.map(die => @explode(die, :equal, faces(die.shape).max() else panic("no faces")))
+      dice.map(die => if is_so(die.face, sign, number) { @throw(die.kind) } else { die })
+    :explode => dice.map(die => if faces(die.kind).max() is some(top) {
+      @explode(die, :equal, top)
+    } else {
+      die
+    })
     :explode_on(sign) => dice.map(die => @explode(die, sign, number))
   })
 }
@@ -153,6 +189,8 @@ fn Player.play(edit self, lines: [Line], edit known: Variables) -> Value? {
   for line in lines {
     match line {
       :set(name, term) => known[name] = @value(term, known)
+      :adjust(name, operator, term) =>
+        known[name] = combined(known[name], operator, @value(term, known))
       :give_back(term) => return @value(term, known)
       :branch(check, yes, no) => {
         chosen = if @check(check, known) { yes } else { no }
@@ -180,22 +218,23 @@ fn Player.ending(edit self, question: Size) -> Ending {
   var known = Variables()
   for section in sections[..question + 1] { _ = @play(section.lines, edit known) }
   if sections[question].assumption is some(check) and not @check(check, known) { return :ruled_out }
-  :shown(@number(sections[question].subject, known))
+  shown = @value(sections[question].subject, known)
+  :shown(if shown is :pool(_) { :number(as_number(shown)) } else { shown })
 }
 
 const most_runs = 2000
 const most_throws = 60
 
-// Returns each ending's chance, times 6 to the power `most_throws`. Returns none if the script is
+// Returns each ending's chance, times 12 to the power `most_throws`. Returns none if the script is
 // too much work to play out.
-fn play_every_run(sample: Sample, question: Size, limit: Size) -> Map<Ending, Nat>? {
-  var player = Player { sample, limit, throws: [] }, endings = Map<Ending, Nat>()
+fn play_every_run(sample: Sample, source: Str, question: Size, limit: Size) -> Map<Ending, Nat>? {
+  var player = Player { sample, source, limit, throws: [] }, endings = Map<Ending, Nat>()
   for _ in 0..most_runs {
     player.used = 0
     ending = player.ending(question) catch CutOff {} { Ending.cut_off }
     if player.throws.size > most_throws { return none }
-    var weight = Nat.from_u64(6).pow(most_throws - player.throws.size)
-    for throw in player.throws { weight = weight.mul(Nat.from_u64(u64(6 / throw.sides))) }
+    var weight = Nat.from_u64(12).pow(most_throws - player.throws.size)
+    for throw in player.throws { weight = weight.mul(Nat.from_u64(u64(12 / throw.sides))) }
     endings[ending] = weight.add(endings.get(ending) else Nat.zero())
 
     // Move on to the next run, as an odometer would.
@@ -216,14 +255,19 @@ fn sum(endings: Map<Ending, Nat>) -> Nat {
   total
 }
 
-fn agrees(answer: interpreter.Answer, played: Map<Ending, Nat>) -> Bool {
+fn agrees(answer: interpreter.Answer, words: [Text], played: Map<Ending, Nat>) -> Bool {
   kept = played.filter((ending, _) => ending is not :ruled_out)
   odds = answer.odds else return kept.is_empty()
   var found = Map<Ending, Nat>()
   if not odds.cut_off.is_zero() { found[:cut_off] = odds.cut_off }
   for outcome, weight in odds.weights {
-    :number(number) = outcome else return false
-    found[:shown(number)] = weight
+    shown: Value = match outcome {
+      :number(number) => :number(number)
+      :truth(truth) => :truth(truth)
+      :word(word) => :word(words[word])
+    }
+
+    found[:shown(shown)] = weight
   }
 
   found.size == kept.size and kept.all((ending, weight) => {
@@ -236,14 +280,16 @@ test "every answer is what playing out each run gives" (seed: u64) {
   var rng = random.new(seed), compared = 0
   while compared < 5 {
     sample = maker.made_up(edit rng)
-    limit = Size(rng.below(4))
-    second = play_every_run(sample, 1, limit) else continue
-    first = play_every_run(sample, 0, limit) else continue
     source = writer.written(sample, seed)
-    answers = interpreter.run(parser.parse(source), limit)
+    limit = Size(rng.below(4))
+    second = play_every_run(sample, source, 1, limit) else continue
+    first = play_every_run(sample, source, 0, limit) else continue
+    script = parser.parse(source)
+    answers = interpreter.run(script, limit)
 
     // If they differ, this shows the script.
-    disagreement = if agrees(answers[0], first) and agrees(answers[1], second) {
+    disagreement = if agrees(answers[0], script.words, first)
+        and agrees(answers[1], script.words, second) {
       ""
     } else {
       "--limit {limit}\n{source}"

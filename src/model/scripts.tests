@@ -32,21 +32,28 @@ pub table Operator | text: Str | binding: Binding {
 
 pub type Side = highest | lowest
 
-// Of two equal faces, the die that's listed later is the higher.
-pub type Shape = d2 | d3 | lopsided
+pub type Shape = numbered(sides: Term) | own(OwnFaces)
 
-pub type Builtin = max | size
+pub table OwnFaces | text: Str {
+  lopsided         | "d[1, -1, -1]"
+  coin             | "d[2, 1]"
+  lucky            | "d[1, 4]"
+}
+
+pub type Builtin = min | max | abs | total | size | highest | lowest
 
 pub data Term { form: Form }
 
 pub type Form =
   | number(Int)  // This isn't negative.
+  | truth(Bool)
+  | word(Text)
   | saved(Text)
   | binary(Term, Operator, Term)
   | opposite(Term)
   | negative(Term)
   | builtin(Builtin, List<Term>)
-  | call(List<Term>)
+  | call(procedure: Size, List<Term>)
   | roll(Term, Shape)
   | joined(List<Term>)
   | step(Term, Action, Term)
@@ -63,6 +70,7 @@ pub type Action =
 
 pub type Line =
   | set(Text, Term)
+  | adjust(Text, Operator, Term)  // += or -=
   | branch(Term, List<Line>, List<Line>)
   | loop_while(Term, List<Line>)
   | repeat(Term, List<Line>)
@@ -71,5 +79,5 @@ pub type Line =
 // Some lines, and then a question.
 pub data Section { lines: List<Line>, subject: Term, assumption: Term? }
 
-// The procedure takes a0 and p0, and returns a pool.
-pub data Sample { procedure: List<Line>, sections: List<Section> }
+// Each procedure takes a0 and p0.
+pub data Sample { procedures: List<List<Line>>, sections: List<Section> }

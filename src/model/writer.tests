@@ -3,15 +3,18 @@
 import random
 import ../parser
 import ./maker
-import ./scripts { Action, Binding, Form, Line, Sample, Term }
+import ./scripts { Action, Binding, Form, Line, Operator, Sample, Term }
 
 // `rng` chooses among the ways to write the same thing.
 type Writer { rng: random.Rng, text: Text = "" }
 
 pub fn written(sample: Sample, seed: u64) -> Text {
   var writer = Writer { rng: random.new(seed) }
-  writer.add("define f(a0, p0)")
-  writer.block(sample.procedure)
+  for at, body in sample.procedures {
+    writer.add("\ndefine f{at}(a0, p0)")
+    writer.block(body)
+  }
+
   for section in sample.sections {
     for line in section.lines {
       writer.add("\n")
@@ -31,6 +34,8 @@ pub fn written(sample: Sample, seed: u64) -> Text {
 
 fn Writer.add(edit self, text: Str) { @text.add(text) }
 
+fn Writer.is_brief(edit self) -> Bool { @rng.below(2) == 0 }
+
 fn Writer.block(edit self, lines: [Line]) {
   @add(" \{ ")
   for at, line in lines {
@@ -44,11 +49,13 @@ fn Writer.block(edit self, lines: [Line]) {
 fn Writer.line(edit self, line: Line) {
   match line {
     :set(name, term) => @after("{name} = ", term)
+    :adjust(name, operator, term) => @after("{name} {operator.text}= ", term)
     :branch(check, yes, no) => {
       @after("if ", check)
       @block(yes)
-      @add(" else")
-      @block(no)
+      if no.is_empty() and @is_brief() { return }
+      @add(" else ")
+      if no is [only] and only is :branch(_, _, _) { @line(only) } else { @block(no) }
     }
     :loop_while(check, body) => {
       @after("while ", check)
@@ -69,7 +76,8 @@ fn binding(form: Form) -> Binding {
     :negative(_) => :negative
     :step(_, _, _) => :step
     :roll(_, _) => :roll
-    :number(_) | :saved(_) | :builtin(_, _) | :call(_) | :joined(_) => :atom
+    :number(_) | :truth(_) | :word(_) | :saved(_) | :builtin(_, _) | :call(_, _) | :joined(_) =>
+      :atom
   }
 }
 
@@ -84,6 +92,8 @@ fn Writer.term(edit self, term: Term, loosest: Binding = :either) {
   if is_bracketed { @add("(") }
   match term.form {
     :number(number) => @add("{number}")
+    :truth(truth) => @add(if truth { "yes" } else { "no" })
+    :word(word) => @add("\"{word}\"")
     :saved(name) => @add(name)
     :binary(left, operator, right) => {
       tighter = Binding.all[Int(operator.binding) + 1]
@@ -93,11 +103,16 @@ fn Writer.term(edit self, term: Term, loosest: Binding = :either) {
     :opposite(inner) => @after("not ", inner, :opposite)
     :negative(inner) => @after("-", inner, :negative)
     :builtin(builtin, arguments) => @list("{builtin.name}(", arguments, ")")
-    :call(arguments) => @list("f(", arguments, ")")
+    :call(procedure, arguments) => @list("f{procedure}(", arguments, ")")
     :joined(items) => @list("[", items, "]")
     :roll(count, shape) => {
-      @term(count, :atom)
-      @add(if shape is :lopsided { " d[1, -1, -1]" } else { " {shape.name}" })
+      if count.form is not :number(1) or not @is_brief() { @term(count, :atom) }
+      if count.form is not :number(_) { @add(" ") }
+      match shape {
+        :own(faces) => @add(faces.text)
+        :numbered(sides) if sides.form is :number(_) => @after("d", sides)
+        :numbered(sides) => @list("d(", [sides], ")")
+      }
     }
     :step(pool, action, number) => {
       @term(pool, :step)
@@ -110,14 +125,26 @@ fn Writer.term(edit self, term: Term, loosest: Binding = :either) {
 
 fn Writer.step(edit self, action: Action, number: Term) {
   match action {
-    :keep(side) => @after(" keep {side.name} ", number, :roll)
-    :drop(side) => @after(" drop {side.name} ", number, :roll)
-    :reroll_side(side) => @after(" reroll {side.name} ", number, :roll)
-    :reroll(test) => @after(" reroll {test.text} ", number, :roll)
+    :keep(side) => @amount(" keep {side.name}", number)
+    :drop(side) => @amount(" drop {side.name}", number)
+    :reroll_side(side) => @amount(" reroll {side.name}", number)
+    :reroll(test) => @face(" reroll", test, number)
     :explode => @add(" explode")
-    :explode_on(test) => @after(" explode on {test.text} ", number, :roll)
-    :count(test) => @after(" count {test.text} ", number, :roll)
+    :explode_on(test) => @face(" explode on", test, number)
+    :count(test) => @face(" count", test, number)
   }
+}
+
+fn Writer.amount(edit self, words: Str, amount: Term) {
+  @add(words)
+  if amount.form is not :number(1) or not @is_brief() { @after(" ", amount, :roll) }
+}
+
+fn Writer.face(edit self, words: Str, test: Operator, face: Term) {
+  @add(words)
+  if test is not :equal or face.form is not :number(_) or not @is_brief() { @add(" {test.text}") }
+  is_negative_number = face.form is :negative(inner) and inner.form is :number(_)
+  @after(" ", face, if is_negative_number { :negative } else { :roll })
 }
 
 fn Writer.list(edit self, open: Str, items: [Term], close: Str) {
