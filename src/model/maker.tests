@@ -1,8 +1,9 @@
-// Makes up small scripts that have no mistakes. Every scope has the numbers a0 and a1, the pools p0
-// and p1, the condition c0, and w0, which is a word or a number.
+// Makes up small scripts, which always parse, but may have mistakes that a run can reach. Every
+// scope has the numbers a0 and a1, the pools p0 and p1, the condition c0, and w0, which is a word
+// or a number. Only some runs give u0 a value.
 import random
 import ./scripts {
-  Action, Builtin, Form, Line, Operator, OwnFaces, Sample, Section, Shape, Side, Term,
+  Action, Builtin, Form, Line, Operator, OwnFaces, Procedure, Sample, Section, Shape, Side, Term,
 }
 
 // A `loose` pool may hold plain numbers, and a `label` may be a word.
@@ -10,41 +11,47 @@ type Sort = number | pool | loose | check | label
 
 type Maker {
   rng: random.Rng,
+  is_careless: Bool = false,
   callable: List<Sort> = [],  // What each of the procedures above returns.
   returns: Sort? = none,      // This is none outside a procedure.
 }
 
-pub fn made_up(edit rng: random.Rng) -> Sample {
+pub fn made_up(edit rng: random.Rng, is_careless: Bool) -> Sample {
   var maker = Maker { rng }
-  procedures = List.filled_by(3, _ => maker.procedure())
-  var sections = List.filled_by(2, _ => maker.section())
-  sections[0].lines = [
+  start = [
     Line.set("a0", constant(1)),
     :set("a1", maker.roll(0)),
     :set("p0", maker.roll(0)),
-    :set("p1", term(:roll(constant(1), :numbered(constant(2))))),
-  ]
-    + other_variables()
-    + sections[0].lines
+    :set("p1", coin()),
+  ] + other_variables()
+
+  maker.is_careless = is_careless
+  procedures = List.filled_by(3, _ => maker.procedure())
+  var sections = List.filled_by(2, _ => maker.section())
+  sections[0].lines = start + sections[0].lines
+  rest = maker.lines(1)
   rng = maker.rng
-  Sample { procedures, sections }
+  Sample { procedures, sections, rest }
 }
 
 fn other_variables() -> List<Line> {
   [
     :set("c0", term(:binary(term(:saved("p1")), :greater, constant(1)))),
     :set("w0", term(:word("miss"))),
+    :branch(term(:saved("c0")), [:set("u0", constant(2))], []),
   ]
 }
 
-fn Maker.procedure(edit self) -> List<Line> {
+fn Maker.procedure(edit self) -> Procedure {
   sort = @one_of([Sort.pool, :pool, :number, :check, :label])
   @returns = sort
   var body: List<Line> = [:set("a1", constant(0)), :set("p1", term(:saved("p0")))]
-  body += other_variables() + @lines(1) + [Line.give_back(@any_of(sort, 2))]
+  body += other_variables() + @lines(1)
+  last = Line.give_back(@any_of(sort, 2))
+  body.push(if @is_careless and @below(4) == 0 { :branch(@check(1), [last], []) } else { last })
   @returns = none
   @callable.push(sort)
-  body
+  Procedure { body }
 }
 
 fn term(take form: Form) -> Term { Term { form } }
@@ -52,6 +59,8 @@ fn term(take form: Form) -> Term { Term { form } }
 fn constant(number: Int) -> Term {
   term(if number < 0 { :negative(term(:number(-number))) } else { :number(number) })
 }
+
+fn coin() -> Term { term(:roll(constant(1), :numbered(constant(2)))) }
 
 fn Maker.below(edit self, count: Int) -> Size { Size(@rng.below(count)) }
 
@@ -77,7 +86,10 @@ fn Maker.line(edit self, depth: Int) -> Line {
   match @below(if depth > 0 { 13 } else { 7 }) {
     0 => :set(@name("a"), @number(2))
     1 => :set(@name("a"), @loose(2))
-    2 => :adjust(@name("a"), @one_of([Operator.plus, :minus]), @number(2))
+    2 => {
+      name = @name("a")
+      :set(name, term(:binary(term(:saved(name)), @one_of([Operator.plus, :minus]), @number(2))))
+    }
     3 | 4 if @returns is some(sort) => :give_back(@any_of(sort, 1))
     3 => :set("w0", @label(1))
     4 => :set("c0", @check(1))
@@ -87,7 +99,10 @@ fn Maker.line(edit self, depth: Int) -> Line {
       @lines(depth - 1),
       if @below(4) == 0 { [@line(depth)] } else { @lines(depth - 1) },
     )
-    10 | 11 => :loop_while(@check(1), @lines(depth - 1))
+    10 => :loop_while(@check(1), @lines(depth - 1))
+
+    // Most conditions would end a loop at once or never, but this one lets some runs out each time.
+    11 => :loop_while(term(:binary(coin(), :equal, constant(1))), @lines(depth - 1))
     else => :repeat(@amount(1), @lines(depth - 1))
   }
 }
@@ -100,6 +115,24 @@ fn Maker.any_of(edit self, sort: Sort, depth: Int) -> Term {
     :check => @check(depth)
     :label => @label(depth)
   }
+}
+
+fn Maker.takes_a_risk(edit self) -> Bool { @is_careless and @below(50) == 0 }
+
+// A term that's a mistake in some runs or in some places.
+fn Maker.risky(edit self) -> Term {
+  term(match @below(8) {
+    0 => :saved("u0")
+    1 => :binary(@number(0), @one_of([Operator.divided, :modulo]), @number(1))
+    2 => :builtin(@one_of([Builtin.highest, :lowest]), [@loose(1)])
+    3 => :step(
+      term(:joined([@pool(0), @number(0)])),
+      @one_of([Action.reroll(@comparison()), :explode_on(@comparison()), :reroll_side(@side())]),
+      @amount(0),
+    )
+    4 => :roll(@amount(0), :numbered(@amount(1)))
+    else => return @any_of(@one_of(Sort.all), 1)
+  })
 }
 
 // Calls a procedure that returns this sort, if there's one above.
@@ -119,6 +152,7 @@ fn Maker.label(edit self, depth: Int) -> Term {
 }
 
 fn Maker.check(edit self, depth: Int) -> Term {
+  if @takes_a_risk() { return @risky() }
   is_same = @one_of([Operator.equal, :unequal])
   term(match @below(if depth > 0 { 14 } else { 6 }) {
     0 => :truth(@below(2) == 0)
@@ -132,13 +166,15 @@ fn Maker.check(edit self, depth: Int) -> Term {
   })
 }
 
-// A small number that isn't negative.
+// A small number, which isn't negative except by mistake.
 fn Maker.amount(edit self, depth: Int) -> Term {
-  if depth == 0 or @below(3) > 0 { return constant(@below(4)) }
+  if @takes_a_risk() { return term(:binary(@amount(1), :minus, constant(1))) }
+  if depth == 0 or @below(3) > 0 { return constant(@one_of([0, 1, 1, 1, 2, 2, 2, 3])) }
   term(:binary(@number(depth), :modulo, constant(3)))
 }
 
 fn Maker.number(edit self, depth: Int) -> Term {
+  if @takes_a_risk() { return @risky() }
   term(match if depth > 0 { 1 + @below(17) } else { @below(2) } {
     0 => return constant(@below(5) - 1)
     1 => :saved(@name("a"))
@@ -188,6 +224,7 @@ fn Maker.side(edit self) -> Side { @one_of(Side.all) }
 
 // A pool of dice alone, so that any of them can be rolled again.
 fn Maker.pool(edit self, depth: Int) -> Term {
+  if @takes_a_risk() { return @risky() }
   term(match @below(if depth > 0 { 11 } else { 2 }) {
     0 => :saved(@name("p"))
     1 => return @roll(depth)

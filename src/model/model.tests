@@ -2,26 +2,41 @@
 // a person with real dice would, until it has played every possible run. Nothing is ever merged or
 // forgotten.
 import big { Nat }
-import random
-import ../interpreter
-import ../parser
-import ./maker
-import ./scripts { Action, Builtin, Line, Operator, OwnFaces, Sample, Side, Term }
-import ./writer
+import ./scripts { Action, Builtin, Line, Operator, OwnFaces, Sample, Section, Side, Term }
 
-type Kind = plain | numbered(Int) | own(OwnFaces)
-type Die { face: Int, kind: Kind }
-type Value = number(Int) | truth(Bool) | word(Text) | pool(List<Die>)
+pub type Kind = plain | numbered(Int) | own(OwnFaces)
+pub data Die { face: Int, kind: Kind }
+pub type Value = number(Int) | truth(Bool) | word(Text) | pool(List<Die>)
 type Variables = Map<Text, Value>
 
 // Which side came up in one throw of one die.
 type Throw { side: Size, sides: Size }
 
 // A player repeats the throws that it's given, and after those, always throws the first side.
-type Player { sample: Sample, source: Str, limit: Size, throws: List<Throw>, used: Size = 0 }
+type Player { sample: read Sample, limit: Size, throws: List<Throw>, used: Size = 0 }
+
+pub table Problem | message_has: Str {
+  not_a_number    | "needs a number"
+  not_a_truth     | "needs a yes or no"
+  not_a_pool      | "needs a pool"
+  too_small       | "has to be at least"
+  by_zero         | "divide by zero"
+  no_value        | "has a value"
+  empty_pool      | "can be empty"
+  plain_number    | "no die to roll"
+  no_return       | "without a `return`"
+}
+
+// A mistake that a run has reached.
+pub data Slip { at: Size, problem: Problem }
 
 type CutOff {}
-type Ending = shown(Value) | ruled_out | cut_off
+pub type Ending = shown(Value) | ruled_out | cut_off
+
+// The chances of a question's endings, each times 12 to the power `most_throws`.
+pub type Endings = Map<Ending, Nat>
+
+pub data Played { slips: Set<Slip>, questions: List<Endings> }
 
 fn faces(kind: Kind) -> List<Int> {
   match kind {
@@ -46,7 +61,8 @@ fn Player.lined_up(self, dice: [Die], first: Side) -> List<Die> {
   rising = dice.sorted_by(die => match die.kind {
     :plain => (die.face, 0)
     :numbered(sides) => (die.face, sides)
-    :own(own) => (die.face, 100 + (@source.find_bytes(own.text) else panic("it's in the script")))
+    :own(own) =>
+      (die.face, 100 + (@sample.source.find_bytes(own.text) else panic("it's in the script")))
   })
 
   if first is :lowest { rising } else { rising.reversed() }
@@ -58,80 +74,88 @@ fn Player.throw(edit self, kind: Kind) -> Die {
   Die { face: faces(kind)[@throws[@used - 1].side], kind }
 }
 
-fn Player.explode(edit self, die: Die, sign: Operator, face: Int) -> Die {
-  var latest = die.face, sum = die.face, extra_rolls = 0
-  while is_so(latest, sign, face) {
-    if extra_rolls == @limit { fail CutOff {} }
-    extra_rolls += 1
-    latest = @throw(die.kind).face
-    sum += latest
-  }
-
-  Die { ..die, face: sum }
-}
-
-fn as_number(value: Value) -> Int {
+fn as_number(value: Value, at: Size) -> Int {
   match value {
     :number(number) => number
     :pool(dice) => dice.sum(die => die.face)
-    :truth(_) | :word(_) => panic("not a number")
+    :truth(_) | :word(_) => fail Slip { at, problem: :not_a_number }
   }
 }
 
-fn as_truth(value: Value) -> Bool {
-  :truth(truth) = value else panic("not a yes or no")
+fn as_truth(value: Value, at: Size) -> Bool {
+  :truth(truth) = value else fail Slip { at, problem: :not_a_truth }
   truth
 }
 
-fn as_dice(value: Value) -> List<Die> {
-  :pool(dice) = value else panic("not a pool")
+fn as_dice(value: Value, at: Size) -> List<Die> {
+  :pool(dice) = value else fail Slip { at, problem: :not_a_pool }
   dice
 }
 
-fn Player.number(edit self, term: Term, known: Variables) -> Int { as_number(@value(term, known)) }
+fn at_least(least: Size, number: Int, at: Size) -> Size {
+  if number < least { fail Slip { at, problem: :too_small } }
+  Size(number)
+}
 
-fn Player.check(edit self, term: Term, known: Variables) -> Bool { as_truth(@value(term, known)) }
+fn Player.number(edit self, term: Term, known: Variables) -> Int {
+  as_number(@value(term, known), term.start)
+}
+
+fn Player.amount(edit self, term: Term, known: Variables, least: Size = 0) -> Size {
+  at_least(least, @number(term, known), term.start)
+}
+
+fn Player.check(edit self, term: Term, known: Variables) -> Bool {
+  as_truth(@value(term, known), term.start)
+}
 
 fn Player.value(edit self, term: Term, known: Variables) -> Value {
+  at = term.sign
   match term.form {
     :number(number) => :number(number)
     :truth(truth) => :truth(truth)
     :word(word) => :word(word)
-    :saved(name) => known[name]
-    :binary(left, :both, right) => :truth(@check(left, known) and @check(right, known))
-    :binary(left, :either, right) => :truth(@check(left, known) or @check(right, known))
-    :binary(left, operator, right) => combined(@value(left, known), operator, @value(right, known))
-    :opposite(inner) => :truth(not @check(inner, known))
-    :negative(inner) => :number(-@number(inner, known))
-    :builtin(builtin, arguments) => :number(@builtin(builtin, arguments, known))
-    :call(procedure, arguments) => {
+    :saved(name) => known.get(name) else fail Slip { at, problem: :no_value }
+    :binary(left, :both, right) =>
+      :truth(as_truth(@value(left, known), at) and as_truth(@value(right, known), at))
+    :binary(left, :either, right) =>
+      :truth(as_truth(@value(left, known), at) or as_truth(@value(right, known), at))
+    :binary(left, operator, right) =>
+      combined(@value(left, known), operator, @value(right, known), at)
+    :opposite(inner) => :truth(not as_truth(@value(inner, known), at))
+    :negative(inner) => combined(:number(0), :minus, @value(inner, known), at)
+    :builtin(builtin, arguments) => :number(@builtin(builtin, arguments, known, at))
+    :call(index, arguments) => {
       var own = Variables()
       own["a0"] = @value(arguments[0], known)
       own["p0"] = @value(arguments[1], known)
-      @play(copy @sample.procedures[procedure], edit own)
-        else panic("a procedure ends with a return")
+      procedure = @sample.procedures[index]
+      @play(procedure.body, edit own) else fail Slip { at: procedure.name_at, problem: :no_return }
     }
     :roll(count, shape) => {
-      amount = @number(count, known)
+      amount = @amount(count, known)
       kind: Kind = match shape {
-        :numbered(sides) => :numbered(@number(sides, known))
+        :numbered(sides) => :numbered(@amount(sides, known, least: 1))
         :own(own) => :own(own)
       }
 
-      :pool(List.filled_by(Size(amount), _ => @throw(kind)))
+      :pool(List.filled_by(amount, _ => @throw(kind)))
     }
     :joined(items) => :pool(items.flat_map(item => match @value(item, known) {
       :pool(dice) => dice
-      other => [Die { face: as_number(other), kind: :plain }]
+      other => [Die { face: as_number(other, item.start), kind: :plain }]
     }))
-    :step(pool, action, number) =>
-      @step(as_dice(@value(pool, known)), action, @number(number, known))
+    :step(_, _, _) => @stepped(term, known)
   }
 }
 
-fn combined(left: Value, operator: Operator, right: Value) -> Value {
-  if operator is :equal | :unequal { return :truth(is_same(left, right) == (operator is :equal)) }
-  (a, b) = (as_number(left), as_number(right))
+fn combined(left: Value, operator: Operator, right: Value, at: Size) -> Value {
+  if operator is :equal | :unequal {
+    return :truth(is_same(left, right, at) == (operator is :equal))
+  }
+
+  (a, b) = (as_number(left, at), as_number(right, at))
+  if b == 0 and operator is :divided | :modulo { fail Slip { at, problem: :by_zero } }
   match operator {
     :plus => :number(a + b)
     :minus => :number(a - b)
@@ -142,46 +166,114 @@ fn combined(left: Value, operator: Operator, right: Value) -> Value {
   }
 }
 
-fn is_same(left: Value, right: Value) -> Bool {
+fn is_same(left: Value, right: Value, at: Size) -> Bool {
   if left is :word(_) or right is :word(_) { return left == right }
-  if left is :truth(truth) { truth == as_truth(right) } else { as_number(left) == as_number(right) }
+  if left is :truth(truth) { return truth == as_truth(right, at) }
+  as_number(left, at) == as_number(right, at)
 }
 
 fn rounded_down(a: Int, b: Int) -> Int {
   if a % b != 0 and (a < 0) != (b < 0) { a / b - 1 } else { a / b }
 }
 
-fn Player.builtin(edit self, builtin: Builtin, arguments: [Term], known: Variables) -> Int {
+fn Player.builtin(
+  edit self,
+  builtin: Builtin,
+  arguments: [Term],
+  known: Variables,
+  at: Size,
+) -> Int {
+  var first = @value(arguments[0], known)
   match builtin {
-    :min => arguments.map(each => @number(each, known)).sorted()[0]
-    :max => arguments.map(each => @number(each, known)).sorted().reversed()[0]
-    :abs => @number(arguments[0], known).abs()
-    :total => @number(arguments[0], known)
-    :size => as_dice(@value(arguments[0], known)).size
-    :highest => @lined_up(as_dice(@value(arguments[0], known)), :highest)[0].face
-    :lowest => @lined_up(as_dice(@value(arguments[0], known)), :lowest)[0].face
+    :min | :max => {
+      for argument in arguments[1..] {
+        other = @value(argument, known)
+        (a, b) = (as_number(first, at), as_number(other, at))
+        first = :number(if builtin is :min { min(a, b) } else { max(a, b) })
+      }
+
+      as_number(first, at)
+    }
+    :abs => as_number(first, at).abs()
+    :total => as_number(first, at)
+    :size => as_dice(first, at).size
+    :highest => as_dice(first, at).map(die => die.face).max()
+      else fail Slip { at, problem: :empty_pool }
+    :lowest => as_dice(first, at).map(die => die.face).min()
+      else fail Slip { at, problem: :empty_pool }
   }
 }
 
-fn Player.step(edit self, dice: [Die], action: Action, number: Int) -> Value {
+type Step { at: Size, action: Action, number: Term }
+
+// Returns the pool that some steps start from, and those steps from the left.
+fn steps_of(term: Term) -> (Term, List<Step>) {
+  :step(pool, action, number) = term.form else return (term, [])
+  (start, steps) = steps_of(pool)
+  (start, steps + [Step { at: term.sign, action, number }])
+}
+
+// The steps' numbers are all worked out before the pool is.
+fn Player.stepped(edit self, term: Term, known: Variables) -> Value {
+  (pool, steps) = steps_of(term)
+  numbers = steps.map(step => @number(step.number, known))
+  var value = @value(pool, known)
+  for index, step in steps {
+    value = @step(as_dice(value, step.at), step.action, numbers[index], step.at)
+  }
+
+  value
+}
+
+fn Player.step(edit self, dice: [Die], action: Action, number: Int, at: Size) -> Value {
   :pool(match action {
     :count(sign) => return :number(dice.count(die => is_so(die.face, sign, number)))
-    :keep(side) => @lined_up(dice, side).first_items(Size(number))
-    :drop(side) => @lined_up(dice, side)[min(number, dice.size)..]
+    :keep(side) => @lined_up(dice, side).first_items(at_least(0, number, at))
+    :drop(side) => @lined_up(dice, side)[min(at_least(0, number, at), dice.size)..]
     :reroll_side(side) => {
       var line = @lined_up(dice, side)
-      for at in 0..min(number, line.size) { line[at] = @throw(line[at].kind) }
+      for place in 0..min(at_least(0, number, at), line.size) {
+        line[place] = @throw_again(line[place], at)
+      }
+
       line
     }
     :reroll(sign) =>
-      dice.map(die => if is_so(die.face, sign, number) { @throw(die.kind) } else { die })
-    :explode => dice.map(die => if faces(die.kind).max() is some(top) {
-      @explode(die, :equal, top)
-    } else {
-      die
-    })
-    :explode_on(sign) => dice.map(die => @explode(die, sign, number))
+      dice.map(die => if is_so(die.face, sign, number) { @throw_again(die, at) } else { die })
+    :explode => @all_explode(dice, :equal, none, at)
+    :explode_on(sign) => @all_explode(dice, sign, number, at)
   })
+}
+
+// The dice explode together, so one that's cut off doesn't hide a mistake in another. With no
+// `face`, each explodes on its top one.
+fn Player.all_explode(edit self, dice: [Die], sign: Operator, face: Int?, at: Size) -> List<Die> {
+  finished = @lined_up(dice, :lowest).filter_map(die => {
+    wanted = face else faces(die.kind).max() else return die
+    @explode(die, sign, wanted, at)
+  })
+
+  if finished.size < dice.size { fail CutOff {} }
+  finished
+}
+
+// Returns none if the die is cut off.
+fn Player.explode(edit self, die: Die, sign: Operator, face: Int, at: Size) -> Die? {
+  var latest = die.face, sum = die.face, extra_rolls = 0
+  while is_so(latest, sign, face) {
+    if die.kind is :plain { fail Slip { at, problem: :plain_number } }
+    if extra_rolls == @limit { return none }
+    extra_rolls += 1
+    latest = @throw(die.kind).face
+    sum += latest
+  }
+
+  Die { ..die, face: sum }
+}
+
+fn Player.throw_again(edit self, die: Die, at: Size) -> Die {
+  if die.kind is :plain { fail Slip { at, problem: :plain_number } }
+  @throw(die.kind)
 }
 
 // Returns what the lines returned, if they did.
@@ -189,14 +281,12 @@ fn Player.play(edit self, lines: [Line], edit known: Variables) -> Value? {
   for line in lines {
     match line {
       :set(name, term) => known[name] = @value(term, known)
-      :adjust(name, operator, term) =>
-        known[name] = combined(known[name], operator, @value(term, known))
       :give_back(term) => return @value(term, known)
       :branch(check, yes, no) => {
         chosen = if @check(check, known) { yes } else { no }
         if @play(chosen, edit known) is some(returned) { return returned }
       }
-      :repeat(times, body) => for _ in 0..@number(times, known) {
+      :repeat(times, body) => for _ in 0..@amount(times, known) {
         if @play(body, edit known) is some(returned) { return returned }
       }
       :loop_while(check, body) => {
@@ -213,25 +303,44 @@ fn Player.play(edit self, lines: [Line], edit known: Variables) -> Value? {
   none
 }
 
+// Plays up to one question, and skips those before it. One past the last is the script's end.
 fn Player.ending(edit self, question: Size) -> Ending {
-  sections = copy @sample.sections
+  Sample { sections, rest, .. } = @sample
   var known = Variables()
-  for section in sections[..question + 1] { _ = @play(section.lines, edit known) }
-  if sections[question].assumption is some(check) and not @check(check, known) { return :ruled_out }
-  shown = @value(sections[question].subject, known)
-  :shown(if shown is :pool(_) { :number(as_number(shown)) } else { shown })
+  for section in sections.first_items(question + 1) { _ = @play(section.lines, edit known) }
+  Section { subject, assumption, .. } = sections.get(question) else {
+    _ = @play(rest, edit known)
+    return :ruled_out
+  }
+
+  if assumption is some(check) and not @check(check, known) { return :ruled_out }
+  shown = @value(subject, known)
+  :shown(if shown is :pool(_) { :number(as_number(shown, subject.start)) } else { shown })
 }
 
 const most_runs = 2000
 const most_throws = 60
 
-// Returns each ending's chance, times 12 to the power `most_throws`. Returns none if the script is
-// too much work to play out.
-fn play_every_run(sample: Sample, source: Str, question: Size, limit: Size) -> Map<Ending, Nat>? {
-  var player = Player { sample, source, limit, throws: [] }, endings = Map<Ending, Nat>()
-  for _ in 0..most_runs {
+// Returns none if the script is too much work to play out.
+pub fn play_out(sample: Sample, limit: Size) -> Played? {
+  var slips = Set<Slip>(), questions = List<Endings>()
+  for question in reverse 0..=sample.sections.size {
+    questions.insert(0, try play_every_run(sample, question, limit, edit slips))
+  }
+
+  Played { slips, questions: questions.first_items(sample.sections.size) }
+}
+
+fn play_every_run(sample: Sample, question: Size, limit: Size, edit slips: Set<Slip>) -> Endings? {
+  var player = Player { sample, limit, throws: [] }, endings = Endings()
+  for run in 0..most_runs {
+    if run == 100 and is_hopeless(endings) { return none }
     player.used = 0
-    ending = player.ending(question) catch CutOff {} { Ending.cut_off }
+    ending = player.ending(question) catch failure {
+      if failure is Slip(slip) { slips.add(slip) }
+      Ending.cut_off
+    }
+
     if player.throws.size > most_throws { return none }
     var weight = Nat.from_u64(12).pow(most_throws - player.throws.size)
     for throw in player.throws { weight = weight.mul(Nat.from_u64(u64(12 / throw.sides))) }
@@ -249,53 +358,13 @@ fn play_every_run(sample: Sample, source: Str, question: Size, limit: Size) -> M
   none
 }
 
-fn sum(endings: Map<Ending, Nat>) -> Nat {
+// If a hundred runs come to less than a hundredth of the chances, there are likely to be too many.
+fn is_hopeless(endings: Endings) -> Bool {
+  sum(endings).mul(Nat.from_u64(100)).compare(Nat.from_u64(12).pow(most_throws)) < 0
+}
+
+pub fn sum(endings: Endings) -> Nat {
   var total = Nat.zero()
   for _, weight in endings { total = total.add(weight) }
   total
-}
-
-fn agrees(answer: interpreter.Answer, words: [Text], played: Map<Ending, Nat>) -> Bool {
-  kept = played.filter((ending, _) => ending is not :ruled_out)
-  odds = answer.odds else return kept.is_empty()
-  var found = Map<Ending, Nat>()
-  if not odds.cut_off.is_zero() { found[:cut_off] = odds.cut_off }
-  for outcome, weight in odds.weights {
-    shown: Value = match outcome {
-      :number(number) => :number(number)
-      :truth(truth) => :truth(truth)
-      :word(word) => :word(words[word])
-    }
-
-    found[:shown(shown)] = weight
-  }
-
-  found.size == kept.size and kept.all((ending, weight) => {
-    found.get(ending) is some(other) and other.mul(sum(kept)) == weight.mul(odds.total)
-  })
-}
-
-test "every answer is what playing out each run gives" (seed: u64) {
-  set_time_limit(120s)
-  var rng = random.new(seed), compared = 0
-  while compared < 5 {
-    sample = maker.made_up(edit rng)
-    source = writer.written(sample, seed)
-    limit = Size(rng.below(4))
-    second = play_every_run(sample, source, 1, limit) else continue
-    first = play_every_run(sample, source, 0, limit) else continue
-    script = parser.parse(source)
-    answers = interpreter.run(script, limit)
-
-    // If they differ, this shows the script.
-    disagreement = if agrees(answers[0], script.words, first)
-        and agrees(answers[1], script.words, second) {
-      ""
-    } else {
-      "--limit {limit}\n{source}"
-    }
-
-    expect disagreement == ""
-    compared += 1
-  }
 }

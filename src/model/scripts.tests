@@ -42,7 +42,8 @@ pub table OwnFaces | text: Str {
 
 pub type Builtin = min | max | abs | total | size | highest | lowest
 
-pub data Term { form: Form }
+// The writer fills in where a term starts, and where its operator, step or name is.
+pub data Term { form: Form, start: Size = 0, sign: Size = 0 }
 
 pub type Form =
   | number(Int)  // This isn't negative.
@@ -70,7 +71,6 @@ pub type Action =
 
 pub type Line =
   | set(Text, Term)
-  | adjust(Text, Operator, Term)  // += or -=
   | branch(Term, List<Line>, List<Line>)
   | loop_while(Term, List<Line>)
   | repeat(Term, List<Line>)
@@ -80,4 +80,12 @@ pub type Line =
 pub data Section { lines: List<Line>, subject: Term, assumption: Term? }
 
 // Each procedure takes a0 and p0.
-pub data Sample { procedures: List<List<Line>>, sections: List<Section> }
+pub data Procedure { body: List<Line>, name_at: Size = 0 }
+
+// `rest` comes after the last question, so all that matters is whether it has a mistake.
+pub data Sample {
+  procedures: List<Procedure>,
+  sections: List<Section>,
+  rest: List<Line>,
+  source: Text = "",
+}
