@@ -49,10 +49,12 @@ pub fn Pool.plus(self, more: [Die]) -> Pool {
 // Returns none if the total doesn't fit in an Int.
 pub fn Pool.total(self) -> Int? {
   claim if result is some(sum) { sum == @dice.sum(die => die.face) }
+  claim (result is not none) == (Int.min_value() <= @dice.sum(die => die.face) <= Int.max_value())
 
-  var sum = 0
-  for die in @dice { sum = try sum.checked_add(die.face) }
-  sum
+  // Adding the negative faces first may go beyond an Int, and then come back.
+  var sum: i128 = 0
+  for die in @dice { sum += die.face }
+  Int.of(sum)
 }
 
 // The positions from `start` up to `end` in a sorted pool.

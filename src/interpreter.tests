@@ -178,6 +178,19 @@ test "a pool's mistakes are reported" {
     == "48: this can give a number that's too large"
 }
 
+test "a shortcut doesn't make up a mistake that no run reaches" {
+  most = Int.max_value()
+  expect odds("p = 2d[{most}]; show 1") == "1:1"
+  expect odds("p = 3d[{most}] keep highest 2; show p == \"hit\"") == "no:1"
+  expect odds("p = 2d[{most}]; show 1 + p") == "36: this can give a number that's too large"
+  expect odds("m = {most}; show [m, m, -m, -m]") == "0:1"
+  expect odds("m = {most}; show [m, m, -m, -m] reroll 0") == "0:1"
+  expect odds("show 0d[{most}, 1] explode") == "0:1"
+  expect odds("p = d[-5, 1, {most}]; show p explode on != 1 > 0 given p < 0", limit: 2)
+    == "no:4/9 yes:1/9 cut:4/9"
+  expect odds("show d1 explode keep highest (-1)") == "cut:1"
+}
+
 test "a die is rerolled once, and the new face stands" {
   expect odds("show d4 reroll <= 2") == "1:1/8 2:1/8 3:3/8 4:3/8"
   expect odds("show d2 reroll 1 reroll 1") == "1:1/8 2:7/8"

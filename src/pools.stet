@@ -11,7 +11,7 @@ import ./value { Value }
 pub data Step { at: Size, action: Action, argument: Int }
 
 // A roll of fresh dice, and the steps that follow it.
-pub data Request { at: Size, count: Size, kind: Kind, steps: List<Step>, needs_dice: Bool }
+pub data Request { count: Size, kind: Kind, steps: List<Step>, needs_dice: Bool }
 
 pub type Roller {
   custom_dice: List<List<Int>>,
@@ -35,14 +35,17 @@ pub fn Roller.roll(edit self, request: Request) -> Distribution<Value> {
 // The usual order of steps is to change each die, then to keep some, and then to count them. As
 // far as the steps follow it, they're done without listing the pools.
 fn Roller.work_out(self, request: Request) -> Distribution<Value> {
-  Request { at, count, needs_dice, .. } = request
+  Request { count, needs_dice, .. } = request
   var die = @fresh_die(request.kind)
   var kept = Span { start: 0, end: count }
   var steps = request.steps[..]
   while steps.first() is some(step) and step.action is :each_die(change) {
-    die = die.then(each => @changed(each, change, step))
+    if count > 0 { die = die.then(each => @changed(each, change, step)) }
     steps = steps[1..]
   }
+
+  // If every run has been cut off, none reaches a mistake in a later step.
+  if die.weights.is_empty() { return all_cut_off() }
 
   while steps.first() is some(step) and step.action is :keep(end) | :drop(end) {
     (chosen, rest) = kept.divide(end, step.amount())
@@ -51,9 +54,9 @@ fn Roller.work_out(self, request: Request) -> Distribution<Value> {
   }
 
   match steps {
-    [] if not needs_dice => numbers(sums.of_kept(die, count, kept, at, each => each.face))
+    [] if not needs_dice => numbers(sums.of_kept(die, count, kept, each => each.face))
     [step] if step.action is :count(test) =>
-      numbers(sums.of_kept(die, count, kept, at, each => Int(step.matches(test, each.face))))
+      numbers(sums.of_kept(die, count, kept, each => Int(step.matches(test, each.face))))
     else =>
       @apply(sums.kept_dice(die, count, kept).map(pool => Value.pool(pool)), steps, needs_dice)
   }
@@ -85,21 +88,17 @@ fn Roller.apply_step(self, pool: Pool, step: Step, needs_dice: Bool) -> Distribu
       together(
         chosen.dice.map(die => @rolled_again(die, step)) + rest.dice.map(die => certain(die)),
         needs_dice,
-        step.at,
       )
     }
-    :each_die(change) =>
-      together(pool.dice.map(die => @changed(die, change, step)), needs_dice, step.at)
+    :each_die(change) => together(pool.dice.map(die => @changed(die, change, step)), needs_dice)
   }
 }
 
 // Returns the pools that some independent dice can make, or just their totals.
-fn together(each_die: [Distribution<Die>], needs_dice: Bool, at: Size) -> Distribution<Value> {
+fn together(each_die: [Distribution<Die>], needs_dice: Bool) -> Distribution<Value> {
   if not needs_dice {
-    var totals = certain(0)
-    for die in each_die {
-      totals = sums.plus(totals, die.map(rolled => rolled.face), at)
-    }
+    var totals = certain<i128>(0)
+    for die in each_die { totals = sums.plus(totals, die.map(rolled => rolled.face)) }
 
     return numbers(totals)
   }
@@ -112,8 +111,8 @@ fn together(each_die: [Distribution<Die>], needs_dice: Bool, at: Size) -> Distri
   pools.map(pool => Value.pool(pool))
 }
 
-fn numbers(odds: Distribution<Int>) -> Distribution<Value> {
-  odds.map(number => Value.number(number))
+fn numbers(totals: Distribution<i128>) -> Distribution<Value> {
+  totals.map(total => value.of_total(total))
 }
 
 fn Step.amount(self) -> Size { value.to_amount(@argument, 0, @at) }
@@ -143,15 +142,15 @@ fn Roller.exploded(self, die: Die, test: Comparison, step: Step) -> Distribution
   again = @rolled_again(die, step)
 
   // What the further rolls add, when there may be no more of them, then one, and so on.
-  var further = all_cut_off<Int>()
+  var further = all_cut_off<i128>()
   for _ in 0..@limit {
     further = again.then(next => {
-      if not step.matches(test, next.face) { return certain(next.face) }
-      further.map(more => operators.calculate(:add, next.face, more, step.at))
+      if not step.matches(test, next.face) { return certain<i128>(next.face) }
+      further.map(more => more + next.face)
     })
   }
 
-  further.map(more => Die { ..die, face: operators.calculate(:add, die.face, more, step.at) })
+  further.map(more => Die { ..die, face: value.of_total(more + die.face).to_number(step.at) })
 }
 
 fn Roller.rolled_again(self, die: Die, step: Step) -> Distribution<Die> {

@@ -1,11 +1,11 @@
 // Works out a roll of many like dice without listing every way that they can fall.
 import ./dice { Die, Pool, Span }
 import ./distribution { Distribution, all_cut_off, certain }
-import ./operators
 
-// Returns the chances of the sum of two independent numbers.
-pub fn plus(a: Distribution<Int>, b: Distribution<Int>, at: Size) -> Distribution<Int> {
-  a.then(first => b.map(second => operators.calculate(:add, first, second, at)))
+// Returns the chances of the sum of two independent numbers. An i128 holds any pool's total, so the
+// order of adding can't make one look too large.
+pub fn plus(a: Distribution<i128>, b: Distribution<Int>) -> Distribution<i128> {
+  a.then(first => b.map(second => first + second))
 }
 
 // Rolls `count` dice, and adds up the scores of those whose places, in order, are within `kept`.
@@ -13,18 +13,21 @@ pub fn of_kept(
   die: Distribution<Die>,
   count: Size,
   kept: Span,
-  at: Size,
   score: fn(Die) -> Int,
-) -> Distribution<Int> {
+) -> Distribution<i128> {
   if kept.end - kept.start < count {
-    return fold_kept(die, count, kept, 0, (sum, each, copies) => {
-      operators.calculate(:add, sum, operators.calculate(:multiply, score(each), copies, at), at)
-    })
+    return fold_kept(
+      die,
+      count,
+      kept,
+      i128(0),
+      (sum, each, copies) => sum + i128(score(each)) * copies,
+    )
   }
 
   scores = die.map(score)
-  var sums = certain(0)
-  for _ in 0..count { sums = plus(sums, scores, at) }
+  var sums = certain<i128>(0)
+  for _ in 0..count { sums = plus(sums, scores) }
   sums
 }
 
@@ -44,12 +47,12 @@ type Progress<T> { placed: Size, tally: T }
 
 // Goes through the faces in order, and for each, decides how many of the remaining dice show it.
 // That fixes those dice's places in the sorted pool, so it's known at once whether they're kept.
-fn fold_kept<T: Key + Copy + Owned, E>(
+fn fold_kept<T: Key + Copy + Owned>(
   die: Distribution<Die>,
   count: Size,
   kept: Span,
   start: T,
-  add_copies: fn(T, Die, Size) -> T fails E,
+  add_copies: fn(T, Die, Size) -> T,
 ) -> Distribution<T> {
   if count == 0 { return certain(start) }
 

@@ -4,7 +4,13 @@ import ./mistake { Mistake }
 
 // A word is its position in the script's list of words, which is also its place in a histogram.
 // Wherever a number is wanted, a pool is its total.
-pub type Value = number(Int) | truth(Bool) | word(Size) | pool(Pool)
+pub type Value = number(Int) | truth(Bool) | word(Size) | pool(Pool) | huge_total
+
+// Stands in for a pool whose dice aren't needed. As with the pool itself, a total that doesn't fit
+// is only a mistake where it's used.
+pub fn of_total(total: i128) -> Value {
+  if Int.of(total) is some(number) { :number(number) } else { :huge_total }
+}
 
 // What a question can show.
 pub type Outcome = number(Int) | truth(Bool) | word(Size)
@@ -13,6 +19,7 @@ pub fn Value.to_number(self, at: Size) -> Int {
   match self {
     :number(number) => number
     :pool(pool) => pool.total() else fail too_large(at)
+    :huge_total => fail too_large(at)
     :truth(_) | :word(_) => fail @mismatch("a number", at)
   }
 }
@@ -29,7 +36,7 @@ pub fn Value.to_pool(self, at: Size) -> read Pool {
 
 pub fn Value.to_outcome(self, at: Size) -> Outcome {
   match self {
-    :number(_) | :pool(_) => :number(@to_number(at))
+    :number(_) | :pool(_) | :huge_total => :number(@to_number(at))
     :truth(truth) => :truth(truth)
     :word(word) => :word(word)
   }
@@ -37,7 +44,7 @@ pub fn Value.to_outcome(self, at: Size) -> Outcome {
 
 fn Value.mismatch(self, wanted: Str, at: Size) -> Mistake {
   found = match self {
-    :number(_) | :pool(_) => "a number"
+    :number(_) | :pool(_) | :huge_total => "a number"
     :truth(_) => "a yes or no"
     :word(_) => "a word"
   }

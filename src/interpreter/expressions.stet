@@ -106,7 +106,7 @@ fn Machine.pool(
   :roll(roll) =
     pool.form else return @roller.apply(@evaluate(pool, state, :dice), steps, need is :dice)
   @amount(roll.count, state, 0).then(count => @kind(roll, state).then(kind => {
-    @roller.roll(pools.Request { at: pool.at, count, kind, steps, needs_dice: need is :dice })
+    @roller.roll(pools.Request { count, kind, steps, needs_dice: need is :dice })
   }))
 }
 

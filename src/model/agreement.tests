@@ -4,16 +4,16 @@ import random
 import ../interpreter { Answer }
 import ../mistake { Mistake }
 import ../parser
-import ./maker
+import ./maker { Mood }
 import ./model { Ending, Endings, Played, Problem, Value }
 import ./writer
 
 pub data Trial { source: Text, limit: Size, played: Played }
 
 // Makes up scripts until there's one that the model can play out.
-pub fn next_trial(edit rng: random.Rng, is_careless: Bool) -> Trial {
+pub fn next_trial(edit rng: random.Rng, mood: Mood) -> Trial {
   loop {
-    sample = writer.written(maker.made_up(edit rng, is_careless), u64(rng.below(1000)))
+    sample = writer.written(maker.made_up(edit rng, mood), u64(rng.below(1000)))
     limit = Size(rng.below(4))
     if model.play_out(sample, limit) is some(played) {
       return Trial { source: sample.source, limit, played }
@@ -72,10 +72,10 @@ fn Trial.is_telling(self) -> Bool {
 }
 
 // Stops at the first disagreement.
-fn compare_some(seed: u64, is_careless: Bool) -> Text {
+fn compare_some(seed: u64, mood: Mood) -> Text {
   var rng = random.new(seed), telling = 0
   while telling < 5 {
-    trial = next_trial(edit rng, is_careless)
+    trial = next_trial(edit rng, mood)
     disagreement = trial.disagreement()
     if not disagreement.is_empty() { return disagreement }
     if trial.is_telling() { telling += 1 }
@@ -86,22 +86,26 @@ fn compare_some(seed: u64, is_careless: Bool) -> Text {
 
 test "every answer is what playing out each run gives" (seed: u64) {
   set_time_limit(120s)
-  expect compare_some(seed, is_careless: false) == ""
+  expect compare_some(seed, :careful) == ""
 }
 
 test "a mistake is reported if, and only if, some run reaches it" (seed: u64) {
   set_time_limit(120s)
-  expect compare_some(seed, is_careless: true) == ""
+  expect compare_some(seed, :careless) == ""
 }
 
-// Otherwise a change to the maker could leave the test above with nothing to find.
+test "a number is too large if, and only if, some run needs one that doesn't fit" (seed: u64) {
+  set_time_limit(120s)
+  expect compare_some(seed, :huge) == ""
+}
+
+// Otherwise a change to the maker could leave the tests above with nothing to find.
 test "each kind of mistake is the only one in some made-up script" {
   set_time_limit(120s)
   var rng = random.new(1), alone = Set<Problem>()
   for _ in 0..500 {
-    if next_trial(edit rng, is_careless: true).played.slips.keys() is [slip] {
-      alone.add(slip.problem)
-    }
+    mood: Mood = if alone.has(:too_large) { :careless } else { :huge }
+    if next_trial(edit rng, mood).played.slips.keys() is [slip] { alone.add(slip.problem) }
 
     if alone.size == Problem.all.size { break }
   }

@@ -6,17 +6,20 @@ import ./scripts {
   Action, Builtin, Form, Line, Operator, OwnFaces, Procedure, Sample, Section, Shape, Side, Term,
 }
 
+// A careless script may have any mistake. A huge one has numbers that come close to 64 bits.
+pub type Mood = careful | careless | huge
+
 // A `loose` pool may hold plain numbers, and a `label` may be a word.
 type Sort = number | pool | loose | check | label
 
 type Maker {
   rng: random.Rng,
-  is_careless: Bool = false,
+  mood: Mood = :careful,
   callable: List<Sort> = [],  // What each of the procedures above returns.
   returns: Sort? = none,      // This is none outside a procedure.
 }
 
-pub fn made_up(edit rng: random.Rng, is_careless: Bool) -> Sample {
+pub fn made_up(edit rng: random.Rng, mood: Mood) -> Sample {
   var maker = Maker { rng }
   start = [
     Line.set("a0", constant(1)),
@@ -25,7 +28,7 @@ pub fn made_up(edit rng: random.Rng, is_careless: Bool) -> Sample {
     :set("p1", coin()),
   ] + other_variables()
 
-  maker.is_careless = is_careless
+  maker.mood = mood
   procedures = List.filled_by(3, _ => maker.procedure())
   var sections = List.filled_by(2, _ => maker.section())
   sections[0].lines = start + sections[0].lines
@@ -48,7 +51,9 @@ fn Maker.procedure(edit self) -> Procedure {
   var body: List<Line> = [:set("a1", constant(0)), :set("p1", term(:saved("p0")))]
   body += other_variables() + @lines(1)
   last = Line.give_back(@any_of(sort, 2))
-  body.push(if @is_careless and @below(4) == 0 { :branch(@check(1), [last], []) } else { last })
+  body.push(
+    if @mood is :careless and @below(4) == 0 { :branch(@check(1), [last], []) } else { last }
+  )
   @returns = none
   @callable.push(sort)
   Procedure { body }
@@ -117,7 +122,7 @@ fn Maker.any_of(edit self, sort: Sort, depth: Int) -> Term {
   }
 }
 
-fn Maker.takes_a_risk(edit self) -> Bool { @is_careless and @below(50) == 0 }
+fn Maker.takes_a_risk(edit self) -> Bool { @mood is :careless and @below(50) == 0 }
 
 // A term that's a mistake in some runs or in some places.
 fn Maker.risky(edit self) -> Term {
@@ -176,6 +181,7 @@ fn Maker.amount(edit self, depth: Int) -> Term {
 fn Maker.number(edit self, depth: Int) -> Term {
   if @takes_a_risk() { return @risky() }
   term(match if depth > 0 { 1 + @below(17) } else { @below(2) } {
+    0 if @mood is :huge and @below(3) == 0 => return constant(@one_of([-1, 1]) * Int.max_value())
     0 => return constant(@below(5) - 1)
     1 => :saved(@name("a"))
     2..=5 => return @loose(depth - 1)
@@ -203,8 +209,9 @@ fn Maker.number(edit self, depth: Int) -> Term {
 
 fn Maker.roll(edit self, depth: Int) -> Term {
   shape: Shape = match @below(if depth > 0 { 7 } else { 6 }) {
+    0 | 3 | 4 if @mood is :huge => :own(:huge)
     0..=2 => :numbered(constant(@one_of([1, 2, 2, 3, 3])))
-    3..=5 => :own(@one_of(OwnFaces.all))
+    3..=5 => :own(@one_of([OwnFaces.lopsided, :coin, :lucky]))
     else => :numbered(term(:binary(@amount(depth), :plus, constant(1))))
   }
 

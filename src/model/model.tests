@@ -25,6 +25,7 @@ pub table Problem | message_has: Str {
   empty_pool      | "can be empty"
   plain_number    | "no die to roll"
   no_return       | "without a `return`"
+  too_large       | "too large"
 }
 
 // A mistake that a run has reached.
@@ -45,6 +46,7 @@ fn faces(kind: Kind) -> List<Int> {
     :own(:lopsided) => [1, -1, -1]
     :own(:coin) => [2, 1]
     :own(:lucky) => [1, 4]
+    :own(:huge) => [5_000_000_000_000_000_000, 1, -5_000_000_000_000_000_000]
   }
 }
 
@@ -74,10 +76,18 @@ fn Player.throw(edit self, kind: Kind) -> Die {
   Die { face: faces(kind)[@throws[@used - 1].side], kind }
 }
 
+fn fitted(number: i128, at: Size) -> Int {
+  Int.of(number) else fail Slip { at, problem: :too_large }
+}
+
 fn as_number(value: Value, at: Size) -> Int {
   match value {
     :number(number) => number
-    :pool(dice) => dice.sum(die => die.face)
+    :pool(dice) => {
+      var total: i128 = 0
+      for die in dice { total += die.face }
+      fitted(total, at)
+    }
     :truth(_) | :word(_) => fail Slip { at, problem: :not_a_number }
   }
 }
@@ -156,14 +166,17 @@ fn combined(left: Value, operator: Operator, right: Value, at: Size) -> Value {
 
   (a, b) = (as_number(left, at), as_number(right, at))
   if b == 0 and operator is :divided | :modulo { fail Slip { at, problem: :by_zero } }
-  match operator {
-    :plus => :number(a + b)
-    :minus => :number(a - b)
-    :times => :number(a * b)
-    :divided => :number(rounded_down(a, b))
-    :modulo => :number(a - b * rounded_down(a, b))
-    else => :truth(is_so(a, operator, b))
+  (x, y) = (i128(a), i128(b))
+  exact = match operator {
+    :plus => x + y
+    :minus => x - y
+    :times => x * y
+    :divided => rounded_down(x, y)
+    :modulo => x - y * rounded_down(x, y)
+    else => return :truth(is_so(a, operator, b))
   }
+
+  :number(fitted(exact, at))
 }
 
 fn is_same(left: Value, right: Value, at: Size) -> Bool {
@@ -172,7 +185,7 @@ fn is_same(left: Value, right: Value, at: Size) -> Bool {
   as_number(left, at) == as_number(right, at)
 }
 
-fn rounded_down(a: Int, b: Int) -> Int {
+fn rounded_down(a: i128, b: i128) -> i128 {
   if a % b != 0 and (a < 0) != (b < 0) { a / b - 1 } else { a / b }
 }
 
@@ -194,7 +207,7 @@ fn Player.builtin(
 
       as_number(first, at)
     }
-    :abs => as_number(first, at).abs()
+    :abs => fitted(max(i128(as_number(first, at)), -i128(as_number(first, at))), at)
     :total => as_number(first, at)
     :size => as_dice(first, at).size
     :highest => as_dice(first, at).map(die => die.face).max()
@@ -259,7 +272,7 @@ fn Player.all_explode(edit self, dice: [Die], sign: Operator, face: Int?, at: Si
 
 // Returns none if the die is cut off.
 fn Player.explode(edit self, die: Die, sign: Operator, face: Int, at: Size) -> Die? {
-  var latest = die.face, sum = die.face, extra_rolls = 0
+  var latest = die.face, sum = i128(die.face), extra_rolls = 0
   while is_so(latest, sign, face) {
     if die.kind is :plain { fail Slip { at, problem: :plain_number } }
     if extra_rolls == @limit { return none }
@@ -268,7 +281,7 @@ fn Player.explode(edit self, die: Die, sign: Operator, face: Int, at: Size) -> D
     sum += latest
   }
 
-  Die { ..die, face: sum }
+  Die { ..die, face: fitted(sum, at) }
 }
 
 fn Player.throw_again(edit self, die: Die, at: Size) -> Die {

@@ -38,6 +38,7 @@ pub table OwnFaces | text: Str {
   lopsided         | "d[1, -1, -1]"
   coin             | "d[2, 1]"
   lucky            | "d[1, 4]"
+  huge             | "d[5000000000000000000, 1, -5000000000000000000]"
 }
 
 pub type Builtin = min | max | abs | total | size | highest | lowest

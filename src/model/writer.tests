@@ -180,7 +180,7 @@ fn Writer.list(edit self, open: Str, edit items: [Term], close: Str) {
   @add(close)
 }
 
-test "a made-up script always parses" (seed: u64, is_careless: Bool) {
+test "a made-up script always parses" (seed: u64, mood: maker.Mood) {
   var rng = random.new(seed)
-  expect parser.parse(written(maker.made_up(edit rng, is_careless), seed).source) succeeds
+  expect parser.parse(written(maker.made_up(edit rng, mood), seed).source) succeeds
 }
