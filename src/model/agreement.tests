@@ -22,7 +22,7 @@ pub fn next_trial(edit rng: random.Rng, mood: Mood) -> Trial {
 }
 
 fn agrees(answer: Answer, words: [Text], played: Endings) -> Bool {
-  kept = played.filter((ending, _) => ending is not :ruled_out)
+  kept = model.rows(played)
   odds = answer.odds else return kept.is_empty()
   var found = Map<Ending, Nat>()
   if not odds.cut_off.is_zero() { found[:cut_off] = odds.cut_off }

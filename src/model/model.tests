@@ -32,7 +32,9 @@ pub table Problem | message_has: Str {
 pub data Slip { at: Size, problem: Problem }
 
 type CutOff {}
-pub type Ending = shown(Value) | ruled_out | cut_off
+
+// A run is `cut_off_at_last` if it got as far as working out what's shown.
+pub type Ending = shown(Value) | ruled_out | cut_off | cut_off_at_last
 
 // The chances of a question's endings, each times 12 to the power `most_throws`.
 pub type Endings = Map<Ending, Nat>
@@ -327,7 +329,7 @@ fn Player.ending(edit self, question: Size) -> Ending {
   }
 
   if assumption is some(check) and not @check(check, known) { return :ruled_out }
-  shown = @value(subject, known)
+  shown = @value(subject, known) catch CutOff {} { return :cut_off_at_last }
   :shown(if shown is :pool(_) { :number(as_number(shown, subject.start)) } else { shown })
 }
 
@@ -374,6 +376,14 @@ fn play_every_run(sample: Sample, question: Size, limit: Size, edit slips: Set<S
 // If a hundred runs come to less than a hundredth of the chances, there are likely to be too many.
 fn is_hopeless(endings: Endings) -> Bool {
   sum(endings).mul(Nat.from_u64(100)).compare(Nat.from_u64(12).pow(most_throws)) < 0
+}
+
+// The endings that an answer has rows for.
+pub fn rows(endings: Endings) -> Endings {
+  var found = endings.filter((ending, _) => ending is :shown(_))
+  cut_off = sum(endings.filter((ending, _) => ending is :cut_off | :cut_off_at_last))
+  if not cut_off.is_zero() { found[:cut_off] = cut_off }
+  found
 }
 
 pub fn sum(endings: Endings) -> Nat {

@@ -1,0 +1,158 @@
+// Compares the text that's printed with the model's runs. This does its own cancelling and
+// rounding, and ignores the spacing and the bars.
+import big { Integer, Nat }
+import random
+import ../histogram
+import ../interpreter
+import ../parser
+import ./agreement
+import ./maker { Mood }
+import ./model { Ending, Endings }
+
+type Ratio { top: Integer, bottom: Nat }
+
+fn share(part: Endings, whole: Endings) -> Ratio {
+  Ratio { top: model.sum(part).to_integer(), bottom: model.sum(whole) }
+}
+
+fn divided(a: Nat, b: Nat) -> big.NatDivision { a.div_rem(b) else panic("a divisor is never zero") }
+
+fn Ratio.exactly(self) -> Text {
+  var divisor = copy @bottom, left_over = copy @top.magnitude
+  while not left_over.is_zero() {
+    (divisor, left_over) = (copy left_over, divided(divisor, left_over).remainder)
+  }
+
+  top = "{if @top.negative { "-" } else { "" }}{divided(@top.magnitude, divisor).quotient}"
+  if divisor == @bottom { top } else { "{top}/{divided(@bottom, divisor).quotient}" }
+}
+
+// A half is rounded away from zero.
+fn Ratio.rounded(self) -> Text {
+  doubled = @top.magnitude.mul(Nat.from_u64(200)).add(@bottom)
+  hundredths = divided(doubled, @bottom.add(@bottom)).quotient
+  parts = divided(hundredths, Nat.from_u64(100))
+  sign = if @top.negative and not hundredths.is_zero() { "-" } else { "" }
+  "{sign}{parts.quotient}.{parts.remainder.decimal().pad_start(2, '0')}"
+}
+
+fn Ratio.percent(self) -> Text {
+  rounded = Ratio { ..self, top: @top.mul_int(100) }.rounded()
+  if rounded == "0.00" and not @top.is_zero() { return "<0.01%" }
+  if rounded == "100.00" and @top.magnitude != @bottom { ">99.99%" } else { "{rounded}%" }
+}
+
+// Returns a row's place in the order, and its label.
+fn placed(ending: Ending, source: Str) -> (Int, Int, Text) {
+  match ending {
+    :shown(:number(number)) => (0, number, "{number}")
+    :shown(:truth(true)) => (1, 0, "yes")
+    :shown(:truth(false)) => (1, 1, "no")
+    :shown(:word(word)) =>
+      (2, source.find_bytes("\"{word}\"") else panic("it's in the script"), word)
+    else => (3, 0, "(cut off)")
+  }
+}
+
+fn expected_rows(rows: Endings, source: Str, shows_fractions: Bool) -> List<Text> {
+  var lines = List<Text>(), fractions = List<Text>()
+  in_order = rows.keys().sorted_by(ending => placed(ending, source))
+  for ending in in_order {
+    chance = share(rows.filter((other, _) => other == ending), rows)
+    var line = "{placed(ending, source).2} {chance.percent()}"
+    if ending is :shown(:number(least)) {
+      enough = rows.filter((other, _) => other is :shown(:number(number)) and number >= least)
+      line.add(" {share(enough, rows).percent()}")
+    }
+
+    lines.push(line)
+    fractions.push(chance.exactly())
+  }
+
+  has_numbers = in_order[0] is :shown(:number(_))
+  heading = if has_numbers { "chance at least" } else { "chance" }
+  if not shows_fractions { return [copy heading] + lines }
+  if fractions.all(fraction => fraction.size <= 32) {
+    return ["{heading} exactly"] + List.filled_by(lines.size, at => "{lines[at]} {fractions[at]}")
+  }
+
+  below = List.filled_by(lines.size, at => "{placed(in_order[at], source).2}: {fractions[at]}")
+  [copy heading] + lines + ["Exactly:"] + below
+}
+
+// Returns none unless some runs finished, and all of those gave numbers.
+fn average(finished: Endings) -> Ratio? {
+  var top = Integer.from_int(0)
+  for ending, weight in finished {
+    :shown(:number(number)) = ending else return none
+    top = top.add(weight.to_integer().mul(Integer.from_int(number)))
+  }
+
+  if finished.is_empty() { none } else { Ratio { top, bottom: model.sum(finished) } }
+}
+
+fn expected_lines(
+  endings: Endings,
+  source: Str,
+  is_given: Bool,
+  shows_fractions: Bool,
+) -> List<Text> {
+  rows = model.rows(endings)
+  if rows.is_empty() {
+    return ["What this assumes can't happen, so it has no odds."]
+  }
+
+  var notes = List<(Text, Ratio)>()
+  if average(rows.filter((ending, _) => ending is :shown(_))) is some(mean) {
+    which = if rows.has(:cut_off) { " of the runs that finished" } else { "" }
+    notes.push(("Average{which}: {mean.rounded()}", mean))
+  }
+
+  if is_given {
+    chance = share(endings.filter((ending, _) => ending is :shown(_) | :cut_off_at_last), endings)
+    when = if endings.has(:cut_off) { ", within the limit" } else { "" }
+    notes.push(("Chance of what's assumed{when}: {chance.percent()}", chance))
+  }
+
+  expected_rows(rows, source, shows_fractions) + notes.map(((note, exact)) => if shows_fractions {
+    "{note} (exactly {exact.exactly()})"
+  } else {
+    note
+  })
+}
+
+// Leaves out the title.
+fn printed_lines(text: Str) -> List<Text> {
+  text.lines()[1..].map(line => line.words().filter(word => word.is_ascii()).join(" "))
+}
+
+test "every number that's printed is what playing out each run gives" (seed: u64) {
+  set_time_limit(120s)
+  var rng = random.new(seed)
+  for mood in [Mood.careful, :careful, :careful, :careful, :huge] {
+    trial = agreement.next_trial(edit rng, mood)
+    if not trial.played.slips.is_empty() { continue }
+    script = parser.parse(trial.source)
+    for at, answer in interpreter.run(script, trial.limit) {
+      is_given = answer.title.contains(" given ")
+      for shows_fractions in [true, false] {
+        expect printed_lines(histogram.draw(answer, script.words, shows_fractions))
+          == expected_lines(trial.played.questions[at], trial.source, is_given, shows_fractions)
+      }
+    }
+  }
+}
+
+// The model's scripts are too small to have chances that are close to 0 or to 1.
+test "a long shot is printed like any other chance" (hits: u8, rolls: u8) {
+  (top, count) = (Int(hits % 5) + 1, Size(rolls % 48) + 1)
+  source = "show {count}d6 count <= {top} == {count}"
+  var endings = Endings()
+  all_hit = Nat.from_u64(u64(top)).pow(count)
+  endings[:shown(:truth(true))] = all_hit
+  endings[:shown(:truth(false))] =
+    Nat.from_u64(6).pow(count).checked_sub(all_hit) else panic("too many")
+  answer = interpreter.run(parser.parse(source), 0)[0]
+  expect printed_lines(histogram.draw(answer, [], true))
+    == expected_lines(endings, source, false, true)
+}
