@@ -1,7 +1,7 @@
 // Draws an answer as text.
 import big { Integer, Nat }
 import unicode
-import ./distribution { Distribution }
+import ./distribution { Distribution, weight_of, weight_sum }
 import ./fraction { Fraction }
 import ./interpreter { Answer }
 import ./value { Outcome }
@@ -12,7 +12,7 @@ const partial_blocks: List<Text> = ["", "▏", "▎", "▍", "▌", "▋", "▊"
 // A longer fraction would wrap its row, so then they're all listed below the histogram.
 const widest_inline_fraction = 32
 
-type Line { label: Text, chance: Fraction, at_least: Text = "", bar: Text }
+type Line { label: Text, chance: Fraction, at_least: Fraction? = none, bar: Text }
 
 pub fn draw(answer: Answer, words: [Text], shows_fractions: Bool) -> Text {
   odds =
@@ -53,10 +53,10 @@ fn note(label: Str, rounded: Str, exact: Fraction, shows_fractions: Bool) -> Tex
 }
 
 fn table(lines: [Line], fractions: [Text]) -> Text {
-  has_at_least = lines.any(line => not line.at_least.is_empty())
+  has_at_least = lines.any(line => line.at_least is not none)
   var rows: List<List<Text>> = [["", "chance", if has_at_least { "at least" } else { "" }, ""]]
   for line in lines {
-    rows.push([line.label, percent(line.chance), line.at_least, line.bar])
+    rows.push([line.label, percent(line.chance), line.at_least.map(percent) else "", line.bar])
   }
 
   if not fractions.is_empty() { rows[0].push("exactly") }
@@ -70,25 +70,29 @@ fn table(lines: [Line], fractions: [Text]) -> Text {
 }
 
 fn outcome_lines(odds: Distribution<Outcome>, words: [Text]) -> List<Line> {
+  // Each outcome has a line with its own chance, and so do the runs that were cut off, if any were.
+  claim result.size == odds.weights.size + if odds.cut_off.value() > 0 { 1 } else { 0 }
+  claim every at, row in rows_of(odds) { result[at].has_chances_of(row, odds.total) }
+  claim if odds.cut_off.value() > 0 {
+    result.last() is some(last)
+      and last.label == "(cut off)"
+      and is_share(last.chance, odds.cut_off, odds.total)
+  }
+
   var tallest = copy odds.cut_off
   for _, weight in odds.weights {
     if weight.compare(tallest) > 0 { tallest = weight }
   }
 
-  var lines = List<Line>(), this_or_more = Nat.zero()
-  for row in reverse sorted_rows(odds) {
-    var at_least = ""
-    if row.key is :number(_) {
-      this_or_more = this_or_more.add(row.value)
-      at_least = percent(odds.share(this_or_more))
-    }
+  var lines = List<Line>()
+  rows = rows_of(odds)
+  for at, row in rows {
+    invariant lines.size == at
+      and every done in 0..at { lines[done].has_chances_of(rows[done], odds.total) }
 
-    label = label_of(row.key, words)
-    chance = odds.share(row.value)
-    lines.push(Line { label, chance, at_least, bar: bar(row.value, tallest) })
+    lines.push(line_of(row, odds, words, tallest))
   }
 
-  lines.reverse()
   if not odds.cut_off.is_zero() {
     lines.push(Line {
       label: "(cut off)",
@@ -100,9 +104,100 @@ fn outcome_lines(odds: Distribution<Outcome>, words: [Text]) -> List<Line> {
   lines
 }
 
+fn line_of(row: Row, odds: Distribution<Outcome>, words: [Text], tallest: Nat) -> Line {
+  claim result.has_chances_of(row, odds.total)
+
+  Line {
+    label: label_of(row.outcome, words),
+    chance: odds.share(row.weight),
+    at_least: if row.outcome is :number(_) { odds.share(row.this_or_more) } else { none },
+    bar: bar(row.weight, tallest),
+  }
+}
+
+spec fn Line.has_chances_of(self, row: Row, total: Nat) -> Bool {
+  opaque
+  is_share(@chance, row.weight, total)
+    and if @at_least is some(chance) {
+      is_share(chance, row.this_or_more, total)
+    } else {
+      row.outcome is not :number(_)
+    }
+}
+
+spec fn is_share(chance: Fraction, weight: Nat, total: Nat) -> Bool {
+  chance.numerator.value() * total.value() == weight.value() * chance.denominator.value()
+}
+
+type Row { outcome: Outcome, weight: Nat, this_or_more: Nat }
+
+fn rows_of(odds: Distribution<Outcome>) -> List<Row> {
+  claim result.map(row => row.outcome) == sorted_rows(odds).map(entry => entry.key)
+  claim every row in result { row.weight.value() == weight_of(odds.weights, row.outcome) }
+  claim result.sum(row => row.weight.value()) + odds.cut_off.value() == odds.total.value()
+
+  // "At least" counts just the runs that finished with that number or a higher one.
+  claim every row in result {
+    if row.outcome is :number(least) {
+      row.this_or_more.value() == weight_from(odds.weights.entry_list(), least)
+    }
+  }
+
+  entries = sorted_rows(odds)
+  var rows = List<Row>(), this_or_more = Nat.zero()
+  for at, entry in reverse entries {
+    invariant rows.size == entries.size - at
+    invariant every place, row in rows { row.outcome == entries[entries.size - 1 - place].key }
+    invariant rows.sum(row => row.weight.value()) == entries[at..].sum(each => each.value.value())
+    invariant this_or_more.value() == weight_from(entries[at..], Int.min_value())
+    invariant every row in rows {
+      row.weight.value() == weight_of(odds.weights, row.outcome)
+        and if row.outcome is :number(least) {
+          row.this_or_more.value() == weight_from(entries, least)
+        }
+    }
+
+    if entry.key is :number(_) { this_or_more = this_or_more.add(entry.value) }
+    proof higher_numbers_come_later(entries, at)
+    rows.push(Row { outcome: entry.key, weight: entry.value, this_or_more })
+  }
+
+  rows.reverse()
+  rows
+}
+
+spec fn weight_from(entries: [MapEntry<Outcome, Nat>], least: Int) -> Int {
+  entries.sum(entry => if entry.key is :number(number) and number >= least {
+    entry.value.value()
+  } else {
+    0
+  })
+}
+
+spec fn numbers_rise(entries: [MapEntry<Outcome, Nat>]) -> Bool {
+  every later in 0..entries.size {
+    every earlier in 0..later {
+      if entries[earlier].key is :number(a) and entries[later].key is :number(b) { a < b }
+    }
+  }
+}
+
+proof fn higher_numbers_come_later(entries: [MapEntry<Outcome, Nat>], at: Int) {
+  require numbers_rise(entries), 0 <= at < entries.size
+  claim if entries[at].key is :number(least) {
+    weight_from(entries, least) == weight_from(entries[at..], Int.min_value())
+  }
+
+  if entries[at].key is :number(least) {
+    prove weight_from(entries[..at], least) == 0
+    prove weight_from(entries[at..], least) == weight_from(entries[at..], Int.min_value())
+  }
+}
+
 // Numbers come first, then yes and no, and then words in the order that the script mentions them.
 fn sorted_rows(odds: Distribution<Outcome>) -> List<MapEntry<Outcome, Nat>> {
   claim result.sum(row => row.value.value()) + odds.cut_off.value() == odds.total.value()
+  claim is_permutation(result, odds.weights.entry_list()) and numbers_rise(result)
 
   odds.weights.entry_list().sorted_by(row => match row.key {
     :number(number) => (0, number)
@@ -121,14 +216,29 @@ fn label_of(value: Outcome, words: [Text]) -> Text {
 
 // Returns the average of the runs that finished, if they all gave numbers.
 fn average(odds: Distribution<Outcome>) -> Fraction? {
+  claim (result is not none)
+    == (odds.weights.size > 0 and every outcome, _ in odds.weights { outcome is :number(_) })
+  claim if result is some(mean) {
+    mean.numerator.value() * weight_sum(odds.weights)
+      == weighted_sum(odds.weights.entry_list()) * mean.denominator.value()
+  }
+
   var sum = Integer.from_int(0), finished = Nat.zero()
-  for value, weight in odds.weights {
-    :number(number) = value else return none
+  for at in 0..odds.weights.size {
+    invariant sum.value() == weighted_sum(odds.weights.entry_list()[..at])
+    invariant finished.value() == odds.weights.entry_list()[..at].sum(entry => entry.value.value())
+
+    :number(number) = odds.weights.key_at(at) else return none
+    weight = odds.weights.value_at(at)
     sum = sum.add(weight.to_integer().mul_int(number))
     finished = finished.add(weight)
   }
 
   if finished.is_zero() { none } else { Fraction(sum, finished) }
+}
+
+spec fn weighted_sum(entries: [MapEntry<Outcome, Nat>]) -> Int {
+  entries.sum(entry => if entry.key is :number(number) { entry.value.value() * number } else { 0 })
 }
 
 // Rounding never makes a possible event look impossible, or a doubtful one look certain.
@@ -143,11 +253,19 @@ fn percent(chance: Fraction) -> Text {
 }
 
 fn two_places(number: Fraction) -> Text {
-  hundredths = number.numerator.mul_int(100).div_rounded(number.denominator.to_integer(), :half_up)
-    else panic("a denominator is never zero")
+  hundredths = in_hundredths(number)
   digits = hundredths.magnitude.decimal().pad_start(3, '0')
   sign = if hundredths.negative { "-" } else { "" }
   "{sign}{digits[..digits.size - 2]}.{digits[digits.size - 2..]}"
+}
+
+fn in_hundredths(number: Fraction) -> Integer {
+  // It's never out by more than half of a hundredth.
+  spec error = result.value() * number.denominator.value() - 100 * number.numerator.value()
+  claim -number.denominator.value() <= 2 * error <= number.denominator.value()
+
+  number.numerator.mul_int(100).div_rounded(number.denominator.to_integer(), :half_up)
+    else panic("a denominator is never zero")
 }
 
 // The bar is rounded up to an eighth of a column, so that every outcome can be seen.
