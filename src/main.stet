@@ -55,6 +55,10 @@ fn report(source: Str, options: Options) -> Text {
 }
 
 fn main() -> u8 {
+  // The odds aren't printed until the whole script has been read and run without a mistake.
+  claim before io.with_stdout(_) { parser.parse returned _ and interpreter.run returned _ }
+  claim never uses Stdout except [io.with_stdout, cli.read, cli.report]
+
   options = cli.read<Options>("odds") catch e { return cli.report(e) }
   source = read_source(options) catch e {
     return match e {

@@ -59,6 +59,16 @@ pub fn calculate(kind: Arithmetic, left: Int, right: Int, at: Size) -> Int {
     }
   }
 
+  // It's a mistake only if there's no answer, or it doesn't fit.
+  claim succeeds == match kind {
+    :add => fits(left + right)
+    :subtract => fits(left - right)
+    :multiply => fits(left * right)
+    :min | :max => true
+    :divide => right != 0 and fits(left / right)
+    :remainder => right != 0
+  }
+
   if right == 0 and kind is :divide | :remainder {
     fail Mistake { at, message: "this can divide by zero" }
   }
@@ -75,6 +85,8 @@ pub fn calculate(kind: Arithmetic, left: Int, right: Int, at: Size) -> Int {
 
   exact else fail too_large(at)
 }
+
+spec fn fits(number: Int) -> Bool { Int.min_value() <= number <= Int.max_value() }
 
 spec fn is_left_over(remainder: Int, divisor: Int) -> Bool {
   0 <= remainder < divisor or divisor < remainder <= 0
