@@ -50,7 +50,7 @@ fn Trial.has_reached(self, mistake: Mistake) -> Bool {
 }
 
 // Says how the interpreter differs from the model, with the script, or else returns "".
-fn Trial.disagreement(self) -> Text {
+pub fn Trial.disagreement(self) -> Text {
   script = parser.parse(@source)
   details = "with --limit {@limit}, and the mistakes {@played.slips.keys()}:{@source}"
   answers = interpreter.run(script, @limit) catch mistake {

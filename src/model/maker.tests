@@ -41,7 +41,7 @@ fn other_variables() -> List<Line> {
   [
     :set("c0", term(:binary(term(:saved("p1")), :greater, constant(1)))),
     :set("w0", term(:word("miss"))),
-    :branch(term(:saved("c0")), [:set("u0", constant(2))], []),
+    :branch(term(:saved("c0")), [:set("u0", constant(2)), :set("w0", term(:word("hit")))], []),
   ]
 }
 
@@ -59,9 +59,9 @@ fn Maker.procedure(edit self) -> Procedure {
   Procedure { body }
 }
 
-fn term(take form: Form) -> Term { Term { form } }
+pub fn term(take form: Form) -> Term { Term { form } }
 
-fn constant(number: Int) -> Term {
+pub fn constant(number: Int) -> Term {
   term(if number < 0 { :negative(term(:number(-number))) } else { :number(number) })
 }
 
