@@ -56,11 +56,7 @@ pub fn uniform<T: Key + Copy + Owned>(outcomes: [T]) -> Distribution<T> {
   claim result.total.value() == outcomes.size
 
   var weights = Map<T, Nat>()
-  for at, outcome in outcomes {
-    invariant weight_sum(weights) == at
-
-    add_weight(edit weights, outcome, Nat.from_u64(1))
-  }
+  for outcome in outcomes { add_weight(edit weights, outcome, Nat.from_u64(1)) }
 
   Distribution { weights, cut_off: Nat.zero(), total: Nat.from_u64(u64(outcomes.size)) }
 }

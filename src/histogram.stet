@@ -188,6 +188,7 @@ proof fn higher_numbers_come_later(entries: [MapEntry<Outcome, Nat>], at: Int) {
     weight_from(entries, least) == weight_from(entries[at..], Int.min_value())
   }
 
+  // No number before this one is high enough, and every one from here on is.
   if entries[at].key is :number(least) {
     prove weight_from(entries[..at], least) == 0
     prove weight_from(entries[at..], least) == weight_from(entries[at..], Int.min_value())

@@ -40,7 +40,6 @@ proof fn pouring_adds_a_part<T: Key + Copy + Owned, U: Key + Copy + Owned>(
   require after.has_gained(before, first.weights.value_at(parts.size), part)
   claim after.is_made_of(first, parts + [part])
 
-  prove identical((parts + [part])[..parts.size], parts)
   prove every ending: U? {
     weight = mixed_weight(first, parts + [part], ending)
     weight_of_ending(after.weights, after.cut_off, ending) * weight.1
@@ -67,6 +66,4 @@ proof fn equal_fractions_add_alike(
 ) {
   require is_sum(sum, a, b), a.0 * same.1 == same.0 * a.1, a.1 > 0
   claim sum.0 * (same.1 * b.1) == (same.0 * b.1 + b.0 * same.1) * sum.1
-
-  prove a.1 * (sum.0 * (same.1 * b.1)) == a.1 * ((same.0 * b.1 + b.0 * same.1) * sum.1)
 }
