@@ -27,15 +27,21 @@
 - Keeping, dropping or rerolling more dice than a pool has takes them all. A pool may be empty, and
   its total is 0. `highest` or `lowest` of an empty pool is a mistake.
 - A step's number is worked out once for the whole pool, and so is the count of a `repeat`.
+- The numbers of all a pool's steps are worked out before the pool is. So a run that's cut off in
+  one of them doesn't reach a mistake in the pool. The dice of one step are rolled together, so one
+  that's cut off doesn't hide a mistake in another.
 - `repeat` isn't subject to the limit. Each `while` gets the whole limit each time that it starts.
 - A die that's cut off cuts off its run, even if that die would have been dropped or never used. If
   it's rolled in a question, only that answer is affected.
 - A rerolled die is a fresh throw, which doesn't explode unless a later step says so. Rerolling or
   exploding a plain number is a mistake, but `explode` without `on` leaves one alone.
+- From the loosest to the tightest, the operators are `or`, `and`, `not`, comparisons, `+ -`,
+  `* / %`, a leading `-`, and steps. Those that bind alike apply from the left.
 - `and` and `or` skip their right side when the left settles it. `given` is tested first, so what's
   shown needn't make sense in the other runs.
 - A yes or no isn't a number. A word can be compared with anything, by `==` and `!=` only.
-- Numbers have 64 bits, and a result that doesn't fit is a mistake. Chances have no such limit.
+- Numbers have 64 bits, and a result that doesn't fit is a mistake. A pool's total only has to fit
+  where it's used, and an exploding die's once it has stopped. Chances have no such limit.
 - A name has to be given a value somewhere above its use, and in every run that reads it.
 - A question whose assumption can't happen says so in place of its histogram, and isn't a mistake.
   A script with no question is one.

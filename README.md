@@ -77,18 +77,43 @@ into die by die costs the most: 12d10 has 293,930 states.
 
 Proved, for the calls that return:
 - In every set of chances that the program works out, the outcomes and the cut-off share add up to
-  exactly one, and so do the weights behind a histogram's rows.
-- Each face on a die's list is equally likely. The step that merges in the results of one state adds
-  exactly their shares to each outcome, and a further roll never shrinks the cut-off share. Listing
-  the faces, and giving that step the right results, are only tested.
+  exactly one, and every outcome that's listed has some chance.
+- Each face on a die's list is equally likely. Listing the faces is only tested.
+- When outcomes are changed and merge (`map`), a new one is as likely as all those that it came from.
+- When each outcome is followed by a further roll (`then`), a result's chance is the sum of each
+  outcome's chance times that of the result after it. So is the cut-off share's, on top of what was
+  cut off already. That each roll is paired with the outcome that it follows is proved for rolls
+  that remember nothing, as in pools. The interpreter's go through the same code, but there it's
+  only tested.
+- When runs are divided for a branch or a loop (`among`, `by_cases`), a group has just its own runs,
+  in proportion, and weighs as much as they did. Putting the groups back together is a `then`, and
+  its proof stops at the same place.
 - `given` removes just the outcomes that its test refuses. The others and the cut-off share stay in
   proportion.
-- Arithmetic on two numbers, and a pool's total, are never wrapped or clamped.
+- Every pool is in order, and equal faces are ordered by their kind of die. Taking a pool's highest
+  or lowest dice takes the right number, loses none and never passes over a better one. The
+  shortcuts that keep or drop dice as they're rolled are only tested.
+- Arithmetic on two numbers, and the total of a pool's dice, are exact, and are refused only if
+  there's no answer or it doesn't fit.
+- A histogram has a row for each outcome, and one for the cut-off share if there is any. As
+  fractions, their chances, "at least" and the average are exactly the answer's. Rounding to two
+  places is never out by more than half of the last. Turning those numbers into text is only tested.
+- No odds are printed unless the script was read and run without finding a mistake. Finding the
+  mistakes is only tested.
 
-Checked on every call: cancelling a fraction divides both of its parts exactly. The first two
-proofs rely on that.
+Checked on every call: cancelling a fraction divides both of its parts exactly. The proofs about
+further rolls and about histograms rely on that.
 
 Only tested: that a script is read and run as this page says, which includes saved and independent
-rolls, pools, the limit, and forgetting variables so that states merge. Generated scripts are
-compared with a model that plays out every run one at a time (src/model). Lowest terms, the printed
-text and the reporting of mistakes are tested by examples.
+rolls, pools, the limit, and forgetting variables so that states merge. src/model makes up small
+scripts, and plays out every run of each, one at a time. The program has to agree with it on:
+- every chance, and which operator binds tighter;
+- whether any run reaches a mistake, and that the one reported is of the kind and in the place that
+  some run reaches;
+- the printed labels and numbers: the order of the rows, lowest terms, percentages, "at least", the
+  average, and the chance of what's assumed;
+- pairs of steps on small pools, including ties between unlike dice.
+
+That a row's true chance is between what's shown and that plus the cut-off share, also with `given`,
+is tested by comparing each limit with the next. Mistakes in how a script is written, large scripts,
+the bars and the layout, and the command line are tested by examples.
