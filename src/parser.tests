@@ -38,6 +38,11 @@ test complaint {
   "show min(1 2)"                  => "11: expected `,` or `)`, but found `2`"
 }
 
+test "`p keep highest(p)` is refused, and doesn't keep every die" {
+  expect complaint("p = 4d6; show p keep highest(p)")
+    == "29: `p` would be how many dice to take, so leave it out, or write `total(p)` if you mean that"
+}
+
 test "deep nesting is a mistake, and not a crash" {
   expect complaint("show " + each("(", "-", "not ", "abs(").repeat(5000))
     .ends_with("this is nested too deeply")
