@@ -43,6 +43,24 @@ test "`p keep highest(p)` is refused, and doesn't keep every die" {
     == "29: `p` would be how many dice to take, so leave it out, or write `total(p)` if you mean that"
 }
 
+test "a step that takes dice from an end accepts any number but the pool's own name" {
+  pool = each("p", "(p)", "p reroll 1", "(p drop lowest) explode")
+  step = each("keep", "drop", "reroll") + " " + each("highest", "lowest")
+  start = "p = 4d6; n = d2; show {pool} {step}"
+  for own in ["(p)", " (p)", " p"] {
+    expect complaint(start + own).contains("`p` would be how many dice to take")
+  }
+
+  for other in ["", "(2)", "(n)", " n", " total(p)", " lowest(p)", "(p count 1)", " + p"] {
+    expect complaint(start + other) == "accepted"
+  }
+}
+
+test "a face can come from the pool itself" {
+  step = each("count", "count ==", "reroll ==", "explode on")
+  expect complaint("p = 4d6; show p {step} {each("p", "lowest(p)", "highest(p)")}") == "accepted"
+}
+
 test "deep nesting is a mistake, and not a crash" {
   expect complaint("show " + each("(", "-", "not ", "abs(").repeat(5000))
     .ends_with("this is nested too deeply")
