@@ -26,6 +26,8 @@
   below any die, and dice with their own faces are above the rest, in the order they're first written.
 - Keeping, dropping or rerolling more dice than a pool has takes them all. A pool may be empty, and
   its total is 0. `highest` or `lowest` of an empty pool is a mistake.
+- A pool's own name can't be the number of dice that a step takes, as in `p keep highest(p)`. To
+  reroll every die that shows the lowest face, write `p reroll == lowest(p)`.
 - A step's number is worked out once for the whole pool, and so is the count of a `repeat`.
 - The numbers of all a pool's steps are worked out before the pool is. So a run that's cut off in
   one of them doesn't reach a mistake in the pool. The dice of one step are rolled together, so one

@@ -4,8 +4,25 @@ part of parser
 // Reads `4d6 reroll 1 keep highest 3`, or else just a roll or an atom.
 fn Parser.pool(edit self) -> Expression {
   var pool = @roll()
-  while @step() is some(step) { pool = with_step(pool, step) }
+  while @step() is some(step) {
+    refuse_own_name(pool, step)
+    pool = with_step(pool, step)
+  }
+
   pool
+}
+
+// `p keep highest(p)` looks like a call of `highest`, but would keep as many dice as p's total.
+fn refuse_own_name(pool: Expression, step: Step) {
+  if step.action is not :keep(_) | :drop(_) | :reroll_from(_) { return }
+  :variable(slot, name) = step.argument.form else return
+  start = if pool.form is :steps(first, _) { first } else { pool }
+  if start.form is :variable(own_slot, _) and own_slot == slot {
+    fail Mistake {
+      at: step.argument.at,
+      message: "`{name}` would be how many dice to take, so leave it out, or write `total({name})` if you mean that",
+    }
+  }
 }
 
 // All of a pool's steps go in one list, so that they can be worked out together with its roll.
