@@ -289,6 +289,10 @@ test "large pools are worked out without listing them" {
   expect odds("show 21d10 drop lowest 10 keep lowest > 5") == "no:1/2 yes:1/2"
 }
 
+test "a saved pool explodes and is counted without listing what it becomes" {
+  expect odds("p = 5d6; show p explode count >= 5") == odds("show 5d6 explode count >= 5")
+}
+
 test "a very long chain of calls is a mistake, and not a crash" {
   chain = List.filled_by(20_000, n => "define f{n + 1}(x) \{ return f{n}(x) + 1 }\n").join("")
   source = `define f0(x) { return x };` + chain
