@@ -293,6 +293,21 @@ test "a saved pool explodes and is counted without listing what it becomes" {
   expect odds("p = 5d6; show p explode count >= 5") == odds("show 5d6 explode count >= 5")
 }
 
+// A question about POOL, whose steps change each die, then keep some, and then count them.
+fn any_usual_question() -> Text {
+  changes = each("explode", "reroll 1 explode", "explode reroll 3")
+  cuts = each("", "keep highest 2", "keep lowest 2", "drop highest 4 drop lowest 4")
+  pool = "POOL {changes} {cuts}"
+  each("show {pool}", "show {pool} count >= 5", "show highest({pool})")
+}
+
+// Ten dice that explode can make 20 million pools, so listing those would run out of time.
+test "the usual steps cost little on a saved pool, and give what they give on a fresh roll" {
+  question = any_usual_question()
+  expect odds("p = 10d2; " + question.replace("POOL", "p"))
+    == odds(question.replace("POOL", "10d2"))
+}
+
 test "a very long chain of calls is a mistake, and not a crash" {
   chain = List.filled_by(20_000, n => "define f{n + 1}(x) \{ return f{n}(x) + 1 }\n").join("")
   source = `define f0(x) { return x };` + chain
