@@ -61,6 +61,20 @@ pub fn uniform<T: Key + Copy + Owned>(outcomes: [T]) -> Distribution<T> {
   Distribution { weights, cut_off: Nat.zero(), total: Nat.from_u64(u64(outcomes.size)) }
 }
 
+// An event whose odds are `yes` to `no`.
+pub fn yes_or_no(yes: Nat, no: Nat) -> Distribution<Bool> {
+  require not yes.is_zero()
+  claim weight_of(result.weights, true) == yes.value()
+  claim weight_of(result.weights, false) == no.value()
+  claim result.cut_off.value() == 0
+
+  var weights = Map<Bool, Nat>()
+  add_weight(edit weights, true, yes)
+  if not no.is_zero() { add_weight(edit weights, false, no) }
+
+  Distribution { weights, cut_off: Nat.zero(), total: yes.add(no) }
+}
+
 // Returns the chance that a weight stands for.
 pub fn Distribution.share(self, weight: Nat) -> Fraction {
   claim result.numerator.value() * @total.value() == weight.value() * result.denominator.value()

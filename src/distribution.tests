@@ -10,6 +10,12 @@ test "an outcome that's listed twice is twice as likely" {
   expect chances(uniform([1, 2, 2, 3])) == "1:1/4 2:1/2 3:1/4"
 }
 
+test "an event can be given by its odds" {
+  expect chances(yes_or_no(Nat.from_u64(2), Nat.from_u64(4)).map(is_so => Int(is_so)))
+    == "0:2/3 1:1/3"
+  expect chances(yes_or_no(Nat.from_u64(2), Nat.zero()).map(is_so => Int(is_so))) == "1:1"
+}
+
 test "equal outcomes merge" {
   expect chances(die(6).map(face => face / 3)) == "0:1/3 1:1/2 2:1/6"
   expect chances(die(2).then(a => die(3).map(b => a + b))) == "2:1/6 3:1/3 4:1/3 5:1/6"

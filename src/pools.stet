@@ -53,12 +53,12 @@ fn Roller.work_out(self, request: Request) -> Distribution<Value> {
     steps = steps[1..]
   }
 
+  batches = [sums.Batch { die, count }]
   match steps {
-    [] if not needs_dice => numbers(sums.of_kept(die, count, kept, each => each.face))
+    [] if not needs_dice => numbers(sums.of_kept(batches, kept, each => each.face))
     [step] if step.action is :count(test) =>
-      numbers(sums.of_kept(die, count, kept, each => Int(step.matches(test, each.face))))
-    else =>
-      @apply(sums.kept_dice(die, count, kept).map(pool => Value.pool(pool)), steps, needs_dice)
+      numbers(sums.of_kept(batches, kept, each => Int(step.matches(test, each.face))))
+    else => @apply(sums.kept_dice(batches, kept).map(pool => Value.pool(pool)), steps, needs_dice)
   }
 }
 

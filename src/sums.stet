@@ -1,6 +1,12 @@
-// Works out a roll of many like dice without listing every way that they can fall.
+// Works out a roll of many dice without listing every way that they can fall.
+import big { Nat }
 import ./dice { Die, Pool, Span }
-import ./distribution { Distribution, all_cut_off, certain }
+import ./distribution { Distribution, certain, yes_or_no }
+
+// Some independent dice, which all have the same chances.
+pub data Batch { die: Distribution<Die>, count: Size }
+
+pub fn dice_in(batches: [Batch]) -> Size { Size(batches.sum(batch => batch.count)) }
 
 // Returns the chances of the sum of two independent numbers. An i128 holds any pool's total, so the
 // order of adding can't make one look too large.
@@ -8,79 +14,113 @@ pub fn plus(a: Distribution<i128>, b: Distribution<Int>) -> Distribution<i128> {
   a.then(first => b.map(second => first + second))
 }
 
-// Rolls `count` dice, and adds up the scores of those whose places, in order, are within `kept`.
-pub fn of_kept(
-  die: Distribution<Die>,
-  count: Size,
-  kept: Span,
-  score: fn(Die) -> Int,
-) -> Distribution<i128> {
-  if kept.end - kept.start < count {
+// Rolls all the dice, and adds up the scores of those whose places, in order, are within `kept`.
+pub fn of_kept(batches: [Batch], kept: Span, score: fn(Die) -> Int) -> Distribution<i128> {
+  if kept.end - kept.start < dice_in(batches) {
     return fold_kept(
-      die,
-      count,
+      batches,
       kept,
       i128(0),
       (sum, each, copies) => sum + i128(score(each)) * copies,
     )
   }
 
-  scores = die.map(score)
   var sums = certain<i128>(0)
-  for _ in 0..count { sums = plus(sums, scores) }
+  for batch in batches {
+    scores = batch.die.map(score)
+    for _ in 0..batch.count { sums = plus(sums, scores) }
+  }
+
   sums
 }
 
 // The same, but returns the dice themselves.
-pub fn kept_dice(die: Distribution<Die>, count: Size, kept: Span) -> Distribution<Pool> {
-  fold_kept(
-    die,
-    count,
-    kept,
-    Pool([]),
-    (pool, each, copies) => pool.plus(List.filled(copies, each)),
-  )
+pub fn kept_dice(batches: [Batch], kept: Span) -> Distribution<Pool> {
+  fold_kept(batches, kept, Pool([]), (pool, each, copies) => pool.plus(List.filled(copies, each)))
 }
 
-// `placed` is how many of the dice are known so far, and `tally` sums up the kept ones among them.
-type Progress<T> { placed: Size, tally: T }
+// `left` is how many dice of each batch aren't known yet, and `tally` sums up the kept ones among
+// the others.
+type Progress<T> { left: List<Size>, tally: T }
 
 // Goes through the faces in order, and for each, decides how many of the remaining dice show it.
 // That fixes those dice's places in the sorted pool, so it's known at once whether they're kept.
 fn fold_kept<T: Key + Copy + Owned>(
-  die: Distribution<Die>,
-  count: Size,
+  all_batches: [Batch],
   kept: Span,
   start: T,
   add_copies: fn(T, Die, Size) -> T,
 ) -> Distribution<T> {
-  if count == 0 { return certain(start) }
+  batches = merged(all_batches)
+  count = dice_in(batches)
 
   // Starting at the end that's nearer the kept dice lets the rest be skipped sooner.
-  var faces = copy Pool(die.weights.keys()).dice, span = kept
+  var faces = copy Pool(batches.flat_map(batch => batch.die.weights.keys())).dice, span = kept
+  faces.dedup()
   if kept.start > count - kept.end {
     faces.reverse()
     span = Span { start: count - kept.end, end: count - kept.start }
   }
 
-  // A die that's cut off cuts off the whole roll. The first face accounts for that, for every die.
-  var progress = certain(Progress { placed: 0, tally: start }), remaining = copy die
-  if faces.is_empty() { return all_cut_off() }
-  for face in faces {
-    showing = how_many(remaining.map(each => each == face), count)
-    progress = progress.then(so_far => showing[count - so_far.placed].map(copies => {
-      placed = so_far.placed + copies
-      kept_copies = max(min(placed, span.end) - max(so_far.placed, span.start), 0)
-      Progress {
-        placed: if placed >= span.end { count } else { placed },
-        tally: add_copies(so_far.tally, face, kept_copies),
-      }
+  var progress = certain(Progress { left: batches.map(batch => batch.count), tally: start })
+  for turn in turns(batches, faces) {
+    showing = how_many(turn.shows_it, batches[turn.batch].count)
+    progress = progress.then(so_far => showing[so_far.left[turn.batch]].map(copies => {
+      first = count - so_far.left.sum()
+      kept_copies = max(min(first + copies, span.end) - max(first, span.start), 0)
+      var left = copy so_far.left
+      left[turn.batch] -= copies
+      if first + copies >= span.end { left.fill(0) }
+      Progress { left, tally: add_copies(so_far.tally, turn.face, kept_copies) }
     }))
-
-    remaining = remaining.among(each => each != face) else break
   }
 
-  progress.map(finished => finished.tally)
+  // A die that's cut off cuts off the whole roll, even if it would have been skipped.
+  all_finish(batches).then(_ => progress.map(finished => finished.tally))
+}
+
+// The only outcome is that no die was cut off.
+fn all_finish(batches: [Batch]) -> Distribution<Bool> {
+  var finished = certain(true)
+  for batch in batches {
+    one_finished = batch.die.map(_ => true)
+    for _ in 0..batch.count { finished = finished.then(_ => one_finished) }
+  }
+
+  finished
+}
+
+// Joins batches of like dice, so that `Progress` needn't tell them apart.
+fn merged(batches: [Batch]) -> List<Batch> {
+  var unlike = List<Batch>()
+  for batch in batches {
+    if unlike.find_where(other => other.die == batch.die) is some(at) {
+      unlike[at].count += batch.count
+    } else {
+      unlike.push(batch)
+    }
+  }
+
+  unlike
+}
+
+// `shows_it` is whether a die of the batch shows the face, if it wasn't cut off and shows no
+// earlier one.
+type Turn { face: Die, batch: Size, shows_it: Distribution<Bool> }
+
+// Each face in order, with each batch that can show it.
+fn turns(batches: [Batch], faces: [Die]) -> List<Turn> {
+  var found = List<Turn>(), of_later_faces = batches.map(_ => Nat.zero())
+  for face in reverse faces {
+    for at, batch in batches {
+      weight = batch.die.weights.get(face) else continue
+      found.push(Turn { face, batch: at, shows_it: yes_or_no(weight, of_later_faces[at]) })
+      of_later_faces[at] = of_later_faces[at].add(weight)
+    }
+  }
+
+  found.reverse()
+  found
 }
 
 // For each number of tries from 0 to `most`, returns the chances of how many succeed.
