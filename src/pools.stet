@@ -3,7 +3,7 @@ import ./dice { Die, Kind, Pool, Span }
 import ./distribution { Distribution, all_cut_off, certain, uniform }
 import ./mistake { Mistake }
 import ./operators
-import ./sums
+import ./sums { Batch }
 import ./syntax { Action, Change, Comparison }
 import ./value { Value }
 
@@ -32,34 +32,53 @@ pub fn Roller.roll(edit self, request: Request) -> Distribution<Value> {
   values
 }
 
-// The usual order of steps is to change each die, then to keep some, and then to count them. As
-// far as the steps follow it, they're done without listing the pools.
 fn Roller.work_out(self, request: Request) -> Distribution<Value> {
-  Request { count, needs_dice, .. } = request
-  var die = @fresh_die(request.kind)
-  var kept = Span { start: 0, end: count }
-  var steps = request.steps[..]
-  while steps.first() is some(step) and step.action is :each_die(change) {
-    if count > 0 { die = die.then(each => @changed(each, change, step)) }
-    steps = steps[1..]
+  Request { count, kind, steps, needs_dice } = request
+  batches: List<Batch> = if count > 0 { [Batch { die: @fresh_die(kind), count }] } else { [] }
+  taken = usual_count(steps)
+  values = @roll_batches(batches, steps[..taken], needs_dice or taken < steps.size)
+  @apply(values, steps[taken..], needs_dice)
+}
+
+// The usual order of steps is to change each die, then to keep some, and then to count them.
+// Returns how many of the steps follow it.
+fn usual_count(steps: [Step]) -> Size {
+  var at = 0
+  while at < steps.size and steps[at].action is :each_die(_) { at += 1 }
+  while at < steps.size and steps[at].action is :keep(_) | :drop(_) { at += 1 }
+  if at < steps.size and steps[at].action is :count(_) { at + 1 } else { at }
+}
+
+// Takes steps that are in the usual order, without listing the pools between them.
+fn Roller.roll_batches(
+  self,
+  take batches: List<Batch>,
+  steps: [Step],
+  needs_dice: Bool,
+) -> Distribution<Value> {
+  require usual_count(steps) == steps.size
+
+  var kept = Span { start: 0, end: sums.dice_in(batches) }
+  for step in steps {
+    match step.action {
+      :each_die(change) => {
+        for edit batch in batches {
+          batch.die = batch.die.then(die => @changed(die, change, step))
+        }
+
+        // If every run has been cut off, none reaches a mistake in a later step.
+        if batches.any(batch => batch.die.weights.is_empty()) { return all_cut_off() }
+      }
+      :keep(end) => kept = kept.divide(end, step.amount()).0
+      :drop(end) => kept = kept.divide(end, step.amount()).1
+      :count(test) =>
+        return numbers(sums.of_kept(batches, kept, die => Int(step.matches(test, die.face))))
+      :reroll_from(_) => panic("this isn't one of the usual steps")
+    }
   }
 
-  // If every run has been cut off, none reaches a mistake in a later step.
-  if die.weights.is_empty() { return all_cut_off() }
-
-  while steps.first() is some(step) and step.action is :keep(end) | :drop(end) {
-    (chosen, rest) = kept.divide(end, step.amount())
-    kept = if step.action is :keep(_) { chosen } else { rest }
-    steps = steps[1..]
-  }
-
-  batches = [sums.Batch { die, count }]
-  match steps {
-    [] if not needs_dice => numbers(sums.of_kept(batches, kept, each => each.face))
-    [step] if step.action is :count(test) =>
-      numbers(sums.of_kept(batches, kept, each => Int(step.matches(test, each.face))))
-    else => @apply(sums.kept_dice(batches, kept).map(pool => Value.pool(pool)), steps, needs_dice)
-  }
+  if not needs_dice { return numbers(sums.of_kept(batches, kept, die => die.face)) }
+  sums.kept_dice(batches, kept).map(pool => Value.pool(pool))
 }
 
 // Applies steps to dice that have already been rolled.
@@ -69,46 +88,43 @@ pub fn Roller.apply(
   steps: [Step],
   needs_dice: Bool,
 ) -> Distribution<Value> {
-  for at, step in steps {
-    is_last = at == steps.size - 1
-    values =
-      values.then(value => @apply_step(value.to_pool(step.at), step, needs_dice or not is_last))
+  var rest = steps
+  while rest.first() is some(step) {
+    // A step that rolls dice again takes the usual steps after it along.
+    taken = if step.action is :reroll_from(_) | :each_die(_) {
+      1 + usual_count(rest[1..])
+    } else {
+      1
+    }
+
+    values = values.then(value => {
+      @apply_together(value.to_pool(step.at), rest[..taken], needs_dice or taken < rest.size)
+    })
+
+    rest = rest[taken..]
   }
 
   values
 }
 
-fn Roller.apply_step(self, pool: Pool, step: Step, needs_dice: Bool) -> Distribution<Value> {
+fn Roller.apply_together(self, pool: Pool, steps: [Step], needs_dice: Bool) -> Distribution<Value> {
+  step = steps[0]
   match step.action {
     :keep(end) => certain(Value.pool(pool.divide(end, step.amount()).0))
     :drop(end) => certain(Value.pool(pool.divide(end, step.amount()).1))
     :count(test) => certain(Value.number(pool.dice.count(die => step.matches(test, die.face))))
     :reroll_from(end) => {
       (chosen, rest) = pool.divide(end, step.amount())
-      together(
-        chosen.dice.map(die => @rolled_again(die, step)) + rest.dice.map(die => certain(die)),
-        needs_dice,
-      )
+      rerolled = chosen.dice.map(die => Batch { die: @rolled_again(die, step), count: 1 })
+      @roll_batches(rerolled + as_batches(rest), steps[1..], needs_dice)
     }
-    :each_die(change) => together(pool.dice.map(die => @changed(die, change, step)), needs_dice)
+    :each_die(_) => @roll_batches(as_batches(pool), steps, needs_dice)
   }
 }
 
-// Returns the pools that some independent dice can make, or just their totals.
-fn together(each_die: [Distribution<Die>], needs_dice: Bool) -> Distribution<Value> {
-  if not needs_dice {
-    var totals = certain<i128>(0)
-    for die in each_die { totals = sums.plus(totals, die.map(rolled => rolled.face)) }
-
-    return numbers(totals)
-  }
-
-  var pools = certain(Pool([]))
-  for die in each_die {
-    pools = pools.then(pool => die.map(rolled => pool.plus([rolled])))
-  }
-
-  pools.map(pool => Value.pool(pool))
+// A die that has been rolled is certain to show its face.
+fn as_batches(pool: Pool) -> List<Batch> {
+  pool.dice.chunks_by(die => die).map(alike => Batch { die: certain(alike[0]), count: alike.size })
 }
 
 fn numbers(totals: Distribution<i128>) -> Distribution<Value> {

@@ -10,7 +10,7 @@ pub fn dice_in(batches: [Batch]) -> Size { Size(batches.sum(batch => batch.count
 
 // Returns the chances of the sum of two independent numbers. An i128 holds any pool's total, so the
 // order of adding can't make one look too large.
-pub fn plus(a: Distribution<i128>, b: Distribution<Int>) -> Distribution<i128> {
+fn plus(a: Distribution<i128>, b: Distribution<Int>) -> Distribution<i128> {
   a.then(first => b.map(second => first + second))
 }
 
@@ -36,7 +36,26 @@ pub fn of_kept(batches: [Batch], kept: Span, score: fn(Die) -> Int) -> Distribut
 
 // The same, but returns the dice themselves.
 pub fn kept_dice(batches: [Batch], kept: Span) -> Distribution<Pool> {
+  if kept.end - kept.start < dice_in(batches) { return by_faces(batches, kept) }
+  var pools = certain(Pool([]))
+  for batch in batches {
+    // With a few dice of many faces, as when they explode, it's quicker to add one at a time.
+    if batch.die.weights.size > batch.count * batch.count {
+      for _ in 0..batch.count { pools = joined(pools, batch.die.map(die => Pool([die]))) }
+    } else {
+      pools = joined(pools, by_faces([batch], Span { start: 0, end: batch.count }))
+    }
+  }
+
+  pools
+}
+
+fn by_faces(batches: [Batch], kept: Span) -> Distribution<Pool> {
   fold_kept(batches, kept, Pool([]), (pool, each, copies) => pool.plus(List.filled(copies, each)))
+}
+
+fn joined(a: Distribution<Pool>, b: Distribution<Pool>) -> Distribution<Pool> {
+  a.then(first => b.map(second => first.plus(second.dice)))
 }
 
 // `left` is how many dice of each batch aren't known yet, and `tally` sums up the kept ones among
