@@ -308,6 +308,12 @@ test "the usual steps cost little on a saved pool, and give what they give on a 
     == odds(question.replace("POOL", "10d2"))
 }
 
+test "rolls in brackets are added, or the best is taken, without listing their pools" {
+  expect odds("show [10d6, 10d8]") == odds("show 10d6 + 10d8")
+  expect odds("show highest([3d8 explode, d6 explode])")
+    == odds("show max(highest(3d8 explode), d6 explode)")
+}
+
 test "a very long chain of calls is a mistake, and not a crash" {
   chain = List.filled_by(20_000, n => "define f{n + 1}(x) \{ return f{n}(x) + 1 }\n").join("")
   source = `define f0(x) { return x };` + chain
