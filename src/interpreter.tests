@@ -293,19 +293,32 @@ test "a saved pool explodes and is counted without listing what it becomes" {
   expect odds("p = 5d6; show p explode count >= 5") == odds("show 5d6 explode count >= 5")
 }
 
-// A question about POOL, whose steps change each die, then keep some, and then count them.
+// Ten d2s can make millions of pools after any of these, so listing those would run out of time.
+fn any_changes() -> Text { each("explode", "reroll 1 explode", "explode reroll 3") }
+
+// A question that may keep some of POOL, and then adds them up, counts them or takes the highest.
 fn any_usual_question() -> Text {
-  changes = each("explode", "reroll 1 explode", "explode reroll 3")
-  cuts = each("", "keep highest 2", "keep lowest 2", "drop highest 4 drop lowest 4")
-  pool = "POOL {changes} {cuts}"
-  each("show {pool}", "show {pool} count >= 5", "show highest({pool})")
+  kept = "POOL " + each("", "keep highest 2", "keep lowest 2", "drop highest 4 drop lowest 4")
+  each("show {kept}", "show {kept} count >= 5", "show highest({kept})")
 }
 
-// Ten dice that explode can make 20 million pools, so listing those would run out of time.
 test "the usual steps cost little on a saved pool, and give what they give on a fresh roll" {
-  question = any_usual_question()
-  expect odds("p = 10d2; " + question.replace("POOL", "p"))
-    == odds(question.replace("POOL", "10d2"))
+  (changes, question) = (any_changes(), any_usual_question())
+  expect odds("p = 10d2; " + question.replace("POOL", "p {changes}"))
+    == odds(question.replace("POOL", "10d2 {changes}"))
+}
+
+test "the usual steps cost little on rolls in brackets, and give what they give on one roll" {
+  (changes, question) = (any_changes(), any_usual_question())
+  pool = each(
+    "[4d2, 6d2] {changes}",
+    "[p, 8d2] {changes}",
+    "[4d2 {changes}, 6d2 {changes}]",
+    "[d2 {changes}, [3d2 {changes}, 0d2, 6d2 {changes}]]",
+  )
+
+  expect odds("p = 2d2; " + question.replace("POOL", pool))
+    == odds(question.replace("POOL", "10d2 {changes}"))
 }
 
 test "rolls in brackets are added, or the best is taken, without listing their pools" {
