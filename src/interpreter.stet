@@ -6,7 +6,7 @@ import ./distribution { Distribution, all_cut_off, certain }
 import ./mistake { Mistake }
 import ./needs { Need, Needs, Planner }
 import ./operators
-import ./pools { Roller }
+import ./pools { Hand, Roller }
 import ./syntax {
   Block, Expression, Link, Procedure, Question, Roll, Script, Slot, Statement, Step, parameter_slot,
   result_slot,

@@ -191,6 +191,13 @@ test "a shortcut doesn't make up a mistake that no run reaches" {
   expect odds("show d1 explode keep highest (-1)") == "cut:1"
 }
 
+test "a roll in brackets has its mistakes, and is cut off, before the next one is reached" {
+  expect odds("show [d1 explode, 1 / 0]") == "cut:1"
+  expect odds("show [d2 explode, 1 / 0]") == "20: this can divide by zero"
+  expect odds("show [d[1, {Int.max_value()}] explode, d1 explode]").ends_with("too large")
+  expect odds("show [d2 explode, 0d1 explode, 9] keep highest", limit: 1) == "9:3/4 cut:1/4"
+}
+
 test "a die is rerolled once, and the new face stands" {
   expect odds("show d4 reroll <= 2") == "1:1/8 2:1/8 3:3/8 4:3/8"
   expect odds("show d2 reroll 1 reroll 1") == "1:1/8 2:7/8"

@@ -107,8 +107,8 @@ pub fn apply_unary(operator: Unary, operand: Value, at: Size) -> Value {
   }
 }
 
-// Puts a pool's dice, or a plain number, in with some other dice.
-pub fn gather(pool: Pool, more: Value, at: Size) -> Pool {
-  if more is :pool(others) { return pool.plus(others.dice) }
-  pool.plus([Die { face: more.to_number(at), kind: :plain }])
+// What a value adds to a pool in brackets: its dice, or else a plain number.
+pub fn as_pool(value: Value, at: Size) -> Pool {
+  if value is :pool(pool) { return pool }
+  Pool([Die { face: value.to_number(at), kind: :plain }])
 }

@@ -10,22 +10,60 @@ import ./value { Value }
 // A step whose argument is known.
 pub data Step { at: Size, action: Action, argument: Int }
 
-// A roll of fresh dice, and the steps that follow it.
-pub data Request { count: Size, kind: Kind, steps: List<Step>, needs_dice: Bool }
+// How to roll one die, and the steps that then change it because of its own face.
+pub data Throw { kind: Kind, changes: List<Step> }
+
+// A pool with some dice on the table, and a number of each throw still to be made. Those wait until
+// it's known what's asked of the pool, since there may be far too many ways for them to fall.
+pub type Hand { rolled: Pool, waiting: List<(Throw, Size)> }
+
+pub fn Hand.new(take rolled: Pool) -> Hand { Hand { rolled, waiting: [] } }
+
+pub fn Hand.plus(self, more: Hand) -> Hand {
+  Hand { rolled: @rolled.plus(more.rolled.dice), waiting: @waiting + more.waiting }
+}
+
+// A pool, and the steps that follow it.
+pub data Request { hand: Hand, steps: List<Step>, needs_dice: Bool }
 
 pub type Roller {
   custom_dice: List<List<Int>>,
   limit: Size,
 
   // What's remembered of a roll is its chances, so rolling it again is still a new roll.
+  throws: Map<Throw, Distribution<Die>> = Map(),
   rolls: Map<Request, Distribution<Value>> = Map(),
 }
 
 // A run is cut off if one die would explode more than `limit` times.
 pub fn Roller.new(custom_dice: [List<Int>], limit: Size) -> Roller { Roller { custom_dice, limit } }
 
+// Though the dice wait, a mistake in a throw is found now. So is a throw that's always cut off,
+// since then no run reaches a mistake after it.
+pub fn Roller.pick_up(edit self, count: Size, throw: Throw) -> Distribution<Hand> {
+  if count == 0 { return certain(Hand(Pool([]))) }
+  if not @throws.has(throw) { @throws[throw] = @thrown(throw) }
+  if @throws[throw].weights.is_empty() { return all_cut_off() }
+  certain(Hand { rolled: Pool([]), waiting: [(throw, count)] })
+}
+
+fn Roller.thrown(self, throw: Throw) -> Distribution<Die> {
+  var die = @fresh_die(throw.kind)
+  for step in throw.changes {
+    :each_die(change) = step.action else panic("a throw's steps only change each die")
+    die = die.then(each => @changed(each, change, step))
+  }
+
+  die
+}
+
 // Unless the request needs the dice, the result may be their total.
 pub fn Roller.roll(edit self, request: Request) -> Distribution<Value> {
+  Request { hand, steps, needs_dice } = request
+  if hand.waiting.is_empty() {
+    return @apply(certain(Value.pool(hand.rolled)), steps, needs_dice)
+  }
+
   if @rolls.get(request) is some(known) { return known }
   values = @work_out(request)
   @rolls[request] = values
@@ -33,8 +71,9 @@ pub fn Roller.roll(edit self, request: Request) -> Distribution<Value> {
 }
 
 fn Roller.work_out(self, request: Request) -> Distribution<Value> {
-  Request { count, kind, steps, needs_dice } = request
-  batches: List<Batch> = if count > 0 { [Batch { die: @fresh_die(kind), count }] } else { [] }
+  Request { hand, steps, needs_dice } = request
+  batches = as_batches(hand.rolled)
+    + hand.waiting.map(((throw, count)) => Batch { die: @throws[throw], count })
   taken = usual_count(steps)
   values = @roll_batches(batches, steps[..taken], needs_dice or taken < steps.size)
   @apply(values, steps[taken..], needs_dice)

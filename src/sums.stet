@@ -40,10 +40,11 @@ pub fn kept_dice(batches: [Batch], kept: Span) -> Distribution<Pool> {
   var pools = certain(Pool([]))
   for batch in batches {
     // With a few dice of many faces, as when they explode, it's quicker to add one at a time.
-    if batch.die.weights.size > batch.count * batch.count {
-      for _ in 0..batch.count { pools = joined(pools, batch.die.map(die => Pool([die]))) }
+    pools = if batch.die.weights.size > batch.count * batch.count {
+      one_at_a_time(pools, batch)
     } else {
-      pools = joined(pools, by_faces([batch], Span { start: 0, end: batch.count }))
+      more = by_faces([batch], Span { start: 0, end: batch.count })
+      pools.then(pool => more.map(others => pool.plus(others.dice)))
     }
   }
 
@@ -54,8 +55,12 @@ fn by_faces(batches: [Batch], kept: Span) -> Distribution<Pool> {
   fold_kept(batches, kept, Pool([]), (pool, each, copies) => pool.plus(List.filled(copies, each)))
 }
 
-fn joined(a: Distribution<Pool>, b: Distribution<Pool>) -> Distribution<Pool> {
-  a.then(first => b.map(second => first.plus(second.dice)))
+fn one_at_a_time(take pools: Distribution<Pool>, batch: Batch) -> Distribution<Pool> {
+  for _ in 0..batch.count {
+    pools = pools.then(pool => batch.die.map(die => pool.plus([die])))
+  }
+
+  pools
 }
 
 // `left` is how many dice of each batch aren't known yet, and `tally` sums up the kept ones among
@@ -70,6 +75,17 @@ fn fold_kept<T: Key + Copy + Owned>(
   start: T,
   add_copies: fn(T, Die, Size) -> T,
 ) -> Distribution<T> {
+  // If just one die is in doubt, there are only as many pools as it has faces.
+  if dice_in(all_batches.filter(batch => batch.die.weights.size > 1)) == 1 {
+    var pools = certain(Pool([]))
+    for batch in all_batches { pools = one_at_a_time(pools, batch) }
+    return pools.map(pool => {
+      var tally = copy start
+      for die in pool.dice[kept.start..kept.end] { tally = add_copies(tally, die, 1) }
+      tally
+    })
+  }
+
   batches = merged(all_batches)
   count = dice_in(batches)
 

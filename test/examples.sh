@@ -23,3 +23,6 @@ expect_printed 'Average: 3500.00 (exactly 3500)' -e 'show 1000d6'
 expect_printed 'Average: 60.00 (exactly 60)' -e 'show 200d10 count >= 8'
 expect_printed 'Average: 504.00 (exactly 504)' -e 'show 50d20 drop lowest drop highest'
 expect_printed 'finished: 5.00' -e 'n = 0; while d6 < 6 { n += 1 }; show n' --limit 1000
+expect_printed 'Average: 80.00 (exactly 80)' -e 'show [10d6, 10d8]'
+expect_printed 'finished: 17.61' -e 'show [3d8 explode, d6 explode] keep highest 3'
+expect_printed 'finished: 2.00' -e 'p = 6d6; show p explode count >= 5'

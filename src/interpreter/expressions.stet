@@ -17,9 +17,8 @@ fn Machine.evaluate(
       else fail Mistake { at, message: "some runs get here before `{name}` has a value" })
     :call(procedure, arguments) => @starts(procedure, arguments, state, need)
       .then(start => @call(Call { procedure, start, need }))
-    :roll(_) => @pool(expression, [], state, need)
+    :roll(_) | :gather(_) => @pool(expression, [], state, need)
     :steps(pool, steps) => @arguments(steps, state).then(known => @pool(pool, known, state, need))
-    :gather(items) => @gather(items, state).map(pool => Value.pool(pool))
     :unary(operator, operand) => @evaluate(operand, state, needs.of_operand(operator))
       .map(value => operators.apply_unary(operator, value, at))
     :chain(first, links) => {
@@ -103,11 +102,23 @@ fn Machine.pool(
   state: State,
   need: Need,
 ) -> Distribution<Value> {
-  :roll(roll) =
-    pool.form else return @roller.apply(@evaluate(pool, state, :dice), steps, need is :dice)
-  @amount(roll.count, state, 0).then(count => @kind(roll, state).then(kind => {
-    @roller.roll(pools.Request { count, kind, steps, needs_dice: need is :dice })
-  }))
+  hands = match pool.form {
+    :roll(roll) => @pick_up(roll, [], state)
+    :gather(items) => @gather(items, state)
+    else => return @roller.apply(@evaluate(pool, state, :dice), steps, need is :dice)
+  }
+
+  hands.then(hand => @roller.roll(pools.Request { hand, steps, needs_dice: need is :dice }))
+}
+
+fn Machine.pick_up(
+  edit self,
+  roll: Roll,
+  changes: [pools.Step],
+  state: State,
+) -> Distribution<Hand> {
+  @amount(roll.count, state, 0).then(count => @kind(roll, state)
+    .then(kind => { @roller.pick_up(count, pools.Throw { kind, changes }) }))
 }
 
 fn Machine.kind(edit self, roll: Roll, state: State) -> Distribution<Kind> {
@@ -117,13 +128,25 @@ fn Machine.kind(edit self, roll: Roll, state: State) -> Distribution<Kind> {
   }
 }
 
-fn Machine.gather(edit self, items: [Expression], state: State) -> Distribution<Pool> {
-  var gathered = certain(Pool([]))
+fn Machine.gather(edit self, items: [Expression], state: State) -> Distribution<Hand> {
+  var gathered = certain(Hand(Pool([])))
   for item in items {
-    gathered = gathered.then(pool => {
-      @evaluate(item, state, :dice).map(more => operators.gather(pool, more, item.at))
-    })
+    gathered = gathered.then(hand => @item(item, state).map(more => hand.plus(more)))
   }
 
   gathered
+}
+
+// In brackets, a roll can wait if its dice are still independent of each other.
+fn Machine.item(edit self, item: Expression, state: State) -> Distribution<Hand> {
+  max_depth 2000  // The parser keeps to this, except through calls.
+
+  match item.form {
+    :roll(roll) => @pick_up(roll, [], state)
+    :gather(items) => @gather(items, state)
+    :steps(pool, steps)
+      if pool.form is :roll(roll) and steps.all(step => step.action is :each_die(_)) =>
+        @arguments(steps, state).then(changes => @pick_up(roll, changes, state))
+    else => @evaluate(item, state, :dice).map(value => Hand(operators.as_pool(value, item.at)))
+  }
 }
