@@ -88,16 +88,17 @@ Proved, for the calls that return:
 - When runs are divided for a branch or a loop (`among`, `by_cases`), a group has just its own runs,
   in proportion, and weighs as much as they did. Putting the groups back together is a `then`, and
   its proof stops at the same place.
-- `given` removes just the outcomes that its test refuses. The others and the cut-off share stay in
-  proportion.
+- Assuming an event (`given`) removes just the outcomes that its test refuses. The others and the
+  cut-off share stay in proportion. That a script's question is answered this way is only tested.
 - Every pool is in order, and equal faces are ordered by their kind of die. Taking a pool's highest
   or lowest dice takes the right number, loses none and never passes over a better one. The
-  shortcuts that keep or drop dice as they're rolled are only tested.
-- Arithmetic on two numbers, and the total of a pool's dice, are exact, and are refused only if
-  there's no answer or it doesn't fit.
+  total of a pool whose dice are known is exact. But most rolls, even `3d6`, take shortcuts that add,
+  keep, drop or count the dice as they're rolled, and those are only tested.
+- Arithmetic on two numbers is exact, and is refused only if there's no answer or it doesn't fit.
 - A histogram has a row for each outcome, and one for the cut-off share if there is any. As
   fractions, their chances, "at least" and the average are exactly the answer's. Rounding to two
-  places is never out by more than half of the last. Turning those numbers into text is only tested.
+  places is never out by more than half of the last. Each row's label, the chance of what's assumed,
+  and turning the numbers into text are only tested.
 - No odds are printed unless the script was read and run without finding a mistake. Finding the
   mistakes is only tested.
 
