@@ -5,9 +5,17 @@
   event would have happened in them. They aren't ruled out, so they stay in the answer as its
   cut-off share. That way a row's true chance is always between the one shown and the one shown plus
   the cut-off share. Dropping them would look tidier, but would favor short fights without saying so.
+  A run stays even if an early roll had already settled that the event didn't happen.
 - **What does "the limit" count?** SPEC.md doesn't say. Here it's the passes of one `while` loop, or
   the extra rolls of one exploding die. It's 20 unless `--limit` says otherwise. Nothing limits the
   number of states, so a script that is too large runs until time or memory runs out.
+- **Should a script with too many states be stopped with a message?** Short ones can get there:
+  `p = 5d10 explode; show p count >= 8` has two billion, and six saved ability scores that are then
+  added have 17 million. They fill the memory with no warning. A cap would end them in seconds, but
+  would also refuse some that a large machine could answer, and SPEC.md gives no number.
+- **Should `q reroll lowest(p)` be refused, when `p` isn't the pool itself?** It rerolls as many dice
+  as p's total, as `keep highest(n)` keeps n. She may have meant `q reroll == lowest(p)`. Refusing
+  the brackets would end the doubt, but would also refuse `keep highest(3)`.
 
 ## Rules that must always hold
 1. The chances in an answer add up to exactly one, counting the share that was cut off.

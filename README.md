@@ -17,7 +17,8 @@ A script can also come from a file or from standard input. examples/ has three t
     $ ./odds examples/stats.dice
     $ ./odds examples/duel.dice --limit 8 --no-fractions
 
-It exits with 1 for a mistake in the script, and with 2 for a wrong option or an unreadable file.
+It exits with 1 for a mistake in the script, with 2 for a wrong option or an unreadable file, with 3
+if the output couldn't be written, and with 102 if it's refused more memory.
 
 ## The language
 
@@ -70,8 +71,11 @@ add up to exactly one. Any other row's true chance is at least what's shown, and
 the cut-off share. That holds with `given` too, which never rules out a run that was cut off.
 
 **Size.** Time and memory go by the number of different states, and nothing limits it. `1000d6`, or
-a fight of 60 hit points against 80, takes about two seconds. A pool that's saved and then looked
-into die by die costs the most: 12d10 has 293,930 states.
+a fight of 60 hit points against 80, takes a few seconds. A pool that's saved, or passed to a
+procedure, and then looked into die by die costs the most: 12d10 has 293,930 states. Exploding dice
+have many more, so `p = 4d6 explode; show highest(p)` takes about a minute and 3 GB, and so may
+`reroll lowest` after `explode`. Then lower `--limit`, or save the pool before it explodes. Steps cost
+least in this order: `reroll` by face and `explode`, then `keep` and `drop`, then `count`.
 
 ## What's proved, and what's tested
 
