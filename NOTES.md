@@ -1,14 +1,6 @@
 # Notes
 
 ## Open questions
-- **What does a question with `given` do with runs that were cut off?** Nobody knows whether the
-  event would have happened in them. They aren't ruled out, so they stay in the answer as its
-  cut-off share. That way a row's true chance is always between the one shown and the one shown plus
-  the cut-off share. Dropping them would look tidier, but would favor short fights without saying so.
-  A run stays even if an early roll had already settled that the event didn't happen.
-- **What does "the limit" count?** SPEC.md doesn't say. Here it's the passes of one `while` loop, or
-  the extra rolls of one exploding die. It's 20 unless `--limit` says otherwise. Nothing limits the
-  number of states, so a script that is too large runs until time or memory runs out.
 - **Should a script with too many states be stopped with a message?** Short ones can get there:
   `p = 5d10 explode; show p count >= 8` has two billion, and six saved ability scores that are then
   added have 17 million. They fill the memory with no warning. A cap would end them in seconds, but
@@ -40,7 +32,10 @@
 - The numbers of all a pool's steps are worked out before the pool is. So a run that's cut off in
   one of them doesn't reach a mistake in the pool. The dice of one step are rolled together, so one
   that's cut off doesn't hide a mistake in another.
-- `repeat` isn't subject to the limit. Each `while` gets the whole limit each time that it starts.
+- The limit counts the passes of one `while`, or the extra rolls of one die, and is 20 by default.
+  Each `while` gets the whole limit each time that it starts. `repeat` isn't subject to it.
+- `given` keeps every run that was cut off, as the answer's cut-off share, even if an early roll had
+  already settled that the event didn't happen.
 - A die that's cut off cuts off its run, even if that die would have been dropped or never used. If
   it's rolled in a question, only that answer is affected.
 - A rerolled die is a fresh throw, which doesn't explode unless a later step says so. Rerolling or
