@@ -62,6 +62,13 @@ test "a wrong command line or an unreadable script exits with 2" with scenarios 
   })
 }
 
+test "a second script doesn't silently replace the first" with scenarios {
+  with_tool(() => {
+    result = run_command("-e 'show d4' --script 'show d2'")
+    expect result.exit_code == 2 and result.stdout == ""
+  })
+}
+
 test "a reader that goes away ends the tool with 141" with scenarios {
   with_tool(() => {
     process = start_command("coin.dice")
