@@ -69,6 +69,26 @@ test "a second script doesn't silently replace the first" with scenarios {
   })
 }
 
+table ScriptArgument | text: Str {
+  file               | "coin.dice"
+  dash               | "-"
+  short              | "-e 'show d2'"
+  joined             | "'-eshow d2'"
+  long               | "--script 'show d2'"
+  with_equals        | "'--script=show d2'"
+}
+
+test "one script is run and two are refused, however they're given" with scenarios {
+  (first, second) = (each(ScriptArgument.all).text, each(ScriptArgument.all).text)
+  with_tool(() => {
+    // Any other option may still be repeated.
+    expect run_command("--limit 1 {first} --limit 2", input: "show d2")
+      == CommandResult { stdout: coin }
+    result = run_command("{first} --limit 1 {second}", input: "show d2")
+    expect result.exit_code == 2 and result.stdout == ""
+  })
+}
+
 test "a reader that goes away ends the tool with 141" with scenarios {
   with_tool(() => {
     process = start_command("coin.dice")
