@@ -12,7 +12,8 @@ outcome at once, merging the states that match. It prints a histogram with exact
       Average: 3.70 (exactly 37/10)
       Chance of what's assumed: 62.50% (exactly 5/8)
 
-A script can also come from a file or from standard input. examples/ has three to start from.
+A script can also come from a file or from standard input, but only one can be given. examples/ has
+three to start from.
 
     $ ./odds examples/stats.dice
     $ ./odds examples/duel.dice --limit 8 --no-fractions

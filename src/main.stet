@@ -18,6 +18,19 @@ data Options {
 
 Options is cli.Cli { file as "FILE", script as "-e --script TEXT" }
 
+// std/cli keeps the last value of a repeated option. It can refuse repeats only for all options,
+// and its help would invite them if `script` were a list.
+fn read_options() -> Options {
+  options = cli.read<Options>("odds")
+
+  // A value that looks like an option has been refused by now, so none is counted here.
+  if Env.args().count(word => word.starts_with("-e") or word.starts_with("--script")) > 1 {
+    fail cli.invalid("odds", "give -e or --script only once, and put ; between the lines")
+  }
+
+  options
+}
+
 fn read_source(options: Options) -> Text {
   if options.script is some(text) { return text }
   input = io.reader_or_stdin(options.file?.path())
@@ -59,7 +72,7 @@ fn main() -> u8 {
   claim before io.with_stdout(_) { parser.parse returned _ and interpreter.run returned _ }
   claim never uses Stdout except [io.with_stdout, cli.read, cli.report]
 
-  options = cli.read<Options>("odds") catch e { return cli.report(e) }
+  options = read_options() catch e { return cli.report(e) }
   source = read_source(options) catch e {
     return match e {
       NotText(_) => io.report(2, "odds: the script isn't UTF-8 text")
