@@ -89,6 +89,30 @@ test "one script is run and two are refused, however they're given" with scenari
   })
 }
 
+test "a comment ends at a carriage return" with scenarios {
+  with_tool(() => {
+    write_file("old.dice", "x = d2 # one roll\rshow x + x # twice\r\nshow x == 1\r")
+    expect run_command("old.dice") == CommandResult {
+      stdout: """
+        x + x
+             chance  at least                                  exactly
+          2  50.00%   100.00%  ██████████████████████████████  1/2
+          4  50.00%    50.00%  ██████████████████████████████  1/2
+          Average: 3.00 (exactly 3)
+
+        x == 1
+               chance                                  exactly
+          yes  50.00%  ██████████████████████████████  1/2
+           no  50.00%  ██████████████████████████████  1/2
+
+        """,
+    }
+
+    expect run_command("", input: "x = 1\r\r\n\n\ry = ? # why\rshow x").stderr
+      == "-:5:5: this character has no meaning here\n  y = ? # why\n      ^\n"
+  })
+}
+
 test "a reader that goes away ends the tool with 141" with scenarios {
   with_tool(() => {
     process = start_command("coin.dice")
