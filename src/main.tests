@@ -113,6 +113,35 @@ test "a comment ends at a carriage return" with scenarios {
   })
 }
 
+table LineEnd | text: Str {
+  line_feed   | "\n"
+  alone       | "\r"
+  both        | "\r\n"
+}
+
+// Each | stands for a line end.
+table Lines  | text: Str {
+  question   | "show x|"
+  comment    | "x += d2 # more|"
+  blank      | " |"
+  brackets   | "show (x + # more|1)|"
+  block      | `if x > 1 {|x = 0|}|else { x = 5 }|`
+  unfinished | "show x +|"
+  open_quote | `show "a|b"|`
+  by_zero    | "show 1 / (x - 2)|"
+}
+
+type SomeLines = List<(Lines, LineEnd)> where it.size <= 6
+
+test "odds and messages are the same however each line ends" (lines: SomeLines) with scenarios {
+  plain = "x = d2\n" + lines.map(((line, _)) => line.text.replace("|", "\n")).join("")
+  mixed = "x = d2\n" + lines.map(((line, end)) => line.text.replace("|", end.text)).join("")
+  with_tool(() => {
+    expect run_command("", input: mixed) == run_command("", input: plain)
+    expect run_command("-e '{mixed}'") == run_command("-e '{plain}'")
+  })
+}
+
 test "a reader that goes away ends the tool with 141" with scenarios {
   with_tool(() => {
     process = start_command("coin.dice")
