@@ -47,6 +47,7 @@
 - A yes or no isn't a number. A word can be compared with anything, by `==` and `!=` only.
 - Numbers have 64 bits, and a result that doesn't fit is a mistake. A pool's total only has to fit
   where it's used, and an exploding die's once it has stopped. Chances have no such limit.
+- A line feed, a carriage return, or the two together end one line, also for a message's place.
 - A name has to be given a value somewhere above its use, and in every run that reads it.
 - A question whose assumption can't happen says so in place of its histogram, and isn't a mistake.
   A script with no question is one.

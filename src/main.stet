@@ -40,6 +40,9 @@ fn read_source(options: Options) -> Text {
 
 type NotText {}
 
+// The parser and the messages know only one kind of line end.
+fn with_line_feeds(text: Str) -> Text { text.replace("\r\n", "\n").replace("\r", "\n") }
+
 fn script_name(options: Options) -> Str {
   if options.script is not none { return "-e" }
   if options.file is some(file) { file.text() } else { "-" }
@@ -73,7 +76,7 @@ fn main() -> u8 {
   claim never uses Stdout except [io.with_stdout, cli.read, cli.report]
 
   options = read_options() catch e { return cli.report(e) }
-  source = read_source(options) catch e {
+  source = with_line_feeds(read_source(options)) catch e {
     return match e {
       NotText(_) => io.report(2, "odds: the script isn't UTF-8 text")
       io.Error(reason) => io.report(2, "odds: {reason}")

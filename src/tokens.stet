@@ -8,7 +8,7 @@ pub type Kind = number(Int) | name | keyword | symbol | quoted(Text) | line_end 
 pub data Token { kind: Kind, text: Text, at: Size }
 
 const digits = ascii_set("0123456789")
-const blanks = ascii_set(" \t\r")
+const blanks = ascii_set(" \t")
 
 const keywords: List<Text> = [
   "and", "as", "count", "d", "define", "drop", "else", "explode", "given", "highest", "if", "keep",
@@ -19,7 +19,7 @@ const keywords: List<Text> = [
 const symbols: List<Text> =
   "== != <= >= += -= = < > + - * / % ( ) [ ] \{ } ,".words().map(s => copy s)
 
-// The last token is always `:end`. A line break inside ( ) or [ ] doesn't end the line.
+// The last token is always `:end`. A line feed ends a line, except inside ( ) or [ ].
 pub fn split(source: Str) -> List<Token> {
   var input = scan.new(source), tokens = List<Token>(), open_brackets = 0
   loop {
@@ -72,7 +72,7 @@ fn read_quoted(edit input: scan.Scanner) -> Text {
   _ = input.eat("\"")
   text = input.eat_chars_while(c => c != '"' and not c.is_unsafe_to_print() and c >= ' ')
   if input.eat("\"") { return text }
-  if input.peek() is none | some('\n' | '\r') {
+  if input.peek() is none | some('\n') {
     fail Mistake { at, message: "this quote isn't closed on its line" }
   }
 

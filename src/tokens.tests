@@ -4,7 +4,7 @@ test texts {
   "3d6+2"               => "3|d|6|+|2|"
   "hp-=n d8 # ouch"     => "hp|-=|n|d|8|"
   "d6x damage d(2)"     => "d6x|damage|d|(|2|)|"
-  "a<=b;c\r\nd"         => "a|<=|b|;|c|\n|d|"
+  "a<=b;c\nd"           => "a|<=|b|;|c|\n|d|"
   "(1 + # why\n  2)\n3" => "(|1|+|2|)|\n|3|"
 }
 
