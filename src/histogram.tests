@@ -54,6 +54,19 @@ test "numbers come first, and then words in the script's order" {
     == ["2", "3", "zap", "miss"]
 }
 
+test "a word that could pass for another row keeps its quotes" {
+  source = `r = d4; if r == 1 { x = yes } else if r == 2 { x = "yes" }`
+    + ` else if r == 3 { x = "no" } else { x = "(cut off)" }; show x`
+  expect drawn(source) == """
+    x
+                   chance                                  exactly
+              yes  25.00%  ██████████████████████████████  1/4
+            "yes"  25.00%  ██████████████████████████████  1/4
+               no  25.00%  ██████████████████████████████  1/4
+      "(cut off)"  25.00%  ██████████████████████████████  1/4
+    """
+}
+
 test "an answer says how likely its assumption is, or that it's impossible" {
   expect drawn("x = d6; show x == 6 given x > 3") == """
     x == 6 given x > 3
