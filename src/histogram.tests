@@ -67,6 +67,52 @@ test "a word that could pass for another row keeps its quotes" {
     """
 }
 
+// Spaces around a word can't be told from a column's padding.
+table Sample    | written: Str   | reads_as: Str {
+  three         | "3"            | "3"
+  word_three    | `"3"`          | "3"
+  zero_three    | `"03"`         | "03"
+  negative      | "-1"           | "-1"
+  word_negative | `"-1"`         | "-1"
+  truth         | "yes"          | "yes"
+  word_yes      | `"yes"`        | "yes"
+  padded_yes    | `" yes"`       | "yes"
+  capital_yes   | `"Yes"`        | "Yes"
+  falsehood     | "no"           | "no"
+  word_no       | `"no"`         | "no"
+  padded_no     | `"no "`        | "no"
+  word_cut      | `"(cut off)"`  | "(cut off)"
+  padded_cut    | `" (cut off)"` | "(cut off)"
+}
+
+type Samples = List<Sample> where 1 <= it.size <= 8
+
+fn Sample.label_among(self, rows: Set<Sample>) -> Text {
+  is_doubtful =
+    @reads_as == "(cut off)" or rows.any(other => other != self and other.reads_as == @reads_as)
+  if is_doubtful { @written } else { @reads_as }
+}
+
+test "no two rows look alike, and only a doubtful word has quotes" (
+  shown: Samples,
+  is_cut_off: Bool,
+) {
+  // A long shot makes the fractions long enough to be listed under "Exactly:".
+  var source = "r = d{shown.size}; if 30d6 == 30 \{ r = 0; x = 7 }\n"
+  for at, row in shown { source.add("if r == {at + 1} \{ x = {row.written} }\n") }
+  if is_cut_off { source.add("while d2 == 1 \{}\n") }
+  (chart, some(list)) = drawn(source + "show x").cut_text("Exactly:\n") else panic("it's listed")
+
+  labels = chart.trim().lines()[2..].map(line => copy line.cut('%').0.cut_last(' ').0.trim())
+  expect Set.of(labels).size == labels.size
+  expect labels.has("(cut off)") == is_cut_off
+
+  rows = Set.of(shown)
+  expect Set.of(labels.filter(label => label is not "7" | "(cut off)"))
+    == Set.of(shown.map(row => row.label_among(rows)))
+  expect list.lines().map(line => copy line.cut(':').0.trim())[..labels.size] == labels
+}
+
 test "an answer says how likely its assumption is, or that it's impossible" {
   expect drawn("x = d6; show x == 6 given x > 3") == """
     x == 6 given x > 3
