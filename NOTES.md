@@ -20,6 +20,7 @@
 5. A question that assumes an event rules out only the runs where it didn't happen, keeps the others
    in proportion, and has no effect on later questions.
 6. If my script has a mistake that any run can reach, I'm told where it is, and I get no odds.
+7. No word's row has the same label as another row of its answer, or as the cut-off share.
 
 ## Other rules
 - Of two dice with the same face, the one with more sides counts as the higher. A plain number is
@@ -53,6 +54,8 @@
   A script with no question is one.
 - Rows are numbers in order, then yes and no, and then words as the script first mentions them.
   Outcomes that can't happen have no row. "At least" and the average leave out the cut-off runs.
+- Spaces around a word don't make its label a different one, so `" yes"` beside `yes` keeps its
+  quotes too.
 - A percentage is never rounded to 0 or 100 unless it's exactly that.
 - So that the stack can't run out, it's a mistake to nest about 200 brackets, 1,000 blocks or
   `else if`s, or 1,000 calls.

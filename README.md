@@ -64,7 +64,8 @@ the procedures above it.
 
 **Questions.** `show` prints the odds of a number, a condition or a word, at that point in the
 script. It can't be inside `{ }`. `given` assumes that something happened, for that question alone,
-and `as` gives a title.
+and `as` gives a title. A word's row keeps its quotes if another row has the same label, as with
+`"3"` beside 3, and `"(cut off)"` always does.
 
 **The limit.** A run is cut off if a `while` loop needs more than 20 passes, or a die more than 20
 extra rolls. `--limit` changes that number. Those runs get their own row, `(cut off)`, and the rows

@@ -6,6 +6,7 @@ import ./fraction { Fraction }
 import ./interpreter { Answer }
 import ./value { Outcome }
 
+const cut_off_label = "(cut off)"
 const bar_width = 30
 const partial_blocks: List<Text> = ["", "▏", "▎", "▍", "▌", "▋", "▊", "▉"]
 
@@ -86,16 +87,17 @@ fn outcome_lines(odds: Distribution<Outcome>, words: [Text]) -> List<Line> {
 
   var lines = List<Line>()
   rows = rows_of(odds)
+  doubtful = doubtful_labels(odds, words)
   for at, row in rows {
     invariant lines.size == at
       and every done in 0..at { lines[done].has_chances_of(rows[done], odds.total) }
 
-    lines.push(line_of(row, odds, words, tallest))
+    lines.push(line_of(row, odds, label_of(row.outcome, words, doubtful), tallest))
   }
 
   if not odds.cut_off.is_zero() {
     lines.push(Line {
-      label: "(cut off)",
+      label: cut_off_label,
       chance: odds.share(odds.cut_off),
       bar: bar(odds.cut_off, tallest),
     })
@@ -104,11 +106,11 @@ fn outcome_lines(odds: Distribution<Outcome>, words: [Text]) -> List<Line> {
   lines
 }
 
-fn line_of(row: Row, odds: Distribution<Outcome>, words: [Text], tallest: Nat) -> Line {
+fn line_of(row: Row, odds: Distribution<Outcome>, take label: Text, tallest: Nat) -> Line {
   claim result.has_chances_of(row, odds.total)
 
   Line {
-    label: label_of(row.outcome, words),
+    label,
     chance: odds.share(row.weight),
     at_least: if row.outcome is :number(_) { odds.share(row.this_or_more) } else { none },
     bar: bar(row.weight, tallest),
@@ -207,7 +209,25 @@ fn sorted_rows(odds: Distribution<Outcome>) -> List<MapEntry<Outcome, Nat>> {
   })
 }
 
-fn label_of(value: Outcome, words: [Text]) -> Text {
+// No word holds a quote, so a label with quotes is unlike any other.
+fn label_of(value: Outcome, words: [Text], doubtful: Set<Text>) -> Text {
+  label = bare_label(value, words)
+  if value is :word(_) and doubtful.has(label.trim()) { "\"{label}\"" } else { label }
+}
+
+// Returns the labels that could mean two things. Spaces around one look like its column's padding.
+fn doubtful_labels(odds: Distribution<Outcome>, words: [Text]) -> Set<Text> {
+  var seen = Set<Text>(), doubtful = Set<Text>()
+  doubtful.add(cut_off_label)
+  for outcome, _ in odds.weights {
+    label = bare_label(outcome, words)
+    if not seen.add(label.trim()) { doubtful.add(label.trim()) }
+  }
+
+  doubtful
+}
+
+fn bare_label(value: Outcome, words: [Text]) -> Text {
   match value {
     :number(number) => "{number}"
     :truth(truth) => if truth { "yes" } else { "no" }
