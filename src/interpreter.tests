@@ -189,6 +189,59 @@ test "a pool in round brackets isn't taken for a number of dice" {
   expect odds("p = 2d2; q = d2; show q reroll == lowest(p)") == "1:3/8 2:5/8"
 }
 
+// These take different ways through the shortcuts, and 30d10 has too many pools to list.
+table SampleAmount | text: Str                        | can_be_several: Bool {
+  number           | "2"                              | false
+  no_dice          | "0d6"                            | false
+  one_die          | "d2"                             | false
+  two_dice         | "2d2"                            | true
+  in_some_runs     | "(d2)d1"                         | true
+  plain_numbers    | "[1, 1]"                         | true
+  many_dice        | "30d10"                          | true
+  one_of_many      | "30d10 keep lowest"              | false
+  two_of_many      | "30d10 keep lowest 2"            | true
+  one_rerolled     | "2d2 reroll lowest drop highest" | false
+  two_rerolled     | "2d2 reroll lowest"              | true
+  kept_at_last     | "2d2 keep lowest 2 reroll 1"     | true
+  counted          | "30d10 count 1"                  | false
+  added_up         | "total(30d10)"                   | false
+  plus_nothing     | "2d2 + 0"                        | false
+}
+
+// The ways for a VALUE to reach a STEP's brackets.
+fn any_route() -> Text {
+  each(
+    `show 3d2 STEP(VALUE)`,
+    `show 3d2 STEP ((VALUE))`,
+    `n = VALUE; m = n; show n; show [d2, 2d2 STEP(m)]`,
+    `n = 1; repeat 2 { x = 3d2 STEP(n); n = VALUE }; show x`,
+    `define f(n) { return 3d2 STEP(n) }; show f(VALUE)`,
+    `define f(n) { return n }; x = f(VALUE); show 3d2 STEP(f(VALUE))`,
+  )
+}
+
+test "a number of dice in brackets is refused just if it can be a pool of two or more" {
+  amount = each(SampleAmount.all)
+  script = any_route().replace("STEP", each("keep highest", "drop lowest", "reroll lowest"))
+  found = odds(script.replace("VALUE", amount.text))
+  if amount.can_be_several {
+    expect found.contains("how many dice to take")
+  } else {
+    expect found == odds(script.replace("VALUE", "total({amount.text})"))
+  }
+}
+
+test "a pool is still its total if it isn't alone in the brackets of a number of dice" {
+  expect odds("p = 2d2; show 5d2 keep highest {each("2d2", "p", "(2)d(2)", "(p + 0)")}")
+    == odds("show 5d2 keep highest total(2d2)")
+  expect odds("show d4 reroll (2d2) count (2d2)") == odds("show d4 reroll 2d2 count 2d2")
+}
+
+test "a large pool isn't listed because its variable may later be a number of dice" {
+  expect odds("n = 30d10; if n > 2 \{ n = 2 }; show 3d2 keep highest(n)")
+    == odds("show 3d2 keep highest 2")
+}
+
 test "a shortcut doesn't make up a mistake that no run reaches" {
   most = Int.max_value()
   expect odds("p = 2d[{most}]; show 1") == "1:1"

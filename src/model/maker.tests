@@ -221,10 +221,24 @@ fn Maker.roll(edit self, depth: Int) -> Term {
 fn Maker.loose(edit self, depth: Int) -> Term {
   term(match @below(if depth > 0 { 9 } else { 5 }) {
     0 => :joined(List.filled_by(@below(4), _ => if @below(2) == 0 { @number(0) } else { @pool(0) }))
-    5 => :step(@loose(depth - 1), @one_of([Action.keep(@side()), :drop(@side())]), @amount(depth))
+    5 => @taking(@loose(depth - 1), @one_of([Action.keep(@side()), :drop(@side())]), depth)
     6 => :step(@loose(depth - 1), :explode, constant(0))
     else => return @pool(depth)
   })
+}
+
+// A step that takes some of a pool's dice. In a careless script, another pool may say how many.
+fn Maker.taking(edit self, take pool: Term, action: Action, depth: Int) -> Form {
+  if @mood is not :careless or @below(4) > 0 { return :step(pool, action, @amount(depth)) }
+  var amount = if @below(3) == 0 { term(:saved(@name("a"))) } else { @loose(depth - 1) }
+  if amount.form is :saved(name) and starts_from(pool, name) { amount = coin() }
+  amount.is_bracketed = @below(3) > 0
+  :step(pool, action, amount)
+}
+
+// The parser refuses a pool's own name as a number of dice.
+fn starts_from(pool: Term, name: Str) -> Bool {
+  if pool.form is :step(inner, _, _) { starts_from(inner, name) } else { pool.form == :saved(name) }
 }
 
 fn Maker.side(edit self) -> Side { @one_of(Side.all) }
@@ -236,10 +250,10 @@ fn Maker.pool(edit self, depth: Int) -> Term {
     0 => :saved(@name("p"))
     1 => return @roll(depth)
     2 => :joined([@pool(depth - 1), @pool(depth - 1)])
-    3..=5 => :step(
+    3..=5 => @taking(
       @pool(depth - 1),
       @one_of([Action.keep(@side()), :drop(@side()), :reroll_side(@side())]),
-      @amount(depth),
+      depth,
     )
     6 => :step(@pool(depth - 1), :reroll(@comparison()), @number(depth - 1))
     7 => :step(@pool(depth - 1), :explode, constant(0))

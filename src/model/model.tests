@@ -26,6 +26,7 @@ pub table Problem | message_has: Str {
   plain_number    | "no die to roll"
   no_return       | "without a `return`"
   too_large       | "too large"
+  pool_as_amount  | "how many dice to take"
 }
 
 // A mistake that a run has reached.
@@ -231,13 +232,23 @@ fn steps_of(term: Term) -> (Term, List<Step>) {
 // The steps' numbers are all worked out before the pool is.
 fn Player.stepped(edit self, term: Term, known: Variables) -> Value {
   (pool, steps) = steps_of(term)
-  numbers = steps.map(step => @number(step.number, known))
+  numbers = steps.map(step => @step_number(step, known))
   var value = @value(pool, known)
   for index, step in steps {
     value = @step(as_dice(value, step.at), step.action, numbers[index], step.at)
   }
 
   value
+}
+
+fn Player.step_number(edit self, step: Step, known: Variables) -> Int {
+  value = @value(step.number, known)
+  takes_dice = step.action is :keep(_) | :drop(_) | :reroll_side(_)
+  if takes_dice and step.number.is_bracketed and value is :pool(dice) and dice.size >= 2 {
+    fail Slip { at: step.number.start, problem: :pool_as_amount }
+  }
+
+  as_number(value, step.number.start)
 }
 
 fn Player.step(edit self, dice: [Die], action: Action, number: Int, at: Size) -> Value {

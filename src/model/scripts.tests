@@ -43,8 +43,9 @@ pub table OwnFaces | text: Str {
 
 pub type Builtin = min | max | abs | total | size | highest | lowest
 
-// The writer fills in where a term starts, and where its operator, step or name is.
-pub data Term { form: Form, start: Size = 0, sign: Size = 0 }
+// The writer fills in where a term starts, and where its operator, step or name is. It may put
+// round brackets on more terms.
+pub data Term { form: Form, is_bracketed: Bool = false, start: Size = 0, sign: Size = 0 }
 
 pub type Form =
   | number(Int)  // This isn't negative.

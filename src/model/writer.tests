@@ -103,8 +103,8 @@ fn Writer.after(edit self, text: Str, edit term: Term, loosest: Binding = :eithe
 
 // Brackets the term if it binds more loosely than `loosest`.
 fn Writer.term(edit self, edit term: Term, loosest: Binding = :either) {
-  is_bracketed = Int(binding(term.form)) < Int(loosest) or @rng.below(12) == 0
-  if is_bracketed { @add("(") }
+  if Int(binding(term.form)) < Int(loosest) or @rng.below(12) == 0 { term.is_bracketed = true }
+  if term.is_bracketed { @add("(") }
   term.start = @text.size
   term.sign = @text.size
   match edit term.form {
@@ -131,7 +131,7 @@ fn Writer.term(edit self, edit term: Term, loosest: Binding = :either) {
     }
   }
 
-  if is_bracketed { @add(")") }
+  if term.is_bracketed { @add(")") }
 }
 
 fn Writer.roll(edit self, edit count: Term, edit shape: Shape) {
