@@ -5,9 +5,6 @@
   `p = 5d10 explode; show p count >= 8` has two billion, and six saved ability scores that are then
   added have 17 million. They fill the memory with no warning. A cap would end them in seconds, but
   would also refuse some that a large machine could answer, and SPEC.md gives no number.
-- **Should `q reroll lowest(p)` be refused, when `p` isn't the pool itself?** It rerolls as many dice
-  as p's total, as `keep highest(n)` keeps n. She may have meant `q reroll == lowest(p)`. Refusing
-  the brackets would end the doubt, but would also refuse `keep highest(3)`.
 
 ## Rules that must always hold
 1. The chances in an answer add up to exactly one, counting the share that was cut off.
@@ -29,6 +26,9 @@
   its total is 0. `highest` or `lowest` of an empty pool is a mistake.
 - A pool's own name can't be the number of dice that a step takes, as in `p keep highest(p)`. To
   reroll every die that shows the lowest face, write `p reroll == lowest(p)`.
+- If the number of dice for `keep`, `drop` or `reroll` is just a pair of round brackets, it's a
+  mistake for them to hold a pool of two or more in any run. Plain numbers count toward its size.
+  Without the brackets, as in `keep highest 2d2`, another pool is its total.
 - A step's number is worked out once for the whole pool, and so is the count of a `repeat`.
 - The numbers of all a pool's steps are worked out before the pool is. So a run that's cut off in
   one of them doesn't reach a mistake in the pool. The dice of one step are rolled together, so one

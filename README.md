@@ -59,8 +59,11 @@ rolls, and so are two calls of a procedure.
 | `"hit"` | a word, to name an outcome |
 
 Steps apply from the left, as in `4d6 reroll 1 keep highest 3`, and before any arithmetic. They work
-on a saved pool too, and leave it as it was. A procedure sees only its own variables, and can call
-the procedures above it.
+on a saved pool too, and leave it as it was. `q reroll lowest(p)` is a mistake if p can hold two or
+more dice, and so is the same after `keep` or `drop`. Write `lowest total(p)` to take that many dice,
+or `reroll == lowest(p)` to reroll those that show that face.
+
+A procedure sees only its own variables, and can call the procedures above it.
 
 **Questions.** `show` prints the odds of a number, a condition or a word, at that point in the
 script. It can't be inside `{ }`. `given` assumes that something happened, for that question alone,

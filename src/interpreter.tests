@@ -184,7 +184,7 @@ test "a pool in round brackets isn't taken for a number of dice" {
     == "39: {start} Write `total(…)` if you mean its total."
       + " To reroll the dice that match its lowest face, write `reroll == lowest(…)`"
   expect odds("show 3d6 reroll highest (2d2)").ends_with("write `reroll == highest(…)`")
-  expect odds("show 3d6 drop lowest(2d2)") == "21: {start} Write `total(…)` if you mean its total."
+  expect odds("show 3d6 drop lowest(2d2)") == "21: {start} Write `total(…)` if you mean its total"
   expect odds("n = d2; show 3d2 keep highest(n)") == "1:1/16 2:1/2 3:3/16 4:1/4"
   expect odds("p = 2d2; q = d2; show q reroll == lowest(p)") == "1:3/8 2:5/8"
 }

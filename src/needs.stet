@@ -1,22 +1,35 @@
 // Works out, from the end of a script backward, what the rest of it needs of each variable. States
 // that differ only in what isn't needed can merge, which is what keeps a long fight small.
 import ./syntax {
-  Block, Expression, Part, Procedure, Statement, Unary, parameter_slot, result_slot,
+  Block, Expression, Part, Procedure, Statement, Step, Unary, parameter_slot, result_slot,
 }
 import ./value { Value }
 
 // From the least to the most. `value` is all of a value, except that a pool's total will do.
-pub type Need = nothing | value | dice
+// `plurality` is that, and whether it's a pool of two or more.
+pub type Need = nothing | value | plurality | dice
 
 // A need for each variable, by slot.
 pub type Needs = List<Need>
 
 // Returns as much of a value as is needed.
 pub fn Need.keep(self, value: Value) -> Value? {
-  match self {
-    :nothing => none
-    :value if value is :pool(pool) and pool.total() is some(total) => :number(total)
-    :value | :dice => value
+  match (self, value) {
+    (:nothing, _) => none
+    (:value | :plurality, :pool(pool)) if pool.total() is some(total) =>
+      @of_total(total, pool.dice.size)
+    (:value, :several(total)) => :number(total)
+    else => value
+  }
+}
+
+// Returns what stands in for a pool of `size` dice, if they aren't needed.
+pub fn Need.of_total(self, total: i128, size: Size) -> Value {
+  stand_in = value.of_total(total)
+  if self is :plurality and size >= 2 and stand_in is :number(sum) {
+    :several(sum)
+  } else {
+    stand_in
   }
 }
 
@@ -24,27 +37,23 @@ pub fn Need.keep(self, value: Value) -> Value? {
 pub type Planner { procedures: List<Start> = [] }
 
 // That depends on what the caller needs of the result.
-type Start { for_value: Needs, for_dice: Needs }
+type Start { by_need: List<Needs> }
 
 pub fn Planner.new(procedures: [Procedure]) -> Planner {
   var planner = Planner {}
   for procedure in procedures {
-    planner.procedures.push(Start {
-      for_value: planner.before_block(
-        procedure.body,
-        only_result(procedure.variable_count, :value),
-      ),
-      for_dice: planner.before_block(procedure.body, only_result(procedure.variable_count, :dice)),
+    by_need = Need.all.map(need => {
+      planner.before_block(procedure.body, only_result(procedure.variable_count, need))
     })
+
+    planner.procedures.push(Start { by_need })
   }
 
   planner
 }
 
 pub fn Planner.of_parameter(self, procedure: Size, position: Size, of_result: Need) -> Need {
-  start = @procedures[procedure]
-  slot = parameter_slot(position)
-  if of_result is :dice { start.for_dice[slot] } else { start.for_value[slot] }
+  @procedures[procedure].by_need[Int(of_result)][parameter_slot(position)]
 }
 
 // A result is always kept, since it's what marks a run as having returned.
@@ -141,7 +150,7 @@ fn Planner.add_reads(self, edit needs: Needs, expression: Expression, need: Need
     :gather(items) => for item in items { @add_reads(edit needs, item, :dice) }
     :steps(pool, steps) => {
       @add_reads(edit needs, pool, :dice)
-      for step in steps { @add_reads(edit needs, step.argument, :value) }
+      for step in steps { @add_reads(edit needs, step.argument, of_argument(step)) }
     }
     :unary(operator, operand) => @add_reads(edit needs, operand, of_operand(operator))
     :chain(first, links) => {
@@ -155,8 +164,12 @@ pub fn of_operand(operator: Unary) -> Need {
   if operator.needs_dice { :dice } else { :value }
 }
 
+pub fn of_argument(step: Step) -> Need {
+  if step.looks_like_call { :plurality } else { :value }
+}
+
 fn union(a: Needs, b: Needs) -> Needs { List.filled_by(a.size, slot => greater(a[slot], b[slot])) }
 
-fn greater(a: Need, b: Need) -> Need {
+pub fn greater(a: Need, b: Need) -> Need {
   if Int(a) > Int(b) { a } else { b }
 }

@@ -41,6 +41,7 @@ test complaint {
 test "`p keep highest(p)` is refused, and doesn't keep every die" {
   expect complaint("p = 4d6; show p keep highest(p)")
     == "29: `p` would be how many dice to take, so leave it out, or write `total(p)` if you mean that"
+  expect complaint("p = 4d6; show p reroll lowest(p)").ends_with("write `reroll == lowest(p)`")
 }
 
 test "a step that takes dice from an end accepts any number but the pool's own name" {

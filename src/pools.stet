@@ -2,6 +2,7 @@
 import ./dice { Die, Kind, Pool, Span }
 import ./distribution { Distribution, all_cut_off, certain, uniform }
 import ./mistake { Mistake }
+import ./needs { Need }
 import ./operators
 import ./sums { Batch }
 import ./syntax { Action, Change, Comparison }
@@ -24,7 +25,7 @@ pub fn Hand.plus(self, more: Hand) -> Hand {
 }
 
 // A pool, and the steps that follow it.
-pub data Request { hand: Hand, steps: List<Step>, needs_dice: Bool }
+pub data Request { hand: Hand, steps: List<Step>, need: Need }
 
 pub type Roller {
   custom_dice: List<List<Int>>,
@@ -59,10 +60,8 @@ fn Roller.thrown(self, throw: Throw) -> Distribution<Die> {
 
 // Unless the request needs the dice, the result may be their total.
 pub fn Roller.roll(edit self, request: Request) -> Distribution<Value> {
-  Request { hand, steps, needs_dice } = request
-  if hand.waiting.is_empty() {
-    return @apply(certain(Value.pool(hand.rolled)), steps, needs_dice)
-  }
+  Request { hand, steps, need } = request
+  if hand.waiting.is_empty() { return @apply(certain(Value.pool(hand.rolled)), steps, need) }
 
   if @rolls.get(request) is some(known) { return known }
   values = @work_out(request)
@@ -71,12 +70,12 @@ pub fn Roller.roll(edit self, request: Request) -> Distribution<Value> {
 }
 
 fn Roller.work_out(self, request: Request) -> Distribution<Value> {
-  Request { hand, steps, needs_dice } = request
+  Request { hand, steps, need } = request
   batches = as_batches(hand.rolled)
     + hand.waiting.map(((throw, count)) => Batch { die: @throws[throw], count })
   taken = usual_count(steps)
-  values = @roll_batches(batches, steps[..taken], needs_dice or taken < steps.size)
-  @apply(values, steps[taken..], needs_dice)
+  values = @roll_batches(batches, steps[..taken], need_before(steps[taken..], need))
+  @apply(values, steps[taken..], need)
 }
 
 // The usual order of steps is to change each die, then to keep some, and then to count them.
@@ -93,7 +92,7 @@ fn Roller.roll_batches(
   self,
   take batches: List<Batch>,
   steps: [Step],
-  needs_dice: Bool,
+  need: Need,
 ) -> Distribution<Value> {
   require usual_count(steps) == steps.size
 
@@ -110,14 +109,20 @@ fn Roller.roll_batches(
       }
       :keep(end) => kept = kept.divide(end, step.amount()).0
       :drop(end) => kept = kept.divide(end, step.amount()).1
-      :count(test) =>
-        return numbers(sums.of_kept(batches, kept, die => Int(step.matches(test, die.face))))
+      :count(test) => return sums
+        .of_kept(batches, kept, die => Int(step.matches(test, die.face)))
+        .map(count => value.of_total(count))
       :reroll_from(_) => panic("this isn't one of the usual steps")
     }
   }
 
-  if not needs_dice { return numbers(sums.of_kept(batches, kept, die => die.face)) }
-  sums.kept_dice(batches, kept).map(pool => Value.pool(pool))
+  if need is :dice {
+    return sums.kept_dice(batches, kept).map(pool => Value.pool(pool))
+  }
+
+  sums
+    .of_kept(batches, kept, die => die.face)
+    .map(total => need.of_total(total, kept.end - kept.start))
 }
 
 // Applies steps to dice that have already been rolled.
@@ -125,7 +130,7 @@ pub fn Roller.apply(
   self,
   take values: Distribution<Value>,
   steps: [Step],
-  needs_dice: Bool,
+  need: Need,
 ) -> Distribution<Value> {
   var rest = steps
   while rest.first() is some(step) {
@@ -137,7 +142,7 @@ pub fn Roller.apply(
     }
 
     values = values.then(value => {
-      @apply_together(value.to_pool(step.at), rest[..taken], needs_dice or taken < rest.size)
+      @apply_together(value.to_pool(step.at), rest[..taken], need_before(rest[taken..], need))
     })
 
     rest = rest[taken..]
@@ -146,7 +151,7 @@ pub fn Roller.apply(
   values
 }
 
-fn Roller.apply_together(self, pool: Pool, steps: [Step], needs_dice: Bool) -> Distribution<Value> {
+fn Roller.apply_together(self, pool: Pool, steps: [Step], need: Need) -> Distribution<Value> {
   step = steps[0]
   match step.action {
     :keep(end) => certain(Value.pool(pool.divide(end, step.amount()).0))
@@ -155,9 +160,9 @@ fn Roller.apply_together(self, pool: Pool, steps: [Step], needs_dice: Bool) -> D
     :reroll_from(end) => {
       (chosen, rest) = pool.divide(end, step.amount())
       rerolled = chosen.dice.map(die => Batch { die: @rolled_again(die, step), count: 1 })
-      @roll_batches(rerolled + as_batches(rest), steps[1..], needs_dice)
+      @roll_batches(rerolled + as_batches(rest), steps[1..], need)
     }
-    :each_die(_) => @roll_batches(as_batches(pool), steps, needs_dice)
+    :each_die(_) => @roll_batches(as_batches(pool), steps, need)
   }
 }
 
@@ -166,8 +171,9 @@ fn as_batches(pool: Pool) -> List<Batch> {
   pool.dice.chunks_by(die => die).map(alike => Batch { die: certain(alike[0]), count: alike.size })
 }
 
-fn numbers(totals: Distribution<i128>) -> Distribution<Value> {
-  totals.map(total => value.of_total(total))
+// What's needed of a pool, if `need` is needed once it has been through some more steps.
+fn need_before(steps: [Step], need: Need) -> Need {
+  if steps.is_empty() { need } else { :dice }
 }
 
 fn Step.amount(self) -> Size { value.to_amount(@argument, 0, @at) }

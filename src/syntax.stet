@@ -56,10 +56,19 @@ pub data Roll { count: Expression, faces: Faces }
 
 pub type Faces = numbered(sides: Expression) | custom(Size)
 
-// The argument is a number of dice, or the face that's compared with.
-pub data Step { at: Size, action: Action, argument: Expression }
+// The argument is a number of dice, or the face that's compared with. A step `looks_like_call` if
+// its number of dice is just a pair of round brackets, as in `reroll lowest(p)`.
+pub data Step { at: Size, action: Action, argument: Expression, looks_like_call: Bool = false }
 
 pub type Action = keep(End) | drop(End) | count(Comparison) | reroll_from(End) | each_die(Change)
+
+pub fn Action.takes_dice(self) -> Bool { self is :keep(_) | :drop(_) | :reroll_from(_) }
+
+// What to add to a mistake's message, if a pool is given as the number of dice to take.
+pub fn Action.advice(self, pool: Str) -> Text {
+  :reroll_from(end) = self else return ""
+  ". To reroll the dice that match its {end.name} face, write `reroll == {end.name}({pool})`"
+}
 
 // What may happen to a die because of its own face. `explode_on_top` ignores its argument.
 pub type Change = reroll(Comparison) | explode(Comparison) | explode_on_top

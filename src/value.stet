@@ -4,7 +4,14 @@ import ./mistake { Mistake }
 
 // A word is its position in the script's list of words, which is also its place in a histogram.
 // Wherever a number is wanted, a pool is its total.
-pub type Value = number(Int) | truth(Bool) | word(Size) | pool(Pool) | huge_total
+pub type Value =
+  | number(Int)
+  | truth(Bool)
+  | word(Size)
+  | pool(Pool)
+  | huge_total
+  // Stands in for a pool of two or more, where only that and its total matter.
+  | several(total: Int)
 
 // Stands in for a pool whose dice aren't needed. As with the pool itself, a total that doesn't fit
 // is only a mistake where it's used.
@@ -17,11 +24,16 @@ pub type Outcome = number(Int) | truth(Bool) | word(Size)
 
 pub fn Value.to_number(self, at: Size) -> Int {
   match self {
-    :number(number) => number
+    :number(number) | :several(number) => number
     :pool(pool) => pool.total() else fail too_large(at)
     :huge_total => fail too_large(at)
     :truth(_) | :word(_) => fail @mismatch("a number", at)
   }
+}
+
+// Whether it's a pool of two or more. One die's face always fits, so a huge total has to be.
+pub fn Value.is_several(self) -> Bool {
+  if self is :pool(pool) { pool.dice.size >= 2 } else { self is :several(_) | :huge_total }
 }
 
 pub fn Value.to_truth(self, at: Size) -> Bool {
@@ -36,7 +48,7 @@ pub fn Value.to_pool(self, at: Size) -> read Pool {
 
 pub fn Value.to_outcome(self, at: Size) -> Outcome {
   match self {
-    :number(_) | :pool(_) | :huge_total => :number(@to_number(at))
+    :number(_) | :pool(_) | :huge_total | :several(_) => :number(@to_number(at))
     :truth(truth) => :truth(truth)
     :word(word) => :word(word)
   }
@@ -44,7 +56,7 @@ pub fn Value.to_outcome(self, at: Size) -> Outcome {
 
 fn Value.mismatch(self, wanted: Str, at: Size) -> Mistake {
   found = match self {
-    :number(_) | :pool(_) | :huge_total => "a number"
+    :number(_) | :pool(_) | :huge_total | :several(_) => "a number"
     :truth(_) => "a yes or no"
     :word(_) => "a word"
   }

@@ -87,12 +87,25 @@ fn Machine.starts(
 fn Machine.arguments(edit self, steps: [Step], state: State) -> Distribution<List<pools.Step>> {
   var known = certain(List<pools.Step>())
   for step in steps {
-    known = known.then(earlier => @number(step.argument, state).map(argument => {
+    known = known.then(earlier => @argument(step, state).map(argument => {
       earlier + [pools.Step { at: step.at, action: step.action, argument }]
     }))
   }
 
   known
+}
+
+fn Machine.argument(edit self, step: Step, state: State) -> Distribution<Int> {
+  at = step.argument.at
+  @evaluate(step.argument, state, needs.of_argument(step)).map(value => {
+    if step.looks_like_call and value.is_several() {
+      message = "these brackets say how many dice to take, but can hold a pool of two or more."
+        + " Write `total(…)` if you mean its total"
+      fail Mistake { at, message: message + step.action.advice("…") }
+    }
+
+    value.to_number(at)
+  })
 }
 
 fn Machine.pool(
@@ -105,10 +118,10 @@ fn Machine.pool(
   hands = match pool.form {
     :roll(roll) => @pick_up(roll, [], state)
     :gather(items) => @gather(items, state)
-    else => return @roller.apply(@evaluate(pool, state, :dice), steps, need is :dice)
+    else => return @roller.apply(@evaluate(pool, state, :dice), steps, need)
   }
 
-  hands.then(hand => @roller.roll(pools.Request { hand, steps, needs_dice: need is :dice }))
+  hands.then(hand => @roller.roll(pools.Request { hand, steps, need: needs.greater(need, :value) }))
 }
 
 fn Machine.pick_up(

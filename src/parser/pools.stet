@@ -14,13 +14,14 @@ fn Parser.pool(edit self) -> Expression {
 
 // `p keep highest(p)` looks like a call of `highest`, but would keep as many dice as p's total.
 fn refuse_own_name(pool: Expression, step: Step) {
-  if step.action is not :keep(_) | :drop(_) | :reroll_from(_) { return }
+  if not step.action.takes_dice() { return }
   :variable(slot, name) = step.argument.form else return
   start = if pool.form is :steps(first, _) { first } else { pool }
   if start.form is :variable(own_slot, _) and own_slot == slot {
     fail Mistake {
       at: step.argument.at,
-      message: "`{name}` would be how many dice to take, so leave it out, or write `total({name})` if you mean that",
+      message: "`{name}` would be how many dice to take, so leave it out, or write `total({name})` if you mean that"
+        + step.action.advice(name),
     }
   }
 }
@@ -59,7 +60,7 @@ fn Parser.custom_die(edit self) -> Size {
 }
 
 fn Parser.step(edit self) -> Step? {
-  at = @next().at
+  (at, start) = (@next().at, @position)
   (action, argument): (Action, Expression) = if @eat("keep") {
     (:keep(@end()), @amount_or_one())
   } else if @eat("drop") {
@@ -74,7 +75,11 @@ fn Parser.step(edit self) -> Step? {
     return none
   }
 
-  Step { at, action, argument }
+  // A number of dice follows the step's two words. An expression starts inside any brackets that
+  // are around the whole of it, and so `(2)d6` starts at its bracket, but `(2d6)` doesn't.
+  looks_like_call =
+    action.takes_dice() and @tokens[start + 2].text == "(" and argument.at > @tokens[start + 2].at
+  Step { at, action, argument, looks_like_call }
 }
 
 fn Parser.reroll(edit self) -> (Action, Expression) {
