@@ -51,6 +51,33 @@ test "a script with a mistake gives no odds" with scenarios {
   })
 }
 
+test "a script with too many states is stopped, and gives no odds" with scenarios {
+  with_tool(() => {
+    write_file("big.dice", "show d2\nshow d20\n")
+    expect run_command("big.dice --max-states 10") == CommandResult {
+      exit_code: 4,
+      stderr: "big.dice:2:6: this has more than 10 states, which is all that --max-states allows."
+        + " A lower --limit usually helps, or saving fewer rolls at once\n  show d20\n       ^\n",
+    }
+
+    huge = run_command("-e 'show d1000000000000'")
+    expect huge.exit_code == 4 and huge.stdout == "" and huge.stderr.contains("than 2000000 states")
+    expect run_command(`--max-states 100 -e 's = 0; repeat 30 { s += d2 }; show s >= 45'`)
+      == CommandResult {
+        stdout: """
+          s >= 45
+                 chance                                  exactly
+            yes  57.22%  ██████████████████████████████  76803709/134217728
+             no  42.78%  ██████████████████████▌         57414019/134217728
+
+          """,
+      }
+
+    expect run_command("coin.dice --max-states 0").exit_code == 2
+    expect run_command("coin.dice --max-states {Int.max_value()}").stdout == coin
+  })
+}
+
 test "a wrong command line or an unreadable script exits with 2" with scenarios {
   with_tool(() => {
     expect run_command("x")
