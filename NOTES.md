@@ -1,10 +1,9 @@
 # Notes
 
 ## Open questions
-- **Should a script with too many states be stopped with a message?** Short ones can get there:
-  `p = 5d10 explode; show p count >= 8` has two billion, and six saved ability scores that are then
-  added have 17 million. They fill the memory with no warning. A cap would end them in seconds, but
-  would also refuse some that a large machine could answer, and SPEC.md gives no number.
+- **Should memory itself have a cap?** `--max-states` counts the states of one set of chances, and
+  not how large each is, or how many sets are kept. So `20000d6 keep highest`, which keeps thousands
+  of sets with very long fractions, can still fill the memory without a word.
 
 ## Rules that must always hold
 1. The chances in an answer add up to exactly one, counting the share that was cut off.
@@ -16,8 +15,11 @@
    an outcome.
 5. A question that assumes an event rules out only the runs where it didn't happen, keeps the others
    in proportion, and has no effect on later questions.
-6. If my script has a mistake that any run can reach, I'm told where it is, and I get no odds.
+6. If my script has a mistake that any run can reach, I'm told where it is, and I get no odds. A
+   script that's stopped for its size gives no odds either, but may not have come to its mistake.
 7. No word's row has the same label as another row of its answer, or as the cut-off share.
+8. `--max-states` never changes an answer. I get either all the same exact odds as with a larger
+   number, or none.
 
 ## Other rules
 - Of two dice with the same face, the one with more sides counts as the higher. A plain number is
@@ -57,5 +59,8 @@
 - Spaces around a word don't make its label a different one, so `" yes"` beside `yes` keeps its
   quotes too.
 - A percentage is never rounded to 0 or 100 unless it's exactly that.
+- A script that's stopped is pointed to at the innermost expression whose own chances grew too many.
+  If it's the states that did, the place is the statement's value, condition or count, or what the
+  question shows. A roll of very many dice is stopped as soon as it's plain that it would be.
 - So that the stack can't run out, it's a mistake to nest about 200 brackets, 1,000 blocks or
   `else if`s, or 1,000 calls.

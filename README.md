@@ -19,7 +19,8 @@ three to start from.
     $ ./odds examples/duel.dice --limit 8 --no-fractions
 
 It exits with 1 for a mistake in the script, with 2 for a wrong option or an unreadable file, with 3
-if the output couldn't be written, and with 102 if it's refused more memory.
+if the output couldn't be written, with 4 if the script has too many states, and with 102 if it's
+refused more memory.
 
 ## The language
 
@@ -60,8 +61,8 @@ rolls, and so are two calls of a procedure.
 
 Steps apply from the left, as in `4d6 reroll 1 keep highest 3`, and before any arithmetic. They work
 on a saved pool too, and leave it as it was. `q reroll lowest(p)` is a mistake if p can hold two or
-more dice, and so is the same after `keep` or `drop`. Write `lowest total(p)` to take that many dice,
-or `reroll == lowest(p)` to reroll those that show that face.
+more dice, and so is the same after `keep` or `drop`. Write `lowest total(p)` to take that many
+dice, or `reroll == lowest(p)` to reroll those that show that face.
 
 A procedure sees only its own variables, and can call the procedures above it.
 
@@ -75,11 +76,30 @@ extra rolls. `--limit` changes that number. Those runs get their own row, `(cut 
 add up to exactly one. Any other row's true chance is at least what's shown, and at most that plus
 the cut-off share. That holds with `given` too, which never rules out a run that was cut off.
 
-**Size.** Time and memory go by the number of different states, and nothing limits it. `1000d6`, or
-a fight of 60 hit points against 80, takes a few seconds. A pool that's saved, or passed to a
-procedure, and then looked into die by die costs the most: 12d10 has 293,930 states. Exploding dice
-have many more, so `p = 4d6 explode; show highest(p)` takes about a minute and 3 GB, and so may
-`reroll lowest` after `explode`. Then lower `--limit`, or save the pool before it explodes. Steps cost
+**Size.** Time and memory go by the number of different states. If any one set of chances would hold
+more than 2,000,000, the script is stopped, with a message that says where, and no odds.
+`--max-states` changes that number, and never changes an answer. Each of these is counted by itself:
+- the states at one point in the script, which are the values of the variables that are still
+  needed, along with the result of a condition or the count of a `repeat` that's being worked out;
+- the faces of one die, or all that it can add up to if it explodes;
+- the pools or totals of one roll, also partway through it. Keeping just some of n dice usually
+  takes more than n;
+- the outcomes of one expression or question.
+
+Equal ones count once, and the cut-off share doesn't count. Time has no cap, and a roll of many
+thousands of dice can still run out of memory.
+
+Saved rolls multiply. Five ability scores have a million states, and six are too many. Add them up
+as you go, and there are only 91:
+
+    sum = 0
+    repeat 6 { sum += 4d6 drop lowest }
+    show sum
+
+`1000d6`, or a fight of 60 hit points against 80, takes a few seconds. A pool that's saved, or passed
+to a procedure, and then looked into die by die costs the most: 15d10 has 1,307,504 states, and takes
+1.5 GB. Exploding dice have many more, so `p = 4d6 explode; show highest(p)` is stopped, and so is
+`4d6 explode reroll lowest`. Then lower `--limit`, or save the pool before it explodes. Steps cost
 least in this order: `reroll` by face and `explode`, then `keep` and `drop`, then `count`.
 
 ## What's proved, and what's tested
@@ -108,8 +128,11 @@ Proved, for the calls that return:
   fractions, their chances, "at least" and the average are exactly the answer's. Rounding to two
   places is never out by more than half of the last. Each row's label, the chance of what's assumed,
   and turning the numbers into text are only tested.
-- No odds are printed unless the script was read and run without finding a mistake. Finding the
-  mistakes is only tested.
+- A die's faces, and the results of a further roll, are never more than the number of states that
+  they were allowed. What's proved above about their chances holds whatever that number is. That it's
+  the one from `--max-states`, and that a script isn't stopped too soon, are only tested.
+- No odds are printed unless the script was read and run to its end, without finding a mistake or
+  being stopped. Finding the mistakes is only tested.
 
 Checked on every call: cancelling a fraction divides both of its parts exactly. The proofs about
 further rolls and about histograms rely on that.
@@ -125,5 +148,7 @@ scripts, and plays out every run of each, one at a time. The program has to agre
 - pairs of steps on small pools, including ties between unlike dice.
 
 That a row's true chance is between what's shown and that plus the cut-off share, also with `given`,
-is tested by comparing each limit with the next. Mistakes in how a script is written, large scripts,
-the bars and the layout, and the command line are tested by examples.
+is tested by comparing each limit with the next. Made-up scripts also test that `--max-states` gives
+the same output as a larger number or no odds, that no two rows look alike, and that the kind of line
+end makes no difference. Mistakes in how a script is written, large scripts, the bars and the layout,
+and the command line are tested by examples.

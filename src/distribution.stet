@@ -19,6 +19,18 @@ pub type Distribution<T: Key + Copy + Owned> {
   // Only what can happen is listed, so no row or mistake comes from an outcome with no chance.
   claim are_positive(@weights)
 
+// The most outcomes that one Distribution may hold. Only `uniform` and `then` can make a large one,
+// and both have to be given this.
+pub type MaxStates = Int where it >= 1
+
+pub type TooManyStates {}
+
+pub fn check_size(size: i128, max_states: MaxStates) {
+  claim succeeds == (size <= max_states)
+
+  if size > max_states { fail TooManyStates {} }
+}
+
 pub spec fn are_positive<T: Key + Copy + Owned>(weights: Map<T, Nat>) -> Bool {
   every _, weight in weights { weight.value() > 0 }
 }
@@ -47,16 +59,21 @@ pub fn all_cut_off<T: Key + Copy + Owned>() -> Distribution<T> {
 }
 
 // Picks one of the outcomes fairly. One that's listed twice is twice as likely.
-pub fn uniform<T: Key + Copy + Owned>(outcomes: [T]) -> Distribution<T> {
+pub fn uniform<T: Key + Copy + Owned>(outcomes: [T], max_states: MaxStates) -> Distribution<T> {
   require not outcomes.is_empty()
-  claim every outcome: T {
-    weight_of(result.weights, outcome) == outcomes.count_of(outcome)
+  claim if succeeds {
+    every outcome: T {
+      weight_of(result.weights, outcome) == outcomes.count_of(outcome)
+    }
   }
 
-  claim result.total.value() == outcomes.size
+  claim if succeeds {
+    result.total.value() == outcomes.size and result.weights.size <= max_states
+  }
 
   var weights = Map<T, Nat>()
   for outcome in outcomes { add_weight(edit weights, outcome, Nat.from_u64(1)) }
+  check_size(weights.size, max_states)
 
   Distribution { weights, cut_off: Nat.zero(), total: Nat.from_u64(u64(outcomes.size)) }
 }
@@ -144,8 +161,11 @@ pub spec fn weight_becoming<T: Key + Copy + Owned, U: Key + Copy + Owned>(
 // Follows each outcome with a further chance event, and merges the results that are equal.
 pub fn Distribution.then<T: Key + Copy + Owned, U: Key + Copy + Owned, E>(
   self,
+  max_states: MaxStates,
   next: fn(T) -> Distribution<U> fails E,
 ) -> Distribution<U> {
+  claim if succeeds { result.weights.size <= max_states }
+
   // Nothing that happens later brings back a run that was cut off.
   claim if succeeds {
     result.cut_off.value() * @total.value() >= @cut_off.value() * result.total.value()
@@ -165,6 +185,7 @@ pub fn Distribution.then<T: Key + Copy + Owned, U: Key + Copy + Owned, E>(
 
   if @weights.size == 1 and @cut_off.is_zero() {
     only = next(@weights.key_at(0))
+    check_size(only.weights.size, max_states)
     return proved_mixture(only, self, proof_only([only]))
   }
 
@@ -176,7 +197,7 @@ pub fn Distribution.then<T: Key + Copy + Owned, U: Key + Copy + Owned, E>(
       == @cut_off.value() + @weights.entry_list()[..at].sum(entry => entry.value.value())
     invariant mixture.scale.value() > 0 and mixture.sum() == poured * mixture.scale.value()
 
-    invariant are_positive(mixture.weights)
+    invariant are_positive(mixture.weights) and mixture.weights.size <= max_states
     invariant mixture.cut_off.value() >= @cut_off.value() * mixture.scale.value()
     invariant results.size == at and mixture.is_made_of(self, results)
     invariant every done in 0..at {
@@ -186,6 +207,7 @@ pub fn Distribution.then<T: Key + Copy + Owned, U: Key + Copy + Owned, E>(
     part = next(@weights.key_at(at))
     spec before = mixture
     mixture.pour(@weights.value_at(at), part)
+    check_size(mixture.weights.size, max_states)
     proof pouring_adds_a_part(before, mixture, self, results, part)
     spec poured += @weights.value_at(at).value()
     spec results = results + [part]
@@ -294,6 +316,7 @@ pub fn Distribution.among<T: Key + Copy + Owned>(
 // `next` gets a group's chances as they are within that group.
 pub fn Distribution.by_cases<T: Key + Copy + Owned, K: Key + Copy + Owned, U: Key + Copy + Owned, E>(
   self,
+  max_states: MaxStates,
   case_of: fn(T) -> K,
   next: fn(K, Distribution<T>) -> Distribution<U> fails E,
 ) -> Distribution<U> {
@@ -309,7 +332,7 @@ pub fn Distribution.by_cases<T: Key + Copy + Owned, K: Key + Copy + Owned, U: Ke
     }
   }
 
-  @map(case_of).then(case => next(case, @group(case_of, case)))
+  @map(case_of).then(max_states, case => next(case, @group(case_of, case)))
 }
 
 fn Distribution.group<T: Key + Copy + Owned, K: Key + Copy + Owned>(

@@ -2,7 +2,7 @@
 part interpreter/expressions
 
 import ./dice { Kind, Pool }
-import ./distribution { Distribution, all_cut_off, certain }
+import ./distribution { Distribution, MaxStates, TooManyStates, all_cut_off, certain }
 import ./mistake { Mistake }
 import ./needs { Need, Needs, Planner }
 import ./operators
@@ -23,11 +23,17 @@ pub data Answer {
   assumption: Distribution<Bool>? = none,  // The chances that it does happen.
 }
 
+pub const default_max_states = 2_000_000
+
+// The script was stopped, since it had too many states at this byte offset.
+pub data Stopped { at: Size }
+
 // A state, with whether a condition came out true in it.
 type Tested { state: State, passed: Bool }
 
 type Machine {
   limit: Size,
+  max_states: MaxStates,
   procedures: [Procedure],
   planner: Planner,
   roller: Roller,
@@ -39,17 +45,24 @@ type Machine {
 type Call { procedure: Size, start: State, need: Need }
 
 // A run is cut off if a `while` loop would need more than `limit` passes, or an exploding die more
-// than `limit` extra rolls.
-pub fn run(script: Script, limit: Size) -> List<Answer> {
-  answer_all(script, limit) catch TooDeep {} { panic("only calls can nest this deeply") }
+// than `limit` extra rolls. Fails with `Stopped` if a set of chances would exceed `max_states`.
+pub fn run(
+  script: Script,
+  limit: Size,
+  max_states: MaxStates = default_max_states,
+) -> List<Answer> {
+  answer_all(script, limit, max_states) catch TooDeep {} {
+    panic("only calls can nest this deeply")
+  }
 }
 
-fn answer_all(script: Script, limit: Size) -> List<Answer> {
+fn answer_all(script: Script, limit: Size, max_states: MaxStates) -> List<Answer> {
   var machine = Machine {
     limit,
+    max_states,
     procedures: script.procedures,
     planner: Planner(script.procedures),
-    roller: Roller(script.custom_dice, limit),
+    roller: Roller(script.custom_dice, limit, max_states),
   }
 
   var answers = List<Answer>()
@@ -58,7 +71,11 @@ fn answer_all(script: Script, limit: Size) -> List<Answer> {
     match script.parts[at] {
       :statement(statement) => states = machine.execute(statement, states, after)
       :question(question) => {
-        answers.push(machine.answer(question, states))
+        answer = machine.answer(question, states) catch TooManyStates {} {
+          fail Stopped { at: question.subject.at }
+        }
+
+        answers.push(answer)
         states = states.map(state => trimmed(state, after))
       }
     }
@@ -70,7 +87,7 @@ fn answer_all(script: Script, limit: Size) -> List<Answer> {
 fn Machine.answer(edit self, question: Question, states: Distribution<State>) -> Answer {
   Question { title, subject, .. } = question
   assumption = question.assumption
-    else return Answer { title, odds: states.then(state => @outcome(subject, state)) }
+    else return Answer { title, odds: states.then(@max_states, state => @outcome(subject, state)) }
 
   // The subject is only evaluated where the assumption holds, as in `show 6 / x given x > 0`.
   tested = @test(assumption, states, (state, _) => copy state)
@@ -78,7 +95,7 @@ fn Machine.answer(edit self, question: Question, states: Distribution<State>) ->
     title,
     odds: tested
       .given(each => each.passed)
-      .map(kept => kept.then(each => @outcome(subject, each.state))),
+      .map(kept => kept.then(@max_states, each => @outcome(subject, each.state))),
     assumption: tested.map(each => each.passed),
   }
 }
@@ -93,6 +110,17 @@ fn Machine.execute(
 ) -> Distribution<State> {
   max_depth 2000  // The parser keeps to this, except through calls.
 
+  @execute_form(statement, states, after) catch TooManyStates {} {
+    fail Stopped { at: statement.at() }
+  }
+}
+
+fn Machine.execute_form(
+  edit self,
+  statement: Statement,
+  states: Distribution<State>,
+  after: Needs,
+) -> Distribution<State> {
   match statement {
     :assign(slot, expression) => @assign(slot, expression, states, after)
     :branch(condition, when_yes, when_no) => {
@@ -104,6 +132,7 @@ fn Machine.execute(
         (state, passed) => trimmed(state, if passed { if_yes } else { if_no }),
       )
       tested.by_cases(
+        @max_states,
         each => each.passed,
         (passed, group) => {
           @execute_block(if passed { when_yes } else { when_no }, states_of(group), after)
@@ -137,7 +166,7 @@ fn Machine.assign(
   states: Distribution<State>,
   after: Needs,
 ) -> Distribution<State> {
-  states.then(state => {
+  states.then(@max_states, state => {
     if has_returned(state) { return certain(state) }
     @evaluate(expression, state, after[slot]).map(value => {
       var next = trimmed(state, after)
@@ -154,7 +183,7 @@ fn Machine.test(
   states: Distribution<State>,
   trim: fn(State, Bool) -> State,
 ) -> Distribution<Tested> {
-  states.then(state => {
+  states.then(@max_states, state => {
     if has_returned(state) { return certain(Tested { state, passed: false }) }
     @evaluate(condition, state).map(value => {
       passed = value.to_truth(condition.at)
@@ -181,6 +210,7 @@ fn Machine.loop_while(
   for _ in 0..@limit {
     if not tested.weights.any((each, _) => each.passed) { break }
     tested = tested.by_cases(
+      @max_states,
       each => each.passed,
       (is_looping, group) => {
         if not is_looping { return group }
@@ -194,7 +224,7 @@ fn Machine.loop_while(
     )
   }
 
-  tested.then(each => if each.passed { all_cut_off() } else { certain(each.state) })
+  tested.then(@max_states, each => if each.passed { all_cut_off() } else { certain(each.state) })
 }
 
 fn Machine.repeat(
@@ -205,12 +235,13 @@ fn Machine.repeat(
   after: Needs,
 ) -> Distribution<State> {
   between = @planner.between_passes(body, after)
-  counted = states.then(state => {
+  counted = states.then(@max_states, state => {
     counts = if has_returned(state) { certain<Size>(0) } else { @amount(times, state, 0) }
     counts.map(count => (trimmed(state, between), count))
   })
 
   counted.by_cases(
+    @max_states,
     each => each.1,
     (count, group) => {
       var repeated = group.map(each => copy each.0)

@@ -3,7 +3,7 @@ import ./parser
 // Lists the last answer's chances, or else says what the mistake was.
 fn odds(source: Str, limit: Size = 20) -> Text {
   script = parser.parse(source) catch mistake { return "can't parse: {mistake.message}" }
-  answers = run(script, limit) catch mistake { return "{mistake.at}: {mistake.message}" }
+  answers = run(script, limit) catch Mistake(mistake) { return "{mistake.at}: {mistake.message}" }
   chances = answers[answers.size - 1].odds else return "impossible"
   var rows = chances.weights
     .map((value, weight) => {

@@ -3,8 +3,9 @@
 // Reads a dice script, and prints a histogram for each of its questions.
 import cli
 import io
+import ./distribution { MaxStates }
 import ./histogram
-import ./interpreter
+import ./interpreter { Stopped }
 import ./mistake { Mistake }
 import ./parser
 
@@ -14,6 +15,9 @@ data Options {
   script: Text?,          // run this text as the script, as in -e 'show 3d6'
   limit: Size = 20,       // the most passes of a while loop, or extra rolls of an exploding die
   no_fractions: Bool,     // print only percentages
+
+  // stop if one set of chances has more states, pools, faces or outcomes than this
+  max_states: MaxStates = interpreter.default_max_states,
 } where file is none or script is none, "give a FILE or -e, but not both"
 
 Options is cli.Cli { file as "FILE", script as "-e --script TEXT" }
@@ -51,7 +55,7 @@ fn script_name(options: Options) -> Str {
 // Nothing is printed until the whole script has run, so one with a mistake gives no odds.
 fn report(source: Str, options: Options) -> Text {
   script = parser.parse(source)
-  answers = interpreter.run(script, options.limit)
+  answers = interpreter.run(script, options.limit, options.max_states)
   if answers.is_empty() {
     fail Mistake {
       at: source.trim_end().size,
@@ -70,8 +74,13 @@ fn report(source: Str, options: Options) -> Text {
   sections.join("\n")
 }
 
+fn too_many(max_states: MaxStates) -> Text {
+  "this has more than {max_states} states, which is all that --max-states allows."
+    + " A lower --limit usually helps, or saving fewer rolls at once"
+}
+
 fn main() -> u8 {
-  // The odds aren't printed until the whole script has been read and run without a mistake.
+  // The odds aren't printed until the whole script has been read, and has run to its end.
   claim before io.with_stdout(_) { parser.parse returned _ and interpreter.run returned _ }
   claim never uses Stdout except [io.with_stdout, cli.read, cli.report]
 
@@ -83,9 +92,14 @@ fn main() -> u8 {
     }
   }
 
-  output = report(source, options) catch mistake {
-    io.print_error(mistake.describe(script_name(options), source))
-    return 1
+  output = report(source, options) catch e {
+    (exit_code, problem): (u8, Mistake) = match e {
+      Mistake(mistake) => (1, mistake)
+      Stopped(stopped) => (4, Mistake { at: stopped.at, message: too_many(options.max_states) })
+    }
+
+    io.print_error(problem.describe(script_name(options), source))
+    return exit_code
   }
 
   io.with_stdout(add => add(output)) catch e { return io.report(3, "odds: output was lost: {e}") }

@@ -1,6 +1,6 @@
 // Rolls pools of dice, and applies steps such as `keep highest 3` to them.
 import ./dice { Die, Kind, Pool, Span }
-import ./distribution { Distribution, all_cut_off, certain, uniform }
+import ./distribution { Distribution, MaxStates, all_cut_off, certain, check_size, uniform }
 import ./mistake { Mistake }
 import ./needs { Need }
 import ./operators
@@ -30,6 +30,7 @@ pub data Request { hand: Hand, steps: List<Step>, need: Need }
 pub type Roller {
   custom_dice: List<List<Int>>,
   limit: Size,
+  max_states: MaxStates,
 
   // What's remembered of a roll is its chances, so rolling it again is still a new roll.
   throws: Map<Throw, Distribution<Die>> = Map(),
@@ -37,7 +38,9 @@ pub type Roller {
 }
 
 // A run is cut off if one die would explode more than `limit` times.
-pub fn Roller.new(custom_dice: [List<Int>], limit: Size) -> Roller { Roller { custom_dice, limit } }
+pub fn Roller.new(custom_dice: [List<Int>], limit: Size, max_states: MaxStates) -> Roller {
+  Roller { custom_dice, limit, max_states }
+}
 
 // Though the dice wait, a mistake in a throw is found now. So is a throw that's always cut off,
 // since then no run reaches a mistake after it.
@@ -52,7 +55,7 @@ fn Roller.thrown(self, throw: Throw) -> Distribution<Die> {
   var die = @fresh_die(throw.kind)
   for step in throw.changes {
     :each_die(change) = step.action else panic("a throw's steps only change each die")
-    die = die.then(each => @changed(each, change, step))
+    die = die.then(@max_states, each => @changed(each, change, step))
   }
 
   die
@@ -101,7 +104,7 @@ fn Roller.roll_batches(
     match step.action {
       :each_die(change) => {
         for edit batch in batches {
-          batch.die = batch.die.then(die => @changed(die, change, step))
+          batch.die = batch.die.then(@max_states, die => @changed(die, change, step))
         }
 
         // If every run has been cut off, none reaches a mistake in a later step.
@@ -110,18 +113,18 @@ fn Roller.roll_batches(
       :keep(end) => kept = kept.divide(end, step.amount()).0
       :drop(end) => kept = kept.divide(end, step.amount()).1
       :count(test) => return sums
-        .of_kept(batches, kept, die => Int(step.matches(test, die.face)))
+        .of_kept(batches, kept, @max_states, die => Int(step.matches(test, die.face)))
         .map(count => value.of_total(count))
       :reroll_from(_) => panic("this isn't one of the usual steps")
     }
   }
 
   if need is :dice {
-    return sums.kept_dice(batches, kept).map(pool => Value.pool(pool))
+    return sums.kept_dice(batches, kept, @max_states).map(pool => Value.pool(pool))
   }
 
   sums
-    .of_kept(batches, kept, die => die.face)
+    .of_kept(batches, kept, @max_states, die => die.face)
     .map(total => need.of_total(total, kept.end - kept.start))
 }
 
@@ -141,7 +144,7 @@ pub fn Roller.apply(
       1
     }
 
-    values = values.then(value => {
+    values = values.then(@max_states, value => {
       @apply_together(value.to_pool(step.at), rest[..taken], need_before(rest[taken..], need))
     })
 
@@ -205,7 +208,7 @@ fn Roller.exploded(self, die: Die, test: Comparison, step: Step) -> Distribution
   // What the further rolls add, when there may be no more of them, then one, and so on.
   var further = all_cut_off<i128>()
   for _ in 0..@limit {
-    further = again.then(next => {
+    further = again.then(@max_states, next => {
       if not step.matches(test, next.face) { return certain<i128>(next.face) }
       further.map(more => more + next.face)
     })
@@ -223,13 +226,16 @@ fn Roller.rolled_again(self, die: Die, step: Step) -> Distribution<Die> {
 }
 
 fn Roller.fresh_die(self, kind: Kind) -> Distribution<Die> {
-  uniform(@faces(kind).map(face => Die { face, kind }))
+  uniform(@faces(kind).map(face => Die { face, kind }), @max_states)
 }
 
 // From the lowest to the highest.
 fn Roller.faces(self, kind: Kind) -> List<Int> {
   match kind {
-    :sided(sides) => List.filled_by(sides, index => index + 1)
+    :sided(sides) => {
+      check_size(sides, @max_states)  // The list alone could fill the memory.
+      List.filled_by(sides, index => index + 1)
+    }
     :custom(index) => @custom_dice[index]
     :plain => []
   }

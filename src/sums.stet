@@ -1,7 +1,7 @@
 // Works out a roll of many dice without listing every way that they can fall.
 import big { Nat }
 import ./dice { Die, Pool, Span }
-import ./distribution { Distribution, certain, yes_or_no }
+import ./distribution { Distribution, MaxStates, certain, check_size, yes_or_no }
 
 // Some independent dice, which all have the same chances.
 pub data Batch { die: Distribution<Die>, count: Size }
@@ -10,16 +10,22 @@ pub fn dice_in(batches: [Batch]) -> Size { Size(batches.sum(batch => batch.count
 
 // Returns the chances of the sum of two independent numbers. An i128 holds any pool's total, so the
 // order of adding can't make one look too large.
-fn plus(a: Distribution<i128>, b: Distribution<Int>) -> Distribution<i128> {
-  a.then(first => b.map(second => first + second))
+fn plus(a: Distribution<i128>, b: Distribution<Int>, max_states: MaxStates) -> Distribution<i128> {
+  a.then(max_states, first => b.map(second => first + second))
 }
 
 // Rolls all the dice, and adds up the scores of those whose places, in order, are within `kept`.
-pub fn of_kept(batches: [Batch], kept: Span, score: fn(Die) -> Int) -> Distribution<i128> {
+pub fn of_kept(
+  batches: [Batch],
+  kept: Span,
+  max_states: MaxStates,
+  score: fn(Die) -> Int,
+) -> Distribution<i128> {
   if kept.end - kept.start < dice_in(batches) {
     return fold_kept(
       batches,
       kept,
+      max_states,
       i128(0),
       (sum, each, copies) => sum + i128(score(each)) * copies,
     )
@@ -28,36 +34,49 @@ pub fn of_kept(batches: [Batch], kept: Span, score: fn(Die) -> Int) -> Distribut
   var sums = certain<i128>(0)
   for batch in batches {
     scores = batch.die.map(score)
-    for _ in 0..batch.count { sums = plus(sums, scores) }
+
+    // There will be at least this many sums, and it could take days to get there.
+    check_size(i128(batch.count) * (scores.weights.size - 1) + 1, max_states)
+    for _ in 0..batch.count { sums = plus(sums, scores, max_states) }
   }
 
   sums
 }
 
 // The same, but returns the dice themselves.
-pub fn kept_dice(batches: [Batch], kept: Span) -> Distribution<Pool> {
-  if kept.end - kept.start < dice_in(batches) { return by_faces(batches, kept) }
+pub fn kept_dice(batches: [Batch], kept: Span, max_states: MaxStates) -> Distribution<Pool> {
+  if kept.end - kept.start < dice_in(batches) { return by_faces(batches, kept, max_states) }
   var pools = certain(Pool([]))
   for batch in batches {
     // With a few dice of many faces, as when they explode, it's quicker to add one at a time.
     pools = if batch.die.weights.size > batch.count * batch.count {
-      one_at_a_time(pools, batch)
+      one_at_a_time(pools, batch, max_states)
     } else {
-      more = by_faces([batch], Span { start: 0, end: batch.count })
-      pools.then(pool => more.map(others => pool.plus(others.dice)))
+      more = by_faces([batch], Span { start: 0, end: batch.count }, max_states)
+      pools.then(max_states, pool => more.map(others => pool.plus(others.dice)))
     }
   }
 
   pools
 }
 
-fn by_faces(batches: [Batch], kept: Span) -> Distribution<Pool> {
-  fold_kept(batches, kept, Pool([]), (pool, each, copies) => pool.plus(List.filled(copies, each)))
+fn by_faces(batches: [Batch], kept: Span, max_states: MaxStates) -> Distribution<Pool> {
+  fold_kept(
+    batches,
+    kept,
+    max_states,
+    Pool([]),
+    (pool, each, copies) => pool.plus(List.filled(copies, each)),
+  )
 }
 
-fn one_at_a_time(take pools: Distribution<Pool>, batch: Batch) -> Distribution<Pool> {
+fn one_at_a_time(
+  take pools: Distribution<Pool>,
+  batch: Batch,
+  max_states: MaxStates,
+) -> Distribution<Pool> {
   for _ in 0..batch.count {
-    pools = pools.then(pool => batch.die.map(die => pool.plus([die])))
+    pools = pools.then(max_states, pool => batch.die.map(die => pool.plus([die])))
   }
 
   pools
@@ -72,13 +91,14 @@ type Progress<T> { left: List<Size>, tally: T }
 fn fold_kept<T: Key + Copy + Owned>(
   all_batches: [Batch],
   kept: Span,
+  max_states: MaxStates,
   start: T,
   add_copies: fn(T, Die, Size) -> T,
 ) -> Distribution<T> {
   // If just one die is in doubt, there are only as many pools as it has faces.
   if dice_in(all_batches.filter(batch => batch.die.weights.size > 1)) == 1 {
     var pools = certain(Pool([]))
-    for batch in all_batches { pools = one_at_a_time(pools, batch) }
+    for batch in all_batches { pools = one_at_a_time(pools, batch, max_states) }
     return pools.map(pool => {
       var tally = copy start
       for die in pool.dice[kept.start..kept.end] { tally = add_copies(tally, die, 1) }
@@ -99,8 +119,8 @@ fn fold_kept<T: Key + Copy + Owned>(
 
   var progress = certain(Progress { left: batches.map(batch => batch.count), tally: start })
   for turn in turns(batches, faces) {
-    showing = how_many(turn.shows_it, batches[turn.batch].count)
-    progress = progress.then(so_far => showing[so_far.left[turn.batch]].map(copies => {
+    showing = how_many(turn.shows_it, batches[turn.batch].count, max_states)
+    progress = progress.then(max_states, so_far => showing[so_far.left[turn.batch]].map(copies => {
       first = count - so_far.left.sum()
       kept_copies = max(min(first + copies, span.end) - max(first, span.start), 0)
       var left = copy so_far.left
@@ -111,15 +131,15 @@ fn fold_kept<T: Key + Copy + Owned>(
   }
 
   // A die that's cut off cuts off the whole roll, even if it would have been skipped.
-  all_finish(batches).then(_ => progress.map(finished => finished.tally))
+  all_finish(batches, max_states).then(max_states, _ => progress.map(finished => finished.tally))
 }
 
 // The only outcome is that no die was cut off.
-fn all_finish(batches: [Batch]) -> Distribution<Bool> {
+fn all_finish(batches: [Batch], max_states: MaxStates) -> Distribution<Bool> {
   var finished = certain(true)
   for batch in batches {
     one_finished = batch.die.map(_ => true)
-    for _ in 0..batch.count { finished = finished.then(_ => one_finished) }
+    for _ in 0..batch.count { finished = finished.then(max_states, _ => one_finished) }
   }
 
   finished
@@ -159,11 +179,21 @@ fn turns(batches: [Batch], faces: [Die]) -> List<Turn> {
 }
 
 // For each number of tries from 0 to `most`, returns the chances of how many succeed.
-fn how_many(attempt: Distribution<Bool>, most: Size) -> List<Distribution<Size>> {
+fn how_many(
+  attempt: Distribution<Bool>,
+  most: Size,
+  max_states: MaxStates,
+) -> List<Distribution<Size>> {
+  // The table would fill the memory long before it came to a row that's too large.
+  if attempt.weights.size > 1 { check_size(most + 1, max_states) }
+
   var table: List<Distribution<Size>> = [certain<Size>(0)]
   for tries in 0..most {
     table.push(
-      table[tries].then(so_far => attempt.map(is_success => Size(so_far + Int(is_success))))
+      table[tries].then(
+        max_states,
+        so_far => attempt.map(is_success => Size(so_far + Int(is_success))),
+      )
     )
   }
 

@@ -1,5 +1,7 @@
 import ./distribution { all_cut_off, uniform }
 
+const room = 1_000_000  // No test here needs this many states.
+
 // A face of 0 stands for a throw that's cut off. Unlike dice can be of one kind, as they are once
 // some have been rerolled.
 type SampleFace = Int where 0 <= it <= 4
@@ -11,8 +13,8 @@ type SamplePlace = Size where it <= 8
 
 fn SampleBatch.batch(self) -> Batch {
   kind: dice.Kind = if @is_custom { :custom(0) } else { :sided(4) }
-  die = uniform(@faces)
-    .then(face => if face == 0 { all_cut_off() } else { certain(Die { face, kind }) })
+  die = uniform(@faces, room)
+    .then(room, face => if face == 0 { all_cut_off() } else { certain(Die { face, kind }) })
   Batch { die, count: @count }
 }
 
@@ -20,7 +22,7 @@ fn every_pool(batches: [Batch]) -> Distribution<Pool> {
   var pools = certain(Pool([]))
   for batch in batches {
     for _ in 0..batch.count {
-      pools = pools.then(pool => batch.die.map(die => pool.plus([die])))
+      pools = pools.then(room, pool => batch.die.map(die => pool.plus([die])))
     }
   }
 
@@ -40,7 +42,7 @@ test "keeping some of several batches is the same as listing every pool" (
   count = dice_in(batches)
   kept = Span { start: min(min(a, b), count), end: min(max(a, b), count) }
   listed = every_pool(batches).map(pool => Pool(pool.dice[kept.start..kept.end]))
-  expect chances(kept_dice(batches, kept)) == chances(listed)
-  expect chances(of_kept(batches, kept, die => die.face))
+  expect chances(kept_dice(batches, kept, room)) == chances(listed)
+  expect chances(of_kept(batches, kept, room, die => die.face))
     == chances(listed.map(pool => i128(pool.dice.sum(die => die.face))))
 }

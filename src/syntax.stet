@@ -38,6 +38,17 @@ pub type Statement =
   | repeat(times: Expression, body: Block)
   | give_back(Expression)
 
+// A statement's place is that of its value, its condition or its count.
+pub fn Statement.at(self) -> Size {
+  match self {
+    :assign(_, first)
+      | :branch(first, _, _)
+      | :loop_while(first, _)
+      | :repeat(first, _)
+      | :give_back(first) => first.at
+  }
+}
+
 pub type Block = List<Statement>
 
 pub data Expression { at: Size, form: Form }

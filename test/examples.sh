@@ -26,3 +26,10 @@ expect_printed 'finished: 5.00' -e 'n = 0; while d6 < 6 { n += 1 }; show n' --li
 expect_printed 'Average: 80.00 (exactly 80)' -e 'show [10d6, 10d8]'
 expect_printed 'finished: 17.61' -e 'show [3d8 explode, d6 explode] keep highest 3'
 expect_printed 'finished: 2.00' -e 'p = 6d6; show p explode count >= 5'
+
+# These are near the default of --max-states, except for the last, which is README.md's way round it.
+score='4d6 drop lowest'
+expect_printed 'Average: 61.22' \
+  -e "a = $score; b = $score; c = $score; e = $score; f = $score; show a + b + c + e + f"
+expect_printed 'Average: 3.00 (exactly 3)' -e 'p = 15d10; show (p count >= 8) - (p count 1)'
+expect_printed 'Average: 73.47' -e "sum = 0; repeat 6 { sum += $score }; show sum" --max-states 91

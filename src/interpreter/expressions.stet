@@ -10,15 +10,27 @@ fn Machine.evaluate(
 ) -> Distribution<Value> {
   max_depth 2000  // The parser keeps to this, except through calls.
 
+  @evaluate_form(expression, state, need) catch TooManyStates {} {
+    fail Stopped { at: expression.at }
+  }
+}
+
+fn Machine.evaluate_form(
+  edit self,
+  expression: Expression,
+  state: State,
+  need: Need,
+) -> Distribution<Value> {
   at = expression.at
   match expression.form {
     :constant(value) => certain(value)
     :variable(slot, name) => certain(state[slot]
       else fail Mistake { at, message: "some runs get here before `{name}` has a value" })
     :call(procedure, arguments) => @starts(procedure, arguments, state, need)
-      .then(start => @call(Call { procedure, start, need }))
+      .then(@max_states, start => @call(Call { procedure, start, need }))
     :roll(_) | :gather(_) => @pool(expression, [], state, need)
-    :steps(pool, steps) => @arguments(steps, state).then(known => @pool(pool, known, state, need))
+    :steps(pool, steps) =>
+      @arguments(steps, state).then(@max_states, known => @pool(pool, known, state, need))
     :unary(operator, operand) => @evaluate(operand, state, needs.of_operand(operator))
       .map(value => operators.apply_unary(operator, value, at))
     :chain(first, links) => {
@@ -37,7 +49,7 @@ fn Machine.follow(
 ) -> Distribution<Value> {
   // The right side doesn't depend on the left, so it's worked out just once, if any run needs it.
   var rights: Distribution<Value>? = none
-  lefts.then(left => {
+  lefts.then(@max_states, left => {
     if operators.is_settled(link.operator, left, link.at) { return certain(left) }
     if rights is none { rights = @evaluate(link.operand, state) }
     some(known) = rights else panic("it has just been worked out")
@@ -73,7 +85,7 @@ fn Machine.starts(
   var starts = certain(State.filled(@procedures[procedure].variable_count, none))
   for at, argument in arguments {
     needed = @planner.of_parameter(procedure, at, need)
-    starts = starts.then(start => @evaluate(argument, state, needed).map(value => {
+    starts = starts.then(@max_states, start => @evaluate(argument, state, needed).map(value => {
       var next = copy start
       next[parameter_slot(at)] = needed.keep(value)
       next
@@ -87,7 +99,7 @@ fn Machine.starts(
 fn Machine.arguments(edit self, steps: [Step], state: State) -> Distribution<List<pools.Step>> {
   var known = certain(List<pools.Step>())
   for step in steps {
-    known = known.then(earlier => @argument(step, state).map(argument => {
+    known = known.then(@max_states, earlier => @argument(step, state).map(argument => {
       earlier + [pools.Step { at: step.at, action: step.action, argument }]
     }))
   }
@@ -121,7 +133,11 @@ fn Machine.pool(
     else => return @roller.apply(@evaluate(pool, state, :dice), steps, need)
   }
 
-  hands.then(hand => @roller.roll(pools.Request { hand, steps, need: needs.greater(need, :value) }))
+  hands.then(@max_states, hand => @roller.roll(pools.Request {
+    hand,
+    steps,
+    need: needs.greater(need, :value),
+  }))
 }
 
 fn Machine.pick_up(
@@ -130,8 +146,9 @@ fn Machine.pick_up(
   changes: [pools.Step],
   state: State,
 ) -> Distribution<Hand> {
-  @amount(roll.count, state, 0).then(count => @kind(roll, state)
-    .then(kind => { @roller.pick_up(count, pools.Throw { kind, changes }) }))
+  @amount(roll.count, state, 0)
+    .then(@max_states, count => @kind(roll, state)
+      .then(@max_states, kind => { @roller.pick_up(count, pools.Throw { kind, changes }) }))
 }
 
 fn Machine.kind(edit self, roll: Roll, state: State) -> Distribution<Kind> {
@@ -144,7 +161,7 @@ fn Machine.kind(edit self, roll: Roll, state: State) -> Distribution<Kind> {
 fn Machine.gather(edit self, items: [Expression], state: State) -> Distribution<Hand> {
   var gathered = certain(Hand(Pool([])))
   for item in items {
-    gathered = gathered.then(hand => @item(item, state).map(more => hand.plus(more)))
+    gathered = gathered.then(@max_states, hand => @item(item, state).map(more => hand.plus(more)))
   }
 
   gathered
@@ -159,7 +176,7 @@ fn Machine.item(edit self, item: Expression, state: State) -> Distribution<Hand>
     :gather(items) => @gather(items, state)
     :steps(pool, steps)
       if pool.form is :roll(roll) and steps.all(step => step.action is :each_die(_)) =>
-        @arguments(steps, state).then(changes => @pick_up(roll, changes, state))
+        @arguments(steps, state).then(@max_states, changes => @pick_up(roll, changes, state))
     else => @evaluate(item, state, :dice).map(value => Hand(operators.as_pool(value, item.at)))
   }
 }

@@ -53,7 +53,7 @@ fn Trial.has_reached(self, mistake: Mistake) -> Bool {
 pub fn Trial.disagreement(self) -> Text {
   script = parser.parse(@source)
   details = "with --limit {@limit}, and the mistakes {@played.slips.keys()}:{@source}"
-  answers = interpreter.run(script, @limit) catch mistake {
+  answers = interpreter.run(script, @limit) catch Mistake(mistake) {
     return if @has_reached(mistake) { "" } else { "no run reaches {mistake}, {details}" }
   }
 
