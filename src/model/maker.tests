@@ -149,7 +149,7 @@ fn Maker.call(edit self, sort: Sort, depth: Int) -> Term {
 
 fn Maker.label(edit self, depth: Int) -> Term {
   match @below(if depth > 0 { 5 } else { 3 }) {
-    0 => term(:word(@one_of(["hit", "miss", "fumble"])))
+    0 => term(:word(@one_of(["hit", "miss", "fumble", "1", "2", "(cut off)"])))
     1 | 2 => term(:saved("w0"))
     3 => @number(depth - 1)
     else => @call(:label, depth)

@@ -54,12 +54,22 @@ fn placed(ending: Ending, source: Str) -> (Int, Int, Text) {
   }
 }
 
+fn label(ending: Ending, rows: Endings, source: Str) -> Text {
+  bare = placed(ending, source).2
+  is_shared = rows.any((other, _) => other != ending and placed(other, source).2 == bare)
+  if ending is :shown(:word(_)) and (is_shared or bare == "(cut off)") {
+    "\"{bare}\""
+  } else {
+    bare
+  }
+}
+
 fn expected_rows(rows: Endings, source: Str, shows_fractions: Bool) -> List<Text> {
   var lines = List<Text>(), fractions = List<Text>()
   in_order = rows.keys().sorted_by(ending => placed(ending, source))
   for ending in in_order {
     chance = share(rows.filter((other, _) => other == ending), rows)
-    var line = "{placed(ending, source).2} {chance.percent()}"
+    var line = "{label(ending, rows, source)} {chance.percent()}"
     if ending is :shown(:number(least)) {
       enough = rows.filter((other, _) => other is :shown(:number(number)) and number >= least)
       line.add(" {share(enough, rows).percent()}")
@@ -76,7 +86,7 @@ fn expected_rows(rows: Endings, source: Str, shows_fractions: Bool) -> List<Text
     return ["{heading} exactly"] + List.filled_by(lines.size, at => "{lines[at]} {fractions[at]}")
   }
 
-  below = List.filled_by(lines.size, at => "{placed(in_order[at], source).2}: {fractions[at]}")
+  below = List.filled_by(lines.size, at => "{label(in_order[at], rows, source)}: {fractions[at]}")
   [copy heading] + lines + ["Exactly:"] + below
 }
 
