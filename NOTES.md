@@ -1,9 +1,8 @@
 # Notes
 
 ## Open questions
-- **Should memory itself have a cap?** `--max-states` counts the states of one set of chances, and
-  not how large each is, or how many sets are kept. So `20000d6 keep highest`, which keeps thousands
-  of sets with very long fractions, can still fill the memory without a word.
+- **What should `compare` print if no side has any outcome,** since every run was cut off or ruled
+  out? For now the outcomes count as all being numbers, so it gives averages, each of which is `-`.
 
 ## Rules that must always hold
 1. The chances in an answer add up to exactly one, counting the share that was cut off.
@@ -20,10 +19,14 @@
 7. No word's row has the same label as another row of its answer, or as the cut-off share.
 8. `--max-states` never changes an answer. I get either all the same exact odds as with a larger
    number, or none.
+9. Each side of a `compare` has exactly the figures that `show` would give for it alone, at that
+   point and with that value. No side or value affects another, or a later question.
+10. A change of chance, or of "at least", that has no `?` keeps its sign at any higher `--limit`.
 
 ## Other rules
 - Of two dice with the same face, the one with more sides counts as the higher. A plain number is
   below any die, and dice with their own faces are above the rest, in the order they're first written.
+  One that's written in a side of a `compare` counts as written for that side alone (rule 9).
 - Keeping, dropping or rerolling more dice than a pool has takes them all. A pool may be empty, and
   its total is 0. `highest` or `lowest` of an empty pool is a mistake.
 - A pool's own name can't be the number of dice that a step takes, as in `p keep highest(p)`. To
@@ -62,5 +65,13 @@
 - A script that's stopped is pointed to at the innermost expression whose own chances grew too many.
   If it's the states that did, the place is the statement's value, condition or count, or what the
   question shows. A roll of very many dice is stopped as soon as it's plain that it would be.
+- Memory has no cap of its own. `--max-states` counts the states of one set of chances, and not how
+  large each is, or how many sets are kept.
+- After a comma between two sides, any line ends, blank lines and comments are skipped.
+- A word in a side counts as mentioned, for the order of the rows in that question and later ones.
+- Where a side's assumption can't happen, its cut-off share is `-` too. A change that's `-` has no `?`.
+- A range is worked out from its first value, and each value from its first side. The message names
+  the first value that has a mistake or a stop. For numbers mixed with yes or no, that's where the
+  second kind first turns up.
 - So that the stack can't run out, it's a mistake to nest about 200 brackets, 1,000 blocks or
   `else if`s, or 1,000 calls.
