@@ -1,12 +1,13 @@
 // Draws an answer as text.
 import big { Integer, Nat }
 import unicode
-import ./distribution { Distribution, weight_of, weight_sum }
+import ./distribution { Distribution, weight_of }
+import ./figures { weight_from }
 import ./fraction { Fraction }
 import ./interpreter { Answer }
 import ./value { Outcome }
 
-const cut_off_label = "(cut off)"
+pub const cut_off_label = "(cut off)"
 const bar_width = 30
 const partial_blocks: List<Text> = ["", "▏", "▎", "▍", "▌", "▋", "▊", "▉"]
 
@@ -19,8 +20,8 @@ pub fn draw(answer: Answer, words: [Text], shows_fractions: Bool) -> Text {
   odds =
     answer.odds else return "{answer.title}\n  What this assumes can't happen, so it has no odds.\n"
   var text = "{answer.title}\n" + chart(outcome_lines(odds, words), shows_fractions)
-  if average(odds) is some(mean) {
-    label = if odds.cut_off.is_zero() { "Average" } else { "Average of the runs that finished" }
+  if figures.average(odds) is some(mean) {
+    label = "Average" + which_runs(not odds.cut_off.is_zero())
     text.add(note(label, two_places(mean), mean, shows_fractions))
   }
 
@@ -36,6 +37,11 @@ pub fn draw(answer: Answer, words: [Text], shows_fractions: Bool) -> Text {
   }
 
   text
+}
+
+// What to add to the word "average".
+pub fn which_runs(is_any_cut_off: Bool) -> Text {
+  if is_any_cut_off { " of the runs that finished" } else { "" }
 }
 
 fn chart(lines: [Line], shows_fractions: Bool) -> Text {
@@ -66,7 +72,11 @@ fn table(lines: [Line], fractions: [Text]) -> Text {
     for edit row in rows { row.remove(2) }
   }
 
-  alignments = List.filled(if has_at_least { 3 } else { 2 }, unicode.Align.right)
+  lined_up(rows, if has_at_least { 3 } else { 2 })
+}
+
+pub fn lined_up(rows: [List<Text>], right_aligned_columns: Size) -> Text {
+  alignments = List.filled(right_aligned_columns, unicode.Align.right)
   unicode.format_table(rows, alignments).lines().map(line => "  {line}".trim_end() + "\n").join("")
 }
 
@@ -87,7 +97,7 @@ fn outcome_lines(odds: Distribution<Outcome>, words: [Text]) -> List<Line> {
 
   var lines = List<Line>()
   rows = rows_of(odds)
-  doubtful = doubtful_labels(odds, words)
+  doubtful = doubtful_labels(odds.weights.keys(), words)
   for at, row in rows {
     invariant lines.size == at
       and every done in 0..at { lines[done].has_chances_of(rows[done], odds.total) }
@@ -168,14 +178,6 @@ fn rows_of(odds: Distribution<Outcome>) -> List<Row> {
   rows
 }
 
-spec fn weight_from(entries: [MapEntry<Outcome, Nat>], least: Int) -> Int {
-  entries.sum(entry => if entry.key is :number(number) and number >= least {
-    entry.value.value()
-  } else {
-    0
-  })
-}
-
 spec fn numbers_rise(entries: [MapEntry<Outcome, Nat>]) -> Bool {
   every later in 0..entries.size {
     every earlier in 0..later {
@@ -197,29 +199,33 @@ proof fn higher_numbers_come_later(entries: [MapEntry<Outcome, Nat>], at: Int) {
   }
 }
 
-// Numbers come first, then yes and no, and then words in the order that the script mentions them.
 fn sorted_rows(odds: Distribution<Outcome>) -> List<MapEntry<Outcome, Nat>> {
   claim result.sum(row => row.value.value()) + odds.cut_off.value() == odds.total.value()
   claim is_permutation(result, odds.weights.entry_list()) and numbers_rise(result)
 
-  odds.weights.entry_list().sorted_by(row => match row.key {
+  odds.weights.entry_list().sorted_by(row => row_order(row.key))
+}
+
+// Numbers come first, then yes and no, and then words in the order that the script mentions them.
+pub fn row_order(outcome: Outcome) -> (Int, Int) {
+  match outcome {
     :number(number) => (0, number)
     :truth(truth) => (1, Int(not truth))
     :word(word) => (2, Int(word))
-  })
+  }
 }
 
 // No word holds a quote, so a label with quotes is unlike any other.
-fn label_of(value: Outcome, words: [Text], doubtful: Set<Text>) -> Text {
+pub fn label_of(value: Outcome, words: [Text], doubtful: Set<Text>) -> Text {
   label = bare_label(value, words)
   if value is :word(_) and doubtful.has(label.trim()) { "\"{label}\"" } else { label }
 }
 
 // Returns the labels that could mean two things. Spaces around one look like its column's padding.
-fn doubtful_labels(odds: Distribution<Outcome>, words: [Text]) -> Set<Text> {
+pub fn doubtful_labels(outcomes: [Outcome], words: [Text]) -> Set<Text> {
   var seen = Set<Text>(), doubtful = Set<Text>()
   doubtful.add(cut_off_label)
-  for outcome, _ in odds.weights {
+  for outcome in outcomes {
     label = bare_label(outcome, words)
     if not seen.add(label.trim()) { doubtful.add(label.trim()) }
   }
@@ -235,35 +241,8 @@ fn bare_label(value: Outcome, words: [Text]) -> Text {
   }
 }
 
-// Returns the average of the runs that finished, if they all gave numbers.
-fn average(odds: Distribution<Outcome>) -> Fraction? {
-  claim (result is not none)
-    == (odds.weights.size > 0 and every outcome, _ in odds.weights { outcome is :number(_) })
-  claim if result is some(mean) {
-    mean.numerator.value() * weight_sum(odds.weights)
-      == weighted_sum(odds.weights.entry_list()) * mean.denominator.value()
-  }
-
-  var sum = Integer.from_int(0), finished = Nat.zero()
-  for at in 0..odds.weights.size {
-    invariant sum.value() == weighted_sum(odds.weights.entry_list()[..at])
-    invariant finished.value() == odds.weights.entry_list()[..at].sum(entry => entry.value.value())
-
-    :number(number) = odds.weights.key_at(at) else return none
-    weight = odds.weights.value_at(at)
-    sum = sum.add(weight.to_integer().mul_int(number))
-    finished = finished.add(weight)
-  }
-
-  if finished.is_zero() { none } else { Fraction(sum, finished) }
-}
-
-spec fn weighted_sum(entries: [MapEntry<Outcome, Nat>]) -> Int {
-  entries.sum(entry => if entry.key is :number(number) { entry.value.value() * number } else { 0 })
-}
-
 // Rounding never makes a possible event look impossible, or a doubtful one look certain.
-fn percent(chance: Fraction) -> Text {
+pub fn percent(chance: Fraction) -> Text {
   rounded = two_places(Fraction(chance.numerator.mul_int(100), chance.denominator))
   is_whole = chance.denominator.to_u64() == 1
   match rounded {
@@ -273,7 +252,7 @@ fn percent(chance: Fraction) -> Text {
   }
 }
 
-fn two_places(number: Fraction) -> Text {
+pub fn two_places(number: Fraction) -> Text {
   hundredths = in_hundredths(number)
   digits = hundredths.magnitude.decimal().pad_start(3, '0')
   sign = if hundredths.negative { "-" } else { "" }
