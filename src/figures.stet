@@ -4,6 +4,22 @@ import ./distribution { Distribution, weight_sum }
 import ./fraction { Fraction }
 import ./value { Outcome }
 
+pub fn chance(odds: Distribution<Outcome>, outcome: Outcome) -> Fraction {
+  odds.share(odds.weights.get(outcome) else Nat.zero())
+}
+
+// Returns the chance of each number or more. They rise, and include all of those in `odds`.
+pub fn at_least(odds: Distribution<Outcome>, numbers: [Int]) -> List<Fraction> {
+  var chances = List<Fraction>(), this_or_more = Nat.zero()
+  for number in reverse numbers {
+    this_or_more = this_or_more.add(odds.weights.get(:number(number)) else Nat.zero())
+    chances.push(odds.share(this_or_more))
+  }
+
+  chances.reverse()
+  chances
+}
+
 pub spec fn weight_from(entries: [MapEntry<Outcome, Nat>], least: Int) -> Int {
   entries.sum(entry => if entry.key is :number(number) and number >= least {
     entry.value.value()

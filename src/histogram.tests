@@ -1,8 +1,9 @@
+import ./model/histograms
 import ./parser
 
 fn drawn(source: Str, shows_fractions: Bool = true) -> Text {
   script = parser.parse(source)
-  draw(interpreter.run(script, 2)[0], script.words, shows_fractions).trim_end()
+  draw(histograms.answers(script, 2)[0], script.words, shows_fractions).trim_end()
 }
 
 fn ratio(top: Int, bottom: u64) -> Fraction {

@@ -17,11 +17,23 @@ import ./value { Outcome, Value }
 // which is why a name means the same value everywhere that it's used.
 type State = List<Value?>
 
+// What one question gives. Each side of a `compare` has the answer that `show` would give.
+pub type Reply = single(Answer) | side_by_side(List<Answer>)
+
+pub fn Reply.is_any_cut_off(self) -> Bool {
+  match self {
+    :single(answer) => answer.is_any_cut_off()
+    :side_by_side(sides) => sides.any(side => side.is_any_cut_off())
+  }
+}
+
 pub data Answer {
   title: Text,
   odds: Distribution<Outcome>?,  // This is none if what the question assumes can't happen.
   assumption: Distribution<Bool>? = none,  // The chances that it does happen.
 }
+
+pub fn Answer.is_any_cut_off(self) -> Bool { @odds is some(odds) and not odds.cut_off.is_zero() }
 
 pub const default_max_states = 2_000_000
 
@@ -46,17 +58,13 @@ type Call { procedure: Size, start: State, need: Need }
 
 // A run is cut off if a `while` loop would need more than `limit` passes, or an exploding die more
 // than `limit` extra rolls. Fails with `Stopped` if a set of chances would exceed `max_states`.
-pub fn run(
-  script: Script,
-  limit: Size,
-  max_states: MaxStates = default_max_states,
-) -> List<Answer> {
+pub fn run(script: Script, limit: Size, max_states: MaxStates = default_max_states) -> List<Reply> {
   answer_all(script, limit, max_states) catch TooDeep {} {
     panic("only calls can nest this deeply")
   }
 }
 
-fn answer_all(script: Script, limit: Size, max_states: MaxStates) -> List<Answer> {
+fn answer_all(script: Script, limit: Size, max_states: MaxStates) -> List<Reply> {
   var machine = Machine {
     limit,
     max_states,
@@ -65,26 +73,29 @@ fn answer_all(script: Script, limit: Size, max_states: MaxStates) -> List<Answer
     roller: Roller(script.custom_dice, limit, max_states),
   }
 
-  var answers = List<Answer>()
+  var replies = List<Reply>()
   var states = certain(List<Value?>.filled(script.variable_count, none))
   for at, after in machine.planner.after_each_part(script.parts, script.variable_count) {
-    match script.parts[at] {
-      :statement(statement) => states = machine.execute(statement, states, after)
-      :question(question) => {
-        answer = machine.answer(question, states) catch TooManyStates {} {
-          fail Stopped { at: question.subject.at }
-        }
-
-        answers.push(answer)
-        states = states.map(state => trimmed(state, after))
+    replies.push(match script.parts[at] {
+      :statement(statement) => {
+        states = machine.execute(statement, states, after)
+        continue
       }
-    }
+      :question(question) => :single(machine.answer(question, states))
+      :compare(sides) => :side_by_side(sides.map(side => machine.answer(side, states)))
+    })
+
+    states = states.map(state => trimmed(state, after))
   }
 
-  answers
+  replies
 }
 
 fn Machine.answer(edit self, question: Question, states: Distribution<State>) -> Answer {
+  @work_out(question, states) catch TooManyStates {} { fail Stopped { at: question.subject.at } }
+}
+
+fn Machine.work_out(edit self, question: Question, states: Distribution<State>) -> Answer {
   Question { title, subject, .. } = question
   assumption = question.assumption
     else return Answer { title, odds: states.then(@max_states, state => @outcome(subject, state)) }

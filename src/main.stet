@@ -1,6 +1,6 @@
 // odds [FILE]
 //
-// Reads a dice script, and prints a histogram for each of its questions.
+// Reads a dice script, and prints a histogram or a table for each of its questions.
 import cli
 import io
 import ./distribution { MaxStates }
@@ -8,8 +8,9 @@ import ./histogram
 import ./interpreter { Stopped }
 import ./mistake { Mistake }
 import ./parser
+import ./tables
 
-// Prints the exact odds for each `show` line of a dice script.
+// Prints the exact odds for each `show` or `compare` line of a dice script.
 data Options {
   file: cli.FileOrDash?,  // the script, which is otherwise read from standard input
   script: Text?,          // run this text as the script, as in -e 'show 3d6'
@@ -55,17 +56,20 @@ fn script_name(options: Options) -> Str {
 // Nothing is printed until the whole script has run, so one with a mistake gives no odds.
 fn report(source: Str, options: Options) -> Text {
   script = parser.parse(source)
-  answers = interpreter.run(script, options.limit, options.max_states)
-  if answers.is_empty() {
+  replies = interpreter.run(script, options.limit, options.max_states)
+  if replies.is_empty() {
     fail Mistake {
       at: source.trim_end().size,
       message: "the script asks nothing, so add a line such as `show 2d6`",
     }
   }
 
-  var sections =
-    answers.map(answer => histogram.draw(answer, script.words, not options.no_fractions))
-  if answers.any(answer => answer.odds is some(odds) and not odds.cut_off.is_zero()) {
+  var sections = replies.map(reply => match reply {
+    :single(answer) => histogram.draw(answer, script.words, not options.no_fractions)
+    :side_by_side(sides) => tables.side_by_side(sides, script.words)
+  })
+
+  if replies.any(reply => reply.is_any_cut_off()) {
     sections.push(
       "Some runs were cut off by the limit of {options.limit}. Raise --limit to follow them further.\n"
     )

@@ -1,7 +1,7 @@
 // Works out, from the end of a script backward, what the rest of it needs of each variable. States
 // that differ only in what isn't needed can merge, which is what keeps a long fight small.
 import ./syntax {
-  Block, Expression, Part, Procedure, Statement, Step, Unary, parameter_slot, result_slot,
+  Block, Expression, Part, Procedure, Question, Statement, Step, Unary, parameter_slot, result_slot,
 }
 import ./value { Value }
 
@@ -72,14 +72,18 @@ pub fn Planner.after_each_part(self, parts: [Part], variable_count: Size) -> Lis
     found.push(needs)
     match part {
       :statement(statement) => needs = @before(statement, needs)
-      :question(question) => {
-        @add_reads(edit needs, question.subject, :value)
-        if question.assumption is some(assumption) { @add_reads(edit needs, assumption, :value) }
-      }
+      :question(question) => needs = @before_question(question, needs)
+      :compare(sides) => for side in sides { needs = @before_question(side, needs) }
     }
   }
 
   found.reversed()
+}
+
+fn Planner.before_question(self, question: Question, take needs: Needs) -> Needs {
+  @add_reads(edit needs, question.subject, :value)
+  if question.assumption is some(assumption) { @add_reads(edit needs, assumption, :value) }
+  needs
 }
 
 // Returns what's needed after each of a block's statements.

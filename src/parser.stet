@@ -1,5 +1,5 @@
 // Reads a script by recursive descent. README.md describes the language.
-part parser/expressions, parser/pools
+part parser/compare, parser/expressions, parser/pools
 
 import ./dice { End }
 import ./mistake { Mistake }
@@ -43,6 +43,8 @@ fn Parser.parts(edit self) -> List<Part> {
     @refuse_keyword_as_name()
     if @eat("define") {
       @procedures.push(@procedure())
+    } else if @eat("compare") {
+      parts.push(:compare(@sides()))
     } else {
       parts.push(if @eat("show") { :question(@question()) } else { :statement(@statement()) })
     }
@@ -102,7 +104,10 @@ fn Parser.statement(edit self) -> Statement {
   if @eat("repeat") { return :repeat(@expression(), @block()) }
   if @scope.is_procedure and @eat("return") { return :give_back(@expression()) }
   if @next().text == "return" { fail @mistake("`return` has to be inside a `define`") }
-  if @next().text is "show" | "define" { fail @mistake("`{@next().text}` can't be inside \{ }") }
+  if @next().text is "show" | "compare" | "define" {
+    fail @mistake("`{@next().text}` can't be inside \{ }")
+  }
+
   if @next().kind is not :name { fail @expected("a line such as `x = 2d6` or `show x`") }
   @assignment()
 }

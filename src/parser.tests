@@ -20,6 +20,12 @@ test complaint {
   "if yes \{ x = 1"                => "14: expected `}`, but found the end of the script"
   "while yes x = 1"                => "10: expected `\{`, but found `x`"
   "repeat 2 \{ show 1 }"           => "11: `show` can't be inside \{ }"
+  "repeat 2 \{ compare 1 }"        => "11: `compare` can't be inside \{ }"
+  "compare 1 given yes as \"a\", # why\n\n 2" => "accepted"
+  "compare"                        => "7: expected a value, but found the end of the script"
+  "compare 1,\nshow 2"             => "11: expected a value, but found `show`"
+  "compare 1\n, 2"                 => "10: expected a line such as `x = 2d6` or `show x`, but found `,`"
+  "compare = 0"                    => "0: `compare` is part of the language, so choose another name"
   "count = 0"                      => "0: `count` is part of the language, so choose another name"
   "show 4d6 keep 3"                => "14: expected `highest` or `lowest`, but found `3`"
   "show d[]"                       => "7: expected a number for a face, but found `]`"

@@ -10,7 +10,7 @@ pub data Script {
   procedures: List<Procedure>,
 }
 
-pub type Part = statement(Statement) | question(Question)
+pub type Part = statement(Statement) | question(Question) | compare(sides: List<Question>)
 
 pub data Question { title: Text, subject: Expression, assumption: Expression? }
 

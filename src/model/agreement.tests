@@ -6,6 +6,7 @@ import ../mistake { Mistake }
 import ../parser
 import ./maker { Mood }
 import ./model { Ending, Endings, Played, Problem, Value }
+import ./histograms
 import ./writer
 
 pub data Trial { source: Text, limit: Size, played: Played }
@@ -53,7 +54,7 @@ fn Trial.has_reached(self, mistake: Mistake) -> Bool {
 pub fn Trial.disagreement(self) -> Text {
   script = parser.parse(@source)
   details = "with --limit {@limit}, and the mistakes {@played.slips.keys()}:{@source}"
-  answers = interpreter.run(script, @limit) catch Mistake(mistake) {
+  answers = histograms.answers(script, @limit) catch Mistake(mistake) {
     return if @has_reached(mistake) { "" } else { "no run reaches {mistake}, {details}" }
   }
 

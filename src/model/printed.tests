@@ -3,11 +3,11 @@
 import big { Integer, Nat }
 import random
 import ../histogram
-import ../interpreter
 import ../parser
 import ./agreement
 import ./maker { Mood }
 import ./model { Ending, Endings }
+import ./histograms
 
 type Ratio { top: Integer, bottom: Nat }
 
@@ -143,7 +143,7 @@ test "every number that's printed is what playing out each run gives" (seed: u64
     trial = agreement.next_trial(edit rng, mood)
     if not trial.played.slips.is_empty() { continue }
     script = parser.parse(trial.source)
-    for at, answer in interpreter.run(script, trial.limit) {
+    for at, answer in histograms.answers(script, trial.limit) {
       is_given = answer.title.contains(" given ")
       for shows_fractions in [true, false] {
         expect printed_lines(histogram.draw(answer, script.words, shows_fractions))
@@ -162,7 +162,7 @@ test "a long shot is printed like any other chance" (hits: u8, rolls: u8) {
   endings[:shown(:truth(true))] = all_hit
   endings[:shown(:truth(false))] =
     Nat.from_u64(6).pow(count).checked_sub(all_hit) else panic("too many")
-  answer = interpreter.run(parser.parse(source), 0)[0]
+  answer = histograms.answers(parser.parse(source), 0)[0]
   expect printed_lines(histogram.draw(answer, [], true))
     == expected_lines(endings, source, false, true)
 }
