@@ -4,16 +4,53 @@ import ./distribution { Distribution, weight_sum }
 import ./fraction { Fraction }
 import ./value { Outcome }
 
-pub fn chance(odds: Distribution<Outcome>, outcome: Outcome) -> Fraction {
-  odds.share(odds.weights.get(outcome) else Nat.zero())
+// A chance or an average, and the share of that side's runs that were cut off.
+pub data Figure { amount: Fraction, cut_off: Fraction }
+
+pub type Measure = chance | average
+
+// A change `is_doubtful` if the runs that were cut off could undo it.
+pub data Change { amount: Fraction, is_doubtful: Bool }
+
+pub fn change(first: Figure, other: Figure, measure: Measure) -> Change {
+  amount = other.amount.minus(first.amount)
+  is_doubtful = match measure {
+    :average => is_one_percent_or_more(first.cut_off) or is_one_percent_or_more(other.cut_off)
+    :chance => {
+      // A higher limit can add a side's cut-off share to its chance, and can take nothing away.
+      sign = amount.numerator.sign()
+      (sign >= 0 and could_close(amount.abs(), first))
+        or (sign <= 0 and could_close(amount.abs(), other))
+    }
+  }
+
+  Change { amount, is_doubtful }
+}
+
+fn could_close(gap: Fraction, lower: Figure) -> Bool {
+  not lower.cut_off.numerator.is_zero() and not lower.cut_off.is_below(gap)
+}
+
+fn is_one_percent_or_more(share: Fraction) -> Bool {
+  not share.is_below(Fraction(Integer.from_int(1), Nat.from_u64(100)))
+}
+
+pub fn chance(odds: Distribution<Outcome>, outcome: Outcome) -> Figure {
+  with_cut_off(odds.share(odds.weights.get(outcome) else Nat.zero()), odds)
+}
+
+pub fn mean(odds: Distribution<Outcome>) -> Figure? { with_cut_off(try average(odds), odds) }
+
+fn with_cut_off(take amount: Fraction, odds: Distribution<Outcome>) -> Figure {
+  Figure { amount, cut_off: odds.share(odds.cut_off) }
 }
 
 // Returns the chance of each number or more. They rise, and include all of those in `odds`.
-pub fn at_least(odds: Distribution<Outcome>, numbers: [Int]) -> List<Fraction> {
-  var chances = List<Fraction>(), this_or_more = Nat.zero()
+pub fn at_least(odds: Distribution<Outcome>, numbers: [Int]) -> List<Figure> {
+  var chances = List<Figure>(), this_or_more = Nat.zero()
   for number in reverse numbers {
     this_or_more = this_or_more.add(odds.weights.get(:number(number)) else Nat.zero())
-    chances.push(odds.share(this_or_more))
+    chances.push(with_cut_off(odds.share(this_or_more), odds))
   }
 
   chances.reverse()

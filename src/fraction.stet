@@ -21,6 +21,21 @@ pub fn Fraction.text(self) -> Text {
   if @denominator.to_u64() == 1 { "{@numerator}" } else { "{@numerator}/{@denominator}" }
 }
 
+pub fn Fraction.minus(self, other: Fraction) -> Fraction {
+  Fraction(@scaled_gap(other), @denominator.mul(other.denominator))
+}
+
+pub fn Fraction.is_below(self, other: Fraction) -> Bool { @scaled_gap(other).negative }
+
+// This minus `other`, times both denominators.
+fn Fraction.scaled_gap(self, other: Fraction) -> Integer {
+  @numerator.mul(other.denominator.to_integer()).sub(other.numerator.mul(@denominator.to_integer()))
+}
+
+pub fn Fraction.abs(self) -> Fraction {
+  Fraction { numerator: @numerator.abs(), denominator: copy @denominator }
+}
+
 // Divides both numbers by their greatest common divisor.
 pub fn cancel(top: Nat, bottom: Nat) -> (Nat, Nat) {
   require not bottom.is_zero()

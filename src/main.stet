@@ -8,7 +8,7 @@ import ./histogram
 import ./interpreter { Stopped }
 import ./mistake { Mistake }
 import ./parser
-import ./tables
+import ./tables { Drawn }
 
 // Prints the exact odds for each `show` or `compare` line of a dice script.
 data Options {
@@ -64,18 +64,22 @@ fn report(source: Str, options: Options) -> Text {
     }
   }
 
-  var sections = replies.map(reply => match reply {
-    :single(answer) => histogram.draw(answer, script.words, not options.no_fractions)
+  drawn = replies.map(reply => match reply {
+    :single(answer) => Drawn {
+      text: histogram.draw(answer, script.words, not options.no_fractions),
+    }
     :side_by_side(sides) => tables.side_by_side(sides, script.words)
   })
 
+  var text = drawn.map(each => copy each.text).join("\n")
   if replies.any(reply => reply.is_any_cut_off()) {
-    sections.push(
-      "Some runs were cut off by the limit of {options.limit}. Raise --limit to follow them further.\n"
+    text.add(
+      "\nSome runs were cut off by the limit of {options.limit}. Raise --limit to follow them further.\n"
     )
+    if drawn.any(each => each.has_doubt) { text.add("A ? marks a change that they could undo.\n") }
   }
 
-  sections.join("\n")
+  text
 }
 
 fn too_many(max_states: MaxStates) -> Text {

@@ -255,3 +255,85 @@ test "a reader that goes away ends the tool with 141" with scenarios {
     expect process.wait_for_exit(1m) == 141
   })
 }
+
+test "sides are set next to each other, with each one's change from the first" with scenarios {
+  with_tool(() => {
+    write_file(
+      "rule.dice",
+      "compare d4 as \"book\",\n  2d4 keep highest as \"house\", 2d4 keep lowest\n",
+    )
+    expect run_command("rule.dice") == CommandResult {
+      stdout: """
+        book vs house vs 2d4 keep lowest
+            chance     book    house   change  2d4 keep lowest   change
+                 1   25.00%    6.25%  -18.75%           43.75%  +18.75%
+                 2   25.00%   18.75%   -6.25%           31.25%   +6.25%
+                 3   25.00%   31.25%   +6.25%           18.75%   -6.25%
+                 4   25.00%   43.75%  +18.75%            6.25%  -18.75%
+          at least     book    house   change  2d4 keep lowest   change
+                 1  100.00%  100.00%    0.00%          100.00%    0.00%
+                 2   75.00%   93.75%  +18.75%           56.25%  -18.75%
+                 3   50.00%   75.00%  +25.00%           25.00%  -25.00%
+                 4   25.00%   43.75%  +18.75%            6.25%  -18.75%
+          Average: 2.50 vs 3.13 (+0.63) vs 1.88 (-0.63)
+
+        """,
+    }
+  })
+}
+
+test "the rows of a `compare` are ordered and quoted as in one answer" with scenarios {
+  script = `define f(x) { if x == 1 { return "miss" }; return "3" }`
+    + "\nto = d3\ncompare f(d2), to, to given to > 3 as \"never\"\n"
+  with_tool(() => {
+    expect run_command("", input: script) == CommandResult {
+      stdout: """
+        f(d2) vs to vs never
+            chance   f(d2)       to    change  never  change
+                 1   0.00%   33.33%   +33.33%      -       -
+                 2   0.00%   33.33%   +33.33%      -       -
+                 3   0.00%   33.33%   +33.33%      -       -
+              miss  50.00%    0.00%   -50.00%      -       -
+               "3"  50.00%    0.00%   -50.00%      -       -
+          at least   f(d2)       to    change  never  change
+                 1   0.00%  100.00%  +100.00%      -       -
+                 2   0.00%   66.67%   +66.67%      -       -
+                 3   0.00%   33.33%   +33.33%      -       -
+
+        """,
+    }
+  })
+}
+
+test "a change that the limit could undo is marked, and the closing note says so" with scenarios {
+  with_tool(() => {
+    expect run_command(`-e 'compare d2 explode as "wild", d4' --limit 1`) == CommandResult {
+      stdout: """
+        wild vs d4
+             chance    wild       d4    change
+                  1  50.00%   25.00%   -25.00%
+                  2   0.00%   25.00%  +25.00%?
+                  3  25.00%   25.00%    0.00%?
+                  4   0.00%   25.00%  +25.00%?
+          (cut off)  25.00%    0.00%
+           at least    wild       d4    change
+                  1  75.00%  100.00%  +25.00%?
+                  2  25.00%   75.00%   +50.00%
+                  3  25.00%   50.00%  +25.00%?
+                  4   0.00%   25.00%  +25.00%?
+          Average of the runs that finished: 1.67 vs 2.50 (+0.83?)
+
+        Some runs were cut off by the limit of 1. Raise --limit to follow them further.
+        A ? marks a change that they could undo.
+
+        """,
+    }
+
+    // Only the average is doubtful here, and a later question doesn't hide that.
+    expect run_command("-e 'compare d2 explode * 0, 1; show 1' --limit 1").stdout
+      .ends_with("undo.\n")
+    for unmarked in [`compare d2 explode as "?"`, "compare d2, d4; show d2 explode"] {
+      expect run_command("-e '{unmarked}' --limit 1").stdout.ends_with("follow them further.\n")
+    }
+  })
+}

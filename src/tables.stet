@@ -1,46 +1,55 @@
 // Draws the answer to a `compare` as text.
-import ./figures
-import ./histogram { cut_off_label, percent, two_places }
+import ./figures { Change, Figure, Measure }
+import ./fraction { Fraction }
+import ./histogram { cut_off_label, percent, two_places, which_runs }
 import ./interpreter { Answer }
 import ./value { Outcome }
 
-// Stands in for a figure that doesn't exist.
+// Stands in for a figure that doesn't exist, or a change that needs one.
 const missing = "-"
 
-type Row = List<Text>
+// `has_doubt` says whether any change in the text has a `?`.
+pub data Drawn { text: Text, has_doubt: Bool = false }
 
-pub fn side_by_side(sides: [Answer], words: [Text]) -> Text {
+// What one side has in one row. The first side's change isn't printed.
+type Cell { figure: Text, change: Text = "" }
+
+type Sheet { rows: List<List<Text>> = [], has_doubt: Bool = false }
+
+pub fn side_by_side(sides: [Answer], words: [Text]) -> Drawn {
   outcomes = outcomes_of(sides)
   numbers = outcomes.filter_map(outcome => if outcome is :number(number) { number } else { none })
   titles = sides.map(side => copy side.title)
   is_any_cut_off = sides.any(side => side.is_any_cut_off())
 
-  var rows: List<Row> = [row("chance", titles)]
+  var sheet = Sheet {}
+  sheet.add("chance", headings(titles))
   doubtful = histogram.doubtful_labels(outcomes, words)
   for outcome in outcomes {
-    chances = sides.map(side => side.odds.map(odds => percent(figures.chance(odds, outcome))))
-    rows.push(row(histogram.label_of(outcome, words, doubtful), or_missing(chances)))
+    chances = sides.map(side => side.odds.map(odds => figures.chance(odds, outcome)))
+    sheet.add(histogram.label_of(outcome, words, doubtful), sheet.cells(chances, :chance))
   }
 
   if is_any_cut_off {
     shares = sides.map(side => side.odds.map(odds => percent(odds.share(odds.cut_off))))
-    rows.push(row(cut_off_label, or_missing(shares)))
+    sheet.add(cut_off_label, shares.map(share => Cell { figure: share else missing }))
   }
 
-  if not numbers.is_empty() { rows.push(row("at least", titles)) }
+  if not numbers.is_empty() { sheet.add("at least", headings(titles)) }
   columns = sides.map(side => side.odds.map(odds => figures.at_least(odds, numbers)))
   for at, number in numbers {
-    chances = columns.map(column => column.map(found => percent(found[at])))
-    rows.push(row("{number}", or_missing(chances)))
+    chances = columns.map(column => column.map(found => copy found[at]))
+    sheet.add("{number}", sheet.cells(chances, :chance))
   }
 
-  var text = "{titles.join(" vs ")}\n" + histogram.lined_up(rows, rows[0].size)
+  var text = "{titles.join(" vs ")}\n" + sheet.text()
   if numbers.size == outcomes.size {
-    means = sides.map(side => figures.average(side.odds else return none).map(two_places))
-    text.add("  Average{histogram.which_runs(is_any_cut_off)}: {or_missing(means).join(" vs ")}\n")
+    means = sheet.cells(sides.map(side => figures.mean(side.odds else return none)), :average)
+    others = means[1..].map(mean => " vs {mean.figure} ({mean.change})").join("")
+    text.add("  Average{which_runs(is_any_cut_off)}: {means[0].figure}{others}\n")
   }
 
-  text
+  Drawn { text, has_doubt: sheet.has_doubt }
 }
 
 // The outcomes of any side, in the order of their rows.
@@ -53,6 +62,52 @@ fn outcomes_of(sides: [Answer]) -> List<Outcome> {
   outcomes.keys().sorted_by(histogram.row_order)
 }
 
-fn or_missing(cells: [Text?]) -> List<Text> { cells.map(cell => cell else missing) }
+fn headings(titles: [Text]) -> List<Cell> {
+  titles.map(title => Cell { figure: title, change: "change" })
+}
 
-fn row(label: Str, cells: [Text]) -> Row { [copy label] + cells }
+// Writes each side's figure and change, and remembers whether any change is doubtful.
+fn Sheet.cells(edit self, sides: [Figure?], measure: Measure) -> List<Cell> {
+  var cells = List<Cell>()
+  for at, side in sides {
+    var cell = Cell { figure: missing, change: missing }
+    if side is some(figure) {
+      cell.figure = rounded(figure.amount, measure)
+      if at > 0 and sides[0] is some(first) {
+        change = figures.change(first, figure, measure)
+        cell.change = change_text(change, measure)
+        if change.is_doubtful { @has_doubt = true }
+      }
+    }
+
+    cells.push(cell)
+  }
+
+  cells
+}
+
+fn Sheet.add(edit self, label: Str, cells: [Cell]) {
+  var row: List<Text> = [label]
+  for at, cell in cells {
+    row.push(cell.figure)
+    if at > 0 { row.push(cell.change) }
+  }
+
+  @rows.push(row)
+}
+
+fn Sheet.text(self) -> Text { histogram.lined_up(@rows, @rows[0].size) }
+
+fn rounded(amount: Fraction, measure: Measure) -> Text {
+  match measure {
+    :chance => percent(amount)
+    :average => two_places(amount)
+  }
+}
+
+// The sign is the exact amount's, so it's there even if that rounds to nothing.
+fn change_text(change: Change, measure: Measure) -> Text {
+  top = change.amount.numerator
+  sign = if top.is_zero() { "" } else if top.negative { "-" } else { "+" }
+  "{sign}{rounded(change.amount.abs(), measure)}{if change.is_doubtful { "?" } else { "" }}"
+}

@@ -1,9 +1,10 @@
+import big { Integer, Nat }
 import ./parser
 
 fn drawn(source: Str, limit: Size = 1) -> Text {
   script = parser.parse(source)
   :side_by_side(sides) = interpreter.run(script, limit)[0] else panic("it isn't a `compare`")
-  side_by_side(sides, script.words).trim_end()
+  side_by_side(sides, script.words).text.trim_end()
 }
 
 test "one side has its chances, running totals and average" {
@@ -22,23 +23,61 @@ test "one side has its chances, running totals and average" {
 test "there is a row for each outcome of any side, and only numbers have running totals" {
   expect drawn(`compare "b", d2 == 1 as "coin", "yes"`) == """
     "b" vs coin vs "yes"
-      chance      "b"    coin    "yes"
-         yes    0.00%  50.00%    0.00%
-          no    0.00%  50.00%    0.00%
-           b  100.00%   0.00%    0.00%
-       "yes"    0.00%   0.00%  100.00%
+      chance      "b"    coin    change    "yes"    change
+         yes    0.00%  50.00%   +50.00%    0.00%     0.00%
+          no    0.00%  50.00%   +50.00%    0.00%     0.00%
+           b  100.00%   0.00%  -100.00%    0.00%  -100.00%
+       "yes"    0.00%   0.00%     0.00%  100.00%  +100.00%
     """
 }
 
-test "a side with no figure has a dash" {
+test "a side with no figure has a dash, and so has a change that needs it" {
   expect drawn(`compare d1 explode as "stuck", 1 given no as "never", 2`) == """
     stuck vs never vs 2
-         chance    stuck  never        2
-              2    0.00%      -  100.00%
-      (cut off)  100.00%      -    0.00%
-       at least    stuck  never        2
-              2    0.00%      -  100.00%
-      Average of the runs that finished: - vs - vs 2.00
+         chance    stuck  never  change        2     change
+              2    0.00%      -       -  100.00%  +100.00%?
+      (cut off)  100.00%      -            0.00%
+       at least    stuck  never  change        2     change
+              2    0.00%      -       -  100.00%  +100.00%?
+      Average of the runs that finished: - vs - (-) vs 2.00 (-)
     """
   expect drawn(`compare 1 given no as "never"`) == "never\n  chance  never\n  Average: -"
+}
+
+fn figure(amount: Int, cut_off: Int) -> Figure {
+  Figure { amount: millionths(amount), cut_off: millionths(cut_off) }
+}
+
+fn millionths(count: Int) -> Fraction { Fraction(Integer.from_int(count), Nat.from_u64(1_000_000)) }
+
+// Each side is its figure and its cut-off share, in millionths.
+fn changed(measure: Measure, first: (Int, Int), other: (Int, Int)) -> Text {
+  change = figures.change(figure(first.0, first.1), figure(other.0, other.1), measure)
+  change_text(change, measure)
+}
+
+test "a change is rounded after it's worked out, and keeps its sign" {
+  expect changed(:chance, (149, 0), (150, 0)) == "+<0.01%"
+  expect changed(:chance, (150, 0), (149, 0)) == "-<0.01%"
+  expect changed(:chance, (999_999, 0), (0, 0)) == "->99.99%"
+  expect changed(:chance, (7, 0), (7, 0)) == "0.00%"
+  expect changed(:average, (5000, 0), (4999, 0)) == "-0.00"
+  expect changed(:average, (-1, 0), (0, 0)) == "+0.00"
+  expect changed(:average, (125_000, 0), (0, 0)) == "-0.13"
+  expect changed(:average, (-7, 0), (-7, 0)) == "0.00"
+}
+
+test "a change of chance is doubtful if the lower side's cut-off share is at least the gap" {
+  expect changed(:chance, (0, 100), (100, 0)) == "+0.01%?"
+  expect changed(:chance, (0, 99), (100, 500_000)) == "+0.01%"
+  expect changed(:chance, (100, 0), (0, 100)) == "-0.01%?"
+  expect changed(:chance, (100, 500_000), (0, 99)) == "-0.01%"
+  expect changed(:chance, (7, 1), (7, 0)) == "0.00%?"
+    and changed(:chance, (7, 0), (7, 1)) == "0.00%?"
+}
+
+test "a change of averages is doubtful if either side's cut-off share is 1% or more" {
+  expect changed(:average, (0, 9999), (0, 9999)) == "0.00"
+  expect changed(:average, (0, 10_000), (9_000_000, 0)) == "+9.00?"
+  expect changed(:average, (0, 0), (9_000_000, 10_000)) == "+9.00?"
 }
