@@ -1,5 +1,5 @@
 // Runs a script on all of its possible states at once.
-part interpreter/expressions
+part interpreter/compare, interpreter/expressions
 
 import ./dice { Kind, Pool }
 import ./distribution { Distribution, MaxStates, TooManyStates, all_cut_off, certain }
@@ -46,6 +46,7 @@ type Tested { state: State, passed: Bool }
 type Machine {
   limit: Size,
   max_states: MaxStates,
+  variable_count: Size,
   procedures: [Procedure],
   planner: Planner,
   roller: Roller,
@@ -68,6 +69,7 @@ fn answer_all(script: Script, limit: Size, max_states: MaxStates) -> List<Reply>
   var machine = Machine {
     limit,
     max_states,
+    variable_count: script.variable_count,
     procedures: script.procedures,
     planner: Planner(script.procedures),
     roller: Roller(script.custom_dice, limit, max_states),
@@ -82,7 +84,8 @@ fn answer_all(script: Script, limit: Size, max_states: MaxStates) -> List<Reply>
         continue
       }
       :question(question) => :single(machine.answer(question, states))
-      :compare(sides) => :side_by_side(sides.map(side => machine.answer(side, states)))
+      :compare(sides) =>
+        :side_by_side(sides.map(side => machine.answer(side, machine.states_for(side, states))))
     })
 
     states = states.map(state => trimmed(state, after))

@@ -123,6 +123,8 @@ table Counted | script: Str                                       | states: Int 
   outcomes    | "a = d6; show 10 * a + d6"                        | 36
   assumed     | "a = d6; show a given d2 == 1"                    | 12
   arguments   | `define f(a, b) { return a + b }; show f(d6, d6)` | 36
+  sides       | "compare d6, d6 + 6, d6 + 12"                     | 6
+  own_needs   | "a = d6; b = d6; compare a given d2 == 1, b"      | 36
   counts      | `a = d6; repeat d3 {}; show a`                    | 18
 }
 
@@ -335,5 +337,23 @@ test "a change that the limit could undo is marked, and the closing note says so
     for unmarked in [`compare d2 explode as "?"`, "compare d2, d4; show d2 explode"] {
       expect run_command("-e '{unmarked}' --limit 1").stdout.ends_with("follow them further.\n")
     }
+  })
+}
+
+// The tie between the two ones decides which die is kept, and so which is rolled again.
+test "a side's custom dice don't decide a tie in another side, or in a later question"
+    with scenarios {
+  earlier = "[d[1, 2], d[1, 9]] keep highest reroll 1"
+  later = "[d[1, 9], d[1, 2]] keep highest reroll 1"
+  with_tool(() => {
+    alone = run_command("-e 'show {later}'").stdout
+    expect alone.contains("Average: 5.38 ")
+    expect run_command("-e 'compare {earlier}; show {later}'").stdout.ends_with(alone)
+    expect run_command("-e 'compare {earlier}, {later}'").stdout
+      .ends_with("Average: 6.25 vs 5.38 (-0.88)\n")
+
+    // Dice that are written above are in the same order for every side.
+    expect run_command("-e 'x = d[1, 2]; compare {earlier}, {later}'").stdout
+      .ends_with("Average: 6.25 vs 6.25 (0.00)\n")
   })
 }

@@ -80,7 +80,7 @@ pub fn Planner.after_each_part(self, parts: [Part], variable_count: Size) -> Lis
   found.reversed()
 }
 
-fn Planner.before_question(self, question: Question, take needs: Needs) -> Needs {
+pub fn Planner.before_question(self, question: Question, take needs: Needs) -> Needs {
   @add_reads(edit needs, question.subject, :value)
   if question.assumption is some(assumption) { @add_reads(edit needs, assumption, :value) }
   needs

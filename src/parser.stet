@@ -15,7 +15,8 @@ type Parser {
   scope: Scope = Scope {},
   procedures: List<Procedure> = [],
   words: Map<Text, Size> = Map(),
-  custom_dice: Map<List<Int>, Size> = Map(),
+  custom_dice: List<List<Int>> = [],
+  known_dice: Map<List<Int>, Size> = Map(),  // The positions of those that count as written above.
 }
 
 // The variables of the script, or of the procedure that's being read.
@@ -30,7 +31,7 @@ pub fn parse(source: Str) -> Script {
     parts,
     variable_count: parser.scope.variable_count(),
     words: parser.words.keys(),
-    custom_dice: parser.custom_dice.keys(),
+    custom_dice: parser.custom_dice,
     procedures: parser.procedures,
   }
 }

@@ -56,7 +56,10 @@ fn Parser.custom_die(edit self) -> Size {
   }
 
   @demand("]")
-  @custom_dice.get_or_insert(faces.sorted(), @custom_dice.size)
+  faces.sort()
+  position = @known_dice.get_or_insert(faces, @custom_dice.size)
+  if position == @custom_dice.size { @custom_dice.push(faces) }
+  position
 }
 
 fn Parser.step(edit self) -> Step? {
