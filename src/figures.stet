@@ -41,6 +41,20 @@ pub fn chance(odds: Distribution<Outcome>, outcome: Outcome) -> Figure {
 
 pub fn mean(odds: Distribution<Outcome>) -> Figure? { with_cut_off(try average(odds), odds) }
 
+// All that a range needs of one answer, which may have millions of outcomes.
+pub data Summary { mean: Figure?, yes: Figure, cut_off: Fraction }
+
+pub fn summary(odds: Distribution<Outcome>) -> Summary {
+  Summary { mean: mean(odds), yes: chance(odds, :truth(true)), cut_off: odds.share(odds.cut_off) }
+}
+
+pub fn Summary.figure(self, measure: Measure) -> Figure? {
+  match measure {
+    :chance => @yes
+    :average => @mean
+  }
+}
+
 fn with_cut_off(take amount: Fraction, odds: Distribution<Outcome>) -> Figure {
   Figure { amount, cut_off: odds.share(odds.cut_off) }
 }

@@ -3,13 +3,14 @@ part interpreter/compare, interpreter/expressions
 
 import ./dice { Kind, Pool }
 import ./distribution { Distribution, MaxStates, TooManyStates, all_cut_off, certain }
+import ./figures { Measure, Summary }
 import ./mistake { Mistake }
 import ./needs { Need, Needs, Planner }
 import ./operators
 import ./pools { Hand, Roller }
 import ./syntax {
-  Block, Expression, Link, Procedure, Question, Roll, Script, Slot, Statement, Step, parameter_slot,
-  result_slot,
+  Block, Expression, Link, Procedure, Question, Range, Roll, Script, Slot, Statement, Step,
+  parameter_slot, result_slot,
 }
 import ./value { Outcome, Value }
 
@@ -18,12 +19,13 @@ import ./value { Outcome, Value }
 type State = List<Value?>
 
 // What one question gives. Each side of a `compare` has the answer that `show` would give.
-pub type Reply = single(Answer) | side_by_side(List<Answer>)
+pub type Reply = single(Answer) | side_by_side(List<Answer>) | across(Sweep)
 
 pub fn Reply.is_any_cut_off(self) -> Bool {
   match self {
     :single(answer) => answer.is_any_cut_off()
     :side_by_side(sides) => sides.any(side => side.is_any_cut_off())
+    :across(sweep) => sweep.sides.any(side => side.is_any_cut_off())
   }
 }
 
@@ -37,8 +39,9 @@ pub fn Answer.is_any_cut_off(self) -> Bool { @odds is some(odds) and not odds.cu
 
 pub const default_max_states = 2_000_000
 
-// The script was stopped, since it had too many states at this byte offset.
-pub data Stopped { at: Size }
+// The script was stopped, since it had too many states at this byte offset. `suffix` ends the
+// message, and names the value of a range that it was stopped at.
+pub data Stopped { at: Size, suffix: Text = "" }
 
 // A state, with whether a condition came out true in it.
 type Tested { state: State, passed: Bool }
@@ -84,8 +87,7 @@ fn answer_all(script: Script, limit: Size, max_states: MaxStates) -> List<Reply>
         continue
       }
       :question(question) => :single(machine.answer(question, states))
-      :compare(sides) =>
-        :side_by_side(sides.map(side => machine.answer(side, machine.states_for(side, states))))
+      :compare(sides, range) => machine.compare(sides, range, states)
     })
 
     states = states.map(state => trimmed(state, after))

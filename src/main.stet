@@ -69,6 +69,7 @@ fn report(source: Str, options: Options) -> Text {
       text: histogram.draw(answer, script.words, not options.no_fractions),
     }
     :side_by_side(sides) => tables.side_by_side(sides, script.words)
+    :across(sweep) => tables.across(sweep)
   })
 
   var text = drawn.map(each => copy each.text).join("\n")
@@ -103,7 +104,8 @@ fn main() -> u8 {
   output = report(source, options) catch e {
     (exit_code, problem): (u8, Mistake) = match e {
       Mistake(mistake) => (1, mistake)
-      Stopped(stopped) => (4, Mistake { at: stopped.at, message: too_many(options.max_states) })
+      Stopped(stopped) =>
+        (4, Mistake { at: stopped.at, message: too_many(options.max_states) + stopped.suffix })
     }
 
     io.print_error(problem.describe(script_name(options), source))

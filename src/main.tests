@@ -125,6 +125,7 @@ table Counted | script: Str                                       | states: Int 
   arguments   | `define f(a, b) { return a + b }; show f(d6, d6)` | 36
   sides       | "compare d6, d6 + 6, d6 + 12"                     | 6
   own_needs   | "a = d6; b = d6; compare a given d2 == 1, b"      | 36
+  values      | "a = d6; compare a + 6 * n, a for n from 1 to 9"  | 6
   counts      | `a = d6; repeat d3 {}; show a`                    | 18
 }
 
@@ -355,5 +356,105 @@ test "a side's custom dice don't decide a tie in another side, or in a later que
     // Dice that are written above are in the same order for every side.
     expect run_command("-e 'x = d[1, 2]; compare {earlier}, {later}'").stdout
       .ends_with("Average: 6.25 vs 6.25 (0.00)\n")
+  })
+}
+
+test "a range has a row for each value, with the chances of yes" with scenarios {
+  script = `compare d20 + 5 >= ac as "book", 2d20 keep highest + 5 >= ac as "house"`
+    + " for ac from 10 to 28 by 4"
+  with_tool(() => {
+    expect run_command("-e '{script}'") == CommandResult {
+      stdout: """
+        book vs house: chance of yes
+          ac    book   house   change
+          10  80.00%  96.00%  +16.00%
+          14  60.00%  84.00%  +24.00%
+          18  40.00%  64.00%  +24.00%
+          22  20.00%  36.00%  +16.00%
+          26   0.00%   0.00%    0.00%
+
+        """,
+    }
+  })
+}
+
+test "a range's name holds its value in that question alone" with scenarios {
+  script = `x = d4; compare x + x given x > n as "saved", x + d4 given x > n as "fresh"`
+    + " for n from 2 to 4; n = 2; show x > n"
+  with_tool(() => {
+    expect run_command("-e '{script}'") == CommandResult {
+      stdout: """
+        saved vs fresh: average
+          n  saved  fresh  change
+          2   7.00   6.00   -1.00
+          3   8.00   6.50   -1.50
+          4      -      -       -
+
+        x > n
+               chance                                  exactly
+          yes  50.00%  ██████████████████████████████  1/2
+           no  50.00%  ██████████████████████████████  1/2
+
+        """,
+    }
+
+    expect run_command(`-e 'compare n for n from 1 to 2; if no { m = 1 }; show m'`).stderr
+      .contains("some runs get here before `m` has a value")
+  })
+}
+
+test "a range shows how much of a side was cut off at each value" with scenarios {
+  script = `define tries(n) { t = 1; while d(n) > 1 { t += 1 }; return t }`
+    + "\ncompare 2 as \"flat\", tries(n) for n from 1 to 3\n"
+  with_tool(() => {
+    expect run_command("--limit 7", input: script) == CommandResult {
+      stdout: """
+        flat vs tries(n): average of the runs that finished
+          n  flat  tries(n)  (cut off)  change
+          1  2.00      1.00      0.00%   -1.00
+          2  2.00      1.97      0.39%   -0.03
+          3  2.00      2.68      3.90%  +0.68?
+
+        Some runs were cut off by the limit of 7. Raise --limit to follow them further.
+        A ? marks a change that they could undo.
+
+        """,
+    }
+  })
+}
+
+// Returns the exit code and the first line of the message.
+fn refusal(script: Str) -> Text {
+  result = run_command("--max-states 10 -e '{script}'")
+  expect result.stdout == ""
+  "{result.exit_code} {result.stderr.cut('\n').0}"
+}
+
+test "a mistake or a stop at one value names it, and gives no odds" with scenarios {
+  with_tool(() => {
+    expect refusal("show d2; compare d6 / n for n from -1 to 1")
+      == "1 -e:1:21: this can divide by zero (when n = 0)"
+    expect refusal(`define f(x) { return d(x) }; compare 1 / (n + 1), f(n) for n from -2 to 1`)
+      == "1 -e:1:24: this has to be at least 1, but can be -2 (when n = -2)"
+    expect refusal("compare size(n) for n from 1 to 1")
+      == "1 -e:1:9: this needs a pool of dice, but can get a number (when n = 1)"
+    stop = refusal("compare 1, d(n) for n from 9 to 12")
+    expect stop.starts_with("4 -e:1:12: this has more than 10") and stop.ends_with("(when n = 11)")
+    expect refusal("ac = 15; compare d20 >= ac for ac from 10 to 12")
+      .starts_with("1 -e:1:32: `ac` was given a value above")
+  })
+}
+
+test "a range refuses words, and numbers together with yes or no" with scenarios {
+  pick = `define f(n, other) { if n > 1 { return other }; return 0 }; compare`
+  mixed = "this table would have both numbers and yes or no"
+  with_tool(() => {
+    expect refusal(`compare 1, "miss" for n from 1 to 2`)
+      .starts_with("1 -e:1:12: this can give a word")
+    expect refusal("{pick} f(n, \"miss\") for n from 1 to 3").ends_with("(when n = 2)")
+    expect refusal("compare 1, yes for n from 1 to 2") == "1 -e:1:12: {mixed} (when n = 1)"
+    expect refusal("{pick} f(n, no) for n from 1 to 3").ends_with("{mixed} (when n = 2)")
+    expect refusal("{pick} f(d2, no) for n from 1 to 3").ends_with("{mixed} (when n = 1)")
+    expect run_command(`-e 'compare 1, "miss" given no for n from 1 to 2'`).exit_code == 0
   })
 }

@@ -73,7 +73,7 @@ pub fn Planner.after_each_part(self, parts: [Part], variable_count: Size) -> Lis
     match part {
       :statement(statement) => needs = @before(statement, needs)
       :question(question) => needs = @before_question(question, needs)
-      :compare(sides) => for side in sides { needs = @before_question(side, needs) }
+      :compare(sides, _) => for side in sides { needs = @before_question(side, needs) }
     }
   }
 

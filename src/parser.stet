@@ -5,7 +5,7 @@ import ./dice { End }
 import ./mistake { Mistake }
 import ./syntax {
   Action, Arithmetic, Block, Comparison, Expression, Faces, Form, Link, Operator, Part, Procedure,
-  Question, Roll, Script, Slot, Statement, Step, Unary,
+  Question, Range, Roll, Script, Slot, Statement, Step, Unary,
 }
 import ./tokens { Token }
 
@@ -20,16 +20,15 @@ type Parser {
 }
 
 // The variables of the script, or of the procedure that's being read.
-type Scope { slots: Map<Text, Slot> = Map(), is_procedure: Bool = false }
-
-fn Scope.variable_count(self) -> Size { @slots.size + 1 }
+// `variable_count` also counts a slot that was only lent to a range's name.
+type Scope { slots: Map<Text, Slot> = Map(), variable_count: Size = 1, is_procedure: Bool = false }
 
 pub fn parse(source: Str) -> Script {
   var parser = Parser { tokens: tokens.split(source) }
   parts = parser.parts() catch TooDeep {} { fail parser.mistake("this is nested too deeply") }
   Script {
     parts,
-    variable_count: parser.scope.variable_count(),
+    variable_count: parser.scope.variable_count,
     words: parser.words.keys(),
     custom_dice: parser.custom_dice,
     procedures: parser.procedures,
@@ -45,7 +44,7 @@ fn Parser.parts(edit self) -> List<Part> {
     if @eat("define") {
       @procedures.push(@procedure())
     } else if @eat("compare") {
-      parts.push(:compare(@sides()))
+      parts.push(@compare())
     } else {
       parts.push(if @eat("show") { :question(@question()) } else { :statement(@statement()) })
     }
@@ -72,7 +71,7 @@ fn Parser.procedure(edit self) -> Procedure {
 
   parameter_count = @scope.slots.size
   body = @block()
-  variable_count = replace(edit @scope, outer).variable_count()
+  variable_count = replace(edit @scope, outer).variable_count
   Procedure { at, name, parameter_count, variable_count, body }
 }
 
@@ -154,7 +153,9 @@ fn Parser.assignment(edit self) -> Statement {
 }
 
 fn Parser.declare(edit self, name: Str) -> Slot {
-  @scope.slots.get_or_insert(name, @scope.variable_count())
+  slot = @scope.slots.get_or_insert(name, @scope.slots.size + 1)
+  @scope.variable_count = max(@scope.variable_count, slot + 1)
+  slot
 }
 
 fn Parser.slot_of(self, name: Token) -> Slot {
@@ -178,6 +179,14 @@ fn Parser.eat(edit self, text: Str) -> Bool {
 
 fn Parser.demand(edit self, text: Str) {
   if not @eat(text) { fail @expected("`{text}`") }
+}
+
+// Reads a number that's written out, with or without a minus.
+fn Parser.whole_number(edit self, wanted: Str) -> Int {
+  is_negative = @eat("-")
+  :number(number) = @next().kind else fail @expected(wanted)
+  @position += 1
+  if is_negative { -number } else { number }
 }
 
 fn Parser.demand_line_end(self) {

@@ -79,3 +79,57 @@ test "a question's title is its own text, unless it's given one" {
   expect script.parts[0] is :question(first) and first.title == "(2d6 + 1)"
   expect script.parts[1] is :question(second) and second.title == "Dagger"
 }
+
+// Returns the values of a range, or else what's wrong with it.
+fn range_of(text: Str) -> Text {
+  script = parse("compare n for n {text}") catch mistake { return mistake.message }
+  :compare(_, some(range)) = script.parts[0] else panic("it has a range")
+  range.values.map(number => "{number}").join(" ")
+}
+
+test range_of {
+  "from 1 to 3"       => "1 2 3"
+  "from -4 to -4"     => "-4"
+  "from -3 to 3 by 3" => "-3 0 3"
+  "from -3 to 2 by 3" => "-3 0"
+  "from -9223372036854775807 to 9223372036854775807 by 9223372036854775807" => "-9223372036854775807 0 9223372036854775807"
+  "from 2 to 1 by 5"  => "this range has no values"
+  "from 0 to 1000"    => "this range has more than 1,000 values"
+  "from -9223372036854775807 to 9223372036854775807" => "this range has more than 1,000 values"
+  "from 1 to 2 by 0"  => "the step has to be at least 1"
+  "from 2 to 1 by -1" => "the step has to be at least 1"
+  "from 1 to d6"      => "expected a whole number, but found `d`"
+  "from 1 + 1 to 3"   => "expected `to`, but found `+`"
+  "from 1 to 2 + 1"   => "expected the end of the line, but found `+`"
+  "to 3"              => "expected `from`, but found `to`"
+}
+
+test "a range may have 1,000 values" {
+  expect range_of("from 1 to 1000").words().count() == 1000
+  expect range_of("from 0 to 1999 by 2").words().count() == 1000
+}
+
+test "a range's name is known in its own question, and has to be new" {
+  range = "for n from 1 to 2"
+  for above in ["n = 1", "if no \{ n = 1 }"] {
+    expect complaint("{above}; compare n {range}").contains("`n` was given a value above")
+  }
+
+  for later in ["show n", "n += 1", "compare n"] {
+    expect complaint("compare n {range}; {later}").contains("`n` hasn't been given a value")
+  }
+
+  expect complaint("compare n\ncompare 1 {range}") == "8: `n` hasn't been given a value above"
+  expect complaint("define f(n) \{ n = 1 }; compare n,\n\n n {range}; compare n {range}; n = 1")
+    == "accepted"
+}
+
+test "`for` can't be a name, but `from`, `to` and `by` can" {
+  expect complaint("for = 1") == "0: `for` is part of the language, so choose another name"
+  expect complaint("compare 1 for for from 1 to 2") == "14: expected a name, but found `for`"
+  expect complaint("compare 1 2 for n from 1 to 2") == "10: expected `,` or `for`, but found `2`"
+  expect complaint("show 1 for n from 1 to 2").starts_with("7: expected the end of the line")
+  expect complaint(
+    "to = 1; by = 1; compare 3d6 keep highest from + to + by for from from 1 to 2 by 1"
+  ) == "accepted"
+}

@@ -10,9 +10,12 @@ pub data Script {
   procedures: List<Procedure>,
 }
 
-pub type Part = statement(Statement) | question(Question) | compare(sides: List<Question>)
+pub type Part = statement(Statement) | question(Question) | compare(sides: List<Question>, Range?)
 
 pub data Question { title: Text, subject: Expression, assumption: Expression? }
+
+// The values after `for`. While a side is worked out, one of them is in `slot`.
+pub data Range { name: Text, slot: Slot, values: List<Int> }
 
 // A variable's position in a state.
 pub type Slot = Size

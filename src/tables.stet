@@ -2,7 +2,7 @@
 import ./figures { Change, Figure, Measure }
 import ./fraction { Fraction }
 import ./histogram { cut_off_label, percent, two_places, which_runs }
-import ./interpreter { Answer }
+import ./interpreter { Answer, Sweep }
 import ./value { Outcome }
 
 // Stands in for a figure that doesn't exist, or a change that needs one.
@@ -12,7 +12,7 @@ const missing = "-"
 pub data Drawn { text: Text, has_doubt: Bool = false }
 
 // What one side has in one row. The first side's change isn't printed.
-type Cell { figure: Text, change: Text = "" }
+type Cell { figure: Text, cut_off: Text? = none, change: Text = "" }
 
 type Sheet { rows: List<List<Text>> = [], has_doubt: Bool = false }
 
@@ -62,6 +62,36 @@ fn outcomes_of(sides: [Answer]) -> List<Outcome> {
   outcomes.keys().sorted_by(histogram.row_order)
 }
 
+pub fn across(sweep: Sweep) -> Drawn {
+  Sweep { name, values, measure, sides } = sweep
+  titles = sides.map(side => copy side.title)
+  is_cut_off = sides.map(side => side.is_any_cut_off())
+
+  var sheet = Sheet {}, heads = headings(titles)
+  for at, edit head in heads {
+    if is_cut_off[at] { head.cut_off = cut_off_label }
+  }
+
+  sheet.add(name, heads)
+  for row, number in values {
+    var cells = sheet.cells(sides.map(side => side.by_value[row]?.figure(measure)), measure)
+    for at, edit cell in cells {
+      if is_cut_off[at] {
+        cell.cut_off = sides[at].by_value[row].map(summary => percent(summary.cut_off)) else missing
+      }
+    }
+
+    sheet.add("{number}", cells)
+  }
+
+  what = match measure {
+    :chance => "chance of yes"
+    :average => "average{which_runs(is_cut_off.has(true))}"
+  }
+
+  Drawn { text: "{titles.join(" vs ")}: {what}\n" + sheet.text(), has_doubt: sheet.has_doubt }
+}
+
 fn headings(titles: [Text]) -> List<Cell> {
   titles.map(title => Cell { figure: title, change: "change" })
 }
@@ -90,6 +120,7 @@ fn Sheet.add(edit self, label: Str, cells: [Cell]) {
   var row: List<Text> = [label]
   for at, cell in cells {
     row.push(cell.figure)
+    if cell.cut_off is some(share) { row.push(share) }
     if at > 0 { row.push(cell.change) }
   }
 

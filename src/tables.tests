@@ -3,8 +3,11 @@ import ./parser
 
 fn drawn(source: Str, limit: Size = 1) -> Text {
   script = parser.parse(source)
-  :side_by_side(sides) = interpreter.run(script, limit)[0] else panic("it isn't a `compare`")
-  side_by_side(sides, script.words).text.trim_end()
+  match interpreter.run(script, limit)[0] {
+    :side_by_side(sides) => side_by_side(sides, script.words).text.trim_end()
+    :across(sweep) => across(sweep).text.trim_end()
+    :single(_) => panic("it isn't a `compare`")
+  }
 }
 
 test "one side has its chances, running totals and average" {
@@ -42,6 +45,24 @@ test "a side with no figure has a dash, and so has a change that needs it" {
       Average of the runs that finished: - vs - (-) vs 2.00 (-)
     """
   expect drawn(`compare 1 given no as "never"`) == "never\n  chance  never\n  Average: -"
+}
+
+test "a side that's cut off at any value has a column for that, even the first" {
+  expect drawn(`compare d(n) explode > 1 given n < 3 as "wild", n > 1 for n from 1 to 3`) == """
+    wild vs n > 1: chance of yes
+      n    wild  (cut off)    n > 1   change
+      1   0.00%    100.00%    0.00%   0.00%?
+      2  25.00%     25.00%  100.00%  +75.00%
+      3       -          -  100.00%        -
+    """
+}
+
+test "a range with no finished run has no average" {
+  expect drawn(`compare d1 explode as "stuck" for n from -1 to -1`) == """
+    stuck: average of the runs that finished
+       n  stuck  (cut off)
+      -1      -    100.00%
+    """
 }
 
 fn figure(amount: Int, cut_off: Int) -> Figure {

@@ -11,8 +11,9 @@ const digits = ascii_set("0123456789")
 const blanks = ascii_set(" \t")
 
 const keywords: List<Text> = [
-  "and", "as", "compare", "count", "d", "define", "drop", "else", "explode", "given", "highest",
-  "if", "keep", "lowest", "no", "not", "or", "repeat", "reroll", "return", "show", "while", "yes",
+  "and", "as", "compare", "count", "d", "define", "drop", "else", "explode", "for", "given",
+  "highest", "if", "keep", "lowest", "no", "not", "or", "repeat", "reroll", "return", "show",
+  "while", "yes",
 ]
 
 // A symbol comes before any other that it starts with.

@@ -48,12 +48,7 @@ fn Parser.roll(edit self) -> Expression {
 fn Parser.custom_die(edit self) -> Size {
   @demand("[")
   var faces = List<Int>()
-  while faces.is_empty() or @eat(",") {
-    is_negative = @eat("-")
-    :number(face) = @next().kind else fail @expected("a number for a face")
-    faces.push(if is_negative { -face } else { face })
-    @position += 1
-  }
+  while faces.is_empty() or @eat(",") { faces.push(@whole_number("a number for a face")) }
 
   @demand("]")
   faces.sort()
