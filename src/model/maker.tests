@@ -17,17 +17,12 @@ type Maker {
   mood: Mood = :careful,
   callable: List<Sort> = [],  // What each of the procedures above returns.
   returns: Sort? = none,      // This is none outside a procedure.
+  knows_v: Bool = false,      // Whether v, which is the name of a range, can be read.
 }
 
 pub fn made_up(edit rng: random.Rng, mood: Mood) -> Sample {
   var maker = Maker { rng }
-  start = [
-    Line.set("a0", constant(1)),
-    :set("a1", maker.roll(0)),
-    :set("p0", maker.roll(0)),
-    :set("p1", coin()),
-  ] + other_variables()
-
+  start = maker.first_lines()
   maker.mood = mood
   procedures = List.filled_by(3, _ => maker.procedure())
   var sections = List.filled_by(2, _ => maker.section())
@@ -35,6 +30,32 @@ pub fn made_up(edit rng: random.Rng, mood: Mood) -> Sample {
   rest = maker.lines(1)
   rng = maker.rng
   Sample { procedures, sections, rest }
+}
+
+// Each section is one side of a `compare`, so only the first has any lines.
+pub fn made_up_sides(edit rng: random.Rng, mood: Mood, has_range: Bool) -> Sample {
+  var maker = Maker { rng }
+  start = maker.first_lines()
+  maker.mood = mood
+  procedures = List.filled_by(3, _ => maker.procedure())
+  lines = start + maker.lines(2)
+
+  maker.knows_v = has_range
+  usual = maker.one_of([Sort.number, :check])
+  var sections = List.filled_by(1 + maker.below(3), _ => Section {
+    lines: [],
+    subject: maker.any_of(if maker.below(6) > 0 { usual } else { maker.one_of(Sort.all) }, 2),
+    assumption: if maker.below(3) == 0 { maker.check(1) } else { none },
+  })
+
+  sections[0].lines = lines
+  rng = maker.rng
+  Sample { procedures, sections, rest: [] }
+}
+
+fn Maker.first_lines(edit self) -> List<Line> {
+  [Line.set("a0", constant(1)), :set("a1", @roll(0)), :set("p0", @roll(0)), :set("p1", coin())]
+    + other_variables()
 }
 
 fn other_variables() -> List<Line> {
@@ -180,6 +201,7 @@ fn Maker.amount(edit self, depth: Int) -> Term {
 
 fn Maker.number(edit self, depth: Int) -> Term {
   if @takes_a_risk() { return @risky() }
+  if @knows_v and @below(4) == 0 { return term(:saved("v")) }
   term(match if depth > 0 { 1 + @below(17) } else { @below(2) } {
     0 if @mood is :huge and @below(3) == 0 => return constant(@one_of([-1, 1]) * Int.max_value())
     0 => return constant(@below(5) - 1)

@@ -9,9 +9,9 @@ import ./maker { Mood }
 import ./model { Ending, Endings }
 import ./histograms
 
-type Ratio { top: Integer, bottom: Nat }
+pub data Ratio { top: Integer, bottom: Nat }
 
-fn share(part: Endings, whole: Endings) -> Ratio {
+pub fn share(part: Endings, whole: Endings) -> Ratio {
   Ratio { top: model.sum(part).to_integer(), bottom: model.sum(whole) }
 }
 
@@ -28,7 +28,7 @@ fn Ratio.exactly(self) -> Text {
 }
 
 // A half is rounded away from zero.
-fn Ratio.rounded(self) -> Text {
+pub fn Ratio.rounded(self) -> Text {
   doubled = @top.magnitude.mul(Nat.from_u64(200)).add(@bottom)
   hundredths = divided(doubled, @bottom.add(@bottom)).quotient
   parts = divided(hundredths, Nat.from_u64(100))
@@ -36,14 +36,14 @@ fn Ratio.rounded(self) -> Text {
   "{sign}{parts.quotient}.{parts.remainder.decimal().pad_start(2, '0')}"
 }
 
-fn Ratio.percent(self) -> Text {
+pub fn Ratio.percent(self) -> Text {
   rounded = Ratio { ..self, top: @top.mul_int(100) }.rounded()
   if rounded == "0.00" and not @top.is_zero() { return "<0.01%" }
   if rounded == "100.00" and @top.magnitude != @bottom { ">99.99%" } else { "{rounded}%" }
 }
 
 // Returns a row's place in the order, and its label.
-fn placed(ending: Ending, source: Str) -> (Int, Int, Text) {
+pub fn placed(ending: Ending, source: Str) -> (Int, Int, Text) {
   match ending {
     :shown(:number(number)) => (0, number, "{number}")
     :shown(:truth(true)) => (1, 0, "yes")
@@ -54,7 +54,7 @@ fn placed(ending: Ending, source: Str) -> (Int, Int, Text) {
   }
 }
 
-fn label(ending: Ending, rows: Endings, source: Str) -> Text {
+pub fn label(ending: Ending, rows: Endings, source: Str) -> Text {
   bare = placed(ending, source).2
   is_shared = rows.any((other, _) => other != ending and placed(other, source).2 == bare)
   if ending is :shown(:word(_)) and (is_shared or bare == "(cut off)") {
@@ -91,7 +91,7 @@ fn expected_rows(rows: Endings, source: Str, shows_fractions: Bool) -> List<Text
 }
 
 // Returns none unless some runs finished, and all of those gave numbers.
-fn average(finished: Endings) -> Ratio? {
+pub fn average(finished: Endings) -> Ratio? {
   var top = Integer.from_int(0)
   for ending, weight in finished {
     :shown(:number(number)) = ending else return none
