@@ -3,10 +3,12 @@
 import big { Nat }
 import random
 import ../distribution { Distribution }
+import ../figures { Change }
 import ../interpreter { Answer }
 import ../parser
 import ../value { Outcome }
 import ./agreement
+import ./compared
 import ./histograms
 
 fn is_at_most(a: Nat, a_total: Nat, b: Nat, b_total: Nat) -> Bool {
@@ -74,4 +76,78 @@ test "a higher limit keeps each row of a fight within its range" {
     show hero given hero > 6
     """
   expect broken_promise(fight, 12) == ""
+}
+
+// A change is in the table of chances, or else in that of "at least".
+type Place { side: Size, outcome: Outcome, is_at_least: Bool }
+
+// Returns the changes of chance, and of "at least", in a script whose question is a `compare`.
+fn changes(source: Str, limit: Size) -> Map<Place, Change> {
+  :side_by_side(sides) = interpreter.run(parser.parse(source), limit)[0] else panic("it has sides")
+  outcomes =
+    Set.of(sides.flat_map(side => side.odds.map(odds => odds.weights.keys()) else [])).keys()
+  numbers =
+    outcomes.filter_map(each => if each is :number(number) { number } else { none }).sorted()
+  var found = Map<Place, Change>()
+  first = sides[0].odds else return found
+  for side in 1..sides.size {
+    other = sides[side].odds else continue
+    for outcome in outcomes {
+      found[Place { side, outcome, is_at_least: false }] =
+        figures.change(figures.chance(first, outcome), figures.chance(other, outcome), :chance)
+    }
+
+    (before, after) = (figures.at_least(first, numbers), figures.at_least(other, numbers))
+    for at, number in numbers {
+      found[Place { side, outcome: :number(number), is_at_least: true }] =
+        figures.change(before[at], after[at], :chance)
+    }
+  }
+
+  found
+}
+
+// Says where a change with no `?` has another sign at a higher limit, or else returns "".
+fn changed_sign(source: Str, highest: Size) -> Text {
+  by_limit = List.filled_by(highest + 1, limit => changes(source, Size(limit)))
+  for limit, low in by_limit {
+    for place, change in low {
+      is_kept = by_limit[limit..].all(high => {
+        high.get(place) is some(later)
+          and later.amount.numerator.sign() == change.amount.numerator.sign()
+      })
+
+      if not change.is_doubtful and not is_kept {
+        return "side {place.side} at {place.outcome} with --limit {limit}: {source}"
+      }
+    }
+  }
+
+  ""
+}
+
+test "a made-up change with no ? keeps its sign at each higher limit" (seed: u64) {
+  set_time_limit(120s)
+  var rng = random.new(seed)
+  for _ in 0..5 {
+    trial = compared.next_trial(edit rng, :careful, has_range: false)
+    if trial.slips.is_empty() { expect changed_sign(trial.source, trial.limit) == "" }
+  }
+}
+
+// These finish at different rates, so the one that's ahead at a low limit often falls behind.
+test "a change between two loops with no ? keeps its sign at each higher limit" {
+  sides = [
+    "tries(2)",
+    "tries(4)",
+    "tries(3) given tries(4) > 2",
+    "d2 explode given d3 explode > 3",
+    "d3",
+    "3 given tries(2) > 99",
+    "tries(2) > 2",
+    "tries(5) > 1",
+  ]
+
+  tries = `define tries(n) { t = 1; while d(n) > 1 { t += 1 }; return t }`
+  expect changed_sign("{tries}; compare {each(sides)}, {sides.join(", ")}", 10) == ""
 }
