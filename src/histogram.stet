@@ -72,12 +72,12 @@ fn table(lines: [Line], fractions: [Text]) -> Text {
     for edit row in rows { row.remove(2) }
   }
 
-  lined_up(rows, if has_at_least { 3 } else { 2 })
+  alignments = List.filled(if has_at_least { 3 } else { 2 }, unicode.Align.right)
+  indented(unicode.format_table(rows, alignments))
 }
 
-pub fn lined_up(rows: [List<Text>], right_aligned_columns: Size) -> Text {
-  alignments = List.filled(right_aligned_columns, unicode.Align.right)
-  unicode.format_table(rows, alignments).lines().map(line => "  {line}".trim_end() + "\n").join("")
+pub fn indented(text: Str) -> Text {
+  text.lines().map(line => "  {line}".trim_end() + "\n").join("")
 }
 
 fn outcome_lines(odds: Distribution<Outcome>, words: [Text]) -> List<Line> {

@@ -64,23 +64,28 @@ fn report(source: Str, options: Options) -> Text {
     }
   }
 
-  drawn = replies.map(reply => match reply {
-    :single(answer) => Drawn {
-      text: histogram.draw(answer, script.words, not options.no_fractions),
+  var sections = List<Text>(), has_doubt = false
+  for reply in replies {
+    drawn = match reply {
+      :single(answer) => Drawn {
+        text: histogram.draw(answer, script.words, not options.no_fractions),
+      }
+      :side_by_side(sides) => tables.side_by_side(sides, script.words)
+      :across(sweep) => tables.across(sweep)
     }
-    :side_by_side(sides) => tables.side_by_side(sides, script.words)
-    :across(sweep) => tables.across(sweep)
-  })
 
-  var text = drawn.map(each => copy each.text).join("\n")
-  if replies.any(reply => reply.is_any_cut_off()) {
-    text.add(
-      "\nSome runs were cut off by the limit of {options.limit}. Raise --limit to follow them further.\n"
-    )
-    if drawn.any(each => each.has_doubt) { text.add("A ? marks a change that they could undo.\n") }
+    if drawn.has_doubt { has_doubt = true }
+    sections.push(drawn.text)
   }
 
-  text
+  if replies.any(reply => reply.is_any_cut_off()) {
+    sections.push(
+      "Some runs were cut off by the limit of {options.limit}. Raise --limit to follow them further.\n"
+        + if has_doubt { "A ? marks a change that they could undo.\n" } else { "" }
+    )
+  }
+
+  sections.join("\n")
 }
 
 fn too_many(max_states: MaxStates) -> Text {

@@ -1,4 +1,5 @@
 // Draws the answer to a `compare` as text.
+import unicode
 import ./figures { Change, Figure, Measure }
 import ./fraction { Fraction }
 import ./histogram { cut_off_label, percent, two_places, which_runs }
@@ -127,7 +128,9 @@ fn Sheet.add(edit self, label: Str, cells: [Cell]) {
   @rows.push(row)
 }
 
-fn Sheet.text(self) -> Text { histogram.lined_up(@rows, @rows[0].size) }
+fn Sheet.text(self) -> Text {
+  histogram.indented(unicode.format_table(@rows, List.filled(@rows[0].size, unicode.Align.right)))
+}
 
 fn rounded(amount: Fraction, measure: Measure) -> Text {
   match measure {
