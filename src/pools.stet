@@ -42,6 +42,24 @@ pub fn Roller.new(custom_dice: [List<Int>], limit: Size, max_states: MaxStates) 
   Roller { custom_dice, limit, max_states }
 }
 
+// How much a Roller had remembered at some time.
+pub type Mark { throws: Size, rolls: Size }
+
+pub fn Roller.mark(self) -> Mark { Mark { throws: @throws.size, rolls: @rolls.size } }
+
+// This mustn't be called while a Hand is waiting, since its throws have to be remembered.
+pub fn Roller.forget_since(edit self, mark: Mark) {
+  keep_oldest(edit @throws, mark.throws)
+  keep_oldest(edit @rolls, mark.rolls)
+}
+
+pub fn keep_oldest<K: Key + Copy + Owned, V>(edit remembered: Map<K, V>, count: Size) {
+  while remembered.size > count {
+    newest = copy remembered.key_at(remembered.size - 1)
+    _ = remembered.swap_remove(newest)
+  }
+}
+
 // Though the dice wait, a mistake in a throw is found now. So is a throw that's always cut off,
 // since then no run reaches a mistake after it.
 pub fn Roller.pick_up(edit self, count: Size, throw: Throw) -> Distribution<Hand> {

@@ -25,6 +25,7 @@ fn Machine.sweep(edit self, sides: [Question], range: Range, states: Distributio
   Range { name, slot, values } = range
   starts = sides.map(side => @states_for(side, states))
   var columns = sides.map(side => Column { title: side.title }), measure: Measure? = none
+  var after_first: (Size, pools.Mark)? = none
   for number in values {
     suffix = " (when {name} = {number})"
     for at, side in sides {
@@ -44,6 +45,13 @@ fn Machine.sweep(edit self, sides: [Question], range: Range, states: Distributio
 
       columns[at].by_value.push(answer.odds.map(figures.summary))
     }
+
+    // The calls and rolls that all values share are known after the first. Remembering each later
+    // value's own as well could take a thousand times the memory.
+    (calls, rolls) = after_first else (@calls.size, @roller.mark())
+    after_first = (calls, rolls)
+    pools.keep_oldest(edit @calls, calls)
+    @roller.forget_since(rolls)
   }
 
   Sweep { name, values, measure: measure else :average, sides: columns }
