@@ -33,3 +33,11 @@ expect_printed 'Average: 61.22' \
   -e "a = $score; b = $score; c = $score; e = $score; f = $score; show a + b + c + e + f"
 expect_printed 'Average: 3.00 (exactly 3)' -e 'p = 15d10; show (p count >= 8) - (p count 1)'
 expect_printed 'Average: 73.47' -e "sum = 0; repeat 6 { sum += $score }; show sum" --max-states 91
+
+expect_printed 'yes  50.00%  75.00%  +25.00%' "$examples/flanking.dice"
+expect_printed 'Average: 1050.00 vs 1053.50 (+3.50)' -e 'compare 300d6, 301d6'
+
+# The longest range. The first shares its rolls among the values, and the second has new ones at each.
+expect_printed '1999   0.00%   0.00%    0.00%' \
+  -e 'compare 300d6 >= n as "a", 301d6 >= n as "b" for n from 1000 to 1999'
+expect_printed '10000  5000.50' -e 'compare d(n) for n from 10 to 10000 by 10'
