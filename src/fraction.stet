@@ -22,10 +22,26 @@ pub fn Fraction.text(self) -> Text {
 }
 
 pub fn Fraction.minus(self, other: Fraction) -> Fraction {
+  claim is_difference(result.parts(), @parts(), other.parts())
+
   Fraction(@scaled_gap(other), @denominator.mul(other.denominator))
 }
 
-pub fn Fraction.is_below(self, other: Fraction) -> Bool { @scaled_gap(other).negative }
+// For claims, a fraction is its numerator and its denominator.
+pub spec fn Fraction.parts(self) -> (Int, Int) { (@numerator.value(), @denominator.value()) }
+
+// This has the sign of `a` minus `b`.
+pub spec fn order(a: (Int, Int), b: (Int, Int)) -> Int { a.0 * b.1 - b.0 * a.1 }
+
+pub spec fn is_difference(gap: (Int, Int), a: (Int, Int), b: (Int, Int)) -> Bool {
+  gap.0 * (a.1 * b.1) == order(a, b) * gap.1
+}
+
+pub fn Fraction.is_below(self, other: Fraction) -> Bool {
+  claim result == (order(@parts(), other.parts()) < 0)
+
+  @scaled_gap(other).compare(Integer.from_int(0)) < 0
+}
 
 // This minus `other`, times both denominators.
 fn Fraction.scaled_gap(self, other: Fraction) -> Integer {

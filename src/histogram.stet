@@ -2,7 +2,7 @@
 import big { Integer, Nat }
 import unicode
 import ./distribution { Distribution, weight_of }
-import ./figures { weight_from }
+import ./figures { is_share, weight_from }
 import ./fraction { Fraction }
 import ./interpreter { Answer }
 import ./value { Outcome }
@@ -135,10 +135,6 @@ spec fn Line.has_chances_of(self, row: Row, total: Nat) -> Bool {
     } else {
       row.outcome is not :number(_)
     }
-}
-
-spec fn is_share(chance: Fraction, weight: Nat, total: Nat) -> Bool {
-  chance.numerator.value() * total.value() == weight.value() * chance.denominator.value()
 }
 
 type Row { outcome: Outcome, weight: Nat, this_or_more: Nat }

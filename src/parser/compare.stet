@@ -64,6 +64,11 @@ fn Parser.range_step(edit self) -> Int {
 
 fn values_from(start: Int, end: Int, step: Int, at: Size) -> List<Int> {
   require step >= 1
+  claim succeeds == (start <= end and start + 1000 * step > end)
+  claim if succeeds {
+    start + (result.size - 1) * step <= end < start + result.size * step
+      and every index, number in result { number == start + index * step }
+  }
 
   if start > end { fail Mistake { at, message: "this range has no values" } }
   count = (i128(end) - start) / step + 1
