@@ -22,6 +22,7 @@ pub proof fn unmarked_change_keeps_its_sign(
   stays_behind(later_first.parts(), first.ceiling(), other.amount.parts(), later_other.parts())
   stays_behind(later_other.parts(), other.ceiling(), first.amount.parts(), later_first.parts())
   if first.cut_off.numerator.value() == 0 and other.cut_off.numerator.value() == 0 {
+    // With nothing cut off, neither side can pull ahead of a tie.
     nothing_added(first.amount.parts(), first.cut_off.parts(), other.amount.parts())
     nothing_added(other.amount.parts(), other.cut_off.parts(), first.amount.parts())
   }
