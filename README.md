@@ -13,7 +13,7 @@ outcome at once, merging the states that match. It prints a histogram with exact
       Chance of what's assumed: 62.50% (exactly 5/8)
 
 A script can also come from a file or from standard input, but only one can be given. examples/ has
-three to start from.
+four to start from.
 
     $ ./odds examples/stats.dice
     $ ./odds examples/duel.dice --limit 8 --no-fractions
@@ -71,6 +71,47 @@ script. It can't be inside `{ }`. `given` assumes that something happened, for t
 and `as` gives a title. A word's row keeps its quotes if another row has the same label, as with
 `"3"` beside 3, and `"(cut off)"` always does.
 
+**Comparing.** `compare` stands wherever `show` can, and sets one or more sides next to each other.
+A side is anything that could follow `show`, and has the figures that `show` would give it alone.
+The line may break after a comma. There's a `chance` row for each outcome of any side, an `at least`
+row for each number, and then the averages if all are numbers.
+
+    $ ./odds -e 'compare d2 as "book", 2d2 keep highest as "house"'
+    book vs house
+        chance     book    house   change
+             1   50.00%   25.00%  -25.00%
+             2   50.00%   75.00%  +25.00%
+      at least     book    house   change
+             1  100.00%  100.00%    0.00%
+             2   50.00%   75.00%  +25.00%
+      Average: 1.50 vs 1.75 (+0.25)
+
+With `for`, there's a row for each value. It has averages if the outcomes are numbers, and otherwise
+chances of yes. A word is a mistake there, and so is a mix of numbers with yes or no. A side that's
+cut off at any value gets a column for that share.
+
+    $ ./odds -e 'compare d20 >= ac, d20 + 2 >= ac for ac from 12 to 22 by 4'
+    d20 >= ac vs d20 + 2 >= ac: chance of yes
+      ac  d20 >= ac  d20 + 2 >= ac   change
+      12     45.00%         55.00%  +10.00%
+      16     25.00%         35.00%  +10.00%
+      20      5.00%         15.00%  +10.00%
+
+The start, end and step are written as whole numbers. The step is at least 1, and is 1 without `by`.
+A range has from 1 to 1,000 values. Its name holds a plain number, in that question alone. The lines
+above aren't run again, so it can't be a name that they gave a value outside a procedure. The message
+for a mistake or a stop at one value names it. `compare` and `for` can't be names, but `from`, `to`
+and `by` can.
+
+A change is a side's figure minus the first side's. It's worked out exactly and then rounded, and has
+a sign unless it's exactly zero. A figure is `-` if its assumption can't happen or there's no finished
+run to average, and so is a change that needs it. A `?` marks a change that the limit could undo:
+- A change of chance, or of "at least", has one if the lower side's cut-off share is at least the gap.
+  With no gap, it has one if either side has any run cut off. Without a `?`, it keeps its sign at any
+  higher `--limit`.
+- A change of averages has one if either side's cut-off share is 1% or more. That's only a rule of
+  thumb, since a few very long runs can move an average by any amount.
+
 **The limit.** A run is cut off if a `while` loop needs more than 20 passes, or a die more than 20
 extra rolls. `--limit` changes that number. Those runs get their own row, `(cut off)`, and the rows
 add up to exactly one. Any other row's true chance is at least what's shown, and at most that plus
@@ -84,10 +125,10 @@ more than 2,000,000, the script is stopped, with a message that says where, and 
 - the faces of one die, or all that it can add up to if it explodes;
 - the pools or totals of one roll, also partway through it. Keeping just some of n dice usually
   takes more than n;
-- the outcomes of one expression or question.
+- the outcomes of one expression or question, or of one side of a `compare` at one value.
 
-Equal ones count once, and the cut-off share doesn't count. Time has no cap, and a roll of many
-thousands of dice can still run out of memory.
+Equal ones count once, and the cut-off share doesn't count. Time and memory have no cap, and a roll
+of many thousands of dice can still run out of memory.
 
 Saved rolls multiply. Five ability scores have a million states, and six are too many. Add them up
 as you go, and there are only 91:
@@ -128,6 +169,15 @@ Proved, for the calls that return:
   fractions, their chances, "at least" and the average are exactly the answer's. Rounding to two
   places is never out by more than half of the last. Each row's label, the chance of what's assumed,
   and turning the numbers into text are only tested.
+- In a `compare`, a side's chances, average and cut-off share are exactly its answer's, as fractions.
+  So is "at least", if it's given all of that side's numbers in order. A change is the exact
+  difference of two figures, and is doubtful just when the rules for `?` say so. Listing the rows,
+  putting each figure in its place, and printing the sign and the `?` are only tested.
+- A change of chance, or of "at least", that isn't doubtful keeps its sign wherever the two chances
+  end up between what's shown and that plus the cut-off share. That a higher limit keeps them there
+  is only tested.
+- A range's values go from its start, by its step, as far as they can without passing its end. They're
+  refused just if there would be none, or more than 1,000. Reading the three numbers is only tested.
 - A die's faces, and the results of a further roll, are never more than the number of states that
   they were allowed. What's proved above about their chances holds whatever that number is. That it's
   the one from `--max-states`, and that a script isn't stopped too soon, are only tested.
@@ -135,7 +185,7 @@ Proved, for the calls that return:
   being stopped. Finding the mistakes is only tested.
 
 Checked on every call: cancelling a fraction divides both of its parts exactly. The proofs about
-further rolls and about histograms rely on that.
+further rolls, histograms and `compare` rely on that.
 
 Only tested: that a script is read and run as this page says, which includes saved and independent
 rolls, pools, the limit, and forgetting variables so that states merge. src/model makes up small
@@ -145,10 +195,13 @@ scripts, and plays out every run of each, one at a time. The program has to agre
   some run reaches;
 - the printed labels and numbers: the order of the rows, lowest terms, percentages, "at least", the
   average, and the chance of what's assumed;
-- pairs of steps on small pools, including ties between unlike dice.
+- pairs of steps on small pools, including ties between unlike dice;
+- all that a `compare` prints apart from its spacing, where the model plays out each side at each
+  value as a script of its own. For its mistakes, the place and the value are tested by examples.
 
 That a row's true chance is between what's shown and that plus the cut-off share, also with `given`,
-is tested by comparing each limit with the next. Made-up scripts also test that `--max-states` gives
-the same output as a larger number or no odds, that no two rows look alike, and that the kind of line
-end makes no difference. Mistakes in how a script is written, large scripts, the bars and the layout,
-and the command line are tested by examples.
+is tested by comparing each limit with the next. So is that a change with no `?` keeps its sign.
+Made-up scripts also test that `--max-states` gives the same output as a larger number or no odds,
+that no two rows look alike, and that the kind of line end makes no difference. Mistakes in how a
+script is written, large scripts, the bars and the layout, and the command line are tested by
+examples.
