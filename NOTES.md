@@ -1,8 +1,10 @@
 # Notes
 
 ## Open questions
-- **What should `compare` print if no side has any outcome,** since every run was cut off or ruled
-  out? For now the outcomes count as all being numbers, so it gives averages, each of which is `-`.
+- **With `--fold`, which tail gets a number that's in both?** That can happen when words, yes or no,
+  or cut-off runs take most of the chance. Counting it twice would break rule 1. For now the high
+  tail gets it, and the low tail is taken from the numbers that are left. So if all the numbers
+  together are below P, they make one row, such as `1 or more`.
 
 ## Rules that must always hold
 1. The chances in an answer add up to exactly one, counting the share that was cut off.
@@ -20,8 +22,12 @@
 8. `--max-states` never changes an answer. I get either all the same exact odds as with a larger
    number, or none.
 9. Each side of a `compare` has exactly the figures that `show` would give for it alone, at that
-   point and with that value. No side or value affects another, or a later question.
+   point and with that value. No side or value affects another, or a later question. Only which
+   numbers `--fold` folds is decided by all the sides together.
 10. A change of chance, or of "at least", that has no `?` keeps its sign at any higher `--limit`.
+11. With `--fold`, a number that isn't folded keeps its chance and its "at least", and every average
+    is the same as without it.
+12. Without `--fold`, nothing is folded, and every answer is as it was before there was that option.
 
 ## Other rules
 - Of two dice with the same face, the one with more sides counts as the higher. A plain number is
@@ -73,5 +79,12 @@
 - A range is worked out from its first value, and each value from its first side. The message names
   the first value that has a mistake or a stop. For numbers mixed with yes or no, that's where the
   second kind first turns up.
+- If no side of a `compare` has any outcome, it gives averages, each of which is `-`.
+- The P of `--fold` is digits, and then perhaps a point and one or two more. So `.5`, `1.`, `+1`,
+  `1e1` and `0.500` are wrong options.
+- The cut-off share is in neither tail, and a tail's chance is out of all the runs, as any row's is.
+- Quotes go by the rows that are left after folding. The word `"17 or more"` keeps them beside a
+  folded row of that name (rule 7), and `"3"` doesn't if the number 3 was folded.
+- If every number is folded, there's no "at least" column or table.
 - So that the stack can't run out, it's a mistake to nest about 200 brackets, 1,000 blocks or
   `else if`s, or 1,000 calls.
