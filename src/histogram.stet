@@ -5,6 +5,7 @@ import ./distribution { Distribution, weight_of }
 import ./figures { is_share, weight_from }
 import ./fraction { Fraction }
 import ./interpreter { Answer }
+import ./tails { Tails, Threshold }
 import ./value { Outcome }
 
 pub const cut_off_label = "(cut off)"
@@ -16,10 +17,10 @@ const widest_inline_fraction = 32
 
 type Line { label: Text, chance: Fraction, at_least: Fraction? = none, bar: Text }
 
-pub fn draw(answer: Answer, words: [Text], shows_fractions: Bool) -> Text {
+pub fn draw(answer: Answer, words: [Text], shows_fractions: Bool, fold: Threshold? = none) -> Text {
   odds =
     answer.odds else return "{answer.title}\n  What this assumes can't happen, so it has no odds.\n"
-  var text = "{answer.title}\n" + chart(outcome_lines(odds, words), shows_fractions)
+  var text = "{answer.title}\n" + chart(folded_lines(odds, words, fold), shows_fractions)
   if figures.average(odds) is some(mean) {
     label = "Average" + which_runs(not odds.cut_off.is_zero())
     text.add(note(label, two_places(mean), mean, shows_fractions))
@@ -80,10 +81,19 @@ pub fn indented(text: Str) -> Text {
   text.lines().map(line => "  {line}".trim_end() + "\n").join("")
 }
 
-fn outcome_lines(odds: Distribution<Outcome>, words: [Text]) -> List<Line> {
+fn folded_lines(odds: Distribution<Outcome>, words: [Text], fold: Threshold?) -> List<Line> {
+  tails = Tails([odds], fold)
+
+  // Folding makes a copy, and an answer may have millions of outcomes.
+  if tails.is_empty() { return outcome_lines(odds, words, tails) }
+  outcome_lines(tails.fold(odds), words, tails)
+}
+
+// The tails of `odds` have been folded already.
+fn outcome_lines(odds: Distribution<Outcome>, words: [Text], tails: Tails) -> List<Line> {
   // Each outcome has a line with its own chance, and so do the runs that were cut off, if any were.
   claim result.size == odds.weights.size + if odds.cut_off.value() > 0 { 1 } else { 0 }
-  claim every at, row in rows_of(odds) { result[at].has_chances_of(row, odds.total) }
+  claim every at, row in rows_of(odds) { result[at].has_chances_of(row, odds.total, tails) }
   claim if odds.cut_off.value() > 0 {
     result.last() is some(last)
       and last.label == "(cut off)"
@@ -97,12 +107,12 @@ fn outcome_lines(odds: Distribution<Outcome>, words: [Text]) -> List<Line> {
 
   var lines = List<Line>()
   rows = rows_of(odds)
-  doubtful = doubtful_labels(odds.weights.keys(), words)
+  doubtful = doubtful_labels(odds.weights.keys(), words, tails)
   for at, row in rows {
     invariant lines.size == at
-      and every done in 0..at { lines[done].has_chances_of(rows[done], odds.total) }
+      and every done in 0..at { lines[done].has_chances_of(rows[done], odds.total, tails) }
 
-    lines.push(line_of(row, odds, label_of(row.outcome, words, doubtful), tallest))
+    lines.push(line_of(row, odds, tails, label_of(row.outcome, words, tails, doubtful), tallest))
   }
 
   if not odds.cut_off.is_zero() {
@@ -116,24 +126,31 @@ fn outcome_lines(odds: Distribution<Outcome>, words: [Text]) -> List<Line> {
   lines
 }
 
-fn line_of(row: Row, odds: Distribution<Outcome>, take label: Text, tallest: Nat) -> Line {
-  claim result.has_chances_of(row, odds.total)
+fn line_of(
+  row: Row,
+  odds: Distribution<Outcome>,
+  tails: Tails,
+  take label: Text,
+  tallest: Nat,
+) -> Line {
+  claim result.has_chances_of(row, odds.total, tails)
 
+  has_at_least = row.outcome is :number(number) and not tails.has(number)
   Line {
     label,
     chance: odds.share(row.weight),
-    at_least: if row.outcome is :number(_) { odds.share(row.this_or_more) } else { none },
+    at_least: if has_at_least { odds.share(row.this_or_more) } else { none },
     bar: bar(row.weight, tallest),
   }
 }
 
-spec fn Line.has_chances_of(self, row: Row, total: Nat) -> Bool {
+spec fn Line.has_chances_of(self, row: Row, total: Nat, tails: Tails) -> Bool {
   opaque
   is_share(@chance, row.weight, total)
     and if @at_least is some(chance) {
       is_share(chance, row.this_or_more, total)
     } else {
-      row.outcome is not :number(_)
+      if row.outcome is :number(number) { tails.has(number) }
     }
 }
 
@@ -212,26 +229,26 @@ pub fn row_order(outcome: Outcome) -> (Int, Int) {
 }
 
 // No word holds a quote, so a label with quotes is unlike any other.
-pub fn label_of(value: Outcome, words: [Text], doubtful: Set<Text>) -> Text {
-  label = bare_label(value, words)
+pub fn label_of(value: Outcome, words: [Text], tails: Tails, doubtful: Set<Text>) -> Text {
+  label = bare_label(value, words, tails)
   if value is :word(_) and doubtful.has(label.trim()) { "\"{label}\"" } else { label }
 }
 
 // Returns the labels that could mean two things. Spaces around one look like its column's padding.
-pub fn doubtful_labels(outcomes: [Outcome], words: [Text]) -> Set<Text> {
+pub fn doubtful_labels(outcomes: [Outcome], words: [Text], tails: Tails) -> Set<Text> {
   var seen = Set<Text>(), doubtful = Set<Text>()
   doubtful.add(cut_off_label)
   for outcome in outcomes {
-    label = bare_label(outcome, words)
+    label = bare_label(outcome, words, tails)
     if not seen.add(label.trim()) { doubtful.add(label.trim()) }
   }
 
   doubtful
 }
 
-fn bare_label(value: Outcome, words: [Text]) -> Text {
+fn bare_label(value: Outcome, words: [Text], tails: Tails) -> Text {
   match value {
-    :number(number) => "{number}"
+    :number(number) => tails.label(number)
     :truth(truth) => if truth { "yes" } else { "no" }
     :word(word) => words[word]
   }

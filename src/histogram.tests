@@ -1,9 +1,10 @@
 import ./model/histograms
 import ./parser
 
-fn drawn(source: Str, shows_fractions: Bool = true) -> Text {
+fn drawn(source: Str, shows_fractions: Bool = true, fold: Str? = none) -> Text {
   script = parser.parse(source)
-  draw(histograms.answers(script, 2)[0], script.words, shows_fractions).trim_end()
+  threshold = fold.map(text => Threshold.read(text) else panic("it's a percentage"))
+  draw(histograms.answers(script, 2)[0], script.words, shows_fractions, threshold).trim_end()
 }
 
 fn ratio(top: Int, bottom: u64) -> Fraction {
@@ -151,4 +152,38 @@ test "rounding never suggests that something is impossible or certain" {
 test "an average is rounded to two places" {
   expect two_places(ratio(-1, 8)) == "-0.13" and two_places(ratio(-1, 1000)) == "0.00"
   expect two_places(ratio(701, 2)) == "350.50"
+}
+
+test "a folded tail leaves the cut-off share and the average as they were" {
+  expect drawn("show d4 explode", fold: "7") == """
+    d4 explode
+                 chance  at least                                  exactly
+              1  25.00%    98.44%  ██████████████████████████████  1/4
+              2  25.00%    73.44%  ██████████████████████████████  1/4
+              3  25.00%    48.44%  ██████████████████████████████  1/4
+              5   6.25%    23.44%  ███████▌                        1/16
+              6   6.25%    17.19%  ███████▌                        1/16
+              7   6.25%    10.94%  ███████▌                        1/16
+      9 or more   4.69%            █████▋                          3/64
+      (cut off)   1.56%            █▉                              1/64
+      Average of the runs that finished: 3.14 (exactly 22/7)
+    """
+}
+
+test "a word keeps its quotes just if a row that's left after folding has the same label" {
+  source = `x = d20; if x > 16 { x = "16" } else if x > 12 { x = "11 or more" }`
+    + ` else if x > 2 and x < 11 { x = "1" }; show x`
+  expect drawn(source, shows_fractions: false, fold: "11") == """
+    x
+                    chance
+         2 or less  10.00%  ███████▌
+        11 or more  10.00%  ███████▌
+                16  20.00%  ███████████████
+      "11 or more"  20.00%  ███████████████
+                 1  40.00%  ██████████████████████████████
+    """
+}
+
+test "the long fractions of a folded answer are listed below, by its rows' labels" {
+  expect drawn("show 30d6 count 1", fold: "25").contains("\n    7 or more: ")
 }

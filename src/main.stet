@@ -9,6 +9,7 @@ import ./interpreter { Stopped }
 import ./mistake { Mistake }
 import ./parser
 import ./tables { Drawn }
+import ./tails { Threshold }
 
 // Prints the exact odds for each `show` or `compare` line of a dice script.
 data Options {
@@ -17,11 +18,17 @@ data Options {
   limit: Size = 20,       // the most passes of a while loop, or extra rolls of an exploding die
   no_fractions: Bool,     // print only percentages
 
+  // put the highest numbers in one row, and the lowest in another, as far as each row's chance
+  // stays below P percent (from 0.01 to 25)
+  fold: Threshold?,
+
   // stop if one set of chances has more states, pools, faces or outcomes than this
   max_states: MaxStates = interpreter.default_max_states,
 } where file is none or script is none, "give a FILE or -e, but not both"
 
-Options is cli.Cli { file as "FILE", script as "-e --script TEXT" }
+Options is cli.Cli {
+  file as "FILE", script as "-e --script TEXT", fold as "--fold P"
+}
 
 // std/cli keeps the last value of a repeated option. It can refuse repeats only for all options,
 // and its help would invite them if `script` were a list.
@@ -68,7 +75,7 @@ fn report(source: Str, options: Options) -> Text {
   for reply in replies {
     drawn = match reply {
       :single(answer) => Drawn {
-        text: histogram.draw(answer, script.words, not options.no_fractions),
+        text: histogram.draw(answer, script.words, not options.no_fractions, options.fold),
       }
       :side_by_side(sides) => tables.side_by_side(sides, script.words)
       :across(sweep) => tables.across(sweep)

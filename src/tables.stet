@@ -4,6 +4,7 @@ import ./figures { Change, Figure, Measure }
 import ./fraction { Fraction }
 import ./histogram { cut_off_label, percent, two_places, which_runs }
 import ./interpreter { Answer, Sweep }
+import ./tails { Tails }
 import ./value { Outcome }
 
 // Stands in for a figure that doesn't exist, or a change that needs one.
@@ -25,10 +26,11 @@ pub fn side_by_side(sides: [Answer], words: [Text]) -> Drawn {
 
   var sheet = Sheet {}
   sheet.add("chance", headings(titles))
-  doubtful = histogram.doubtful_labels(outcomes, words)
+  tails = Tails([], none)
+  doubtful = histogram.doubtful_labels(outcomes, words, tails)
   for outcome in outcomes {
     chances = sides.map(side => side.odds.map(odds => figures.chance(odds, outcome)))
-    sheet.add(histogram.label_of(outcome, words, doubtful), sheet.cells(chances, :chance))
+    sheet.add(histogram.label_of(outcome, words, tails, doubtful), sheet.cells(chances, :chance))
   }
 
   if is_any_cut_off {
