@@ -77,7 +77,7 @@ fn report(source: Str, options: Options) -> Text {
       :single(answer) => Drawn {
         text: histogram.draw(answer, script.words, not options.no_fractions, options.fold),
       }
-      :side_by_side(sides) => tables.side_by_side(sides, script.words)
+      :side_by_side(sides) => tables.side_by_side(sides, script.words, options.fold)
       :across(sweep) => tables.across(sweep)
     }
 

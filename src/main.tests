@@ -604,3 +604,52 @@ test "--fold takes a percentage from 0.01 to 25, and is in the help" with scenar
     expect run_command("--help").stdout.contains("--fold P")
   })
 }
+
+test "the sides of a `compare` share their tails, which have no at-least rows" with scenarios {
+  script = `compare 2d6 as "book", 3d6 drop lowest as "house", d6 given no as "never"`
+  with_tool(() => {
+    expect run_command("--fold 20", input: script) == CommandResult {
+      stdout: """
+        book vs house vs never
+              chance    book   house   change  never  change
+           4 or less  16.67%   5.09%  -11.57%      -       -
+                   5  11.11%   5.56%   -5.56%      -       -
+                   6  13.89%   8.80%   -5.09%      -       -
+                   7  16.67%  12.50%   -4.17%      -       -
+                   8  13.89%  15.74%   +1.85%      -       -
+                   9  11.11%  16.67%   +5.56%      -       -
+                  10   8.33%  15.74%   +7.41%      -       -
+          11 or more   8.33%  19.91%  +11.57%      -       -
+            at least    book   house   change  never  change
+                   5  83.33%  94.91%  +11.57%      -       -
+                   6  72.22%  89.35%  +17.13%      -       -
+                   7  58.33%  80.56%  +22.22%      -       -
+                   8  41.67%  68.06%  +26.39%      -       -
+                   9  27.78%  52.31%  +24.54%      -       -
+                  10  16.67%  35.65%  +18.98%      -       -
+          Average: 7.00 vs 8.46 (+1.46) vs - (-)
+
+        """,
+    }
+  })
+}
+
+test "--fold leaves a range as it is, and a `compare` with no outcome" with scenarios {
+  script = `compare 3d6 >= n, 2d10 >= n for n from 17 to 19; compare d6 given no`
+  with_tool(() => {
+    expect run_command("--fold 5", input: script) == CommandResult {
+      stdout: """
+        3d6 >= n vs 2d10 >= n: chance of yes
+           n  3d6 >= n  2d10 >= n  change
+          17     1.85%     10.00%  +8.15%
+          18     0.46%      6.00%  +5.54%
+          19     0.00%      3.00%  +3.00%
+
+        d6 given no
+          chance  d6 given no
+          Average: -
+
+        """,
+    }
+  })
+}

@@ -1,10 +1,11 @@
 // Draws the answer to a `compare` as text.
 import unicode
+import ./distribution { Distribution }
 import ./figures { Change, Figure, Measure }
 import ./fraction { Fraction }
 import ./histogram { cut_off_label, percent, two_places, which_runs }
 import ./interpreter { Answer, Sweep }
-import ./tails { Tails }
+import ./tails { Tails, Threshold }
 import ./value { Outcome }
 
 // Stands in for a figure that doesn't exist, or a change that needs one.
@@ -18,41 +19,63 @@ type Cell { figure: Text, cut_off: Text? = none, change: Text = "" }
 
 type Sheet { rows: List<List<Text>> = [], has_doubt: Bool = false }
 
-pub fn side_by_side(sides: [Answer], words: [Text]) -> Drawn {
+pub fn side_by_side(sides: [Answer], words: [Text], fold: Threshold? = none) -> Drawn {
+  var with_odds = List<read Distribution<Outcome>>()
+  for side in sides {
+    if side.odds is some(odds) { with_odds.push(odds) }
+  }
+
+  // Folding makes a copy, and a side may have millions of outcomes.
+  tails = Tails(with_odds, fold)
+  var sheet = if tails.is_empty() {
+    sheet_of(sides, words, tails)
+  } else {
+    sheet_of(sides.map(side => folded(side, tails)), words, tails)
+  }
+
+  var text = "{sides.map(side => copy side.title).join(" vs ")}\n" + sheet.text()
+  if with_odds.all(odds => odds.weights.all((outcome, _) => outcome is :number(_))) {
+    means = sheet.cells(sides.map(side => figures.mean(side.odds else return none)), :average)
+    others = means[1..].map(mean => " vs {mean.figure} ({mean.change})").join("")
+    is_any_cut_off = sides.any(side => side.is_any_cut_off())
+    text.add("  Average{which_runs(is_any_cut_off)}: {means[0].figure}{others}\n")
+  }
+
+  Drawn { text, has_doubt: sheet.has_doubt }
+}
+
+fn folded(side: Answer, tails: Tails) -> Answer {
+  Answer { title: side.title, odds: side.odds.map(odds => tails.fold(odds)) }
+}
+
+// The tables of chances and of "at least". The sides' tails have been folded already.
+fn sheet_of(sides: [Answer], words: [Text], tails: Tails) -> Sheet {
   outcomes = outcomes_of(sides)
   numbers = outcomes.filter_map(outcome => if outcome is :number(number) { number } else { none })
   titles = sides.map(side => copy side.title)
-  is_any_cut_off = sides.any(side => side.is_any_cut_off())
 
   var sheet = Sheet {}
   sheet.add("chance", headings(titles))
-  tails = Tails([], none)
   doubtful = histogram.doubtful_labels(outcomes, words, tails)
   for outcome in outcomes {
     chances = sides.map(side => side.odds.map(odds => figures.chance(odds, outcome)))
     sheet.add(histogram.label_of(outcome, words, tails, doubtful), sheet.cells(chances, :chance))
   }
 
-  if is_any_cut_off {
+  if sides.any(side => side.is_any_cut_off()) {
     shares = sides.map(side => side.odds.map(odds => percent(odds.share(odds.cut_off))))
     sheet.add(cut_off_label, shares.map(share => Cell { figure: share else missing }))
   }
 
-  if not numbers.is_empty() { sheet.add("at least", headings(titles)) }
+  if numbers.any(number => not tails.has(number)) { sheet.add("at least", headings(titles)) }
   columns = sides.map(side => side.odds.map(odds => figures.at_least(odds, numbers)))
   for at, number in numbers {
+    if tails.has(number) { continue }
     chances = columns.map(column => column.map(found => copy found[at]))
     sheet.add("{number}", sheet.cells(chances, :chance))
   }
 
-  var text = "{titles.join(" vs ")}\n" + sheet.text()
-  if numbers.size == outcomes.size {
-    means = sheet.cells(sides.map(side => figures.mean(side.odds else return none)), :average)
-    others = means[1..].map(mean => " vs {mean.figure} ({mean.change})").join("")
-    text.add("  Average{which_runs(is_any_cut_off)}: {means[0].figure}{others}\n")
-  }
-
-  Drawn { text, has_doubt: sheet.has_doubt }
+  sheet
 }
 
 // The outcomes of any side, in the order of their rows.

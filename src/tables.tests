@@ -1,10 +1,10 @@
 import big { Integer, Nat }
 import ./parser
 
-fn drawn(source: Str, limit: Size = 1) -> Text {
+fn drawn(source: Str, limit: Size = 1, fold: Threshold? = none) -> Text {
   script = parser.parse(source)
   match interpreter.run(script, limit)[0] {
-    :side_by_side(sides) => side_by_side(sides, script.words).text.trim_end()
+    :side_by_side(sides) => side_by_side(sides, script.words, fold).text.trim_end()
     :across(sweep) => across(sweep).text.trim_end()
     :single(_) => panic("it isn't a `compare`")
   }
@@ -62,6 +62,32 @@ test "a range with no finished run has no average" {
     stuck: average of the runs that finished
        n  stuck  (cut off)
       -1      -    100.00%
+    """
+}
+
+test "a folded row's change can be doubtful, and the averages are those of the unfolded sides" {
+  source = `compare d2 explode as "wild", d[1, 1, 3, 3, 9] as "odd"`
+  expect drawn(source, limit: 3, fold: Threshold.read("25")) == """
+    wild vs odd
+         chance    wild      odd   change
+              1  50.00%   40.00%  -10.00%
+              3  25.00%   40.00%  +15.00%
+      5 or more  18.75%   20.00%  +1.25%?
+      (cut off)   6.25%    0.00%
+       at least    wild      odd   change
+              1  93.75%  100.00%  +6.25%?
+              3  43.75%   60.00%  +16.25%
+      Average of the runs that finished: 2.47 vs 3.40 (+0.93?)
+    """
+}
+
+test "if every number is folded, there are no running totals" {
+  source = `x = d20; if x > 2 { x = "1 or more" }; compare x, "1 or more" as "word"`
+  expect drawn(source, fold: Threshold.read("25")) == """
+    x vs word
+           chance       x     word   change
+        1 or more  10.00%    0.00%  -10.00%
+      "1 or more"  90.00%  100.00%  +10.00%
     """
 }
 
