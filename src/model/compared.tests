@@ -8,7 +8,7 @@ import ../parser
 import ../tables { Drawn }
 import ./maker { Mood }
 import ./model { Ending, Endings, Slip }
-import ./printed { Ratio }
+import ./printed { Fold, Ratio }
 import ./scripts { Line, Sample, Section }
 import ./writer
 
@@ -19,6 +19,7 @@ pub data Trial {
   has_range: Bool,
   rows: List<(Int, List<Endings>)> = [],
   slips: Set<Slip> = Set(),
+  fold: Fold? = none,
 }
 
 pub fn next_trial(edit rng: random.Rng, mood: Mood, has_range: Bool) -> Trial {
@@ -156,13 +157,13 @@ fn Trial.which_runs(self) -> Text {
 fn Trial.side_by_side(self) -> List<Text> {
   (row, endings) = (@rows[0].1, @all_endings())
   var lines: List<Text> = [@title(), @heading("chance")], numbers = List<Int>()
-  for ending in endings.keys().sorted_by(each => printed.placed(each, @source)) {
-    if ending is :shown(:number(number)) { numbers.push(number) }
+  for each in printed.rows_of(row, @source, @fold) {
+    if each.number() is some(number) { numbers.push(number) }
     lines.push(
-      if ending is :cut_off {
+      if each.endings is [:cut_off] {
         "(cut off) " + row.map(cut_off_text).join(" ")
       } else {
-        line(printed.label(ending, endings, @source), chances(row, each => each == ending))
+        line(each.label, chances(row, ending => each.endings.has(ending)))
       }
     )
   }
@@ -217,15 +218,16 @@ pub fn Trial.mistakes(self) -> List<Text> {
 fn Trial.drawn(self) -> Drawn {
   script = parser.parse(@source)
   match interpreter.run(script, @limit)[0] {
-    :side_by_side(sides) => tables.side_by_side(sides, script.words)
+    :side_by_side(sides) => tables.side_by_side(sides, script.words, printed.threshold(@fold))
     :across(sweep) => tables.across(sweep)
     :single(_) => panic("it's a `compare`")
   }
 }
 
 // Says how the program differs from the model, with the script, or else returns "".
-fn Trial.disagreement(self) -> Text {
-  details = "with --limit {@limit}, and the mistakes {@mistakes()}:{@source}"
+pub fn Trial.disagreement(self) -> Text {
+  details =
+    "with --limit {@limit}, the fold {@fold else 0}, and the mistakes {@mistakes()}:{@source}"
   drawn = @drawn() catch Mistake(mistake) {
     is_reached = @mistakes().any(words => mistake.message.contains(words))
     return if is_reached { "" } else { "no run reaches {mistake}, {details}" }
@@ -242,11 +244,17 @@ fn Trial.disagreement(self) -> Text {
   }
 }
 
-test "a `compare` prints what playing out each side by itself gives" (seed: u64, has_range: Bool) {
+test "a `compare` prints what playing out each side by itself gives" (
+  seed: u64,
+  has_range: Bool,
+  fold: Fold,
+) {
   set_time_limit(120s)
   var rng = random.new(seed)
   for mood in [Mood.careful, :careful, :careful, :careless, :huge] {
-    expect next_trial(edit rng, mood, has_range).disagreement() == ""
+    trial = next_trial(edit rng, mood, has_range)
+    expect trial.disagreement() == ""
+    if not has_range { expect Trial { ..trial, fold }.disagreement() == "" }
   }
 }
 

@@ -4,6 +4,7 @@ import big { Integer, Nat }
 import random
 import ../histogram
 import ../parser
+import ../tails { Threshold }
 import ./agreement
 import ./maker { Mood }
 import ./model { Ending, Endings }
@@ -43,7 +44,7 @@ pub fn Ratio.percent(self) -> Text {
 }
 
 // Returns a row's place in the order, and its label.
-pub fn placed(ending: Ending, source: Str) -> (Int, Int, Text) {
+fn placed(ending: Ending, source: Str) -> (Int, Int, Text) {
   match ending {
     :shown(:number(number)) => (0, number, "{number}")
     :shown(:truth(true)) => (1, 0, "yes")
@@ -54,23 +55,64 @@ pub fn placed(ending: Ending, source: Str) -> (Int, Int, Text) {
   }
 }
 
-pub fn label(ending: Ending, rows: Endings, source: Str) -> Text {
-  bare = placed(ending, source).2
-  is_shared = rows.any((other, _) => other != ending and placed(other, source).2 == bare)
-  if ending is :shown(:word(_)) and (is_shared or bare == "(cut off)") {
-    "\"{bare}\""
-  } else {
-    bare
-  }
+// The P of --fold, in hundredths of a percent.
+pub type Fold = Int where 1 <= it <= 2500
+
+pub fn threshold(fold: Fold?) -> Threshold? {
+  text = Ratio { top: Integer.from_int(try fold), bottom: Nat.from_u64(100) }.rounded()
+  Threshold.read(text) else panic("it's in range")
 }
 
-fn expected_rows(rows: Endings, source: Str, shows_fractions: Bool) -> List<Text> {
+// Returns the longest start of `numbers` that's below P on every side, if that has two or more.
+fn tail(numbers: [Ending], sides: [Endings], fold: Fold?) -> List<Ending> {
+  hundredths = fold else return []
+  for size in reverse 2..numbers.size + 1 {
+    is_rare = sides.all(side => {
+      chance = share(side.filter((ending, _) => numbers[..size].has(ending)), side)
+      limit = chance.bottom.to_integer().mul_int(hundredths)
+      side.is_empty() or chance.top.mul_int(10_000).compare(limit) < 0
+    })
+
+    if is_rare { return copy numbers[..size] }
+  }
+
+  []
+}
+
+// A row has several endings if it's a folded tail.
+pub data Row { label: Text, endings: List<Ending> }
+
+pub fn Row.number(self) -> Int? {
+  if @endings is [:shown(:number(number))] { number } else { none }
+}
+
+pub fn rows_of(sides: [Endings], source: Str, fold: Fold?) -> List<Row> {
+  in_order =
+    Set.of(sides.flat_map(side => side.keys())).keys().sorted_by(each => placed(each, source))
+  numbers = in_order.filter(ending => ending is :shown(:number(_)))
+  high = tail(numbers.reversed(), sides, fold)
+  low = tail(numbers.filter(ending => not high.has(ending)), sides, fold)
+  rows = in_order.filter_map(ending => {
+    label = placed(ending, source).2
+    if low.last() == ending { return Row { label: "{label} or less", endings: low } }
+    if high.last() == ending { return Row { label: "{label} or more", endings: high } }
+    if low.has(ending) or high.has(ending) { none } else { Row { label, endings: [ending] } }
+  })
+
+  rows.map(row => {
+    is_doubtful = row.label == "(cut off)" or rows.count(other => other.label == row.label) > 1
+    has_quotes = row.endings is [:shown(:word(_))] and is_doubtful
+    Row { ..row, label: if has_quotes { "\"{row.label}\"" } else { row.label } }
+  })
+}
+
+fn expected_rows(rows: Endings, source: Str, shows_fractions: Bool, fold: Fold?) -> List<Text> {
   var lines = List<Text>(), fractions = List<Text>()
-  in_order = rows.keys().sorted_by(ending => placed(ending, source))
-  for ending in in_order {
-    chance = share(rows.filter((other, _) => other == ending), rows)
-    var line = "{label(ending, rows, source)} {chance.percent()}"
-    if ending is :shown(:number(least)) {
+  in_order = rows_of([rows], source, fold)
+  for row in in_order {
+    chance = share(rows.filter((other, _) => row.endings.has(other)), rows)
+    var line = "{row.label} {chance.percent()}"
+    if row.number() is some(least) {
       enough = rows.filter((other, _) => other is :shown(:number(number)) and number >= least)
       line.add(" {share(enough, rows).percent()}")
     }
@@ -79,14 +121,14 @@ fn expected_rows(rows: Endings, source: Str, shows_fractions: Bool) -> List<Text
     fractions.push(chance.exactly())
   }
 
-  has_numbers = in_order[0] is :shown(:number(_))
+  has_numbers = in_order.any(row => row.number() is not none)
   heading = if has_numbers { "chance at least" } else { "chance" }
   if not shows_fractions { return [copy heading] + lines }
   if fractions.all(fraction => fraction.size <= 32) {
     return ["{heading} exactly"] + List.filled_by(lines.size, at => "{lines[at]} {fractions[at]}")
   }
 
-  below = List.filled_by(lines.size, at => "{label(in_order[at], rows, source)}: {fractions[at]}")
+  below = List.filled_by(lines.size, at => "{in_order[at].label}: {fractions[at]}")
   [copy heading] + lines + ["Exactly:"] + below
 }
 
@@ -101,11 +143,12 @@ pub fn average(finished: Endings) -> Ratio? {
   if finished.is_empty() { none } else { Ratio { top, bottom: model.sum(finished) } }
 }
 
-fn expected_lines(
+pub fn expected_lines(
   endings: Endings,
   source: Str,
   is_given: Bool,
   shows_fractions: Bool,
+  fold: Fold? = none,
 ) -> List<Text> {
   rows = model.rows(endings)
   if rows.is_empty() {
@@ -124,19 +167,20 @@ fn expected_lines(
     notes.push(("Chance of what's assumed{when}: {chance.percent()}", chance))
   }
 
-  expected_rows(rows, source, shows_fractions) + notes.map(((note, exact)) => if shows_fractions {
-    "{note} (exactly {exact.exactly()})"
-  } else {
-    note
-  })
+  expected_rows(rows, source, shows_fractions, fold)
+    + notes.map(((note, exact)) => if shows_fractions {
+      "{note} (exactly {exact.exactly()})"
+    } else {
+      note
+    })
 }
 
 // Leaves out the title.
-fn printed_lines(text: Str) -> List<Text> {
+pub fn printed_lines(text: Str) -> List<Text> {
   text.lines()[1..].map(line => line.words().filter(word => word.is_ascii()).join(" "))
 }
 
-test "every number that's printed is what playing out each run gives" (seed: u64) {
+test "every number that's printed is what playing out each run gives" (seed: u64, p: Fold) {
   set_time_limit(120s)
   var rng = random.new(seed)
   for mood in [Mood.careful, :careful, :careful, :careful, :huge] {
@@ -145,9 +189,16 @@ test "every number that's printed is what playing out each run gives" (seed: u64
     script = parser.parse(trial.source)
     for at, answer in histograms.answers(script, trial.limit) {
       is_given = answer.title.contains(" given ")
-      for shows_fractions in [true, false] {
-        expect printed_lines(histogram.draw(answer, script.words, shows_fractions))
-          == expected_lines(trial.played.questions[at], trial.source, is_given, shows_fractions)
+      ways: List<(Bool, Fold?)> = [(true, none), (false, none), (true, p)]
+      for (shows_fractions, fold) in ways {
+        expect printed_lines(histogram.draw(answer, script.words, shows_fractions, threshold(fold)))
+          == expected_lines(
+            trial.played.questions[at],
+            trial.source,
+            is_given,
+            shows_fractions,
+            fold,
+          )
       }
     }
   }
