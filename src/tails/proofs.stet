@@ -11,13 +11,10 @@ spec fn weight_of_all(odds: Distribution<Outcome>, numbers: [Int]) -> Int {
   numbers.sum(number => weight_of(odds.weights, :number(number)))
 }
 
+// Adding up the numbers from either end, as far as one of them, gives all that's beyond it too.
 proof fn weights_add_up(sides: [read Distribution<Outcome>], numbers: [Int], at: Int) {
   require 0 <= at < numbers.size, rise(numbers)
-  require every odds in sides {
-    every outcome, _ in odds.weights {
-      if outcome is :number(number) { numbers.has(number) }
-    }
-  }
+  require every odds in sides { lists_all(numbers, odds) }
 
   claim every odds in sides {
     weight_of_all(odds, numbers[..at + 1]) == weight_up_to(odds.weights.entry_list(), numbers[at])
@@ -108,6 +105,7 @@ proof fn becoming_is_a_sum(
   }
 }
 
+// Each outcome is in just one row, so adding up rows is the same as adding up their outcomes.
 proof fn rows_add_up(
   tails: Tails,
   odds: Distribution<Outcome>,
@@ -124,9 +122,7 @@ proof fn rows_add_up(
     == weight_in_rows_from(tails, entries, least)
 
   first_rows_add_up(tails, odds, folded, least, folded.weights.size)
-  prove every entry in entries { folded.weights.has(tails.row_of(entry.key)) } by {
-    prove weight_in_row(tails, entries, tails.row_of(entry.key)) > 0
-  }
+  prove every entry in entries { folded.weights.has(tails.row_of(entry.key)) }
 }
 
 proof fn first_rows_add_up(
