@@ -112,6 +112,30 @@ run to average, and so is a change that needs it. A `?` marks a change that the 
 - A change of averages has one if either side's cut-off share is 1% or more. That's only a rule of
   thumb, since a few very long runs can move an average by any amount.
 
+**Folding.** `--fold P` shortens an answer's long tails. P is a percentage from 0.01 to 25, with at
+most two decimal places and no `%`.
+
+    $ ./odds -e 'show 6d10 count >= 8' --fold 7.5
+    6d10 count >= 8
+                 chance  at least                                  exactly
+              0  11.76%   100.00%  ███████████                     117649/1000000
+              1  30.25%    88.24%  ████████████████████████████    151263/500000
+              2  32.41%    57.98%  ██████████████████████████████  64827/200000
+              3  18.52%    25.57%  █████████████████▎              9261/50000
+      4 or more   7.05%            ██████▋                         7047/100000
+      Average: 1.80 (exactly 9/5)
+
+The high tail is as many of the highest numbers as together have a chance below P, exactly and before
+rounding. The low tail is the same for the lowest. A tail of two or more numbers becomes one row, such
+as `17 or more` or `4 or less`, with their chances added up and no "at least". Every other row keeps
+its figures, and so does the average.
+- Yes, no and words aren't folded, and nor is a rare number between the tails.
+- With `given`, the chances that count are those shown.
+- If numbers are so rare that one is in both tails, it goes to the high one.
+- In a side-by-side `compare`, a tail takes as many numbers as stay below P on every side that has
+  odds. Its row has changes like any other, and the `at least` table leaves out its numbers. A
+  `compare` with `for` isn't folded.
+
 **The limit.** A run is cut off if a `while` loop needs more than 20 passes, or a die more than 20
 extra rolls. `--limit` changes that number. Those runs get their own row, `(cut off)`, and the rows
 add up to exactly one. Any other row's true chance is at least what's shown, and at most that plus
@@ -165,10 +189,15 @@ Proved, for the calls that return:
   total of a pool whose dice are known is exact. But most rolls, even `3d6`, take shortcuts that add,
   keep, drop or count the dice as they're rolled, and those are only tested.
 - Arithmetic on two numbers is exact, and is refused only if there's no answer or it doesn't fit.
-- A histogram has a row for each outcome, and one for the cut-off share if there is any. As
-  fractions, their chances, "at least" and the average are exactly the answer's. Rounding to two
-  places is never out by more than half of the last. Each row's label, the chance of what's assumed,
-  and turning the numbers into text are only tested.
+- A histogram has a row for each outcome that's left after any folding, and one for the cut-off
+  share if there is any. As fractions, their chances, "at least" and the average are exactly the
+  answer's. Rounding to two places is never out by more than half of the last. Each row's label, the
+  chance of what's assumed, and turning the numbers into text are only tested.
+- The tails that `--fold` finds are just those described above, for one side or several. Folding gives
+  each tail the sum of its chances. Every other outcome keeps its chance, a number that isn't folded
+  keeps its "at least", and the cut-off share stays the same. Reading P, drawing the rows from the
+  folded answer, leaving out their "at least" and taking the average from the unfolded answer are only
+  tested.
 - In a `compare`, a side's chances, average and cut-off share are exactly its answer's, as fractions.
   So is "at least", if it's given all of that side's numbers in order. A change is the exact
   difference of two figures, and is doubtful just when the rules for `?` say so. Listing the rows,
@@ -197,7 +226,8 @@ scripts, and plays out every run of each, one at a time. The program has to agre
   average, and the chance of what's assumed;
 - pairs of steps on small pools, including ties between unlike dice;
 - all that a `compare` prints apart from its spacing, where the model plays out each side at each
-  value as a script of its own. For its mistakes, the place and the value are tested by examples.
+  value as a script of its own. For its mistakes, the place and the value are tested by examples;
+- what `show` and `compare` print with `--fold`, also for made-up dice with many faces.
 
 That a row's true chance is between what's shown and that plus the cut-off share, also with `given`,
 is tested by comparing each limit with the next. So is that a change with no `?` keeps its sign.

@@ -41,3 +41,8 @@ expect_printed 'Average: 1050.00 vs 1053.50 (+3.50)' -e 'compare 300d6, 301d6'
 expect_printed '1999   0.00%   0.00%    0.00%' \
   -e 'compare 300d6 >= n as "a", 301d6 >= n as "b" for n from 1000 to 1999'
 expect_printed '10000  5000.50' -e 'compare d(n) for n from 10 to 10000 by 10'
+
+# Long tails, and the most outcomes that the default of --max-states allows.
+expect_printed '29 or more        0.27%        0.85%    +0.58%' \
+  -e 'compare 2d6 explode, 2d8 explode' --fold 1
+expect_printed '1500002 or more  25.00%' -e 'show d2000000' --fold 25
