@@ -169,52 +169,58 @@ least in this order: `reroll` by face and `explode`, then `keep` and `drop`, the
 
 ## What's proved, and what's tested
 
-Proved, for the calls that return:
-- In every set of chances that the program works out, the outcomes and the cut-off share add up to
-  exactly one, and every outcome that's listed has some chance.
+The proofs cover the sums that an answer is built from, and not the whole way from a script to its
+answer. Two jobs are only tested, for every rule below:
+- reading your script and options, and choosing the right sums for them;
+- laying out the answer: its labels, which figure goes where, and writing the numbers, signs and `?`.
+
+Nor is it proved that a script finishes.
+
+Proved about chances:
+- In every set of chances, the outcomes and the cut-off share add up to exactly one. No outcome is
+  listed that has no chance.
 - Each face on a die's list is equally likely. Listing the faces is only tested.
-- When outcomes are changed and merge (`map`), a new one is as likely as all those that it came from.
-- When each outcome is followed by a further roll (`then`), a result's chance is the sum of each
-  outcome's chance times that of the result after it. So is the cut-off share's, on top of what was
-  cut off already. That each roll is paired with the outcome that it follows is proved for rolls
-  that remember nothing, as in pools. The interpreter's go through the same code, but there it's
-  only tested.
-- When runs are divided for a branch or a loop (`among`, `by_cases`), a group has just its own runs,
-  in proportion, and weighs as much as they did. Putting the groups back together is a `then`, and
-  its proof stops at the same place.
-- Assuming an event (`given`) removes just the outcomes that its test refuses. The others and the
-  cut-off share stay in proportion. That a script's question is answered this way is only tested.
-- Every pool is in order, and equal faces are ordered by their kind of die. Taking a pool's highest
-  or lowest dice takes the right number, loses none and never passes over a better one. The
-  total of a pool whose dice are known is exact. But most rolls, even `3d6`, take shortcuts that add,
-  keep, drop or count the dice as they're rolled, and those are only tested.
+- When outcomes merge, the new one is as likely as all those that it came from.
+- When one roll follows another, chances are multiplied along each way to a result, and those ways
+  are added up. A run that was cut off stays cut off. That each further roll is matched with the
+  outcome that led to it is proved within a pool, and only tested elsewhere in a script.
+- When a branch or a loop divides the runs, each group has just its own runs, with the chances that
+  they had. The groups are put back together as in the rule above.
+- Assuming an event removes just the finished runs where it didn't happen. The others and the cut-off
+  share stay in proportion.
+- A die's faces, and the results of a further roll, never outnumber the states allowed. The rules
+  above hold however many are allowed. That a script isn't stopped too soon is only tested.
+
+Proved about dice and numbers:
+- A pool is always in order, with ties settled by the kind of die. Once its dice are known, its total
+  is exact, and taking the highest or lowest takes the right number, loses none and never passes over
+  a better one. But most rolls, even `3d6`, take shortcuts that add, keep, drop or count the dice as
+  they're rolled, and those are only tested.
 - Arithmetic on two numbers is exact, and is refused only if there's no answer or it doesn't fit.
-- A histogram has a row for each outcome that's left after any folding, and one for the cut-off
-  share if there is any. As fractions, their chances, "at least" and the average are exactly the
-  answer's. Rounding to two places is never out by more than half of the last. Each row's label, the
-  chance of what's assumed, and turning the numbers into text are only tested.
-- The tails that `--fold` finds are just those described above, for one side or several. Folding gives
-  each tail the sum of its chances. Every other outcome keeps its chance, a number that isn't folded
-  keeps its "at least", and the cut-off share stays the same. Reading P, drawing the rows from the
-  folded answer, leaving out their "at least" and taking the average from the unfolded answer are only
-  tested.
-- In a `compare`, a side's chances, average and cut-off share are exactly its answer's, as fractions.
-  So is "at least", if it's given all of that side's numbers in order. A change is the exact
-  difference of two figures, and is doubtful just when the rules for `?` say so. Listing the rows,
-  putting each figure in its place, and printing the sign and the `?` are only tested.
-- A change of chance, or of "at least", that isn't doubtful keeps its sign wherever the two chances
-  end up between what's shown and that plus the cut-off share. That a higher limit keeps them there
-  is only tested.
-- A range's values go from its start, by its step, as far as they can without passing its end. They're
-  refused just if there would be none, or more than 1,000. Reading the three numbers is only tested.
-- A die's faces, and the results of a further roll, are never more than the number of states that
-  they were allowed. What's proved above about their chances holds whatever that number is. That it's
-  the one from `--max-states`, and that a script isn't stopped too soon, are only tested.
+- A range's values go from its start, by its step, as far as they can without passing its end. A
+  range is refused just if it would have no values, or more than 1,000.
+
+Proved about answers:
 - No odds are printed unless the script was read and run to its end, without finding a mistake or
   being stopped. Finding the mistakes is only tested.
+- A histogram has a row for each outcome that's left after any folding, and one for the cut-off share
+  if there is any. Before rounding, the chances, "at least" and average are exact. Rounding to two
+  places is never out by more than 0.005. The chance of what's assumed is only tested.
+- The tails that `--fold` finds are just those described above, for one side or several. Each gets the
+  sum of its chances. Every other outcome keeps its chance, a number that isn't folded keeps its "at
+  least", and the cut-off share stays the same. That the average stays the same is only tested.
+- In a side-by-side `compare`, a side's chances, average and cut-off share are exact, given that side's
+  odds. So is "at least", if the table lists all of the side's numbers in order. It's only tested that
+  it does, that a side has the odds that `show` would give it, and that a `compare` with `for` picks
+  out the right average or chance of yes.
+- A change is the exact difference of two figures, and is found to need a `?` just when the rules
+  above say so.
+- A change of chance, or of "at least", that needs no `?` keeps its sign as long as each chance ends
+  up between what's shown and that plus its cut-off share. That a higher limit keeps them there is
+  only tested.
 
-Checked on every call: cancelling a fraction divides both of its parts exactly. The proofs about
-further rolls, histograms and `compare` rely on that.
+Checked each time, and not proved: cancelling a fraction divides both of its parts exactly. The proofs
+about further rolls, histograms and `compare` rely on that.
 
 Only tested: that a script is read and run as this page says, which includes saved and independent
 rolls, pools, the limit, and forgetting variables so that states merge. src/model makes up small
