@@ -1,10 +1,7 @@
 # Notes
 
 ## Open questions
-- **With `--fold`, which tail gets a number that's in both?** That can happen when words, yes or no,
-  or cut-off runs take most of the chance. Counting it twice would break rule 1. For now the high
-  tail gets it, and the low tail is taken from the numbers that are left. So if all the numbers
-  together are below P, they make one row, such as `1 or more`.
+None.
 
 ## Rules that must always hold
 1. The chances in an answer add up to exactly one, counting the share that was cut off.
@@ -82,6 +79,8 @@
 - If no side of a `compare` has any outcome, it gives averages, each of which is `-`.
 - The P of `--fold` is digits, and then perhaps a point and one or two more. So `.5`, `1.`, `+1`,
   `1e1` and `0.500` are wrong options.
+- Where the tails overlap, the low one is taken from the numbers that the high one leaves. So if all
+  the numbers together are below P, they make one row, such as `1 or more`.
 - The cut-off share is in neither tail, and a tail's chance is out of all the runs, as any row's is.
 - Quotes go by the rows that are left after folding. The word `"17 or more"` keeps them beside a
   folded row of that name (rule 7), and `"3"` doesn't if the number 3 was folded.

@@ -605,6 +605,19 @@ test "--fold takes a percentage from 0.01 to 25, and is in the help" with scenar
   })
 }
 
+test "numbers that are all in both tails make one high row" with scenarios {
+  with_tool(() => {
+    expect run_command("--fold 5", input: `x = "miss"; if d100 == 1 { x = d4 }; show x`).stdout
+      == """
+        x
+                     chance                                  exactly
+          1 or more   1.00%  ▍                               1/100
+               miss  99.00%  ██████████████████████████████  99/100
+
+        """
+  })
+}
+
 test "the sides of a `compare` share their tails, which have no at-least rows" with scenarios {
   script = `compare 2d6 as "book", 3d6 drop lowest as "house", d6 given no as "never"`
   with_tool(() => {
