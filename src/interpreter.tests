@@ -297,6 +297,21 @@ test "of two equal faces on dice with their own faces, the die that's first writ
     == "1:8/27 2:10/27 9:1/3"
 }
 
+test "a die that's written in a question counts as written for that question alone" {
+  (two_first, nine_first) =
+    ("show [d[1,2], d[1,9]] reroll lowest >= 10", "show [d[1,9], d[1,2]] reroll lowest >= 10")
+  expect odds("show 1 given d[1,9] > 0; {two_first}") == "no:3/8 yes:5/8"
+  expect odds(nine_first) == "no:1/4 yes:3/4"
+  expect odds("{nine_first}; {two_first}") == "no:3/8 yes:5/8"
+
+  saved = "show d[1,9]; p = [d[1,2], d[1,9]]"
+  expect odds("{saved}; show p reroll lowest >= 10") == "no:3/8 yes:5/8"
+  expect odds("{saved}; {nine_first}") == "no:3/8 yes:5/8"
+
+  expect odds("{nine_first}; {two_first}; x = d[1,9]; {two_first}") == "no:1/4 yes:3/4"
+  expect odds("show d[1,2]; define f() \{ return d[1,9] }; {two_first}") == "no:1/4 yes:3/4"
+}
+
 test "an exploding die gets as many extra rolls as the limit" {
   expect odds("show d2 explode", limit: 0) == "1:1/2 cut:1/2"
   expect odds("show d2 explode", limit: 2) == "1:1/2 3:1/4 5:1/8 cut:1/8"
