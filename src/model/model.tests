@@ -13,7 +13,8 @@ type Variables = Map<Text, Value>
 type Throw { side: Size, sides: Size }
 
 // A player repeats the throws that it's given, and after those, always throws the first side.
-type Player { sample: read Sample, limit: Size, throws: List<Throw>, used: Size = 0 }
+// `written` is the script without the questions that the player isn't answering.
+type Player { sample: read Sample, written: Text, limit: Size, throws: List<Throw>, used: Size = 0 }
 
 pub table Problem | message_has: Str {
   not_a_number    | "needs a number"
@@ -66,8 +67,7 @@ fn Player.lined_up(self, dice: [Die], first: Side) -> List<Die> {
   rising = dice.sorted_by(die => match die.kind {
     :plain => (die.face, 0)
     :numbered(sides) => (die.face, sides)
-    :own(own) =>
-      (die.face, 100 + (@sample.source.find_bytes(own.text) else panic("it's in the script")))
+    :own(own) => (die.face, 100 + (@written.find_bytes(own.text) else panic("it's in the script")))
   })
 
   if first is :lowest { rising } else { rising.reversed() }
@@ -358,7 +358,8 @@ pub fn play_out(sample: Sample, limit: Size) -> Played? {
 }
 
 fn play_every_run(sample: Sample, question: Size, limit: Size, edit slips: Set<Slip>) -> Endings? {
-  var player = Player { sample, limit, throws: [] }, endings = Endings()
+  written = without_other_questions(sample.source, question)
+  var player = Player { sample, written, limit, throws: [] }, endings = Endings()
   for run in 0..most_runs {
     if run == 100 and is_hopeless(endings) { return none }
     player.used = 0
@@ -382,6 +383,17 @@ fn play_every_run(sample: Sample, question: Size, limit: Size, edit slips: Set<S
   }
 
   none
+}
+
+fn without_other_questions(source: Str, question: Size) -> Text {
+  var kept = "", seen = 0
+  for line in source.lines() {
+    is_question = line.starts_with("show ")
+    if not is_question or seen == question { kept.add("{line}\n") }
+    if is_question { seen += 1 }
+  }
+
+  kept
 }
 
 // If a hundred runs come to less than a hundredth of the chances, there are likely to be too many.
