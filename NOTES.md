@@ -25,11 +25,13 @@ None.
 11. With `--fold`, a number that isn't folded keeps its chance and its "at least", and every average
     is the same as without it.
 12. Without `--fold`, nothing is folded, and every answer is as it was before there was that option.
+13. No question changes another question's odds.
 
 ## Other rules
 - Of two dice with the same face, the one with more sides counts as the higher. A plain number is
   below any die, and dice with their own faces are above the rest, in the order they're first written.
-  One that's written in a side of a `compare` counts as written for that side alone (rule 9).
+  One that's written in a `show`, its `given` or a side of a `compare` counts as written for that
+  question or side alone (rules 9 and 13). Anywhere else, even in a procedure, it counts from there on.
 - Keeping, dropping or rerolling more dice than a pool has takes them all. A pool may be empty, and
   its total is 0. `highest` or `lowest` of an empty pool is a mistake.
 - A pool's own name can't be the number of dice that a step takes, as in `p keep highest(p)`. To

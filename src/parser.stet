@@ -81,8 +81,10 @@ fn Parser.new_name(edit self, is_taken: Bool) -> Token {
   @advance()
 }
 
+// The order in which custom dice are first written breaks ties between them. So a question's own
+// are forgotten, or they could change the odds of a later question or side.
 fn Parser.question(edit self) -> Question {
-  start = @position
+  (start, first_own) = (@position, @after_known_dice())
   subject = @expression()
   assumption: Expression? = if @eat("given") { @expression() } else { none }
   var title = @text_since(start)
@@ -92,6 +94,7 @@ fn Parser.question(edit self) -> Question {
     @position += 1
   }
 
+  @known_dice.retain((_, position) => position < first_own)
   Question { title, subject, assumption }
 }
 

@@ -133,3 +133,9 @@ test "`for` can't be a name, but `from`, `to` and `by` can" {
     "to = 1; by = 1; compare 3d6 keep highest from + to + by for from from 1 to 2 by 1"
   ) == "accepted"
 }
+
+// The interpreter remembers a roll by its die's position.
+test "questions share a custom die wherever the order of ties allows" {
+  script = parse("show d[1, 2] + d[1, 9]; show d[9, 1]; compare d[1, 2], d[1, 9]; x = d[1, 9]")
+  expect script.custom_dice == [[1, 2], [1, 9]]
+}
