@@ -428,3 +428,10 @@ test "nesting that's near the parser's limits can be run" {
   deepest = "0 + 1 * highest((".repeat(99) + "1" + ")d1)".repeat(99)
   expect odds("repeat 1 \{".repeat(998) + "x = {deepest}" + "}".repeat(998) + "; show x") == "1:1"
 }
+
+const attack = `define attack(roll, hp) { if roll >= 12 { return hp - d8 }; return hp }; `
+
+test "one call's result is passed to the next without working it out for each roll" {
+  expect odds(attack + "show " + "attack(d20, ".repeat(6) + "30))))))")
+    == odds(attack + `hp = 30; repeat 6 { hp = attack(d20, hp) }; show hp`)
+}
