@@ -435,3 +435,27 @@ test "one call's result is passed to the next without working it out for each ro
   expect odds(attack + "show " + "attack(d20, ".repeat(6) + "30))))))")
     == odds(attack + `hp = 30; repeat 6 { hp = attack(d20, hp) }; show hp`)
 }
+
+// Each place where an X is worked out after another roll. If that were done again for each outcome
+// of the roll, twenty levels would never end.
+fn any_later_operand() -> Text {
+  each(
+    "d4 + (X)",
+    "max(d4, X)",
+    "last(d2, d3, X)",
+    "total([d4, 0 + (X)])",
+    "total([(d3)d1, [(d2)d1, (X)d1]])",
+    "(d3)d((X) + 1)",
+    "3d4 keep highest d3 count (X)",
+    "total([2d3 reroll d3 reroll (X), 1])",
+  )
+}
+
+test "a roll that's nested in others costs little, and gives what it does when it's saved" {
+  level = "({any_later_operand()}) % 3"
+  var nested = "1"
+  for _ in 0..20 { nested = level.replace("X", nested) }
+  last = `define last(a, b, c) { return a * b + c }; `
+  expect odds(last + "show {nested}")
+    == odds(last + "x = 1; repeat 20 \{ x = {level.replace("X", "x")} }; show x")
+}
