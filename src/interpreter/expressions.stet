@@ -57,6 +57,19 @@ fn Machine.follow(
   })
 }
 
+// Joins each outcome with each of an independent event's. That's worked out just once, and not at
+// all if every run has been cut off, since then none reaches a mistake in it.
+fn paired<T: Key + Copy + Owned, U: Key + Copy + Owned, E>(
+  firsts: Distribution<T>,
+  max_states: MaxStates,
+  event: fn() -> Distribution<U> fails E,
+  join: fn(T, U) -> T,
+) -> Distribution<T> {
+  if firsts.weights.is_empty() { return all_cut_off() }
+  seconds = event()
+  firsts.then(max_states, first => seconds.map(second => join(first, second)))
+}
+
 fn Machine.number(edit self, expression: Expression, state: State) -> Distribution<Int> {
   @evaluate(expression, state).map(value => value.to_number(expression.at))
 }
@@ -85,11 +98,16 @@ fn Machine.starts(
   var starts = certain(State.filled(@procedures[procedure].variable_count, none))
   for at, argument in arguments {
     needed = @planner.of_parameter(procedure, at, need)
-    starts = starts.then(@max_states, start => @evaluate(argument, state, needed).map(value => {
-      var next = copy start
-      next[parameter_slot(at)] = needed.keep(value)
-      next
-    }))
+    starts = paired(
+      starts,
+      @max_states,
+      () => @evaluate(argument, state, needed),
+      (start, value) => {
+        var next = copy start
+        next[parameter_slot(at)] = needed.keep(value)
+        next
+      },
+    )
   }
 
   starts
@@ -99,9 +117,14 @@ fn Machine.starts(
 fn Machine.arguments(edit self, steps: [Step], state: State) -> Distribution<List<pools.Step>> {
   var known = certain(List<pools.Step>())
   for step in steps {
-    known = known.then(@max_states, earlier => @argument(step, state).map(argument => {
-      earlier + [pools.Step { at: step.at, action: step.action, argument }]
-    }))
+    known = paired(
+      known,
+      @max_states,
+      () => @argument(step, state),
+      (earlier, argument) => {
+        earlier + [pools.Step { at: step.at, action: step.action, argument }]
+      },
+    )
   }
 
   known
@@ -146,9 +169,12 @@ fn Machine.pick_up(
   changes: [pools.Step],
   state: State,
 ) -> Distribution<Hand> {
-  @amount(roll.count, state, 0)
-    .then(@max_states, count => @kind(roll, state)
-      .then(@max_states, kind => { @roller.pick_up(count, pools.Throw { kind, changes }) }))
+  counts = @amount(roll.count, state, 0)
+  if counts.weights.is_empty() { return all_cut_off() }
+  kinds = @kind(roll, state)
+  counts.then(@max_states, count => {
+    kinds.then(@max_states, kind => @roller.pick_up(count, pools.Throw { kind, changes }))
+  })
 }
 
 fn Machine.kind(edit self, roll: Roll, state: State) -> Distribution<Kind> {
@@ -161,7 +187,8 @@ fn Machine.kind(edit self, roll: Roll, state: State) -> Distribution<Kind> {
 fn Machine.gather(edit self, items: [Expression], state: State) -> Distribution<Hand> {
   var gathered = certain(Hand(Pool([])))
   for item in items {
-    gathered = gathered.then(@max_states, hand => @item(item, state).map(more => hand.plus(more)))
+    gathered =
+      paired(gathered, @max_states, () => @item(item, state), (hand, more) => hand.plus(more))
   }
 
   gathered
