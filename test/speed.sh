@@ -1,0 +1,16 @@
+#!/bin/sh
+# Short scripts that mustn't look as if they've hung. Each takes a few seconds at most, so the time
+# allowed has room for a slow machine.
+set -eu
+
+# Runs the second argument as a script, and looks for the first in what it prints.
+expect_soon() {
+  timeout 30 "$PROGRAM" -e "$2" --no-fractions --fold 5 > out || { echo "$2: exit code $?"; exit 1; }
+  grep -qF -- "$1" out || { echo "$2: expected '$1', but got:"; head -40 out; exit 1; }
+}
+
+expect_soon 'Average: 17.85' 'define attack(roll, hp) { if roll >= 12 { return hp - d8 }; return hp }
+show attack(d20, attack(d20, attack(d20, attack(d20, attack(d20, attack(d20, 30))))))'
+
+expect_soon '2  34.62%    73.08%' 'p = 7d10; while highest(p) < 8 { p = 7d10 }; show p count >= 8'
+expect_soon '10  52.17%    52.17%' 'repeat 2 { p = 7d10 }; show highest(p)'
