@@ -459,3 +459,22 @@ test "a roll that's nested in others costs little, and gives what it does when i
   expect odds(last + "show {nested}")
     == odds(last + "x = 1; repeat 20 \{ x = {level.replace("X", "x")} }; show x")
 }
+
+// Each way to come back to a line that replaces the pool p. OLD is just before that line.
+fn any_replacing() -> Text {
+  each(
+    `p = 6d10; while highest(p) < 8 { OLD p = 6d10 }`,
+    `p = 6d10; if highest(p) < 8 { OLD p = 6d10 }`,
+    `repeat 3 { OLD p = 6d10 }`,
+    `p = 6d10; repeat d3 - 1 { OLD p = 6d10 }`,
+    `p = 6d10; while lowest(p) < 3 { repeat 2 { OLD p = 6d10 } }`,
+    `p = 6d10; repeat 2 { while p < 30 { OLD p = 6d10 } }`,
+    `define f() { p = 6d10; while p count 10 < 2 { OLD p = 6d10 }; return p }; p = f()`,
+  )
+}
+
+test "a pool that's about to be replaced costs no more than if it had been cleared" {
+  script = any_replacing() + "; show p count >= 6"
+  expect odds(script.replace("OLD", ""), limit: 4)
+    == odds(script.replace("OLD", "p = 0;"), limit: 4)
+}
