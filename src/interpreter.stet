@@ -5,7 +5,7 @@ import ./dice { Kind, Pool }
 import ./distribution { Distribution, MaxStates, TooManyStates, all_cut_off, certain }
 import ./figures { Measure, Summary }
 import ./mistake { Mistake }
-import ./needs { Need, Needs, Planner }
+import ./needs { Loop, Need, Needs, Planner }
 import ./operators
 import ./pools { Hand, Roller }
 import ./syntax {
@@ -217,11 +217,11 @@ fn Machine.loop_while(
   states: Distribution<State>,
   after: Needs,
 ) -> Distribution<State> {
-  between = @planner.between_passes(body, @planner.with_reads(after, condition))
+  Loop { between, before_pass } = @planner.of_loop(body, @planner.with_reads(after, condition))
   var tested = @test(
     condition,
     states,
-    (state, passed) => trimmed(state, if passed { between } else { after }),
+    (state, passed) => trimmed(state, if passed { before_pass } else { after }),
   )
   for _ in 0..@limit {
     if not tested.weights.any((each, _) => each.passed) { break }
@@ -234,7 +234,7 @@ fn Machine.loop_while(
         @test(
           condition,
           next,
-          (state, passed) => trimmed(state, if passed { between } else { after }),
+          (state, passed) => trimmed(state, if passed { before_pass } else { after }),
         )
       },
     )
@@ -250,7 +250,7 @@ fn Machine.repeat(
   states: Distribution<State>,
   after: Needs,
 ) -> Distribution<State> {
-  between = @planner.between_passes(body, after)
+  Loop { between, before_pass } = @planner.of_loop(body, after)
   counted = states.then(@max_states, state => {
     counts = if has_returned(state) { certain<Size>(0) } else { @amount(times, state, 0) }
     counts.map(count => (trimmed(state, between), count))
@@ -261,7 +261,14 @@ fn Machine.repeat(
     each => each.1,
     (count, group) => {
       var repeated = group.map(each => copy each.0)
-      for _ in 0..count { repeated = @execute_block(body, repeated, between) }
+      for _ in 0..count {
+        if before_pass != between {
+          repeated = repeated.map(state => trimmed(state, before_pass))
+        }
+
+        repeated = @execute_block(body, repeated, between)
+      }
+
       repeated.map(state => trimmed(state, after))
     },
   )

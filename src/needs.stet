@@ -111,18 +111,22 @@ fn Planner.before(self, statement: Statement, take after: Needs) -> Needs {
     }
     :branch(condition, when_yes, when_no) =>
       @with_reads(union(@before_block(when_yes, after), @before_block(when_no, after)), condition)
-    :loop_while(condition, body) => @between_passes(body, @with_reads(after, condition))
-    :repeat(times, body) => @with_reads(@between_passes(body, after), times)
+    :loop_while(condition, body) => @of_loop(body, @with_reads(after, condition)).between
+    :repeat(times, body) => @with_reads(@of_loop(body, after).between, times)
     :give_back(value) =>
       @with_reads(only_result(after.size, after[result_slot]), value, after[result_slot])
   }
 }
 
-// Returns what's needed when a loop may either end or take any number of further passes.
-pub fn Planner.between_passes(self, body: Block, take needs: Needs) -> Needs {
+// `between` is what's needed when a loop may either end or take any number of further passes. Once
+// it's sure to take another, what that pass replaces isn't needed.
+pub data Loop { between: Needs, before_pass: Needs }
+
+pub fn Planner.of_loop(self, body: Block, take needs: Needs) -> Loop {
   loop {
-    wider = union(needs, @before_block(body, needs))
-    if wider == needs { return needs }
+    before_pass = @before_block(body, needs)
+    wider = union(needs, before_pass)
+    if wider == needs { return Loop { between: needs, before_pass } }
     needs = wider
   }
 }
