@@ -14,3 +14,9 @@ show attack(d20, attack(d20, attack(d20, attack(d20, attack(d20, attack(d20, 30)
 
 expect_soon '2  34.62%    73.08%' 'p = 7d10; while highest(p) < 8 { p = 7d10 }; show p count >= 8'
 expect_soon '10  52.17%    52.17%' 'repeat 2 { p = 7d10 }; show highest(p)'
+
+expect_soon 'yes  55.43%' 'hero = 40; troll = 40
+while hero > 0 and troll > 0 {
+  if 3d10 explode >= 3d10 explode { troll -= 2d6 } else { hero -= 2d6 }
+}
+show hero > 0'
