@@ -478,3 +478,33 @@ test "a pool that's about to be replaced costs no more than if it had been clear
   expect odds(script.replace("OLD", ""), limit: 4)
     == odds(script.replace("OLD", "p = 0;"), limit: 4)
 }
+
+// Each place where a fight can work out a costly TEST, in every state of every pass.
+fn any_fight() -> Text {
+  each(
+    `while a > 0 and b > 0 { if TEST { b -= d6 } else { a -= d6 } }`,
+    `while a > 0 and b > 0 { won = TEST; if won { b -= d6 } else { a -= d6 } }`,
+    `while a > 0 and b > 0 and TEST { a -= d6; b -= d6 }`,
+    `repeat 9 { if a < b or not (TEST) { b -= d6 } else { a -= d6 } }`,
+    `define f(a, b) { if TEST { a -= d6 }; return a }; repeat 4 { a = f(a, b); b = f(b, a) }`,
+  )
+}
+
+// EDGE is a modifier, which differs from state to state.
+fn any_costly_test() -> Text {
+  each(
+    "2d100 >= 2d100",
+    "2d100 + EDGE >= 2d100",
+    "max(2d100 - 2d100, EDGE) > 1",
+    "beats(d60, d60 + EDGE)",
+    "[d60 + 0, d60 + EDGE] count > 30 == 1",
+  )
+}
+
+test "a costly roll in a fight is about as quick as in a procedure of its own, and gives the same" {
+  (fight, costly, edge) = (any_fight(), any_costly_test(), "(a + b) / 30")
+  start = `define beats(x, y) { return x > y }; a = 24; b = 24`
+    + "; define wins(edge) \{ return {costly.replace("EDGE", "edge")} }"
+  expect odds("{start}; {fight.replace("TEST", costly.replace("EDGE", edge))}; show a > b")
+    == odds("{start}; {fight.replace("TEST", "wins({edge})")}; show a > b")
+}
