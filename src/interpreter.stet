@@ -1,5 +1,5 @@
 // Runs a script on all of its possible states at once.
-part interpreter/compare, interpreter/expressions
+part interpreter/compare, interpreter/expressions, interpreter/inputs
 
 import ./dice { Kind, Pool }
 import ./distribution { Distribution, MaxStates, TooManyStates, all_cut_off, certain }
@@ -56,6 +56,10 @@ type Machine {
 
   // What's remembered of a call is its chances, so two calls are still independent rolls.
   calls: Map<Call, Distribution<Value>> = Map(),
+
+  // The same for each costly expression, by its id.
+  costly: Map<Size, Remembered> = Map(),
+  effort: Size = 0,  // What the operands of the current expression have come to. See `recall`.
 }
 
 type Call { procedure: Size, start: State, need: Need }
@@ -81,6 +85,7 @@ fn answer_all(script: Script, limit: Size, max_states: MaxStates) -> List<Reply>
   var replies = List<Reply>()
   var states = certain(List<Value?>.filled(script.variable_count, none))
   for at, after in machine.planner.after_each_part(script.parts, script.variable_count) {
+    machine.costly.clear()  // An earlier line isn't run again.
     replies.push(match script.parts[at] {
       :statement(statement) => {
         states = machine.execute(statement, states, after)
@@ -277,6 +282,7 @@ fn Machine.repeat(
 fn Machine.call(edit self, call: Call) -> Distribution<Value> {
   if @calls.get(call) is some(known) { return known }
   Procedure { at, name, variable_count, body, .. } = @procedures[call.procedure]
+  effort = @effort
   ends = @execute_block(
     body,
     certain(call.start),
@@ -290,6 +296,7 @@ fn Machine.call(edit self, call: Call) -> Distribution<Value> {
   })
 
   @calls[call] = results
+  @effort = effort  // The body won't be run again, so it doesn't make the call costly.
   results
 }
 

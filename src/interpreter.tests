@@ -508,3 +508,20 @@ test "a costly roll in a fight is about as quick as in a procedure of its own, a
   expect odds("{start}; {fight.replace("TEST", costly.replace("EDGE", edge))}; show a > b")
     == odds("{start}; {fight.replace("TEST", "wins({edge})")}; show a > b")
 }
+
+test "what's remembered of a costly roll is its chances, so each pass is still a new roll" {
+  expect odds(`n = 0; repeat 2 { if d40 > 20 { n += 1 } }; show n`) == "0:1/4 1:1/2 2:1/4"
+  expect odds(`x = d2; show (d40 > 20 * x) == (d40 > 20 * x)`) == "no:1/4 yes:3/4"
+}
+
+test "a costly roll has a mistake just if some run reaches it, whatever came before" {
+  expect odds("x = 2 - d2; show d40 > 40 * (1 - x) and 1 / x > 0") == "no:1/2 yes:1/2"
+  expect odds("x = 2 - d2; show d40 > 20 and 1 / x > 0") == "32: this can divide by zero"
+  expect odds(`define f(a, b) { return a }; x = 2 - d2; show f(d40, 1 / x)`)
+    == "55: this can divide by zero"
+}
+
+// These inputs come to more outcomes than are remembered, and then each comes up again.
+test "a costly roll is right when there's too much of it to remember" {
+  expect odds(`x = d110; repeat 2 { y = (d1000 + x) % 1000 < 250 }; show y`) == "no:3/4 yes:1/4"
+}

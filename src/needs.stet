@@ -143,29 +143,41 @@ pub fn Planner.with_reads(
 }
 
 fn Planner.add_reads(self, edit needs: Needs, expression: Expression, need: Need) {
-  match expression.form {
-    :constant(_) => {}
+  // Even a result that nobody uses is worked out, since it may hold a mistake.
+  if expression.form is :variable(slot, _) {
+    needs[slot] = greater(needs[slot], greater(need, :value))
+  }
 
-    // Even a result that nobody uses is worked out, since it may hold a mistake.
-    :variable(slot, _) => needs[slot] = greater(needs[slot], greater(need, :value))
+  for (operand, needed) in @operands(expression, need) { @add_reads(edit needs, operand, needed) }
+}
+
+// Returns the parts of an expression, and what's needed of each when `need` is needed of the whole.
+pub fn Planner.operands(self, expression: Expression, need: Need) -> List<(read Expression, Need)> {
+  from expression
+
+  var found = List<(read Expression, Need)>()
+  match expression.form {
+    :constant(_) | :variable(_, _) => {}
     :call(procedure, arguments) => for at, argument in arguments {
-      @add_reads(edit needs, argument, @of_parameter(procedure, at, need))
+      found.push((argument, @of_parameter(procedure, at, need)))
     }
     :roll(roll) => {
-      @add_reads(edit needs, roll.count, :value)
-      if roll.faces is :numbered(sides) { @add_reads(edit needs, sides, :value) }
+      found.push((roll.count, :value))
+      if roll.faces is :numbered(sides) { found.push((sides, :value)) }
     }
-    :gather(items) => for item in items { @add_reads(edit needs, item, :dice) }
+    :gather(items) => for item in items { found.push((item, :dice)) }
     :steps(pool, steps) => {
-      @add_reads(edit needs, pool, :dice)
-      for step in steps { @add_reads(edit needs, step.argument, of_argument(step)) }
+      found.push((pool, :dice))
+      for step in steps { found.push((step.argument, of_argument(step))) }
     }
-    :unary(operator, operand) => @add_reads(edit needs, operand, of_operand(operator))
+    :unary(operator, operand) => found.push((operand, of_operand(operator)))
     :chain(first, links) => {
-      @add_reads(edit needs, first, :value)
-      for link in links { @add_reads(edit needs, link.operand, :value) }
+      found.push((first, :value))
+      for link in links { found.push((link.operand, :value)) }
     }
   }
+
+  found
 }
 
 pub fn of_operand(operator: Unary) -> Need {

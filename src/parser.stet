@@ -12,6 +12,7 @@ import ./tokens { Token }
 type Parser {
   tokens: List<Token>,
   position: Size = 0,
+  expression_count: Size = 0,
   scope: Scope = Scope {},
   procedures: List<Procedure> = [],
   words: Map<Text, Size> = Map(),
@@ -151,8 +152,8 @@ fn Parser.assignment(edit self) -> Statement {
   slot = @slot_of(target)
   operator = Operator.arithmetic(if sign.text == "+=" { :add } else { :subtract })
   link = Link { at: sign.at, operator, operand: @expression() }
-  current = Expression { at: target.at, form: :variable(slot, target.text) }
-  :assign(slot, Expression { at: target.at, form: :chain(current, [link]) })
+  current = @node(target.at, :variable(slot, target.text))
+  :assign(slot, @node(target.at, :chain(current, [link])))
 }
 
 fn Parser.declare(edit self, name: Str) -> Slot {

@@ -156,11 +156,7 @@ pub fn Roller.apply(
   var rest = steps
   while rest.first() is some(step) {
     // A step that rolls dice again takes the usual steps after it along.
-    taken = if step.action is :reroll_from(_) | :each_die(_) {
-      1 + usual_count(rest[1..])
-    } else {
-      1
-    }
+    taken = if step.action.rolls() { 1 + usual_count(rest[1..]) } else { 1 }
 
     values = values.then(@max_states, value => {
       @apply_together(value.to_pool(step.at), rest[..taken], need_before(rest[taken..], need))

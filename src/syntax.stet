@@ -54,7 +54,8 @@ pub fn Statement.at(self) -> Size {
 
 pub type Block = List<Statement>
 
-pub data Expression { at: Size, form: Form }
+// No two expressions of a script have the same `id`.
+pub data Expression { id: Size, at: Size, form: Form }
 
 pub type Form =
   | constant(Value)
@@ -65,6 +66,19 @@ pub type Form =
   | steps(Expression, List<Step>)
   | unary(Unary, Expression)
   | chain(Expression, List<Link>)  // Operators of one precedence, applied from the left.
+
+// Whether it's sure to have just one value in each state, since it rolls and calls nothing.
+pub fn Expression.is_fixed(self) -> Bool {
+  match @form {
+    :constant(_) | :variable(_, _) => true
+    :call(_, _) | :roll(_) => false
+    :gather(items) => items.all(item => item.is_fixed())
+    :steps(pool, steps) =>
+      pool.is_fixed() and steps.all(step => not step.action.rolls() and step.argument.is_fixed())
+    :unary(_, operand) => operand.is_fixed()
+    :chain(first, links) => first.is_fixed() and links.all(link => link.operand.is_fixed())
+  }
+}
 
 pub data Roll { count: Expression, faces: Faces }
 
@@ -77,6 +91,8 @@ pub data Step { at: Size, action: Action, argument: Expression, looks_like_call:
 pub type Action = keep(End) | drop(End) | count(Comparison) | reroll_from(End) | each_die(Change)
 
 pub fn Action.takes_dice(self) -> Bool { self is :keep(_) | :drop(_) | :reroll_from(_) }
+
+pub fn Action.rolls(self) -> Bool { self is :reroll_from(_) | :each_die(_) }
 
 // What to add to a mistake's message, if a pool is given as the number of dice to take.
 pub fn Action.advice(self, pool: Str) -> Text {

@@ -10,9 +10,7 @@ fn Machine.evaluate(
 ) -> Distribution<Value> {
   max_depth 2000  // The parser keeps to this, except through calls.
 
-  @evaluate_form(expression, state, need) catch TooManyStates {} {
-    fail Stopped { at: expression.at }
-  }
+  @recall(expression, state, need) catch TooManyStates {} { fail Stopped { at: expression.at } }
 }
 
 fn Machine.evaluate_form(

@@ -21,6 +21,11 @@ fn comparison_named(text: Str) -> Comparison? {
   Comparison.all.first_where(comparison => comparison.symbol == text)
 }
 
+fn Parser.node(edit self, at: Size, take form: Form) -> Expression {
+  @expression_count += 1
+  Expression { id: @expression_count, at, form }
+}
+
 fn Parser.expression(edit self) -> Expression { @chain(:disjunction) }
 
 fn Parser.chain(edit self, level: Level) -> Expression {
@@ -34,7 +39,7 @@ fn Parser.chain(edit self, level: Level) -> Expression {
     links.push(Link { at: @advance().at, operator, operand: @operand(level) })
   }
 
-  if links.is_empty() { first } else { Expression { at: first.at, form: :chain(first, links) } }
+  if links.is_empty() { first } else { @node(first.at, :chain(first, links)) }
 }
 
 fn Parser.operand(edit self, level: Level) -> Expression {
@@ -44,11 +49,11 @@ fn Parser.operand(edit self, level: Level) -> Expression {
   at = @next().at
   match level {
     :disjunction => @chain(:conjunction)
-    :conjunction if @eat("not") => Expression { at, form: :unary(:opposite, @operand(level)) }
+    :conjunction if @eat("not") => @node(at, :unary(:opposite, @operand(level)))
     :conjunction => @chain(:comparison)
     :comparison => @chain(:sum)
     :sum => @chain(:product)
-    :product if @eat("-") => Expression { at, form: :unary(:negative, @operand(level)) }
+    :product if @eat("-") => @node(at, :unary(:negative, @operand(level)))
     :product => @pool()
   }
 }
@@ -65,10 +70,7 @@ fn Parser.atom(edit self) -> Expression {
     :number(number) => :constant(:number(number))
     :quoted(word) => :constant(:word(@words.get_or_insert(word, @words.size)))
     :keyword if token.text is "yes" | "no" => :constant(:truth(token.text == "yes"))
-    :symbol if token.text == "[" => return Expression {
-      at: token.at,
-      form: :gather(@expression_list("[", "]")),
-    }
+    :symbol if token.text == "[" => return @node(token.at, :gather(@expression_list("[", "]")))
     :keyword if token.text is "highest" | "lowest" => return @call()
     :name if @tokens[@position + 1].text == "(" => return @call()
     :name => :variable(@slot_of(token), token.text)
@@ -76,7 +78,7 @@ fn Parser.atom(edit self) -> Expression {
   }
 
   @position += 1
-  Expression { at: token.at, form }
+  @node(token.at, form)
 }
 
 // The built-in functions are operators that are written as calls.
@@ -110,10 +112,10 @@ fn Parser.call(edit self) -> Expression {
       :call(index, arguments)
     }
     (:one(operator), 1) => :unary(operator, arguments[0])
-    (:face_at(end), 1) => :unary(:only_face, with_step(arguments[0], Step {
+    (:face_at(end), 1) => :unary(:only_face, @with_step(arguments[0], Step {
       at,
       action: :keep(end),
-      argument: number_at(at, 1),
+      argument: @number_at(at, 1),
     }))
     (:one(_) | :face_at(_), _) => fail Mistake { at, message: "`{name}` takes 1 value" }
     (:many(_), 0 | 1) => fail Mistake { at, message: "`{name}` takes 2 or more values" }
@@ -124,7 +126,7 @@ fn Parser.call(edit self) -> Expression {
     }))
   }
 
-  Expression { at, form }
+  @node(at, form)
 }
 
 fn Parser.expression_list(edit self, open: Str, close: Str) -> List<Expression> {

@@ -6,7 +6,7 @@ fn Parser.pool(edit self) -> Expression {
   var pool = @roll()
   while @step() is some(step) {
     refuse_own_name(pool, step)
-    pool = with_step(pool, step)
+    pool = @with_step(pool, step)
   }
 
   pool
@@ -27,22 +27,22 @@ fn refuse_own_name(pool: Expression, step: Step) {
 }
 
 // All of a pool's steps go in one list, so that they can be worked out together with its roll.
-fn with_step(take pool: Expression, take step: Step) -> Expression {
+fn Parser.with_step(edit self, take pool: Expression, take step: Step) -> Expression {
   if edit pool.form is :steps(_, steps) {
     steps.push(step)
     return pool
   }
 
-  Expression { at: pool.at, form: :steps(pool, [step]) }
+  @node(pool.at, :steps(pool, [step]))
 }
 
 // Reads `3d6`, `d6`, `n d6`, `2d(n + 1)` or `4d[-1, 0, 1]`, or else just an atom.
 fn Parser.roll(edit self) -> Expression {
   at = @next().at
-  count = if @next().text == "d" { number_at(at, 1) } else { @atom() }
+  count = if @next().text == "d" { @number_at(at, 1) } else { @atom() }
   if not @eat("d") { return count }
   faces: Faces = if @next().text == "[" { :custom(@custom_die()) } else { :numbered(@atom()) }
-  Expression { at, form: :roll(Roll { count, faces }) }
+  @node(at, :roll(Roll { count, faces }))
 }
 
 fn Parser.custom_die(edit self) -> Size {
@@ -100,7 +100,7 @@ fn Parser.reroll(edit self) -> (Action, Expression) {
 
 // A test needs `on`, so that `d6 explode >= 8` asks about the result.
 fn Parser.explode(edit self, at: Size) -> (Action, Expression) {
-  if not @eat("on") { return (:each_die(:explode_on_top), number_at(at, 0)) }
+  if not @eat("on") { return (:each_die(:explode_on_top), @number_at(at, 0)) }
   (:each_die(:explode(@comparison())), @face())
 }
 
@@ -112,7 +112,7 @@ fn Parser.end(edit self) -> End {
 
 // In `2d20 keep highest - 1`, the minus is a subtraction, so an amount can't begin with one.
 fn Parser.amount_or_one(edit self) -> Expression {
-  if @is_at_roll() { @roll() } else { number_at(@next().at, 1) }
+  if @is_at_roll() { @roll() } else { @number_at(@next().at, 1) }
 }
 
 fn Parser.is_at_roll(self) -> Bool {
@@ -128,9 +128,9 @@ fn Parser.comparison(edit self) -> Comparison {
 
 fn Parser.face(edit self) -> Expression {
   at = @next().at
-  if @eat("-") { Expression { at, form: :unary(:negative, @roll()) } } else { @roll() }
+  if @eat("-") { @node(at, :unary(:negative, @roll())) } else { @roll() }
 }
 
-fn number_at(at: Size, number: Int) -> Expression {
-  Expression { at, form: :constant(:number(number)) }
+fn Parser.number_at(edit self, at: Size, number: Int) -> Expression {
+  @node(at, :constant(:number(number)))
 }
