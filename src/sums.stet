@@ -2,6 +2,8 @@
 import big { Nat }
 import ./dice { Die, Pool, Span }
 import ./distribution { Distribution, MaxStates, certain, check_size, yes_or_no }
+import ./operators
+import ./syntax { Comparison }
 
 // Some independent dice, which all have the same chances.
 pub data Batch { die: Distribution<Die>, count: Size }
@@ -12,6 +14,41 @@ pub fn dice_in(batches: [Batch]) -> Size { Size(batches.sum(batch => batch.count
 // order of adding can't make one look too large.
 fn plus(a: Distribution<i128>, b: Distribution<Int>, max_states: MaxStates) -> Distribution<i128> {
   a.then(max_states, first => b.map(second => first + second))
+}
+
+// Returns the chances that a comparison of two independent numbers holds, without listing the
+// pairs.
+pub fn compared(
+  a: Distribution<Int>,
+  comparison: Comparison,
+  b: Distribution<Int>,
+  max_states: MaxStates,
+) -> Distribution<Bool> {
+  require not a.weights.is_empty(), not b.weights.is_empty()
+
+  // `below` has the weight of b's numbers before each place in `rising`.
+  rising = b.weights.keys().sorted()
+  var below: List<Nat> = [Nat.zero()]
+  for at, second in rising { below.push(below[at].add(b.weights[second])) }
+
+  // The first pair's result is listed first, as it would be if the pairs were gone through.
+  leading = operators.holds(comparison, a.weights.key_at(0), b.weights.key_at(0))
+  var alike = Nat.zero(), unlike = Nat.zero()
+  for first, weight in a.weights {
+    (start, end) = (rising.partition_point(n => n < first), rising.partition_point(n => n <= first))
+    for (from, to) in [(0, start), (start, end), (end, rising.size)] {
+      if from == to { continue }
+      pairs = weight.mul(below[to].checked_sub(below[from]) else panic("the sums only rise"))
+      if operators.holds(comparison, first, rising[from]) == leading {
+        alike = alike.add(pairs)
+      } else {
+        unlike = unlike.add(pairs)
+      }
+    }
+  }
+
+  if_finished = yes_or_no(alike, unlike).map(is_alike => is_alike == leading)
+  a.map(_ => true).then(max_states, _ => b.map(_ => true)).then(max_states, _ => if_finished)
 }
 
 // Rolls all the dice, and adds up the scores of those whose places, in order, are within `kept`.

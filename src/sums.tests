@@ -46,3 +46,21 @@ test "keeping some of several batches is the same as listing every pool" (
   expect chances(of_kept(batches, kept, room, die => die.face))
     == chances(listed.map(pool => i128(pool.dice.sum(die => die.face))))
 }
+
+// A number that's 0 stands for a run that's cut off.
+type SampleNumbers = List<SampleFace> where it.size <= 6 and it.any(number => number > 0)
+
+fn numbers(samples: SampleNumbers) -> Distribution<Int> {
+  uniform(samples, room)
+    .then(room, number => if number == 0 { all_cut_off() } else { certain<Int>(number) })
+}
+
+test "comparing two numbers is the same as listing every pair" (
+  firsts: SampleNumbers,
+  comparison: Comparison,
+  seconds: SampleNumbers,
+) {
+  (a, b) = (numbers(firsts), numbers(seconds))
+  listed = a.then(room, first => b.map(second => operators.holds(comparison, first, second)))
+  expect chances(compared(a, comparison, b, room)).entry_list() == chances(listed).entry_list()
+}

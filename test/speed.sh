@@ -20,3 +20,10 @@ while hero > 0 and troll > 0 {
   if 3d10 explode >= 3d10 explode { troll -= 2d6 } else { hero -= 2d6 }
 }
 show hero > 0'
+
+# No two states have the same modifiers.
+expect_soon 'yes  52.67%' 'hero = 40; troll = 40
+while hero > 0 and troll > 0 {
+  if 4d12 explode + hero >= 4d12 explode + troll { troll -= 2d6 } else { hero -= 2d6 }
+}
+show hero > 0'
