@@ -27,3 +27,10 @@ while hero > 0 and troll > 0 {
   if 4d12 explode + hero >= 4d12 explode + troll { troll -= 2d6 } else { hero -= 2d6 }
 }
 show hero > 0'
+
+expect_soon 'yes  42.73%' 'p = 7d10
+show p explode keep highest 3
+show (p explode keep highest 3) >= 30 given (p count 1) == 0'
+grep -qF 'finished: 28.21' out
+grep -qF "assumed: 47.83%" out
+expect_soon 'finished: 35.71' 'p = 8d10; show p explode keep highest 4'
