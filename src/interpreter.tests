@@ -398,6 +398,38 @@ test "the usual steps cost little on a saved pool, and give what they give on a 
     == odds(question.replace("POOL", "10d2 {changes}"))
 }
 
+// Steps that roll some of a pool again, where most of its dice can't affect how that goes.
+fn any_rolling_steps() -> Text {
+  each(
+    "explode",
+    "explode keep highest 3",
+    "explode keep lowest 3",
+    "explode drop lowest drop highest",
+    "explode on >= 9 keep highest 2",
+    "explode keep highest 3 count > 12",
+    "drop lowest explode keep highest 3",
+    "reroll 1 explode keep highest 2",
+  )
+}
+
+test "steps cost little on a saved pool with many states, and give what they do on a fresh roll" {
+  steps = any_rolling_steps()
+  expect odds("p = 7d10; show p {steps}", limit: 10) == odds("show 7d10 {steps}", limit: 10)
+}
+
+test "a saved pool's steps cost little wherever they're written" {
+  script = each(
+    `x = POOL explode keep highest 3; show x`,
+    `n = 3; show POOL explode keep highest n + 1`,
+    `if POOL explode keep highest 3 > 30 { x = 1 } else { x = 0 }; show x`,
+    `show d2 given POOL explode keep highest 3 > 30`,
+    `show [POOL, d2] explode keep highest 3`,
+  )
+
+  expect odds("p = 7d10; " + script.replace("POOL", "p"), limit: 10)
+    == odds(script.replace("POOL", "7d10"), limit: 10)
+}
+
 test "the usual steps cost little on rolls in brackets, and give what they give on one roll" {
   (changes, question) = (any_changes(), any_usual_question())
   pool = each(
