@@ -1,22 +1,33 @@
 // Rolls pools of dice, and applies steps such as `keep highest 3` to them.
+part pools/plans
+
 import ./dice { Die, Kind, Pool, Span }
 import ./distribution { Distribution, MaxStates, all_cut_off, certain, check_size, uniform }
 import ./mistake { Mistake }
 import ./needs { Need }
 import ./operators
-import ./sums { Batch }
+import ./sums { Batch, Route }
 import ./syntax { Action, Change, Comparison }
 import ./value { Value }
 
 // A step whose argument is known.
 pub data Step { at: Size, action: Action, argument: Int }
 
-// How to roll one die, and the steps that then change it because of its own face.
-pub data Throw { kind: Kind, changes: List<Step> }
+// How to roll one die, and the steps that then change it because of its own face. A die that's
+// already on the table starts from its `face`.
+pub data Throw { kind: Kind, changes: List<Step>, face: Int? = none }
+
+// Returns the die, if there's nothing left to roll.
+fn Throw.shown(self) -> Die? {
+  if @changes.is_empty() { Die { face: try @face, kind: @kind } } else { none }
+}
+
+// Each throw, with how many dice take it.
+type Throws = List<(Throw, Size)>
 
 // A pool with some dice on the table, and a number of each throw still to be made. Those wait until
 // it's known what's asked of the pool, since there may be far too many ways for them to fall.
-pub type Hand { rolled: Pool, waiting: List<(Throw, Size)> }
+pub type Hand { rolled: Pool, waiting: Throws }
 
 pub fn Hand.new(take rolled: Pool) -> Hand { Hand { rolled, waiting: [] } }
 
@@ -35,6 +46,8 @@ pub type Roller {
   // What's remembered of a roll is its chances, so rolling it again is still a new roll.
   throws: Map<Throw, Distribution<Die>> = Map(),
   rolls: Map<Request, Distribution<Value>> = Map(),
+  kept_dice: Map<Rest, Distribution<Pool>> = Map(),
+  kept_sums: Map<(Score, Rest), Distribution<i128>> = Map(),
 }
 
 // A run is cut off if one die would explode more than `limit` times.
@@ -43,14 +56,27 @@ pub fn Roller.new(custom_dice: [List<Int>], limit: Size, max_states: MaxStates) 
 }
 
 // How much a Roller had remembered at some time.
-pub type Mark { throws: Size, rolls: Size }
+pub type Mark { throws: Size, rolls: Size, kept_dice: Size, kept_sums: Size }
 
-pub fn Roller.mark(self) -> Mark { Mark { throws: @throws.size, rolls: @rolls.size } }
+pub fn Roller.mark(self) -> Mark {
+  Mark {
+    throws: @throws.size,
+    rolls: @rolls.size,
+    kept_dice: @kept_dice.size,
+    kept_sums: @kept_sums.size,
+  }
+}
 
 // This mustn't be called while a Hand is waiting, since its throws have to be remembered.
 pub fn Roller.forget_since(edit self, mark: Mark) {
   keep_oldest(edit @throws, mark.throws)
   keep_oldest(edit @rolls, mark.rolls)
+  @forget_rests_since(mark)
+}
+
+fn Roller.forget_rests_since(edit self, mark: Mark) {
+  keep_oldest(edit @kept_dice, mark.kept_dice)
+  keep_oldest(edit @kept_sums, mark.kept_sums)
 }
 
 pub fn keep_oldest<K: Key + Copy + Owned, V>(edit remembered: Map<K, V>, count: Size) {
@@ -90,12 +116,15 @@ pub fn Roller.roll(edit self, request: Request) -> Distribution<Value> {
   values
 }
 
-fn Roller.work_out(self, request: Request) -> Distribution<Value> {
+fn Roller.work_out(edit self, request: Request) -> Distribution<Value> {
   Request { hand, steps, need } = request
-  batches = as_batches(hand.rolled)
-    + hand.waiting.map(((throw, count)) => Batch { die: @throws[throw], count })
-  taken = usual_count(steps)
-  values = @roll_batches(batches, steps[..taken], need_before(steps[taken..], need))
+  (taken, mark) = (usual_count(steps), @mark())
+  needed = need_before(steps[taken..], need)
+  values =
+    @carry_out(@plan(as_throws(hand.rolled.dice) + hand.waiting, steps[..taken], needed), needed)
+
+  // With no dice on the table, the rest is the whole roll, which is remembered anyway.
+  if hand.rolled.dice.is_empty() { @forget_rests_since(mark) }
   @apply(values, steps[taken..], need)
 }
 
@@ -108,47 +137,9 @@ fn usual_count(steps: [Step]) -> Size {
   if at < steps.size and steps[at].action is :count(_) { at + 1 } else { at }
 }
 
-// Takes steps that are in the usual order, without listing the pools between them.
-fn Roller.roll_batches(
-  self,
-  take batches: List<Batch>,
-  steps: [Step],
-  need: Need,
-) -> Distribution<Value> {
-  require usual_count(steps) == steps.size
-
-  var kept = Span { start: 0, end: sums.dice_in(batches) }
-  for step in steps {
-    match step.action {
-      :each_die(change) => {
-        for edit batch in batches {
-          batch.die = batch.die.then(@max_states, die => @changed(die, change, step))
-        }
-
-        // If every run has been cut off, none reaches a mistake in a later step.
-        if batches.any(batch => batch.die.weights.is_empty()) { return all_cut_off() }
-      }
-      :keep(end) => kept = kept.divide(end, step.amount()).0
-      :drop(end) => kept = kept.divide(end, step.amount()).1
-      :count(test) => return sums
-        .of_kept(batches, kept, @max_states, die => Int(step.matches(test, die.face)))
-        .map(count => value.of_total(count))
-      :reroll_from(_) => panic("this isn't one of the usual steps")
-    }
-  }
-
-  if need is :dice {
-    return sums.kept_dice(batches, kept, @max_states).map(pool => Value.pool(pool))
-  }
-
-  sums
-    .of_kept(batches, kept, @max_states, die => die.face)
-    .map(total => need.of_total(total, kept.end - kept.start))
-}
-
 // Applies steps to dice that have already been rolled.
 pub fn Roller.apply(
-  self,
+  edit self,
   take values: Distribution<Value>,
   steps: [Step],
   need: Need,
@@ -168,24 +159,54 @@ pub fn Roller.apply(
   values
 }
 
-fn Roller.apply_together(self, pool: Pool, steps: [Step], need: Need) -> Distribution<Value> {
+fn Roller.apply_together(edit self, pool: Pool, steps: [Step], need: Need) -> Distribution<Value> {
   step = steps[0]
   match step.action {
     :keep(end) => certain(Value.pool(pool.divide(end, step.amount()).0))
     :drop(end) => certain(Value.pool(pool.divide(end, step.amount()).1))
     :count(test) => certain(Value.number(pool.dice.count(die => step.matches(test, die.face))))
-    :reroll_from(end) => {
-      (chosen, rest) = pool.divide(end, step.amount())
-      rerolled = chosen.dice.map(die => Batch { die: @rolled_again(die, step), count: 1 })
-      @roll_batches(rerolled + as_batches(rest), steps[1..], need)
-    }
-    :each_die(_) => @roll_batches(as_batches(pool), steps, need)
+    :reroll_from(_) | :each_die(_) => @carry_out(@plan_again(pool, steps, need), need)
   }
 }
 
-// A die that has been rolled is certain to show its face.
-fn as_batches(pool: Pool) -> List<Batch> {
-  pool.dice.chunks_by(die => die).map(alike => Batch { die: certain(alike[0]), count: alike.size })
+// Plans a step that rolls dice again, and the usual steps after it.
+fn Roller.plan_again(edit self, pool: Pool, steps: [Step], need: Need) -> Plan {
+  step = steps[0]
+  :reroll_from(end) = step.action else return @plan(as_throws(pool.dice), steps, need)
+  (chosen, rest) = pool.divide(end, step.amount())
+  rerolled: Throws = chosen.dice.map(die => (@throw_again(die, step), 1))
+  @plan(rerolled + as_throws(rest.dice), steps[1..], need)
+}
+
+fn as_throws(dice: [Die]) -> Throws {
+  dice
+    .chunks_by(die => die)
+    .map(alike => (Throw { kind: alike[0].kind, changes: [], face: alike[0].face }, alike.size))
+}
+
+// Returns a throw with one more change. Its chances are remembered, unless it has nothing to roll.
+fn Roller.with_change(edit self, throw: Throw, change: Change, step: Step) -> Throw {
+  if throw.shown() is some(die) {
+    if not @is_changed(die, change, step) { return copy throw }
+    if change is :reroll(_) { return @throw_again(die, step) }
+  }
+
+  next = Throw { ..throw, changes: throw.changes + [step] }
+  if not @throws.has(next) {
+    @throws[next] = if throw.shown() is some(die) {
+      @changed(die, change, step)
+    } else {
+      @throws[throw].then(@max_states, die => @changed(die, change, step))
+    }
+  }
+
+  next
+}
+
+fn Roller.throw_again(edit self, die: Die, step: Step) -> Throw {
+  throw = Throw { kind: die.kind, changes: [] }
+  if not @throws.has(throw) { @throws[throw] = @rolled_again(die, step) }
+  throw
 }
 
 // What's needed of a pool, if `need` is needed once it has been through some more steps.
@@ -199,24 +220,24 @@ fn Step.matches(self, test: Comparison, face: Int) -> Bool {
   operators.holds(test, face, @argument)
 }
 
-fn Roller.changed(self, die: Die, change: Change, step: Step) -> Distribution<Die> {
+fn Roller.is_changed(self, die: Die, change: Change, step: Step) -> Bool {
   match change {
-    :reroll(test) => if step.matches(test, die.face) {
-      @rolled_again(die, step)
-    } else {
-      certain(die)
-    }
+    :reroll(test) | :explode(test) => step.matches(test, die.face)
+    :explode_on_top => @faces(die.kind).last() == die.face
+  }
+}
+
+fn Roller.changed(self, die: Die, change: Change, step: Step) -> Distribution<Die> {
+  if not @is_changed(die, change, step) { return certain(die) }
+  match change {
+    :reroll(_) => @rolled_again(die, step)
     :explode(test) => @exploded(die, test, step)
-    :explode_on_top => {
-      top = @faces(die.kind).last() else return certain(die)
-      @exploded(die, :equal, Step { ..step, argument: top })
-    }
+    :explode_on_top => @exploded(die, :equal, Step { ..step, argument: die.face })
   }
 }
 
 // An exploding die is rolled again for as long as it matches, and its rolls add up to one face.
 fn Roller.exploded(self, die: Die, test: Comparison, step: Step) -> Distribution<Die> {
-  if not step.matches(test, die.face) { return certain(die) }
   again = @rolled_again(die, step)
 
   // What the further rolls add, when there may be no more of them, then one, and so on.

@@ -10,6 +10,16 @@ pub data Batch { die: Distribution<Die>, count: Size }
 
 pub fn dice_in(batches: [Batch]) -> Size { Size(batches.sum(batch => batch.count)) }
 
+// The way to go through a pool: a die at a time if all are kept, and otherwise a face at a time. It
+// sets the order of the outcomes, and so which of two mistakes is met first.
+pub type Route = by_dice | upward | downward
+
+// Starting at the end that's nearer the kept dice lets the rest be skipped sooner.
+pub fn route(kept: Span, count: Size) -> Route {
+  if kept.end - kept.start == count { return :by_dice }
+  if kept.start > count - kept.end { :downward } else { :upward }
+}
+
 // Returns the chances of the sum of two independent numbers. An i128 holds any pool's total, so the
 // order of adding can't make one look too large.
 fn plus(a: Distribution<i128>, b: Distribution<Int>, max_states: MaxStates) -> Distribution<i128> {
@@ -55,13 +65,17 @@ pub fn compared(
 pub fn of_kept(
   batches: [Batch],
   kept: Span,
+  way: Route,
   max_states: MaxStates,
   score: fn(Die) -> Int,
 ) -> Distribution<i128> {
-  if kept.end - kept.start < dice_in(batches) {
+  require way is not :by_dice or kept.end - kept.start == dice_in(batches)
+
+  if way is not :by_dice {
     return fold_kept(
       batches,
       kept,
+      way,
       max_states,
       i128(0),
       (sum, each, copies) => sum + i128(score(each)) * copies,
@@ -81,15 +95,22 @@ pub fn of_kept(
 }
 
 // The same, but returns the dice themselves.
-pub fn kept_dice(batches: [Batch], kept: Span, max_states: MaxStates) -> Distribution<Pool> {
-  if kept.end - kept.start < dice_in(batches) { return by_faces(batches, kept, max_states) }
+pub fn kept_dice(
+  batches: [Batch],
+  kept: Span,
+  way: Route,
+  max_states: MaxStates,
+) -> Distribution<Pool> {
+  require way is not :by_dice or kept.end - kept.start == dice_in(batches)
+
+  if way is not :by_dice { return by_faces(batches, kept, way, max_states) }
   var pools = certain(Pool([]))
   for batch in batches {
     // With a few dice of many faces, as when they explode, it's quicker to add one at a time.
     pools = if batch.die.weights.size > batch.count * batch.count {
       one_at_a_time(pools, batch, max_states)
     } else {
-      more = by_faces([batch], Span { start: 0, end: batch.count }, max_states)
+      more = by_faces([batch], Span { start: 0, end: batch.count }, :upward, max_states)
       pools.then(max_states, pool => more.map(others => pool.plus(others.dice)))
     }
   }
@@ -97,10 +118,11 @@ pub fn kept_dice(batches: [Batch], kept: Span, max_states: MaxStates) -> Distrib
   pools
 }
 
-fn by_faces(batches: [Batch], kept: Span, max_states: MaxStates) -> Distribution<Pool> {
+fn by_faces(batches: [Batch], kept: Span, way: Route, max_states: MaxStates) -> Distribution<Pool> {
   fold_kept(
     batches,
     kept,
+    way,
     max_states,
     Pool([]),
     (pool, each, copies) => pool.plus(List.filled(copies, each)),
@@ -128,6 +150,7 @@ type Progress<T> { left: List<Size>, tally: T }
 fn fold_kept<T: Key + Copy + Owned>(
   all_batches: [Batch],
   kept: Span,
+  way: Route,
   max_states: MaxStates,
   start: T,
   add_copies: fn(T, Die, Size) -> T,
@@ -146,10 +169,9 @@ fn fold_kept<T: Key + Copy + Owned>(
   batches = merged(all_batches)
   count = dice_in(batches)
 
-  // Starting at the end that's nearer the kept dice lets the rest be skipped sooner.
   var faces = copy Pool(batches.flat_map(batch => batch.die.weights.keys())).dice, span = kept
   faces.dedup()
-  if kept.start > count - kept.end {
+  if way is :downward {
     faces.reverse()
     span = Span { start: count - kept.end, end: count - kept.start }
   }

@@ -41,9 +41,10 @@ test "keeping some of several batches is the same as listing every pool" (
   batches = samples.map(sample => sample.batch())
   count = dice_in(batches)
   kept = Span { start: min(min(a, b), count), end: min(max(a, b), count) }
+  way = each(route(kept, count), :upward, :downward)
   listed = every_pool(batches).map(pool => Pool(pool.dice[kept.start..kept.end]))
-  expect chances(kept_dice(batches, kept, room)) == chances(listed)
-  expect chances(of_kept(batches, kept, room, die => die.face))
+  expect chances(kept_dice(batches, kept, way, room)) == chances(listed)
+  expect chances(of_kept(batches, kept, way, room, die => die.face))
     == chances(listed.map(pool => i128(pool.dice.sum(die => die.face))))
 }
 
