@@ -109,7 +109,7 @@ fn Machine.answer(edit self, question: Question, states: Distribution<State>) ->
 fn Machine.work_out(edit self, question: Question, states: Distribution<State>) -> Answer {
   Question { title, subject, .. } = question
   assumption = question.assumption
-    else return Answer { title, odds: states.then(@max_states, state => @outcome(subject, state)) }
+    else return Answer { title, odds: @outcomes(subject, states, state => state) }
 
   // The subject is only evaluated where the assumption holds, as in `show 6 / x given x > 0`.
   tested = @test(assumption, states, (state, _) => copy state)
@@ -117,9 +117,19 @@ fn Machine.work_out(edit self, question: Question, states: Distribution<State>) 
     title,
     odds: tested
       .given(each => each.passed)
-      .map(kept => kept.then(@max_states, each => @outcome(subject, each.state))),
+      .map(kept => @outcomes(subject, kept, each => each.state)),
     assumption: tested.map(each => each.passed),
   }
+}
+
+fn Machine.outcomes<T: Key + Copy + Owned>(
+  edit self,
+  subject: Expression,
+  runs: Distribution<T>,
+  state_of: fn(T) -> read State,
+) -> Distribution<Outcome> {
+  fewer = @merged(runs, state_of, subject, :value, List.filled(@variable_count, Need.nothing))
+  (fewer else runs).then(@max_states, run => @outcome(subject, state_of(run)))
 }
 
 // `after` is what the rest of the script needs. The states that are returned hold no more than
@@ -188,7 +198,11 @@ fn Machine.assign(
   states: Distribution<State>,
   after: Needs,
 ) -> Distribution<State> {
-  states.then(@max_states, state => {
+  // The old value isn't needed, unless it's the result of a run that has already returned.
+  var others = copy after
+  if slot != result_slot { others[slot] = :nothing }
+  fewer = @merged(states, state => state, expression, after[slot], others)
+  (fewer else states).then(@max_states, state => {
     if has_returned(state) { return certain(state) }
     @evaluate(expression, state, after[slot]).map(value => {
       var next = trimmed(state, after)

@@ -430,6 +430,24 @@ test "a saved pool's steps cost little wherever they're written" {
     == odds(script.replace("POOL", "7d10"), limit: 10)
 }
 
+test "pools that are merged before a roll keep all else that's needed of them" {
+  expect odds("p = 2d2; x = highest(p) + d2; show x - highest(p)") == "1:1/2 2:1/2"
+  expect odds("p = 2d2; x = p reroll 1 keep highest; show x given p == 2") == "1:1/4 2:3/4"
+  expect odds("p = 2d2; show p reroll 1 keep highest given p count 1 == 2") == "1:1/4 2:3/4"
+
+  // These runs have returned, so they have no pool.
+  early = `define f() { p = 2d2; if p < 4 { return p }; return highest(p) + d1 * 9 }`
+  expect odds(early + "; show f()") == "2:1/4 3:1/2 11:1/4"
+}
+
+test "pools that are merged before a roll have a mistake just if some run reaches it" {
+  expect odds("p = [d2, 1]; show p reroll 1")
+    == "20: this can reach a plain number, which has no die to roll"
+  expect odds("p = [d2, 1]; show d1 == 2 and p reroll 1 > 0") == "no:1"
+  expect odds("p = 2d2; show p reroll 1 keep highest (3 - highest(p) * 2)")
+    == "25: this has to be at least 0, but can be -1"
+}
+
 test "the usual steps cost little on rolls in brackets, and give what they give on one roll" {
   (changes, question) = (any_changes(), any_usual_question())
   pool = each(
@@ -509,6 +527,12 @@ test "a pool that's about to be replaced costs no more than if it had been clear
   script = any_replacing() + "; show p count >= 6"
   expect odds(script.replace("OLD", ""), limit: 4)
     == odds(script.replace("OLD", "p = 0;"), limit: 4)
+}
+
+test "a pool that's replaced costs little if the new one needs only something about it" {
+  again = each("size(p) d10", "p reroll < 8", "[p keep highest 0, 6d10]")
+  until_high = `p = 6d10; while highest(p) < 8 { p = AGAIN }; show p count >= 6`
+  expect odds(until_high.replace("AGAIN", again)) == odds(until_high.replace("AGAIN", "6d10"))
 }
 
 // Each place where a fight can work out a costly TEST, in every state of every pass.

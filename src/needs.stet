@@ -188,6 +188,15 @@ pub fn of_argument(step: Step) -> Need {
   if step.looks_like_call { :plurality } else { :value }
 }
 
+// Whether `a` needs the dice of a pool that `b` doesn't.
+pub fn has_more_dice(a: Needs, b: Needs) -> Bool {
+  for slot, need in a {
+    if need is :dice and b[slot] is not :dice { return true }
+  }
+
+  false
+}
+
 fn union(a: Needs, b: Needs) -> Needs { List.filled_by(a.size, slot => greater(a[slot], b[slot])) }
 
 pub fn greater(a: Need, b: Need) -> Need {

@@ -146,9 +146,7 @@ pub fn Roller.apply(
 ) -> Distribution<Value> {
   var rest = steps
   while rest.first() is some(step) {
-    // A step that rolls dice again takes the usual steps after it along.
-    taken = if step.action.rolls() { 1 + usual_count(rest[1..]) } else { 1 }
-
+    taken = together(rest)
     values = values.then(@max_states, value => {
       @apply_together(value.to_pool(step.at), rest[..taken], need_before(rest[taken..], need))
     })
@@ -157,6 +155,29 @@ pub fn Roller.apply(
   }
 
   values
+}
+
+// How many of the first steps are applied together. One that rolls dice again takes the usual steps
+// after it along.
+fn together(steps: [Step]) -> Size {
+  if steps[0].action.rolls() { 1 + usual_count(steps[1..]) } else { 1 }
+}
+
+// Goes as far as `apply` would with one value before it has to roll. Returns the plan for that
+// roll, and the steps that come after it.
+pub fn Roller.first_plan(
+  edit self,
+  take only: Distribution<Value>,
+  steps: [Step],
+  need: Need,
+) -> (Plan, List<Step>) {
+  require only.weights.size == 1
+
+  start = steps.find_where(step => step.action.rolls()) else panic("some step rolls")
+  end = start + together(steps[start..])
+  before = @apply(only, steps[..start], :dice)
+  pool = before.weights.key_at(0).to_pool(steps[start].at)
+  (@plan_again(pool, steps[start..end], need_before(steps[end..], need)), steps[end..])
 }
 
 fn Roller.apply_together(edit self, pool: Pool, steps: [Step], need: Need) -> Distribution<Value> {
@@ -184,23 +205,25 @@ fn as_throws(dice: [Die]) -> Throws {
     .map(alike => (Throw { kind: alike[0].kind, changes: [], face: alike[0].face }, alike.size))
 }
 
-// Returns a throw with one more change. Its chances are remembered, unless it has nothing to roll.
-fn Roller.with_change(edit self, throw: Throw, change: Change, step: Step) -> Throw {
-  if throw.shown() is some(die) {
-    if not @is_changed(die, change, step) { return copy throw }
-    if change is :reroll(_) { return @throw_again(die, step) }
-  }
-
-  next = Throw { ..throw, changes: throw.changes + [step] }
-  if not @throws.has(next) {
-    @throws[next] = if throw.shown() is some(die) {
-      @changed(die, change, step)
-    } else {
-      @throws[throw].then(@max_states, die => @changed(die, change, step))
+// Gives a throw one more change. Its chances are then remembered, unless it has nothing to roll.
+fn Roller.add_change(edit self, edit throw: Throw, change: Change, step: Step) {
+  shown = throw.shown()
+  if shown is some(die) {
+    if not @is_changed(die, change, step) { return }
+    if change is :reroll(_) {
+      throw = @throw_again(die, step)
+      return
     }
   }
 
-  next
+  before = copy throw
+  throw.changes.push(step)
+  if @throws.has(throw) { return }
+  @throws[throw] = if shown is some(die) {
+    @changed(die, change, step)
+  } else {
+    @throws[before].then(@max_states, die => @changed(die, change, step))
+  }
 }
 
 fn Roller.throw_again(edit self, die: Die, step: Step) -> Throw {

@@ -34,3 +34,4 @@ show (p explode keep highest 3) >= 30 given (p count 1) == 0'
 grep -qF 'finished: 28.21' out
 grep -qF "assumed: 47.83%" out
 expect_soon 'finished: 35.71' 'p = 8d10; show p explode keep highest 4'
+expect_soon 'finished: 44.89' 'p = 10d10; show p explode keep highest 5; show p count 1'

@@ -3,33 +3,64 @@
 // inputs can share the work, and still roll separately.
 part of interpreter
 
+// Steps that roll a fixed pool again count as one part, since many pools have the same plan.
 // A part that has a mistake is `unknown`. If one state's runs don't reach it, then nor do those of
 // another state with the same inputs.
-type Input = known(Value) | unknown
+type Input = known(Value) | planned(pools.Plan, later: List<pools.Step>) | unknown
 
-fn Machine.inputs(edit self, expression: Expression, state: State, need: Need) -> List<Input> {
-  var found = List<Input>()
-  @add_inputs(edit found, expression, state, need)
+type Parts = List<(read Expression, Need)>
+
+// Returns the parts that give an expression its inputs, and what's needed of each.
+fn Machine.input_parts(self, expression: Expression, need: Need) -> Parts {
+  from expression
+
+  if expression.form is :constant(_) { return [] }  // It's the same in every state.
+  operands = @planner.operands(expression, need)
+  is_part = expression.is_fixed()
+    or expression.form is :steps(_, _) and operands.all(operand => operand.0.is_fixed())
+  if is_part { return [(expression, need)] }
+
+  var found = Parts()
+  for (operand, needed) in operands { found.append(@input_parts(operand, needed)) }
   found
 }
 
-fn Machine.add_inputs(
-  edit self,
-  edit found: List<Input>,
-  expression: Expression,
-  state: State,
-  need: Need,
-) {
-  if expression.form is :constant(_) { return }  // It's the same in every state.
-  if expression.is_fixed() { return found.push(@input(expression, state, need)) }
-  for (operand, needed) in @planner.operands(expression, need) {
-    @add_inputs(edit found, operand, state, needed)
-  }
+fn Machine.inputs(edit self, parts: Parts, state: State) -> List<Input> {
+  parts.map(((part, need)) => @input(part, state, need) catch _ { Input.unknown })
 }
 
-fn Machine.input(edit self, fixed: Expression, state: State, need: Need) -> Input {
-  values = @evaluate(fixed, state, need) catch _ { return :unknown }
+fn Machine.input(edit self, part: Expression, state: State, need: Need) -> Input {
+  if part.form is :steps(pool, steps) and not part.is_fixed() {
+    known = @arguments(steps, state)
+    (plan, later) = @roller.first_plan(@evaluate(pool, state, :dice), known.weights.key_at(0), need)
+    return :planned(plan, later)
+  }
+
+  values = @evaluate(part, state, need)
   :known(needs.greater(need, :value).keep(values.weights.key_at(0)) else panic("it's needed"))
+}
+
+// Before an expression is worked out, merges the runs that have the same inputs for it, and differ
+// in nothing that's needed after it. The first of them stands for them all. Returns none unless the
+// expression uses up a pool, and only needs something about it, since it wouldn't pay.
+fn Machine.merged<T: Key + Copy + Owned>(
+  edit self,
+  runs: Distribution<T>,
+  state_of: fn(T) -> read State,
+  expression: Expression,
+  need: Need,
+  after: Needs,
+) -> Distribution<T>? {
+  if runs.weights.size < 2 or expression.is_fixed() { return none }
+  parts = @input_parts(expression, need)
+  if parts.any(((part, needed)) => part.form is :variable(_, _) and needed is :dice) { return none }
+  if not needs.has_more_dice(@planner.with_reads(after, expression, need), after) { return none }
+
+  var firsts = Map<(State, List<Input>), T>()
+  runs.map(run => {
+    state = state_of(run)
+    firsts.get_or_insert((trimmed(state, after), @inputs(parts, state)), run)
+  })
 }
 
 // With fewer outcomes than this in its operands, an expression isn't worth remembering.
@@ -50,7 +81,7 @@ fn Machine.recall(
 ) -> Distribution<Value> {
   outer = replace(edit @effort, 0)
   values = if @costly.has(expression.id) {
-    key = (need, @inputs(expression, state, need))
+    key = (need, @inputs(@input_parts(expression, need), state))
     @costly[expression.id].by_inputs.get(key)
       else @remember(expression, key, @evaluate_form(expression, state, need))
   } else {
@@ -58,7 +89,7 @@ fn Machine.recall(
     if @effort < costly_effort {
       fresh
     } else {
-      @remember(expression, (need, @inputs(expression, state, need)), fresh)
+      @remember(expression, (need, @inputs(@input_parts(expression, need), state)), fresh)
     }
   }
 

@@ -27,7 +27,7 @@ fn Roller.plan(edit self, take throws: Throws, steps: [Step], need: Need) -> Pla
   for step in steps {
     match step.action {
       :each_die(change) => {
-        for edit each in throws { each.0 = @with_change(each.0, change, step) }
+        for edit each in throws { @add_change(edit each.0, change, step) }
 
         // If every run has been cut off, none reaches a mistake in a later step.
         if throws.any(each => each.0.shown() is none and @throws[each.0].weights.is_empty()) {
