@@ -448,6 +448,12 @@ test "pools that are merged before a roll have a mistake just if some run reache
     == "25: this has to be at least 0, but can be -1"
 }
 
+test "rolling like dice together doesn't change which mistake is met first" {
+  script =
+    "p = 4d3; x = p reroll lowest 3 explode on 1; show ((highest(x) * 3 + x + 12) % 13 - 3)d1"
+  expect odds(script, limit: 2).ends_with("this has to be at least 0, but can be -2")
+}
+
 test "the usual steps cost little on rolls in brackets, and give what they give on one roll" {
   (changes, question) = (any_changes(), any_usual_question())
   pool = each(

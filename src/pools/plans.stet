@@ -57,7 +57,7 @@ fn Roller.settle(self, take throws: Throws, kept: Span, route: Route) -> (List<D
   for (throw, copies) in take throws {
     if throw.shown() is some(die) {
       table.grow_by(copies, die)
-    } else if waiting.last() is some(last) and last.0 == throw {
+    } else if waiting.last() is some(last) and last.0 == throw and can_join(throw, route) {
       waiting[waiting.size - 1].1 += copies  // Rerolled dice are alike, whatever they showed.
     } else {
       waiting.push((throw, copies))
@@ -81,6 +81,12 @@ fn Roller.settle(self, take throws: Throws, kept: Span, route: Route) -> (List<D
 
   span = Span { start: kept.start - below, end: kept.end - below - settled.size }
   (settled, Rest { throws: waiting + as_throws(unsettled), kept: span, route })
+}
+
+// A changed die's faces may not come in order. If all are kept, one batch of them could then list
+// its pools in another order than two would, and lead to a different mistake first.
+fn can_join(throw: Throw, route: Route) -> Bool {
+  throw.changes.is_empty() or route is not :by_dice
 }
 
 // The faces that some like dice can show.
