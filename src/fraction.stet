@@ -58,6 +58,7 @@ pub fn cancel(top: Nat, bottom: Nat) -> (Nat, Nat) {
   claim result.0.value() * bottom.value() == top.value() * result.1.value()
   claim result.1.value() > 0
 
+  if bottom.to_u64() == 1 { return (top, bottom) }  // It's common, and dividing is slow.
   divisor = top.gcd(bottom)
   (divide_exactly(top, divisor), divide_exactly(bottom, divisor))
 }

@@ -58,8 +58,8 @@ type Machine {
   // What's remembered of a call is its chances, so two calls are still independent rolls.
   calls: Map<Call, Distribution<Value>> = Map(),
 
-  // The same for each costly expression, by its id.
-  costly: Map<Size, Remembered> = Map(),
+  // The same for each costly expression, by its id and what's needed of it.
+  costly: Map<(Size, Need), Remembered> = Map(),
   effort: Size = 0,  // What the operands of the current expression have come to. See `recall`.
 }
 
@@ -282,7 +282,7 @@ fn Machine.repeat(
     (count, group) => {
       var repeated = group.map(each => copy each.0)
       for _ in 0..count {
-        if before_pass != between {
+        if repeated.weights.size > 1 and before_pass != between {
           repeated = repeated.map(state => trimmed(state, before_pass))
         }
 

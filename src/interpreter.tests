@@ -440,6 +440,11 @@ test "pools that are merged before a roll keep all else that's needed of them" {
   expect odds(early + "; show f()") == "2:1/4 3:1/2 11:1/4"
 }
 
+test "pools that are too unlike to merge give the same odds" {
+  expect odds("p = 2d50; show highest(p) * 100 + lowest(p) + d2 > 5051")
+    == "no:4999/5000 yes:1/5000"
+}
+
 test "pools that are merged before a roll have a mistake just if some run reaches it" {
   expect odds("p = [d2, 1]; show p reroll 1")
     == "20: this can reach a plain number, which has no die to roll"

@@ -148,36 +148,32 @@ fn Planner.add_reads(self, edit needs: Needs, expression: Expression, need: Need
     needs[slot] = greater(needs[slot], greater(need, :value))
   }
 
-  for (operand, needed) in @operands(expression, need) { @add_reads(edit needs, operand, needed) }
+  @each_operand(expression, need, (operand, needed) => @add_reads(edit needs, operand, needed))
 }
 
-// Returns the parts of an expression, and what's needed of each when `need` is needed of the whole.
-pub fn Planner.operands(self, expression: Expression, need: Need) -> List<(read Expression, Need)> {
-  from expression
-
-  var found = List<(read Expression, Need)>()
+// Visits each operand of an expression, with what's needed of it when `need` is needed of the
+// whole.
+pub fn Planner.each_operand(self, expression: Expression, need: Need, visit: fn(Expression, Need)) {
   match expression.form {
     :constant(_) | :variable(_, _) => {}
     :call(procedure, arguments) => for at, argument in arguments {
-      found.push((argument, @of_parameter(procedure, at, need)))
+      visit(argument, @of_parameter(procedure, at, need))
     }
     :roll(roll) => {
-      found.push((roll.count, :value))
-      if roll.faces is :numbered(sides) { found.push((sides, :value)) }
+      visit(roll.count, :value)
+      if roll.faces is :numbered(sides) { visit(sides, :value) }
     }
-    :gather(items) => for item in items { found.push((item, :dice)) }
+    :gather(items) => for item in items { visit(item, :dice) }
     :steps(pool, steps) => {
-      found.push((pool, :dice))
-      for step in steps { found.push((step.argument, of_argument(step))) }
+      visit(pool, :dice)
+      for step in steps { visit(step.argument, of_argument(step)) }
     }
-    :unary(operator, operand) => found.push((operand, of_operand(operator)))
+    :unary(operator, operand) => visit(operand, of_operand(operator))
     :chain(first, links) => {
-      found.push((first, :value))
-      for link in links { found.push((link.operand, :value)) }
+      visit(first, :value)
+      for link in links { visit(link.operand, :value) }
     }
   }
-
-  found
 }
 
 pub fn of_operand(operator: Unary) -> Need {

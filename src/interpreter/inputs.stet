@@ -8,21 +8,26 @@ part of interpreter
 // another state with the same inputs.
 type Input = known(Value) | planned(pools.Plan, later: List<pools.Step>) | unknown
 
-type Parts = List<(read Expression, Need)>
+// The parts that give an expression its inputs, and what's needed of each.
+type Parts = List<(Expression, Need)>
 
-// Returns the parts that give an expression its inputs, and what's needed of each.
 fn Machine.input_parts(self, expression: Expression, need: Need) -> Parts {
-  from expression
-
   if expression.form is :constant(_) { return [] }  // It's the same in every state.
-  operands = @planner.operands(expression, need)
-  is_part = expression.is_fixed()
-    or expression.form is :steps(_, _) and operands.all(operand => operand.0.is_fixed())
-  if is_part { return [(expression, need)] }
-
+  if expression.is_fixed() or rolls_a_fixed_pool(expression) { return [(expression, need)] }
   var found = Parts()
-  for (operand, needed) in operands { found.append(@input_parts(operand, needed)) }
+  @planner.each_operand(
+    expression,
+    need,
+    (operand, needed) => found.append(@input_parts(operand, needed)),
+  )
   found
+}
+
+fn rolls_a_fixed_pool(expression: Expression) -> Bool {
+  :steps(pool, steps) = expression.form else return false
+  steps.any(step => step.action.rolls())
+    and pool.is_fixed()
+    and steps.all(step => step.argument.is_fixed())
 }
 
 fn Machine.inputs(edit self, parts: Parts, state: State) -> List<Input> {
@@ -30,7 +35,7 @@ fn Machine.inputs(edit self, parts: Parts, state: State) -> List<Input> {
 }
 
 fn Machine.input(edit self, part: Expression, state: State, need: Need) -> Input {
-  if part.form is :steps(pool, steps) and not part.is_fixed() {
+  if part.form is :steps(pool, steps) and rolls_a_fixed_pool(part) {
     known = @arguments(steps, state)
     (plan, later) = @roller.first_plan(@evaluate(pool, state, :dice), known.weights.key_at(0), need)
     return :planned(plan, later)
@@ -40,9 +45,15 @@ fn Machine.input(edit self, part: Expression, state: State, need: Need) -> Input
   :known(needs.greater(need, :value).keep(values.weights.key_at(0)) else panic("it's needed"))
 }
 
+// If over half of the first this many runs have inputs of their own, merging them is given up.
+// It isn't where a pool is rolled again, since that costs far more than finding its plan.
+const trial_runs = 1000
+
+type FewAlike {}
+
 // Before an expression is worked out, merges the runs that have the same inputs for it, and differ
-// in nothing that's needed after it. The first of them stands for them all. Returns none unless the
-// expression uses up a pool, and only needs something about it, since it wouldn't pay.
+// in nothing that's needed after it. The first of them stands for them all. Returns none where that
+// wouldn't pay, as when the expression doesn't use up a pool.
 fn Machine.merged<T: Key + Copy + Owned>(
   edit self,
   runs: Distribution<T>,
@@ -52,15 +63,19 @@ fn Machine.merged<T: Key + Copy + Owned>(
   after: Needs,
 ) -> Distribution<T>? {
   if runs.weights.size < 2 or expression.is_fixed() { return none }
-  parts = @input_parts(expression, need)
-  if parts.any(((part, needed)) => part.form is :variable(_, _) and needed is :dice) { return none }
   if not needs.has_more_dice(@planner.with_reads(after, expression, need), after) { return none }
 
-  var firsts = Map<(State, List<Input>), T>()
+  parts = @input_parts(expression, need)
+  is_on_trial = not parts.any(((part, _)) => rolls_a_fixed_pool(part))
+  var firsts = Map<(State, List<Input>), T>(), seen = 0
   runs.map(run => {
+    if is_on_trial and seen == trial_runs and firsts.size > trial_runs / 2 { fail FewAlike {} }
+    seen += 1
     state = state_of(run)
     firsts.get_or_insert((trimmed(state, after), @inputs(parts, state)), run)
-  })
+  }) catch FewAlike {} {
+    return none
+  }
 }
 
 // With fewer outcomes than this in its operands, an expression isn't worth remembering.
@@ -70,7 +85,11 @@ const costly_effort = 32
 // without this, memory could grow for as long as the script runs.
 const most_remembered = 100_000
 
-type Remembered { by_inputs: Map<(Need, List<Input>), Distribution<Value>> = Map(), size: Size = 0 }
+type Remembered {
+  parts: Frozen<Parts>,
+  by_inputs: Map<List<Input>, Distribution<Value>> = Map(),
+  size: Size = 0,
+}
 
 // Works out an expression, unless it has been found costly and has had these inputs before.
 fn Machine.recall(
@@ -80,17 +99,23 @@ fn Machine.recall(
   need: Need,
 ) -> Distribution<Value> {
   outer = replace(edit @effort, 0)
-  values = if @costly.has(expression.id) {
-    key = (need, @inputs(@input_parts(expression, need), state))
-    @costly[expression.id].by_inputs.get(key)
-      else @remember(expression, key, @evaluate_form(expression, state, need))
+  key = (expression.id, need)
+  values = if @costly.has(key) {
+    inputs = @inputs(copy @costly[key].parts, state)
+    @costly[key].by_inputs.get(inputs) else {
+      fresh = @evaluate_form(expression, state, need)
+      @costly[key].add(inputs, fresh)
+      fresh
+    }
   } else {
     fresh = @evaluate_form(expression, state, need)
-    if @effort < costly_effort {
-      fresh
-    } else {
-      @remember(expression, (need, @inputs(@input_parts(expression, need), state)), fresh)
+    if @effort >= costly_effort {
+      var remembered = Remembered { parts: Frozen.of(@input_parts(expression, need)) }
+      remembered.add(@inputs(remembered.parts, state), fresh)
+      @costly[key] = remembered
     }
+
+    fresh
   }
 
   // One outcome counts for nothing, so a fixed expression is never costly.
@@ -98,17 +123,10 @@ fn Machine.recall(
   values
 }
 
-fn Machine.remember(
-  edit self,
-  expression: Expression,
-  key: (Need, List<Input>),
-  take values: Distribution<Value>,
-) -> Distribution<Value> {
+fn Remembered.add(edit self, take inputs: List<Input>, values: Distribution<Value>) {
   size = values.weights.size + 1
-  if size > most_remembered { return values }
-  edit remembered = @costly.get_or_insert(expression.id, Remembered {})
-  if remembered.size + size > most_remembered { remembered = Remembered {} }
-  remembered.by_inputs[key] = values
-  remembered.size += size
-  values
+  if size > most_remembered { return }
+  if @size + size > most_remembered { self = Remembered { parts: @parts } }
+  @by_inputs[inputs] = copy values
+  @size += size
 }
