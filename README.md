@@ -69,7 +69,7 @@ A procedure sees only its own variables, and can call the procedures above it.
 **Questions.** `show` prints the odds of a number, a condition or a word, at that point in the
 script. It can't be inside `{ }`. `given` assumes that something happened, for that question alone,
 and `as` gives a title. A word's row keeps its quotes if another row has the same label, as with
-`"3"` beside 3, and `"(cut off)"` always does.
+`"3"` beside 3, and `"(cut off)"` always does. No question changes another's odds.
 
 **Comparing.** `compare` stands wherever `show` can, and sets one or more sides next to each other.
 A side is anything that could follow `show`, and has the figures that `show` would give it alone.
@@ -167,6 +167,15 @@ to a procedure, and then looked into die by die costs the most: 15d10 has 1,307,
 `4d6 explode reroll lowest`. Then lower `--limit`, or save the pool before it explodes. Steps cost
 least in this order: `reroll` by face and `explode`, then `keep` and `drop`, then `count`.
 
+A costly roll is worked out once for each set of numbers that goes into it, wherever it's written.
+Three things can still take half a minute or more with few states:
+- rerolling and then exploding a saved pool in one go, as in `p reroll 1 explode keep highest 3` on
+  7d10. Save `p reroll 1` first.
+- subtracting one large roll from another, with modifiers that differ in every state. Compare the
+  two instead, as in `3d10 explode + hero >= 3d10 explode + troll`.
+- passing a large pool to a procedure that loops, since each pool gets a call of its own. Roll it
+  inside the procedure.
+
 ## What's proved, and what's tested
 
 The proofs cover the sums that an answer is built from, and not the whole way from a script to its
@@ -183,7 +192,8 @@ Proved about chances:
 - When outcomes merge, the new one is as likely as all those that it came from.
 - When one roll follows another, chances are multiplied along each way to a result, and those ways
   are added up. A run that was cut off stays cut off. That each further roll is matched with the
-  outcome that led to it is proved within a pool, and only tested elsewhere in a script.
+  outcome that led to it is proved while a pool's dice are added up or put in order. It's only tested
+  from one step of a pool to the next, and elsewhere in a script.
 - When a branch or a loop divides the runs, each group has just its own runs, with the chances that
   they had. The groups are put back together as in the rule above.
 - Assuming an event removes just the finished runs where it didn't happen. The others and the cut-off
@@ -195,7 +205,7 @@ Proved about dice and numbers:
 - A pool is always in order, with ties settled by the kind of die. Once its dice are known, its total
   is exact, and taking the highest or lowest takes the right number, loses none and never passes over
   a better one. But most rolls, even `3d6`, take shortcuts that add, keep, drop or count the dice as
-  they're rolled, and those are only tested.
+  they're rolled, and those are only tested. So is the shortcut that compares two rolls.
 - Arithmetic on two numbers is exact, and is refused only if there's no answer or it doesn't fit.
 - A range's values go from its start, by its step, as far as they can without passing its end. A
   range is refused just if it would have no values, or more than 1,000.
@@ -223,8 +233,9 @@ Checked each time, and not proved: cancelling a fraction divides both of its par
 about further rolls, histograms and `compare` rely on that.
 
 Only tested: that a script is read and run as this page says, which includes saved and independent
-rolls, pools, the limit, and forgetting variables so that states merge. src/model makes up small
-scripts, and plays out every run of each, one at a time. The program has to agree with it on:
+rolls, pools, the limit, forgetting variables so that states merge, and sharing work between states.
+src/model makes up small scripts, and plays out every run of each, one at a time. The program has to
+agree with it on:
 - every chance, and which operator binds tighter;
 - whether any run reaches a mistake, and that the one reported is of the kind and in the place that
   some run reaches;
@@ -238,6 +249,6 @@ scripts, and plays out every run of each, one at a time. The program has to agre
 That a row's true chance is between what's shown and that plus the cut-off share, also with `given`,
 is tested by comparing each limit with the next. So is that a change with no `?` keeps its sign.
 Made-up scripts also test that `--max-states` gives the same output as a larger number or no odds,
-that no two rows look alike, and that the kind of line end makes no difference. Mistakes in how a
-script is written, large scripts, the bars and the layout, and the command line are tested by
-examples.
+that each question prints what it would alone, that no two rows look alike, and that the kind of line
+end makes no difference. Mistakes in how a script is written, large scripts, remembering a costly
+roll, speed, the bars and the layout, and the command line are tested by examples.
