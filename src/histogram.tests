@@ -1,10 +1,8 @@
-import ./model/histograms
-import ./parser
+import ./running
 
 fn drawn(source: Str, shows_fractions: Bool = true, fold: Str? = none) -> Text {
-  script = parser.parse(source)
   threshold = fold.map(text => Threshold.read(text) else panic("it's a percentage"))
-  draw(histograms.answers(script, 2)[0], script.words, shows_fractions, threshold).trim_end()
+  running.drawn(source, 2, shows_fractions, threshold)[0].text.trim_end()
 }
 
 fn ratio(top: Int, bottom: u64) -> Fraction {

@@ -1,10 +1,10 @@
-import ./model/histograms
 import ./parser
+import ./running
 
 // Lists the last answer's chances, or else says what the mistake was.
 fn odds(source: Str, limit: Size = 20) -> Text {
   script = parser.parse(source) catch mistake { return "can't parse: {mistake.message}" }
-  answers = histograms.answers(script, limit) catch Mistake(mistake) {
+  answers = running.answers(script, limit) catch Mistake(mistake) {
     return "{mistake.at}: {mistake.message}"
   }
 
@@ -108,7 +108,7 @@ test "a while loop gets exactly as many passes as the limit, and then the run is
 
 test "a run that's cut off stays cut off, but earlier questions still see it" {
   script = parser.parse(`x = d2; show x; while x == 1 {}; x = 7; show x`)
-  expect histograms.answers(script, 3)
+  expect running.answers(script, 3)
       .filter_map(answer => answer.odds.map(each => each.share(each.cut_off).text()))
     == ["0", "1/2"]
 }

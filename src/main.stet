@@ -4,11 +4,10 @@
 import cli
 import io
 import ./distribution { MaxStates }
-import ./histogram
 import ./interpreter { Stopped }
 import ./mistake { Mistake }
 import ./parser
-import ./tables { Drawn }
+import ./replies
 import ./tails { Threshold }
 
 // Prints the exact odds for each `show` or `compare` line of a dice script.
@@ -63,8 +62,8 @@ fn script_name(options: Options) -> Str {
 // Nothing is printed until the whole script has run, so one with a mistake gives no odds.
 fn report(source: Str, options: Options) -> Text {
   script = parser.parse(source)
-  replies = interpreter.run(script, options.limit, options.max_states)
-  if replies.is_empty() {
+  all_replies = interpreter.run(script, options.limit, options.max_states)
+  if all_replies.is_empty() {
     fail Mistake {
       at: source.trim_end().size,
       message: "the script asks nothing, so add a line such as `show 2d6`",
@@ -72,20 +71,13 @@ fn report(source: Str, options: Options) -> Text {
   }
 
   var sections = List<Text>(), has_doubt = false
-  for reply in replies {
-    drawn = match reply {
-      :single(answer) => Drawn {
-        text: histogram.draw(answer, script.words, not options.no_fractions, options.fold),
-      }
-      :side_by_side(sides) => tables.side_by_side(sides, script.words, options.fold)
-      :across(sweep) => tables.across(sweep)
-    }
-
+  for reply in all_replies {
+    drawn = replies.draw(reply, script.words, not options.no_fractions, options.fold)
     if drawn.has_doubt { has_doubt = true }
     sections.push(drawn.text)
   }
 
-  if replies.any(reply => reply.is_any_cut_off()) {
+  if all_replies.any(reply => reply.is_any_cut_off()) {
     sections.push(
       "Some runs were cut off by the limit of {options.limit}. Raise --limit to follow them further.\n"
         + if has_doubt { "A ? marks a change that they could undo.\n" } else { "" }

@@ -1,13 +1,8 @@
 import big { Integer, Nat }
-import ./parser
+import ./running
 
 fn drawn(source: Str, limit: Size = 1, fold: Threshold? = none) -> Text {
-  script = parser.parse(source)
-  match interpreter.run(script, limit)[0] {
-    :side_by_side(sides) => side_by_side(sides, script.words, fold).text.trim_end()
-    :across(sweep) => across(sweep).text.trim_end()
-    :single(_) => panic("it isn't a `compare`")
-  }
+  running.drawn(source, limit, fold: fold)[0].text.trim_end()
 }
 
 test "one side has its chances, running totals and average" {

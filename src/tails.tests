@@ -1,9 +1,9 @@
-import ./model/histograms
 import ./parser
+import ./running
 
 // Each `show` line is a side.
 fn odds_of(source: Str) -> List<Distribution<Outcome>> {
-  histograms.answers(parser.parse(source), 2).filter_map(answer => answer.odds)
+  running.answers(parser.parse(source), 2).filter_map(answer => answer.odds)
 }
 
 fn tails_of(source: Str, percent: Str) -> (Int?, Int?) {

@@ -4,9 +4,9 @@ import random
 import ../interpreter { Answer }
 import ../mistake { Mistake }
 import ../parser
+import ../running
 import ./maker { Mood }
 import ./model { Ending, Endings, Played, Problem, Value }
-import ./histograms
 import ./writer
 
 pub data Trial { source: Text, limit: Size, played: Played }
@@ -54,7 +54,7 @@ fn Trial.has_reached(self, mistake: Mistake) -> Bool {
 pub fn Trial.disagreement(self) -> Text {
   script = parser.parse(@source)
   details = "with --limit {@limit}, and the mistakes {@played.slips.keys()}:{@source}"
-  answers = histograms.answers(script, @limit) catch Mistake(mistake) {
+  answers = running.answers(script, @limit) catch Mistake(mistake) {
     return if @has_reached(mistake) { "" } else { "no run reaches {mistake}, {details}" }
   }
 

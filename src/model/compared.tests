@@ -2,10 +2,8 @@
 // its own that ends in `show`, and then works out what has to be printed, apart from the spacing.
 import big { Integer, Nat }
 import random
-import ../interpreter
 import ../mistake { Mistake }
-import ../parser
-import ../tables { Drawn }
+import ../running
 import ./maker { Mood }
 import ./model { Ending, Endings, Slip }
 import ./printed { Fold, Ratio }
@@ -215,25 +213,21 @@ pub fn Trial.mistakes(self) -> List<Text> {
   found
 }
 
-fn Trial.drawn(self) -> Drawn {
-  script = parser.parse(@source)
-  match interpreter.run(script, @limit)[0] {
-    :side_by_side(sides) => tables.side_by_side(sides, script.words, printed.threshold(@fold))
-    :across(sweep) => tables.across(sweep)
-    :single(_) => panic("it's a `compare`")
-  }
-}
-
 // Says how the program differs from the model, with the script, or else returns "".
 pub fn Trial.disagreement(self) -> Text {
   details =
     "with --limit {@limit}, the fold {@fold else 0}, and the mistakes {@mistakes()}:{@source}"
-  drawn = @drawn() catch Mistake(mistake) {
+  all_drawn = running.drawn(
+    @source,
+    @limit,
+    fold: printed.threshold(@fold),
+  ) catch Mistake(mistake) {
     is_reached = @mistakes().any(words => mistake.message.contains(words))
     return if is_reached { "" } else { "no run reaches {mistake}, {details}" }
   }
 
   if not @mistakes().is_empty() { return "a mistake was missed, {details}" }
+  drawn = all_drawn[0]
   expected = if @has_range { @across() } else { @side_by_side() }
   is_right = drawn.text.lines().map(each => each.words().list().join(" ")) == expected
     and drawn.has_doubt == expected.any(each => each.has('?'))

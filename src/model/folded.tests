@@ -2,10 +2,8 @@
 // faces, whose chances come from counting them.
 import big { Nat }
 import random
-import ../histogram
-import ../parser
+import ../running
 import ./compared { Trial }
-import ./histograms
 import ./model { Ending, Endings }
 import ./printed { Fold }
 
@@ -58,9 +56,7 @@ fn try_one(edit rng: random.Rng) -> List<Text> {
   expect trial.disagreement() == ""
 
   source = "{procedure}\nshow {sides[0].text}"
-  script = parser.parse(source)
-  text =
-    histogram.draw(histograms.answers(script, 1)[0], script.words, true, printed.threshold(fold))
+  text = running.drawn(source, 1, fold: printed.threshold(fold))[0].text
   lines = printed.expected_lines(sides[0].endings, source, false, true, fold)
   expect printed.printed_lines(text) == lines
   lines

@@ -6,10 +6,10 @@ import ../distribution { Distribution }
 import ../figures { Change }
 import ../interpreter { Answer }
 import ../parser
+import ../running
 import ../value { Outcome }
 import ./agreement
 import ./compared
-import ./histograms
 
 fn is_at_most(a: Nat, a_total: Nat, b: Nat, b_total: Nat) -> Bool {
   a.mul(b_total).compare(b.mul(a_total)) <= 0
@@ -39,7 +39,7 @@ fn answer_narrows(low: Answer, high: Answer) -> Bool {
 // Says where a higher limit, up to `highest`, first breaks the promise, or else returns "".
 fn broken_promise(source: Str, highest: Size) -> Text {
   script = parser.parse(source)
-  by_limit = List.filled_by(highest + 1, limit => histograms.answers(script, Size(limit)))
+  by_limit = List.filled_by(highest + 1, limit => running.answers(script, Size(limit)))
   for limit in 0..highest {
     for at, low in by_limit[limit] {
       if not answer_narrows(low, by_limit[limit + 1][at]) {

@@ -4,11 +4,11 @@ import big { Integer, Nat }
 import random
 import ../histogram
 import ../parser
+import ../running
 import ../tails { Threshold }
 import ./agreement
 import ./maker { Mood }
 import ./model { Ending, Endings }
-import ./histograms
 
 pub data Ratio { top: Integer, bottom: Nat }
 
@@ -187,7 +187,7 @@ test "every number that's printed is what playing out each run gives" (seed: u64
     trial = agreement.next_trial(edit rng, mood)
     if not trial.played.slips.is_empty() { continue }
     script = parser.parse(trial.source)
-    for at, answer in histograms.answers(script, trial.limit) {
+    for at, answer in running.answers(script, trial.limit) {
       is_given = answer.title.contains(" given ")
       ways: List<(Bool, Fold?)> = [(true, none), (false, none), (true, p)]
       for (shows_fractions, fold) in ways {
@@ -213,7 +213,7 @@ test "a long shot is printed like any other chance" (hits: u8, rolls: u8) {
   endings[:shown(:truth(true))] = all_hit
   endings[:shown(:truth(false))] =
     Nat.from_u64(6).pow(count).checked_sub(all_hit) else panic("too many")
-  answer = histograms.answers(parser.parse(source), 0)[0]
+  answer = running.answers(parser.parse(source), 0)[0]
   expect printed_lines(histogram.draw(answer, [], true))
     == expected_lines(endings, source, false, true)
 }

@@ -1,9 +1,6 @@
 // No question may change another's odds. Made-up scripts seldom have two questions that could, so
 // these have several, which share dice that tie, variables and a procedure.
-import ../histogram
-import ../interpreter
-import ../parser
-import ../tables
+import ../running
 
 table Die | text: Str {
   small   | "d[1, 2]"
@@ -35,11 +32,7 @@ fn printed(lines: [Line]) -> List<Text> {
     source.add("\n" + text.replace("N", "{at}"))
   }
 
-  interpreter.run(parser.parse(source), 1).map(reply => match reply {
-    :single(answer) => histogram.draw(answer, [], true, none)
-    :side_by_side(sides) => tables.side_by_side(sides, [], none).text
-    :across(sweep) => tables.across(sweep).text
-  })
+  running.drawn(source, 1).map(drawn => copy drawn.text)
 }
 
 test "each question prints what it would if it were the only one" (lines: Lines) {
