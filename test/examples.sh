@@ -1,15 +1,8 @@
 #!/bin/sh
 # Runs the scripts in examples/, and some large ones, through the built program.
 set -eu
+. "$(dirname "$0")/helpers.sh"
 examples=$(dirname "$0")/../examples
-
-# Runs the program with the other arguments, and looks for the first in what it prints.
-expect_printed() {
-  expected=$1
-  shift
-  "$PROGRAM" "$@" > out
-  grep -qF -- "$expected" out || { echo "$*: expected '$expected', but got:"; head -40 out; exit 1; }
-}
 
 expect_printed 'Average: 12.24 (exactly 15869/1296)' "$examples/stats.dice"
 expect_printed '763/3888' "$examples/pool.dice"

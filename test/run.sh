@@ -1,32 +1,17 @@
 #!/bin/sh
 # Tests the output and exit codes of the built program, $PROGRAM. It runs in an empty folder.
 set -eu
-
-# Runs a command, saves what it prints in the files out and err, and checks its exit code.
-expect_exit() {
-  expected_code=$1
-  shift
-  code=0
-  "$@" > out 2> err || code=$?
-  if [ "$code" != "$expected_code" ]; then
-    echo "$*: expected exit code $expected_code, but got $code: $(cat err)"
-    exit 1
-  fi
-}
-
-expect_text() {
-  grep -qF -- "$2" "$1" || { echo "expected '$2' in $1, but got: $(cat "$1")"; exit 1; }
-}
+. "$(dirname "$0")/helpers.sh"
 
 echo 'show 2d6' > two.dice
-expect_exit 0 "$PROGRAM" two.dice
+expect_exit 0 two.dice
 expect_text out '7  16.67%    58.33%  ██████████████████████████████  1/6'
 
-expect_exit 1 "$PROGRAM" -e 'show 1 / (d6 - 1)'
+expect_exit 1 -e 'show 1 / (d6 - 1)'
 expect_text err '-e:1:8: this can divide by zero'
 
-expect_exit 2 "$PROGRAM" missing
+expect_exit 2 missing
 expect_text err 'no such file or folder'
 
-expect_exit 0 "$PROGRAM" --help
+expect_exit 0 --help
 expect_text out usage

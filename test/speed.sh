@@ -2,12 +2,10 @@
 # Short scripts that mustn't look as if they've hung. Each takes a few seconds at most, so the time
 # allowed has room for a slow machine.
 set -eu
+. "$(dirname "$0")/helpers.sh"
 
-# Runs the second argument as a script, and looks for the first in what it prints.
-expect_soon() {
-  timeout 30 "$PROGRAM" -e "$2" --no-fractions --fold 5 > out || { echo "$2: exit code $?"; exit 1; }
-  grep -qF -- "$1" out || { echo "$2: expected '$1', but got:"; head -40 out; exit 1; }
-}
+most_seconds=30
+expect_soon() { expect_printed "$1" -e "$2" --no-fractions --fold 5; }
 
 expect_soon 'Average: 17.85' 'define attack(roll, hp) { if roll >= 12 { return hp - d8 }; return hp }
 show attack(d20, attack(d20, attack(d20, attack(d20, attack(d20, attack(d20, 30))))))'
@@ -31,7 +29,7 @@ show hero > 0'
 expect_soon 'yes  42.73%' 'p = 7d10
 show p explode keep highest 3
 show (p explode keep highest 3) >= 30 given (p count 1) == 0'
-grep -qF 'finished: 28.21' out
-grep -qF "assumed: 47.83%" out
+expect_text out 'finished: 28.21'
+expect_text out 'assumed: 47.83%'
 expect_soon 'finished: 35.71' 'p = 8d10; show p explode keep highest 4'
 expect_soon 'finished: 44.89' 'p = 10d10; show p explode keep highest 5; show p count 1'

@@ -1,14 +1,12 @@
 #!/bin/sh
 # Short scripts with too many states have to be stopped by default. None takes more than 1 GB.
 set -eu
+. "$(dirname "$0")/helpers.sh"
 
 expect_stopped() {
-  code=0
-  "$PROGRAM" -e "$1" > out 2> err || code=$?
-  if [ "$code" != 4 ] || [ -s out ] || ! grep -q '^-e:1:.* 2000000 .*--max-states' err; then
-    echo "$1: expected to be stopped with no odds, but got exit code $code: $(cat err)"
-    exit 1
-  fi
+  expect_exit 4 -e "$1"
+  [ ! -s out ] || fail 'no odds' out
+  grep -q '^-e:1:.* 2000000 .*--max-states' err || fail 'to be told of --max-states' err
 }
 
 score='4d6 drop lowest'
