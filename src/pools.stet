@@ -1,5 +1,5 @@
 // Rolls pools of dice, and applies steps such as `keep highest 3` to them.
-part pools/plans
+part pools/plans, pools/stages
 
 import ./dice { Die, Kind, Pool, Span }
 import ./distribution { Distribution, MaxStates, all_cut_off, certain, check_size, uniform }
@@ -111,30 +111,21 @@ pub fn Roller.roll(edit self, request: Request) -> Distribution<Value> {
   if hand.waiting.is_empty() { return @apply(certain(Value.pool(hand.rolled)), steps, need) }
 
   if @rolls.get(request) is some(known) { return known }
-  values = @work_out(request)
+  values = @roll_afresh(request)
   @rolls[request] = values
   values
 }
 
-fn Roller.work_out(edit self, request: Request) -> Distribution<Value> {
+fn Roller.roll_afresh(edit self, request: Request) -> Distribution<Value> {
   Request { hand, steps, need } = request
-  (taken, mark) = (usual_count(steps), @mark())
-  needed = need_before(steps[taken..], need)
-  values =
-    @carry_out(@plan(as_throws(hand.rolled.dice) + hand.waiting, steps[..taken], needed), needed)
+  var stages = Stages { left: steps, need }
+  (stage, mark) = (stages.with_roll(), @mark())
+  plan = @plan(as_throws(hand.rolled.dice) + hand.waiting, stage.steps, stage.need)
+  values = @carry_out(plan, stage.need)
 
   // With no dice on the table, the rest is the whole roll, which is remembered anyway.
   if hand.rolled.dice.is_empty() { @forget_rests_since(mark) }
-  @apply(values, steps[taken..], need)
-}
-
-// The usual order of steps is to change each die, then to keep some, and then to count them.
-// Returns how many of the steps follow it.
-fn usual_count(steps: [Step]) -> Size {
-  var at = 0
-  while at < steps.size and steps[at].action is :each_die(_) { at += 1 }
-  while at < steps.size and steps[at].action is :keep(_) | :drop(_) { at += 1 }
-  if at < steps.size and steps[at].action is :count(_) { at + 1 } else { at }
+  @apply(values, stages.left, need)
 }
 
 // Applies steps to dice that have already been rolled.
@@ -144,59 +135,28 @@ pub fn Roller.apply(
   steps: [Step],
   need: Need,
 ) -> Distribution<Value> {
-  var rest = steps
-  while rest.first() is some(step) {
-    taken = together(rest)
-    values = values.then(@max_states, value => {
-      @apply_together(value.to_pool(step.at), rest[..taken], need_before(rest[taken..], need))
-    })
-
-    rest = rest[taken..]
+  var stages = Stages { left: steps, need }
+  while stages.next() is some(stage) {
+    values = values.then(@max_states, value => @carry_out(@plan_stage(value, stage), stage.need))
   }
 
   values
 }
 
-// How many of the first steps are applied together. One that rolls dice again takes the usual steps
-// after it along.
-fn together(steps: [Step]) -> Size {
-  if steps[0].action.rolls() { 1 + usual_count(steps[1..]) } else { 1 }
-}
-
-// Goes as far as `apply` would with one value before it has to roll. Returns the plan for that
-// roll, and the steps that come after it.
+// Takes one value through the stages until there's something to roll. Returns the plan for that,
+// and the steps that come after it. Values that agree in both have the same chances.
 pub fn Roller.first_plan(
   edit self,
-  take only: Distribution<Value>,
+  take value: Value,
   steps: [Step],
   need: Need,
 ) -> (Plan, List<Step>) {
-  require only.weights.size == 1
-
-  start = steps.find_where(step => step.action.rolls()) else panic("some step rolls")
-  end = start + together(steps[start..])
-  before = @apply(only, steps[..start], :dice)
-  pool = before.weights.key_at(0).to_pool(steps[start].at)
-  (@plan_again(pool, steps[start..end], need_before(steps[end..], need)), steps[end..])
-}
-
-fn Roller.apply_together(edit self, pool: Pool, steps: [Step], need: Need) -> Distribution<Value> {
-  step = steps[0]
-  match step.action {
-    :keep(end) => certain(Value.pool(pool.divide(end, step.amount()).0))
-    :drop(end) => certain(Value.pool(pool.divide(end, step.amount()).1))
-    :count(test) => certain(Value.number(pool.dice.count(die => step.matches(test, die.face))))
-    :reroll_from(_) | :each_die(_) => @carry_out(@plan_again(pool, steps, need), need)
+  var stages = Stages { left: steps, need }, plan = Plan.known(value)
+  while plan is :known(so_far) and stages.next() is some(stage) {
+    plan = @plan_stage(so_far, stage)
   }
-}
 
-// Plans a step that rolls dice again, and the usual steps after it.
-fn Roller.plan_again(edit self, pool: Pool, steps: [Step], need: Need) -> Plan {
-  step = steps[0]
-  :reroll_from(end) = step.action else return @plan(as_throws(pool.dice), steps, need)
-  (chosen, rest) = pool.divide(end, step.amount())
-  rerolled: Throws = chosen.dice.map(die => (@throw_again(die, step), 1))
-  @plan(rerolled + as_throws(rest.dice), steps[1..], need)
+  (plan, stages.left)
 }
 
 fn as_throws(dice: [Die]) -> Throws {
@@ -230,11 +190,6 @@ fn Roller.throw_again(edit self, die: Die, step: Step) -> Throw {
   throw = Throw { kind: die.kind, changes: [] }
   if not @throws.has(throw) { @throws[throw] = @rolled_again(die, step) }
   throw
-}
-
-// What's needed of a pool, if `need` is needed once it has been through some more steps.
-fn need_before(steps: [Step], need: Need) -> Need {
-  if steps.is_empty() { need } else { :dice }
 }
 
 fn Step.amount(self) -> Size { value.to_amount(@argument, 0, @at) }

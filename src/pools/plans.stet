@@ -5,6 +5,7 @@ part of pools
 
 // Some steps, worked out as far as they can be without rolling. Equal plans give equal chances.
 pub type Plan =
+  | known(Value)
   | cut_off
   | dice(settled: Pool, Rest)
   | sum(settled: i128, Score, Rest, size: Size)  // The sum stands for a pool of this size.
@@ -17,6 +18,24 @@ type Score = face | one_if(Comparison, Int)
 
 fn Score.for_die(self, die: Die) -> Int {
   if self is :one_if(test, face) { Int(operators.holds(test, die.face, face)) } else { die.face }
+}
+
+// Plans a stage for dice that have already been rolled.
+fn Roller.plan_stage(edit self, value: Value, stage: Stage) -> Plan {
+  Stage { steps, need } = stage
+  step = steps[0]
+  pool = value.to_pool(step.at)
+  match step.action {
+    :keep(end) => :known(:pool(pool.divide(end, step.amount()).0))
+    :drop(end) => :known(:pool(pool.divide(end, step.amount()).1))
+    :count(test) => :known(:number(pool.dice.count(die => step.matches(test, die.face))))
+    :each_die(_) => @plan(as_throws(pool.dice), steps, need)
+    :reroll_from(end) => {
+      (chosen, rest) = pool.divide(end, step.amount())
+      rerolled: Throws = chosen.dice.map(die => (@throw_again(die, step), 1))
+      @plan(rerolled + as_throws(rest.dice), steps[1..], need)
+    }
+  }
 }
 
 fn Roller.plan(edit self, take throws: Throws, steps: [Step], need: Need) -> Plan {
@@ -102,8 +121,9 @@ fn reach(die: Distribution<Die>, count: Size) -> Reach {
   Reach { lowest, highest, count }
 }
 
-fn Roller.carry_out(edit self, plan: Plan, need: Need) -> Distribution<Value> {
-  match plan {
+fn Roller.carry_out(edit self, take plan: Plan, need: Need) -> Distribution<Value> {
+  match take plan {
+    :known(value) => certain(value)
     :cut_off => all_cut_off()
     :dice(settled, rest) => {
       if not @kept_dice.has(rest) {
