@@ -69,6 +69,7 @@ table Counted | script: Str                                       | states: Int 
   successes   | "show 30d2 count 1"                               | 31
   exploded    | "show d2 explode"                                 | 21
   pools       | "p = 3d4; show size(p)"                           | 20
+  gathered    | "show size([d3 + 0, d1, d3 + 0])"                 | 6
   saved       | "a = d6; b = d6; show a + b"                      | 36
   running_sum | `s = 0; repeat 30 { s += d2 }; show s >= 45`      | 31
   outcomes    | "a = d6; show 10 * a + d6"                        | 36

@@ -194,7 +194,7 @@ fn Machine.pick_up(
   if counts.weights.is_empty() { return all_cut_off() }
   kinds = @kind(roll, state)
   counts.then(@max_states, count => {
-    kinds.then(@max_states, kind => @roller.pick_up(count, pools.Throw { kind, changes }))
+    kinds.then(@max_states, kind => @roller.pick_up(count, kind, changes))
   })
 }
 
@@ -206,8 +206,9 @@ fn Machine.kind(edit self, roll: Roll, state: State) -> Distribution<Kind> {
 }
 
 fn Machine.gather(edit self, items: [Expression], state: State) -> Distribution<Hand> {
-  var gathered = certain(Hand(Pool([])))
-  for item in items {
+  first = items.first() else return certain(Hand(Pool([])))
+  var gathered = @item(first, state)
+  for item in items[1..] {
     gathered =
       paired(gathered, @max_states, () => @item(item, state), (hand, more) => hand.plus(more))
   }

@@ -11,7 +11,7 @@ pub type Plan =
   | sum(settled: i128, Score, Rest, size: Size)  // The sum stands for a pool of this size.
 
 // The dice that aren't settled, and the places among them that are kept.
-type Rest { throws: Throws, kept: Span, route: Route }
+type Rest { lots: List<Lot>, kept: Span, route: Route }
 
 // What a kept die adds to a sum.
 type Score = face | one_if(Comparison, Int)
@@ -29,27 +29,28 @@ fn Roller.plan_stage(edit self, value: Value, stage: Stage) -> Plan {
     :keep(end) => :known(:pool(pool.divide(end, step.amount()).0))
     :drop(end) => :known(:pool(pool.divide(end, step.amount()).1))
     :count(test) => :known(:number(pool.dice.count(die => step.matches(test, die.face))))
-    :each_die(_) => @plan(as_throws(pool.dice), steps, need)
+    :each_die(_) => @plan([:on_table(pool)], steps, need)
     :reroll_from(end) => {
       (chosen, rest) = pool.divide(end, step.amount())
-      rerolled: Throws = chosen.dice.map(die => (@throw_again(die, step), 1))
-      @plan(rerolled + as_throws(rest.dice), steps[1..], need)
+      var lots = chosen.dice.map(die => Lot.waiting(@throw_again(die, step), 1))
+      lots.push(:on_table(rest))
+      @plan(lots, steps[1..], need)
     }
   }
 }
 
-fn Roller.plan(edit self, take throws: Throws, steps: [Step], need: Need) -> Plan {
+fn Roller.plan(edit self, take lots: List<Lot>, steps: [Step], need: Need) -> Plan {
   require usual_count(steps) == steps.size
 
-  count = Size(throws.sum(each => each.1))
+  count = Size(lots.sum(lot => lot.size()))
   var kept = Span { start: 0, end: count }, counted: Score? = none
   for step in steps {
     match step.action {
-      :each_die(change) => {
-        for edit each in throws { @add_change(edit each.0, change, step) }
+      :each_die(_) => {
+        lots = @change_each(lots, step)
 
         // If every run has been cut off, none reaches a mistake in a later step.
-        if throws.any(each => each.0.shown() is none and @throws[each.0].weights.is_empty()) {
+        if lots.any(lot => lot is :waiting(throw, _) and @is_always_cut_off(throw)) {
           return :cut_off
         }
       }
@@ -60,7 +61,7 @@ fn Roller.plan(edit self, take throws: Throws, steps: [Step], need: Need) -> Pla
     }
   }
 
-  (settled, rest) = @settle(throws, kept, sums.route(kept, count))
+  (settled, rest) = @settle(lots, kept, sums.route(kept, count))
   if counted is none and need is :dice { return :dice(Pool(settled), rest) }
   score = counted else Score.face
   size: Size = if counted is none { kept.end - kept.start } else { 1 }
@@ -71,19 +72,18 @@ fn Roller.plan(edit self, take throws: Throws, steps: [Step], need: Need) -> Pla
 
 // Returns the dice on the table that are sure to be kept, and then the rest, which leaves out those
 // that are sure not to be.
-fn Roller.settle(self, take throws: Throws, kept: Span, route: Route) -> (List<Die>, Rest) {
-  var table = List<Die>(), waiting = Throws()
-  for (throw, copies) in take throws {
-    if throw.shown() is some(die) {
-      table.grow_by(copies, die)
-    } else if waiting.last() is some(last) and last.0 == throw and can_join(throw, route) {
-      waiting[waiting.size - 1].1 += copies  // Rerolled dice are alike, whatever they showed.
-    } else {
-      waiting.push((throw, copies))
+fn Roller.settle(self, take lots: List<Lot>, kept: Span, route: Route) -> (List<Die>, Rest) {
+  var table = List<Die>(), waiting = List<Lot>(), reaches = List<Reach>()
+  for lot in take lots {
+    match take lot {
+      :on_table(pool) => table.extend(pool.dice)
+      :waiting(throw, count) => {
+        reaches.push(reach(@throws[throw], count))
+        add_waiting(edit waiting, throw, count, route)
+      }
     }
   }
 
-  reaches = waiting.map(((throw, copies)) => reach(@throws[throw], copies))
   var settled = List<Die>(), unsettled = List<Die>(), below = 0
   for at, die in Pool(table).dice {
     // The first and last places that it could have, once the others are rolled.
@@ -99,7 +99,17 @@ fn Roller.settle(self, take throws: Throws, kept: Span, route: Route) -> (List<D
   }
 
   span = Span { start: kept.start - below, end: kept.end - below - settled.size }
-  (settled, Rest { throws: waiting + as_throws(unsettled), kept: span, route })
+  waiting.push(:on_table(Pool(unsettled)))
+  (settled, Rest { lots: waiting, kept: span, route })
+}
+
+// Joins like throws where it can, since rerolled dice are alike whatever they showed.
+fn add_waiting(edit lots: List<Lot>, take throw: Throw, count: Size, route: Route) {
+  if edit lots.last() is some(:waiting(last, so_far)) and last == throw and can_join(throw, route) {
+    so_far += count
+  } else {
+    lots.push(:waiting(throw, count))
+  }
 }
 
 // A changed die's faces may not come in order. If all are kept, one batch of them could then list
@@ -150,8 +160,15 @@ fn Roller.carry_out(edit self, take plan: Plan, need: Need) -> Distribution<Valu
 }
 
 fn Roller.batches(self, rest: Rest) -> List<Batch> {
-  rest.throws.map(((throw, count)) => Batch {
-    die: if throw.shown() is some(die) { certain(die) } else { @throws[throw] },
-    count,
-  })
+  var batches = List<Batch>()
+  for lot in rest.lots {
+    match lot {
+      :waiting(throw, count) => batches.push(Batch { die: @throws[throw], count })
+      :on_table(pool) => for alike in pool.dice.chunks_by(die => die) {
+        batches.push(Batch { die: certain(alike[0]), count: alike.size })
+      }
+    }
+  }
+
+  batches
 }
