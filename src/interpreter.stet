@@ -1,9 +1,10 @@
 // Runs a script on all of its possible states at once.
-part interpreter/compare, interpreter/expressions, interpreter/inputs
+part interpreter/compare, interpreter/expressions, interpreter/inputs, interpreter/memory
 
 import ./dice { Kind, Pool }
 import ./distribution { Distribution, MaxStates, TooManyStates, all_cut_off, certain }
 import ./figures { Measure, Summary }
+import ./memo { Fate, Memo }
 import ./mistake { Mistake }
 import ./needs { Loop, Need, Needs, Planner }
 import ./operators
@@ -55,11 +56,9 @@ type Machine {
   planner: Planner,
   roller: Roller,
 
-  // What's remembered of a call is its chances, so two calls are still independent rolls.
-  calls: Map<Call, Distribution<Value>> = Map(),
-
-  // The same for each costly expression, by its id and what's needed of it.
-  costly: Map<(Size, Need), Remembered> = Map(),
+  // interpreter/memory.stet says how long these are kept.
+  calls: Memo<Call, Distribution<Value>> = Memo(),
+  costly: Map<(Size, Need), Costly> = Map(),  // By an expression's id, and what's needed of it.
   effort: Size = 0,  // What the operands of the current expression have come to. See `recall`.
 }
 
@@ -86,7 +85,7 @@ fn answer_all(script: Script, limit: Size, max_states: MaxStates) -> List<Reply>
   var replies = List<Reply>()
   var states = certain(List<Value?>.filled(script.variable_count, none))
   for at, after in machine.planner.after_each_part(script.parts, script.variable_count) {
-    machine.costly.clear()  // An earlier line isn't run again.
+    machine.begin_line()
     replies.push(match script.parts[at] {
       :statement(statement) => {
         states = machine.execute(statement, states, after)
@@ -310,7 +309,7 @@ fn Machine.call(edit self, call: Call) -> Distribution<Value> {
     state[result_slot] else fail Mistake { at, message: "`{name}` can end without a `return`" }
   })
 
-  @calls[call] = results
+  @calls.add(call, results)
   @effort = effort  // The body won't be run again, so it doesn't make the call costly.
   results
 }

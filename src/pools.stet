@@ -3,6 +3,7 @@ part pools/hands, pools/plans, pools/stages, pools/throws
 
 import ./dice { Die, Kind, Pool, Span }
 import ./distribution { Distribution, MaxStates, all_cut_off, certain, check_size, uniform }
+import ./memo { Fate, Memo }
 import ./mistake { Mistake }
 import ./needs { Need }
 import ./operators
@@ -21,11 +22,11 @@ pub type Roller {
   limit: Size,
   max_states: MaxStates,
 
-  // What's remembered of a roll is its chances, so rolling it again is still a new roll.
-  throws: Map<Throw, Distribution<Die>> = Map(),
-  rolls: Map<Request, Distribution<Value>> = Map(),
-  kept_dice: Map<Rest, Distribution<Pool>> = Map(),
-  kept_sums: Map<(Score, Rest), Distribution<i128>> = Map(),
+  // interpreter/memory.stet says how long these are kept.
+  throws: Throws = Memo(),
+  rolls: Memo<Request, Distribution<Value>> = Memo(),
+  rest_pools: Memo<Rest, Distribution<Pool>> = Memo(),
+  rest_sums: Memo<(Score, Rest), Distribution<i128>> = Memo(),
 }
 
 // A run is cut off if one die would explode more than `limit` times.
@@ -33,35 +34,12 @@ pub fn Roller.new(custom_dice: [List<Int>], limit: Size, max_states: MaxStates) 
   Roller { custom_dice, limit, max_states }
 }
 
-// How much a Roller had remembered at some time.
-pub type Mark { throws: Size, rolls: Size, kept_dice: Size, kept_sums: Size }
-
-pub fn Roller.mark(self) -> Mark {
-  Mark {
-    throws: @throws.size,
-    rolls: @rolls.size,
-    kept_dice: @kept_dice.size,
-    kept_sums: @kept_sums.size,
-  }
-}
-
-// This mustn't be called while a Hand is waiting, since its throws have to be remembered.
-pub fn Roller.forget_since(edit self, mark: Mark) {
-  keep_oldest(edit @throws, mark.throws)
-  keep_oldest(edit @rolls, mark.rolls)
-  @forget_rests_since(mark)
-}
-
-fn Roller.forget_rests_since(edit self, mark: Mark) {
-  keep_oldest(edit @kept_dice, mark.kept_dice)
-  keep_oldest(edit @kept_sums, mark.kept_sums)
-}
-
-pub fn keep_oldest<K: Key + Copy + Owned, V>(edit remembered: Map<K, V>, count: Size) {
-  while remembered.size > count {
-    newest = copy remembered.key_at(remembered.size - 1)
-    _ = remembered.swap_remove(newest)
-  }
+// Nothing may be forgotten while a Hand is waiting, since its throws have to be remembered.
+pub fn Roller.checkpoint(edit self, fate: Fate) {
+  @throws.checkpoint(fate)
+  @rolls.checkpoint(fate)
+  @rest_pools.checkpoint(fate)
+  @rest_sums.checkpoint(fate)
 }
 
 // Though the dice wait, a mistake in a throw is found now. So is a throw that's always cut off,
@@ -81,18 +59,18 @@ pub fn Roller.roll(edit self, request: Request) -> Distribution<Value> {
 
   if @rolls.get(request) is some(known) { return known }
   values = @roll_afresh(request)
-  @rolls[request] = values
+  @rolls.add(request, values)
   values
 }
 
 fn Roller.roll_afresh(edit self, request: Request) -> Distribution<Value> {
   Request { hand, steps, need } = request
   var stages = Stages { left: steps, need }
-  (stage, mark) = (stages.with_roll(), @mark())
-  values = @carry_out(@plan(hand.lots, stage.steps, stage.need), stage.need)
+  stage = stages.with_roll()
 
   // With no dice on the table, the rest is the whole roll, which is remembered anyway.
-  if hand.table().dice.is_empty() { @forget_rests_since(mark) }
+  fate: Fate = if hand.table().dice.is_empty() { :forget } else { :keep }
+  values = @carry_out(@plan(hand.lots, stage.steps, stage.need), stage.need, fate)
   @apply(values, stages.left, need)
 }
 
@@ -105,7 +83,8 @@ pub fn Roller.apply(
 ) -> Distribution<Value> {
   var stages = Stages { left: steps, need }
   while stages.next() is some(stage) {
-    values = values.then(@max_states, value => @carry_out(@plan_stage(value, stage), stage.need))
+    values =
+      values.then(@max_states, value => @carry_out(@plan_stage(value, stage), stage.need, :keep))
   }
 
   values

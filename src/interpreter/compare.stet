@@ -25,8 +25,7 @@ fn Machine.sweep(edit self, sides: [Question], range: Range, states: Distributio
   Range { name, slot, values } = range
   starts = sides.map(side => @states_for(side, states))
   var columns = sides.map(side => Column { title: side.title }), measure: Measure? = none
-  var after_first: (Size, pools.Mark)? = none
-  for number in values {
+  for row, number in values {
     suffix = " (when {name} = {number})"
     for at, side in sides {
       answer = @answer(side, with_number(starts[at], slot, number)) catch failure {
@@ -46,12 +45,7 @@ fn Machine.sweep(edit self, sides: [Question], range: Range, states: Distributio
       columns[at].by_value.push(answer.odds.map(figures.summary))
     }
 
-    // The calls and rolls that all values share are known after the first. Remembering each later
-    // value's own as well could take a thousand times the memory.
-    (calls, rolls) = after_first else (@calls.size, @roller.mark())
-    after_first = (calls, rolls)
-    pools.keep_oldest(edit @calls, calls)
-    @roller.forget_since(rolls)
+    @end_range_value(is_first: row == 0)
   }
 
   Sweep { name, values, measure: measure else :average, sides: columns }

@@ -78,56 +78,3 @@ fn Machine.merged<T: Key + Copy + Owned>(
     return none
   }
 }
-
-// With fewer outcomes than this in its operands, an expression isn't worth remembering.
-const costly_effort = 32
-
-// The most outcomes that are remembered for one expression. Its inputs may never come up again, so
-// without this, memory could grow for as long as the script runs.
-const most_remembered = 100_000
-
-type Remembered {
-  parts: Frozen<Parts>,
-  by_inputs: Map<List<Input>, Distribution<Value>> = Map(),
-  size: Size = 0,
-}
-
-// Works out an expression, unless it has been found costly and has had these inputs before.
-fn Machine.recall(
-  edit self,
-  expression: Expression,
-  state: State,
-  need: Need,
-) -> Distribution<Value> {
-  outer = replace(edit @effort, 0)
-  key = (expression.id, need)
-  values = if @costly.has(key) {
-    inputs = @inputs(copy @costly[key].parts, state)
-    @costly[key].by_inputs.get(inputs) else {
-      fresh = @evaluate_form(expression, state, need)
-      @costly[key].add(inputs, fresh)
-      fresh
-    }
-  } else {
-    fresh = @evaluate_form(expression, state, need)
-    if @effort >= costly_effort {
-      var remembered = Remembered { parts: Frozen.of(@input_parts(expression, need)) }
-      remembered.add(@inputs(remembered.parts, state), fresh)
-      @costly[key] = remembered
-    }
-
-    fresh
-  }
-
-  // One outcome counts for nothing, so a fixed expression is never costly.
-  @effort = outer + max(values.weights.size - 1, 0)
-  values
-}
-
-fn Remembered.add(edit self, take inputs: List<Input>, values: Distribution<Value>) {
-  size = values.weights.size + 1
-  if size > most_remembered { return }
-  if @size + size > most_remembered { self = Remembered { parts: @parts } }
-  @by_inputs[inputs] = copy values
-  @size += size
-}

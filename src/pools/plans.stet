@@ -78,7 +78,7 @@ fn Roller.settle(self, take lots: List<Lot>, kept: Span, route: Route) -> (List<
     match take lot {
       :on_table(pool) => table.extend(pool.dice)
       :waiting(throw, count) => {
-        reaches.push(reach(@throws[throw], count))
+        reaches.push(reach(throw.chances(@throws), count))
         add_waiting(edit waiting, throw, count, route)
       }
     }
@@ -131,39 +131,39 @@ fn reach(die: Distribution<Die>, count: Size) -> Reach {
   Reach { lowest, highest, count }
 }
 
-fn Roller.carry_out(edit self, take plan: Plan, need: Need) -> Distribution<Value> {
+// `fate` says whether the chances of the plan's rest are worth remembering.
+fn Roller.carry_out(edit self, take plan: Plan, need: Need, fate: Fate) -> Distribution<Value> {
   match take plan {
     :known(value) => certain(value)
     :cut_off => all_cut_off()
-    :dice(settled, rest) => {
-      if not @kept_dice.has(rest) {
-        @kept_dice[rest] = sums.kept_dice(@batches(rest), rest.kept, rest.route, @max_states)
-      }
-
-      @kept_dice[rest].map(pool => Value.pool(pool.plus(settled.dice)))
-    }
-    :sum(settled, score, rest, size) => {
-      key = (score, copy rest)
-      if not @kept_sums.has(key) {
-        @kept_sums[key] = sums.of_kept(
-          @batches(rest),
-          rest.kept,
-          rest.route,
-          @max_states,
-          die => score.for_die(die),
-        )
-      }
-
-      @kept_sums[key].map(sum => need.of_total(settled + sum, size))
-    }
+    :dice(settled, rest) => @rest_pools.with_answer(
+      rest,
+      fate,
+      key => key.pools(@throws, @max_states),
+      pools => pools.map(pool => Value.pool(pool.plus(settled.dice))),
+    )
+    :sum(settled, score, rest, size) => @rest_sums.with_answer(
+      (score, rest),
+      fate,
+      key => key.1.sums(key.0, @throws, @max_states),
+      totals => totals.map(sum => need.of_total(settled + sum, size)),
+    )
   }
 }
 
-fn Roller.batches(self, rest: Rest) -> List<Batch> {
+fn Rest.pools(self, throws: Throws, max_states: MaxStates) -> Distribution<Pool> {
+  sums.kept_dice(@batches(throws), @kept, @route, max_states)
+}
+
+fn Rest.sums(self, score: Score, throws: Throws, max_states: MaxStates) -> Distribution<i128> {
+  sums.of_kept(@batches(throws), @kept, @route, max_states, die => score.for_die(die))
+}
+
+fn Rest.batches(self, throws: Throws) -> List<Batch> {
   var batches = List<Batch>()
-  for lot in rest.lots {
+  for lot in @lots {
     match lot {
-      :waiting(throw, count) => batches.push(Batch { die: @throws[throw], count })
+      :waiting(throw, count) => batches.push(Batch { die: throw.chances(throws), count })
       :on_table(pool) => for alike in pool.dice.chunks_by(die => die) {
         batches.push(Batch { die: certain(alike[0]), count: alike.size })
       }

@@ -6,26 +6,37 @@ part of pools
 // `with_change` hand out a Throw, and they leave its chances in `Roller.throws`.
 type Throw { kind: Kind, first_face: Int? = none, changes: List<Step> = [] }
 
+type Throws = Memo<Throw, Distribution<Die>>
+
 fn Roller.fresh_throw(edit self, kind: Kind) -> Throw {
   throw = Throw { kind }
-  if not @throws.has(throw) { @throws[throw] = @fresh_die(kind) }
+  if @throws.get(throw) is none { @throws.add(throw, @fresh_die(kind)) }
   throw
 }
 
 fn Roller.with_change(edit self, take throw: Throw, step: Step) -> Throw {
   throw.changes.push(step)
-  if @throws.has(throw) { return throw }
+  if @throws.get(throw) is not none { return throw }
   before = Throw { ..throw, changes: throw.changes[..throw.changes.size - 1] }
-  @throws[throw] = if before.first_face is some(face) and before.changes.is_empty() {
+  chances = if before.first_face is some(face) and before.changes.is_empty() {
     @changed(Die { face, kind: before.kind }, step)
   } else {
-    @throws[before].then(@max_states, die => @changed(die, step))
+    before.chances(@throws).then(@max_states, die => @changed(die, step))
   }
 
+  @throws.add(throw, chances)
   throw
 }
 
-fn Roller.is_always_cut_off(self, throw: Throw) -> Bool { @throws[throw].weights.is_empty() }
+fn Throw.chances(self, throws: Throws) -> read Distribution<Die> {
+  from throws
+
+  throws.get(self) else panic("a throw's chances are remembered when it's made")
+}
+
+fn Roller.is_always_cut_off(self, throw: Throw) -> Bool {
+  throw.chances(@throws).weights.is_empty()
+}
 
 // Takes a die off the table, to reroll it or because it explodes.
 fn Roller.throw_again(edit self, die: Die, step: Step) -> Throw {
