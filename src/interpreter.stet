@@ -52,14 +52,13 @@ type Machine {
   limit: Size,
   max_states: MaxStates,
   variable_count: Size,
-  procedures: [Procedure],
+  procedures: List<Frozen<Procedure>>,  // A call shares its procedure, and doesn't copy it.
   planner: Planner,
   roller: Roller,
 
   // interpreter/memory.stet says how long these are kept.
   calls: Memo<Call, Distribution<Value>> = Memo(),
   costly: Map<(Size, Need), Costly> = Map(),  // By an expression's id, and what's needed of it.
-  effort: Size = 0,  // What the operands of the current expression have come to. See `recall`.
 }
 
 type Call { procedure: Size, start: State, need: Need }
@@ -77,7 +76,7 @@ fn answer_all(script: Script, limit: Size, max_states: MaxStates) -> List<Reply>
     limit,
     max_states,
     variable_count: script.variable_count,
-    procedures: script.procedures,
+    procedures: script.procedures.map(procedure => Frozen.of(procedure)),
     planner: Planner(script.procedures),
     roller: Roller(script.custom_dice, limit, max_states),
   }
@@ -128,7 +127,9 @@ fn Machine.outcomes<T: Key + Copy + Owned>(
   state_of: fn(T) -> read State,
 ) -> Distribution<Outcome> {
   fewer = @merged(runs, state_of, subject, :value, List.filled(@variable_count, Need.nothing))
-  (fewer else runs).then(@max_states, run => @outcome(subject, state_of(run)))
+  (fewer else runs).then(@max_states, run => {
+    @evaluate(subject, state_of(run)).map(value => value.to_outcome(subject.at))
+  })
 }
 
 // `after` is what the rest of the script needs. The states that are returned hold no more than
@@ -271,7 +272,12 @@ fn Machine.repeat(
 ) -> Distribution<State> {
   Loop { between, before_pass } = @planner.of_loop(body, after)
   counted = states.then(@max_states, state => {
-    counts = if has_returned(state) { certain<Size>(0) } else { @amount(times, state, 0) }
+    counts = if has_returned(state) {
+      certain<Size>(0)
+    } else {
+      amounts(@evaluate(times, state), 0, times.at)
+    }
+
     counts.map(count => (trimmed(state, between), count))
   })
 
@@ -295,8 +301,8 @@ fn Machine.repeat(
 
 fn Machine.call(edit self, call: Call) -> Distribution<Value> {
   if @calls.get(call) is some(known) { return known }
-  Procedure { at, name, variable_count, body, .. } = @procedures[call.procedure]
-  effort = @effort
+  procedure = copy @procedures[call.procedure]
+  Procedure { at, name, variable_count, body, .. } = procedure
   ends = @execute_block(
     body,
     certain(call.start),
@@ -310,7 +316,6 @@ fn Machine.call(edit self, call: Call) -> Distribution<Value> {
   })
 
   @calls.add(call, results)
-  @effort = effort  // The body won't be run again, so it doesn't make the call costly.
   results
 }
 

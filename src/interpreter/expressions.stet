@@ -1,6 +1,10 @@
 // Works out the chances of an expression's values in one state.
 part of interpreter
 
+// One expression while it's worked out. `effort` counts the outcomes of its own operands so far, so
+// the body of a procedure that it calls adds nothing.
+type Work { state: read State, effort: Size = 0 }
+
 // Unless `need` is `:dice`, a pool may be given as its total.
 fn Machine.evaluate(
   edit self,
@@ -13,27 +17,40 @@ fn Machine.evaluate(
   @recall(expression, state, need) catch TooManyStates {} { fail Stopped { at: expression.at } }
 }
 
+fn Machine.operand(
+  edit self,
+  operand: Expression,
+  edit work: Work,
+  need: Need = :value,
+) -> Distribution<Value> {
+  values = @evaluate(operand, work.state, need)
+
+  // One outcome counts for nothing, so a fixed expression is never costly.
+  work.effort += max(values.weights.size - 1, 0)
+  values
+}
+
 fn Machine.evaluate_form(
   edit self,
   expression: Expression,
-  state: State,
+  edit work: Work,
   need: Need,
 ) -> Distribution<Value> {
   at = expression.at
   match expression.form {
     :constant(value) => certain(value)
-    :variable(slot, name) => certain(state[slot]
+    :variable(slot, name) => certain(work.state[slot]
       else fail Mistake { at, message: "some runs get here before `{name}` has a value" })
-    :call(procedure, arguments) => @starts(procedure, arguments, state, need)
+    :call(procedure, arguments) => @starts(procedure, arguments, edit work, need)
       .then(@max_states, start => @call(Call { procedure, start, need }))
-    :roll(_) | :gather(_) => @pool(expression, [], state, need)
+    :roll(_) | :gather(_) => @pool(expression, [], edit work, need)
     :steps(pool, steps) =>
-      @arguments(steps, state).then(@max_states, known => @pool(pool, known, state, need))
-    :unary(operator, operand) => @evaluate(operand, state, needs.of_operand(operator))
+      @arguments(steps, edit work).then(@max_states, known => @pool(pool, known, edit work, need))
+    :unary(operator, operand) => @operand(operand, edit work, needs.of_operand(operator))
       .map(value => operators.apply_unary(operator, value, at))
     :chain(first, links) => {
-      var values = @evaluate(first, state)
-      for link in links { values = @follow(values, link, state) }
+      var values = @operand(first, edit work)
+      for link in links { values = @follow(values, link, edit work) }
       values
     }
   }
@@ -43,12 +60,12 @@ fn Machine.follow(
   edit self,
   take lefts: Distribution<Value>,
   link: Link,
-  state: State,
+  edit work: Work,
 ) -> Distribution<Value> {
   // The right side doesn't depend on the left, so it's worked out just once, if any run needs it.
   (at, operator) = (link.at, link.operator)
   if lefts.weights.all((left, _) => operators.is_settled(operator, left, at)) { return lefts }
-  rights = @evaluate(link.operand, state)
+  rights = @operand(link.operand, edit work)
   if operator is :compare(comparison)
       and several_numbers(rights) is some(seconds)
       and several_numbers(lefts) is some(firsts) {
@@ -91,21 +108,9 @@ fn paired<T: Key + Copy + Owned, U: Key + Copy + Owned, E>(
   firsts.then(max_states, first => seconds.map(second => join(first, second)))
 }
 
-fn Machine.number(edit self, expression: Expression, state: State) -> Distribution<Int> {
-  @evaluate(expression, state).map(value => value.to_number(expression.at))
-}
-
-fn Machine.outcome(edit self, expression: Expression, state: State) -> Distribution<Outcome> {
-  @evaluate(expression, state).map(value => value.to_outcome(expression.at))
-}
-
-fn Machine.amount(
-  edit self,
-  expression: Expression,
-  state: State,
-  least: Size,
-) -> Distribution<Size> {
-  @number(expression, state).map(number => value.to_amount(number, least, expression.at))
+// A number of dice, of sides or of times.
+fn amounts(values: Distribution<Value>, least: Size, at: Size) -> Distribution<Size> {
+  values.map(each => each.to_number(at)).map(number => value.to_amount(number, least, at))
 }
 
 // Returns the states that a procedure may start in. Each argument is worked out once.
@@ -113,7 +118,7 @@ fn Machine.starts(
   edit self,
   procedure: Size,
   arguments: [Expression],
-  state: State,
+  edit work: Work,
   need: Need,
 ) -> Distribution<State> {
   var starts = certain(State.filled(@procedures[procedure].variable_count, none))
@@ -122,7 +127,7 @@ fn Machine.starts(
     starts = paired(
       starts,
       @max_states,
-      () => @evaluate(argument, state, needed),
+      () => @operand(argument, edit work, needed),
       (start, value) => {
         var next = copy start
         next[parameter_slot(at)] = needed.keep(value)
@@ -135,13 +140,13 @@ fn Machine.starts(
 }
 
 // A step's argument is worked out once for the whole pool, and not for each die.
-fn Machine.arguments(edit self, steps: [Step], state: State) -> Distribution<List<pools.Step>> {
+fn Machine.arguments(edit self, steps: [Step], edit work: Work) -> Distribution<List<pools.Step>> {
   var known = certain(List<pools.Step>())
   for step in steps {
     known = paired(
       known,
       @max_states,
-      () => @argument(step, state),
+      () => @argument(step, edit work),
       (earlier, argument) => {
         earlier + [pools.Step { at: step.at, action: step.action, argument }]
       },
@@ -151,9 +156,9 @@ fn Machine.arguments(edit self, steps: [Step], state: State) -> Distribution<Lis
   known
 }
 
-fn Machine.argument(edit self, step: Step, state: State) -> Distribution<Int> {
+fn Machine.argument(edit self, step: Step, edit work: Work) -> Distribution<Int> {
   at = step.argument.at
-  @evaluate(step.argument, state, needs.of_argument(step)).map(value => {
+  @operand(step.argument, edit work, needs.of_argument(step)).map(value => {
     if step.looks_like_call and value.is_several() {
       message = "these brackets say how many dice to take, but can hold a pool of two or more."
         + " Write `total(…)` if you mean its total"
@@ -168,13 +173,13 @@ fn Machine.pool(
   edit self,
   pool: Expression,
   steps: [pools.Step],
-  state: State,
+  edit work: Work,
   need: Need,
 ) -> Distribution<Value> {
   hands = match pool.form {
-    :roll(roll) => @pick_up(roll, [], state)
-    :gather(items) => @gather(items, state)
-    else => return @roller.apply(@evaluate(pool, state, :dice), steps, need)
+    :roll(roll) => @pick_up(roll, [], edit work)
+    :gather(items) => @gather(items, edit work)
+    else => return @roller.apply(@operand(pool, edit work, :dice), steps, need)
   }
 
   hands.then(@max_states, hand => @roller.roll(pools.Request {
@@ -188,44 +193,47 @@ fn Machine.pick_up(
   edit self,
   roll: Roll,
   changes: [pools.Step],
-  state: State,
+  edit work: Work,
 ) -> Distribution<Hand> {
-  counts = @amount(roll.count, state, 0)
+  counts = amounts(@operand(roll.count, edit work), 0, roll.count.at)
   if counts.weights.is_empty() { return all_cut_off() }
-  kinds = @kind(roll, state)
+  kinds = @kind(roll, edit work)
   counts.then(@max_states, count => {
     kinds.then(@max_states, kind => @roller.pick_up(count, kind, changes))
   })
 }
 
-fn Machine.kind(edit self, roll: Roll, state: State) -> Distribution<Kind> {
+fn Machine.kind(edit self, roll: Roll, edit work: Work) -> Distribution<Kind> {
   match roll.faces {
-    :numbered(sides) => @amount(sides, state, 1).map(amount => Kind.sided(amount))
+    :numbered(sides) =>
+      amounts(@operand(sides, edit work), 1, sides.at).map(amount => Kind.sided(amount))
     :custom(index) => certain(Kind.custom(index))
   }
 }
 
-fn Machine.gather(edit self, items: [Expression], state: State) -> Distribution<Hand> {
+fn Machine.gather(edit self, items: [Expression], edit work: Work) -> Distribution<Hand> {
   first = items.first() else return certain(Hand(Pool([])))
-  var gathered = @item(first, state)
+  var gathered = @item(first, edit work)
   for item in items[1..] {
     gathered =
-      paired(gathered, @max_states, () => @item(item, state), (hand, more) => hand.plus(more))
+      paired(gathered, @max_states, () => @item(item, edit work), (hand, more) => hand.plus(more))
   }
 
   gathered
 }
 
 // In brackets, a roll can wait if its dice are still independent of each other.
-fn Machine.item(edit self, item: Expression, state: State) -> Distribution<Hand> {
+fn Machine.item(edit self, item: Expression, edit work: Work) -> Distribution<Hand> {
   max_depth 2000  // The parser keeps to this, except through calls.
 
   match item.form {
-    :roll(roll) => @pick_up(roll, [], state)
-    :gather(items) => @gather(items, state)
+    :roll(roll) => @pick_up(roll, [], edit work)
+    :gather(items) => @gather(items, edit work)
     :steps(pool, steps)
-      if pool.form is :roll(roll) and steps.all(step => step.action is :each_die(_)) =>
-        @arguments(steps, state).then(@max_states, changes => @pick_up(roll, changes, state))
-    else => @evaluate(item, state, :dice).map(value => Hand(operators.as_pool(value, item.at)))
+      if pool.form is :roll(roll) and steps.all(step => step.action is :each_die(_)) => @arguments(
+        steps,
+        edit work,
+      ).then(@max_states, changes => @pick_up(roll, changes, edit work))
+    else => @operand(item, edit work, :dice).map(value => Hand(operators.as_pool(value, item.at)))
   }
 }

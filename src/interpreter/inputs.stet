@@ -36,7 +36,8 @@ fn Machine.inputs(edit self, parts: Parts, state: State) -> List<Input> {
 
 fn Machine.input(edit self, part: Expression, state: State, need: Need) -> Input {
   if part.form is :steps(pool, steps) and rolls_a_fixed_pool(part) {
-    known = @arguments(steps, state)
+    var work = Work { state }
+    known = @arguments(steps, edit work)
     values = @evaluate(pool, state, :dice)
     (plan, later) = @roller.first_plan(values.weights.key_at(0), known.weights.key_at(0), need)
     return :planned(plan, later)

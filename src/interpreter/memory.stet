@@ -45,28 +45,23 @@ fn Machine.recall(
   state: State,
   need: Need,
 ) -> Distribution<Value> {
-  outer = replace(edit @effort, 0)
+  var work = Work { state }
   key = (expression.id, need)
-  values = if @costly.has(key) {
+  if @costly.has(key) {
     inputs = @inputs(copy @costly[key].parts, state)
-    @costly[key].by_inputs.get(inputs) else {
-      fresh = @evaluate_form(expression, state, need)
-      @costly[key].add(inputs, fresh)
-      fresh
-    }
-  } else {
-    fresh = @evaluate_form(expression, state, need)
-    if @effort >= costly_effort {
-      var costly = Costly { parts: Frozen.of(@input_parts(expression, need)) }
-      costly.add(@inputs(costly.parts, state), fresh)
-      @costly[key] = costly
-    }
-
-    fresh
+    if @costly[key].by_inputs.get(inputs) is some(known) { return known }
+    values = @evaluate_form(expression, edit work, need)
+    @costly[key].add(inputs, values)
+    return values
   }
 
-  // One outcome counts for nothing, so a fixed expression is never costly.
-  @effort = outer + max(values.weights.size - 1, 0)
+  values = @evaluate_form(expression, edit work, need)
+  if work.effort >= costly_effort {
+    var costly = Costly { parts: Frozen.of(@input_parts(expression, need)) }
+    costly.add(@inputs(costly.parts, state), values)
+    @costly[key] = costly
+  }
+
   values
 }
 
