@@ -45,6 +45,9 @@ pub const default_max_states = 2_000_000
 // message, and names the value of a range that it was stopped at.
 pub data Stopped { at: Size, suffix: Text = "" }
 
+// A condition, and what's needed afterward if it comes out each way.
+type Fork { condition: read Expression, if_yes: Needs, if_no: Needs }
+
 // A state, with whether a condition came out true in it.
 type Tested { state: State, passed: Bool }
 
@@ -94,17 +97,17 @@ fn answer_all(script: Script, limit: Size, max_states: MaxStates) -> List<Reply>
       :compare(sides, range) => machine.compare(sides, range, states)
     })
 
-    states = states.map(state => trimmed(state, after))
+    states = all_trimmed(states, after)
   }
 
   replies
 }
 
 fn Machine.answer(edit self, question: Question, states: Distribution<State>) -> Answer {
-  @work_out(question, states) catch TooManyStates {} { fail Stopped { at: question.subject.at } }
+  @odds_for(question, states) catch TooManyStates {} { fail Stopped { at: question.subject.at } }
 }
 
-fn Machine.work_out(edit self, question: Question, states: Distribution<State>) -> Answer {
+fn Machine.odds_for(edit self, question: Question, states: Distribution<State>) -> Answer {
   Question { title, subject, .. } = question
   assumption = question.assumption
     else return Answer { title, odds: @outcomes(subject, states, state => state) }
@@ -126,7 +129,8 @@ fn Machine.outcomes<T: Key + Copy + Owned>(
   runs: Distribution<T>,
   state_of: fn(T) -> read State,
 ) -> Distribution<Outcome> {
-  fewer = @merged(runs, state_of, subject, :value, List.filled(@variable_count, Need.nothing))
+  fewer =
+    @merge_alike_runs(runs, state_of, subject, :value, List.filled(@variable_count, Need.nothing))
   (fewer else runs).then(@max_states, run => {
     @evaluate(subject, state_of(run)).map(value => value.to_outcome(subject.at))
   })
@@ -156,13 +160,13 @@ fn Machine.execute_form(
   match statement {
     :assign(slot, expression) => @assign(slot, expression, states, after)
     :branch(condition, when_yes, when_no) => {
-      (if_yes, if_no) =
-        (@planner.before_block(when_yes, after), @planner.before_block(when_no, after))
-      tested = @test(
+      fork = Fork {
         condition,
-        states,
-        (state, passed) => trimmed(state, if passed { if_yes } else { if_no }),
-      )
+        if_yes: @planner.before_block(when_yes, after),
+        if_no: @planner.before_block(when_no, after),
+      }
+
+      tested = @divide(fork, states)
       tested.by_cases(
         @max_states,
         each => each.passed,
@@ -201,7 +205,7 @@ fn Machine.assign(
   // The old value isn't needed, unless it's the result of a run that has already returned.
   var others = copy after
   if slot != result_slot { others[slot] = :nothing }
-  fewer = @merged(states, state => state, expression, after[slot], others)
+  fewer = @merge_alike_runs(states, state => state, expression, after[slot], others)
   (fewer else states).then(@max_states, state => {
     if has_returned(state) { return certain(state) }
     @evaluate(expression, state, after[slot]).map(value => {
@@ -210,6 +214,12 @@ fn Machine.assign(
       next
     })
   })
+}
+
+// Sends each state one way or the other, and forgets what that way doesn't need.
+fn Machine.divide(edit self, fork: Fork, states: Distribution<State>) -> Distribution<Tested> {
+  Fork { condition, if_yes, if_no } = fork
+  @test(condition, states, (state, passed) => trimmed(state, if passed { if_yes } else { if_no }))
 }
 
 // Evaluates a condition in each state. `trim` gets the state and the result.
@@ -238,11 +248,8 @@ fn Machine.loop_while(
   after: Needs,
 ) -> Distribution<State> {
   Loop { between, before_pass } = @planner.of_loop(body, @planner.with_reads(after, condition))
-  var tested = @test(
-    condition,
-    states,
-    (state, passed) => trimmed(state, if passed { before_pass } else { after }),
-  )
+  fork = Fork { condition, if_yes: before_pass, if_no: after }
+  var tested = @divide(fork, states)
   for _ in 0..@limit {
     if not tested.weights.any((each, _) => each.passed) { break }
     tested = tested.by_cases(
@@ -250,12 +257,7 @@ fn Machine.loop_while(
       each => each.passed,
       (is_looping, group) => {
         if not is_looping { return group }
-        next = @execute_block(body, states_of(group), between)
-        @test(
-          condition,
-          next,
-          (state, passed) => trimmed(state, if passed { before_pass } else { after }),
-        )
+        @divide(fork, @execute_block(body, states_of(group), between))
       },
     )
   }
@@ -270,7 +272,7 @@ fn Machine.repeat(
   states: Distribution<State>,
   after: Needs,
 ) -> Distribution<State> {
-  Loop { between, before_pass } = @planner.of_loop(body, after)
+  needed = @planner.of_loop(body, after)
   counted = states.then(@max_states, state => {
     counts = if has_returned(state) {
       certain<Size>(0)
@@ -278,7 +280,7 @@ fn Machine.repeat(
       amounts(@evaluate(times, state), 0, times.at)
     }
 
-    counts.map(count => (trimmed(state, between), count))
+    counts.map(count => (trimmed(state, needed.between), count))
   })
 
   counted.by_cases(
@@ -287,16 +289,20 @@ fn Machine.repeat(
     (count, group) => {
       var repeated = group.map(each => copy each.0)
       for _ in 0..count {
-        if repeated.weights.size > 1 and before_pass != between {
-          repeated = repeated.map(state => trimmed(state, before_pass))
-        }
-
-        repeated = @execute_block(body, repeated, between)
+        repeated = @execute_block(body, ready_for_pass(repeated, needed), needed.between)
       }
 
-      repeated.map(state => trimmed(state, after))
+      all_trimmed(repeated, after)
     },
   )
+}
+
+// Forgets what the next pass will replace, so that fewer states go through it. A `while` does that
+// as it tests its condition. Here it takes a copy of the states, which would slow a loop of many
+// small passes, so it's skipped if there's nothing to forget or no other state to merge with.
+fn ready_for_pass(take states: Distribution<State>, needed: Loop) -> Distribution<State> {
+  could_merge = states.weights.size > 1 and needed.before_pass != needed.between
+  if could_merge { all_trimmed(states, needed.before_pass) } else { states }
 }
 
 fn Machine.call(edit self, call: Call) -> Distribution<Value> {
@@ -325,4 +331,8 @@ fn has_returned(state: State) -> Bool { state[result_slot] is not none }
 // Forgets what isn't needed, so that states which differ only in that are equal.
 fn trimmed(state: State, needed: Needs) -> State {
   List.filled_by(state.size, slot => needed[slot].keep(try state[slot]))
+}
+
+fn all_trimmed(states: Distribution<State>, needed: Needs) -> Distribution<State> {
+  states.map(state => trimmed(state, needed))
 }

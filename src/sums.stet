@@ -166,7 +166,7 @@ fn fold_kept<T: Key + Copy + Owned>(
     })
   }
 
-  batches = merged(all_batches)
+  batches = joined_batches(all_batches)
   count = dice_in(batches)
 
   var faces = copy Pool(batches.flat_map(batch => batch.die.weights.keys())).dice, span = kept
@@ -205,7 +205,7 @@ fn all_finish(batches: [Batch], max_states: MaxStates) -> Distribution<Bool> {
 }
 
 // Joins batches of like dice, so that `Progress` needn't tell them apart.
-fn merged(batches: [Batch]) -> List<Batch> {
+fn joined_batches(batches: [Batch]) -> List<Batch> {
   var unlike = List<Batch>()
   for batch in batches {
     if unlike.find_where(other => other.die == batch.die) is some(at) {

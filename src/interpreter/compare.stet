@@ -85,5 +85,5 @@ fn measure_for(odds: Distribution<Outcome>, earlier: Measure?) -> Measure? {
 // Forgets what only other sides or later lines need, so that a side's states count by themselves.
 fn Machine.states_for(self, side: Question, states: Distribution<State>) -> Distribution<State> {
   needed = @planner.before_question(side, List.filled(@variable_count, Need.nothing))
-  states.map(state => trimmed(state, needed))
+  all_trimmed(states, needed)
 }

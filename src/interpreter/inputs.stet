@@ -56,7 +56,7 @@ type FewAlike {}
 // Before an expression is worked out, merges the runs that have the same inputs for it, and differ
 // in nothing that's needed after it. The first of them stands for them all. Returns none where that
 // wouldn't pay, as when the expression doesn't use up a pool.
-fn Machine.merged<T: Key + Copy + Owned>(
+fn Machine.merge_alike_runs<T: Key + Copy + Owned>(
   edit self,
   runs: Distribution<T>,
   state_of: fn(T) -> read State,
