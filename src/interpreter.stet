@@ -8,8 +8,8 @@ import ./memo { Fate, Memo }
 import ./mistake { Mistake }
 import ./needs { Loop, Need, Needs, Planner }
 import ./operators
+import ./pairs
 import ./pools { Hand, Roller }
-import ./sums
 import ./syntax {
   Block, Expression, Link, Procedure, Question, Range, Roll, Script, Slot, Statement, Step,
   parameter_slot, result_slot,

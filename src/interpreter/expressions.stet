@@ -63,37 +63,13 @@ fn Machine.follow(
   edit work: Work,
 ) -> Distribution<Value> {
   // The right side doesn't depend on the left, so it's worked out just once, if any run needs it.
-  (at, operator) = (link.at, link.operator)
-  if lefts.weights.all((left, _) => operators.is_settled(operator, left, at)) { return lefts }
+  if lefts.weights.all((left, _) => operators.is_settled(link.operator, left, link.at)) {
+    return lefts
+  }
+
   rights = @operand(link.operand, edit work)
-  if operator is :compare(comparison)
-      and several_numbers(rights) is some(seconds)
-      and several_numbers(lefts) is some(firsts) {
-    return sums.compared(firsts, comparison, seconds, @max_states).map(is_so => Value.truth(is_so))
-  }
-
-  if rights.weights.size == 1 and rights.cut_off.is_zero() {
-    return lefts.map(left => operators.apply(operator, left, rights.weights.key_at(0), at))
-  }
-
-  lefts.then(@max_states, left => {
-    if operators.is_settled(operator, left, at) { return certain(left) }
-    rights.map(right => operators.apply(operator, left, right, at))
-  })
+  pairs.apply(lefts, link.operator, rights, link.at, @max_states)
 }
-
-// Returns none unless all the values are numbers, and there are enough to be worth sorting.
-fn several_numbers(values: Distribution<Value>) -> Distribution<Int>? {
-  if values.weights.size < 3 { return none }
-  values.map(value => {
-    :number(number) = value else fail NotNumber {}
-    number
-  }) catch NotNumber {} {
-    return none
-  }
-}
-
-type NotNumber {}
 
 // Joins each outcome with each of an independent event's. That's worked out just once, and not at
 // all if every run has been cut off, since then none reaches a mistake in it.
