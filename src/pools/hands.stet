@@ -33,6 +33,7 @@ pub fn Hand.plus(self, more: Hand) -> Hand {
 // Takes a step that changes each die. The dice keep their order.
 fn Roller.change_each(edit self, take lots: List<Lot>, step: Step) -> List<Lot> {
   var changed = List<Lot>()
+  changed.reserve(2 * lots.size + 2)  // Growing it bit by bit is slower.
   for lot in take lots {
     match take lot {
       :waiting(throw, count) => changed.push(:waiting(@with_change(throw, step), count))

@@ -46,7 +46,8 @@ fn Roller.plan(edit self, take lots: List<Lot>, steps: [Step], need: Need) -> Pl
   var kept = Span { start: 0, end: count }, counted: Score? = none
   for step in steps {
     match step.action {
-      :each_die(_) => {
+      :each_die(:reroll(_)) => lots = @change_each(lots, step)
+      :each_die(:explode(_) | :explode_on_top) => {
         lots = @change_each(lots, step)
 
         // If every run has been cut off, none reaches a mistake in a later step.
@@ -73,19 +74,21 @@ fn Roller.plan(edit self, take lots: List<Lot>, steps: [Step], need: Need) -> Pl
 // Returns the dice on the table that are sure to be kept, and then the rest, which leaves out those
 // that are sure not to be.
 fn Roller.settle(self, take lots: List<Lot>, kept: Span, route: Route) -> (List<Die>, Rest) {
-  var table = List<Die>(), waiting = List<Lot>(), reaches = List<Reach>()
+  var table = Pool([]), waiting = List<Lot>()
   for lot in take lots {
     match take lot {
-      :on_table(pool) => table.extend(pool.dice)
-      :waiting(throw, count) => {
-        reaches.push(reach(throw.chances(@throws), count))
-        add_waiting(edit waiting, throw, count, route)
-      }
+      :on_table(pool) => table = if table.dice.is_empty() { pool } else { table.plus(pool.dice) }
+      :waiting(throw, count) => add_waiting(edit waiting, throw, count, route)
     }
   }
 
+  reaches = waiting.filter_map(lot => {
+    :waiting(throw, count) = lot else return none
+    reach(throw.chances(@throws), count)
+  })
+
   var settled = List<Die>(), unsettled = List<Die>(), below = 0
-  for at, die in Pool(table).dice {
+  for at, die in table.dice {
     // The first and last places that it could have, once the others are rolled.
     first = at + reaches.sum(each => if each.highest < die.face { each.count } else { 0 })
     last = at + reaches.sum(each => if each.lowest <= die.face { each.count } else { 0 })
@@ -99,7 +102,7 @@ fn Roller.settle(self, take lots: List<Lot>, kept: Span, route: Route) -> (List<
   }
 
   span = Span { start: kept.start - below, end: kept.end - below - settled.size }
-  waiting.push(:on_table(Pool(unsettled)))
+  if not unsettled.is_empty() { waiting.push(:on_table(Pool(unsettled))) }
   (settled, Rest { lots: waiting, kept: span, route })
 }
 
