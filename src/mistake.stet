@@ -1,4 +1,14 @@
 // A mistake in a script, found while it's read or while it runs.
+//
+// If runs can reach several mistakes, the one that's reported is the first that's met, and its
+// message may name a value, as in "can be -2". A Distribution lists its outcomes in the order that
+// they first came up, and `map` and `then` go through them in that order. So the order never
+// changes a chance, but it does choose the message, and a shortcut has to list its outcomes as the
+// longer way would:
+// - A pool's `sums.Route` is chosen for the whole pool, and kept when some dice are set aside.
+// - `Route.can_join` says when two lots of like dice may be rolled as one.
+// - `sums.compared` lists first whichever of yes and no the first pair gives.
+// - `Machine.merge_alike_runs` lets the first of the runs stand for them all.
 import scan
 
 // `at` is a byte offset into the script.

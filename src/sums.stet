@@ -11,7 +11,7 @@ pub data Batch { die: Distribution<Die>, count: Size }
 pub fn dice_in(batches: [Batch]) -> Size { Size(batches.sum(batch => batch.count)) }
 
 // The way to go through a pool: a die at a time if all are kept, and otherwise a face at a time. It
-// sets the order of the outcomes, and so which of two mistakes is met first.
+// sets the order of the outcomes. mistake.stet says why that matters.
 pub type Route = by_dice | upward | downward
 
 // Starting at the end that's nearer the kept dice lets the rest be skipped sooner.
@@ -19,6 +19,10 @@ pub fn route(kept: Span, count: Size) -> Route {
   if kept.end - kept.start == count { return :by_dice }
   if kept.start > count - kept.end { :downward } else { :upward }
 }
+
+// Whether two batches of like dice list their outcomes in the same order if they're made one. A die
+// at a time, that takes faces that come in order, as those of a changed die may not.
+pub fn Route.can_join(self, is_changed: Bool) -> Bool { not is_changed or self is not :by_dice }
 
 // Returns the chances of the sum of two independent numbers. An i128 holds any pool's total, so the
 // order of adding can't make one look too large.
@@ -41,15 +45,15 @@ pub fn compared(
   var below: List<Nat> = [Nat.zero()]
   for at, second in rising { below.push(below[at].add(b.weights[second])) }
 
-  // The first pair's result is listed first, as it would be if the pairs were gone through.
-  leading = operators.holds(comparison, a.weights.key_at(0), b.weights.key_at(0))
+  // The first pair's result has to be listed first. mistake.stet says why.
+  first_result = operators.holds(comparison, a.weights.key_at(0), b.weights.key_at(0))
   var alike = Nat.zero(), unlike = Nat.zero()
   for first, weight in a.weights {
     (start, end) = (rising.partition_point(n => n < first), rising.partition_point(n => n <= first))
     for (from, to) in [(0, start), (start, end), (end, rising.size)] {
       if from == to { continue }
       pairs = weight.mul(below[to].checked_sub(below[from]) else panic("the sums only rise"))
-      if operators.holds(comparison, first, rising[from]) == leading {
+      if operators.holds(comparison, first, rising[from]) == first_result {
         alike = alike.add(pairs)
       } else {
         unlike = unlike.add(pairs)
@@ -57,7 +61,7 @@ pub fn compared(
     }
   }
 
-  if_finished = yes_or_no(alike, unlike).map(is_alike => is_alike == leading)
+  if_finished = yes_or_no(alike, unlike).map(is_alike => is_alike == first_result)
   a.map(_ => true).then(max_states, _ => b.map(_ => true)).then(max_states, _ => if_finished)
 }
 

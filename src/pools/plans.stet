@@ -10,7 +10,8 @@ pub type Plan =
   | dice(settled: Pool, Rest)
   | sum(settled: i128, Score, Rest, size: Size)  // The sum stands for a pool of this size.
 
-// The dice that aren't settled, and the places among them that are kept.
+// The dice that aren't settled, and the places among them that are kept. The route is the whole
+// pool's.
 type Rest { lots: List<Lot>, kept: Span, route: Route }
 
 // What a kept die adds to a sum.
@@ -108,17 +109,12 @@ fn Roller.settle(self, take lots: List<Lot>, kept: Span, route: Route) -> (List<
 
 // Joins like throws where it can, since rerolled dice are alike whatever they showed.
 fn add_waiting(edit lots: List<Lot>, take throw: Throw, count: Size, route: Route) {
-  if edit lots.last() is some(:waiting(last, so_far)) and last == throw and can_join(throw, route) {
+  can_join = route.can_join(is_changed: not throw.changes.is_empty())
+  if can_join and edit lots.last() is some(:waiting(last, so_far)) and last == throw {
     so_far += count
   } else {
     lots.push(:waiting(throw, count))
   }
-}
-
-// A changed die's faces may not come in order. If all are kept, one batch of them could then list
-// its pools in another order than two would, and lead to a different mistake first.
-fn can_join(throw: Throw, route: Route) -> Bool {
-  throw.changes.is_empty() or route is not :by_dice
 }
 
 // The faces that some like dice can show.
