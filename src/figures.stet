@@ -1,5 +1,5 @@
 // Exact figures that are worked out from an answer's odds.
-part figures/proofs
+part figures/proofs, figures/rows
 
 import big { Integer, Nat }
 import ./distribution { Distribution, weight_of, weight_sum }

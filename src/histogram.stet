@@ -1,14 +1,15 @@
 // Draws an answer as text.
-import big { Integer, Nat }
+import big { Nat }
 import unicode
-import ./distribution { Distribution, weight_of }
-import ./figures { is_share, weight_from }
+import ./distribution { Distribution }
+import ./figures { Row, is_share, rows_of }
+import ./formats { indented, percent, two_places }
 import ./fraction { Fraction }
 import ./interpreter { Answer }
+import ./labels { cut_off_label, doubtful_labels, label_of, which_runs }
 import ./tails { Tails, Threshold }
 import ./value { Outcome }
 
-pub const cut_off_label = "(cut off)"
 const bar_width = 30
 const partial_blocks: List<Text> = ["", "▏", "▎", "▍", "▌", "▋", "▊", "▉"]
 
@@ -38,11 +39,6 @@ pub fn draw(answer: Answer, words: [Text], shows_fractions: Bool, fold: Threshol
   }
 
   text
-}
-
-// What to add to the word "average".
-pub fn which_runs(is_any_cut_off: Bool) -> Text {
-  if is_any_cut_off { " of the runs that finished" } else { "" }
 }
 
 fn chart(lines: [Line], shows_fractions: Bool) -> Text {
@@ -75,10 +71,6 @@ fn table(lines: [Line], fractions: [Text]) -> Text {
 
   alignments = List.filled(if has_at_least { 3 } else { 2 }, unicode.Align.right)
   indented(unicode.format_table(rows, alignments))
-}
-
-pub fn indented(text: Str) -> Text {
-  text.lines().map(line => "  {line}".trim_end() + "\n").join("")
 }
 
 fn folded_lines(odds: Distribution<Outcome>, words: [Text], fold: Threshold?) -> List<Line> {
@@ -152,133 +144,6 @@ spec fn Line.has_chances_of(self, row: Row, total: Nat, tails: Tails) -> Bool {
     } else {
       if row.outcome is :number(number) { tails.has(number) }
     }
-}
-
-type Row { outcome: Outcome, weight: Nat, this_or_more: Nat }
-
-fn rows_of(odds: Distribution<Outcome>) -> List<Row> {
-  claim result.map(row => row.outcome) == sorted_rows(odds).map(entry => entry.key)
-  claim every row in result { row.weight.value() == weight_of(odds.weights, row.outcome) }
-  claim result.sum(row => row.weight.value()) + odds.cut_off.value() == odds.total.value()
-
-  // "At least" counts just the runs that finished with that number or a higher one.
-  claim every row in result {
-    if row.outcome is :number(least) {
-      row.this_or_more.value() == weight_from(odds.weights.entry_list(), least)
-    }
-  }
-
-  entries = sorted_rows(odds)
-  var rows = List<Row>(), this_or_more = Nat.zero()
-  for at, entry in reverse entries {
-    invariant rows.size == entries.size - at
-    invariant every place, row in rows { row.outcome == entries[entries.size - 1 - place].key }
-    invariant rows.sum(row => row.weight.value()) == entries[at..].sum(each => each.value.value())
-    invariant this_or_more.value() == weight_from(entries[at..], Int.min_value())
-    invariant every row in rows {
-      row.weight.value() == weight_of(odds.weights, row.outcome)
-        and if row.outcome is :number(least) {
-          row.this_or_more.value() == weight_from(entries, least)
-        }
-    }
-
-    if entry.key is :number(_) { this_or_more = this_or_more.add(entry.value) }
-    proof higher_numbers_come_later(entries, at)
-    rows.push(Row { outcome: entry.key, weight: entry.value, this_or_more })
-  }
-
-  rows.reverse()
-  rows
-}
-
-spec fn numbers_rise(entries: [MapEntry<Outcome, Nat>]) -> Bool {
-  every later in 0..entries.size {
-    every earlier in 0..later {
-      if entries[earlier].key is :number(a) and entries[later].key is :number(b) { a < b }
-    }
-  }
-}
-
-proof fn higher_numbers_come_later(entries: [MapEntry<Outcome, Nat>], at: Int) {
-  require numbers_rise(entries), 0 <= at < entries.size
-  claim if entries[at].key is :number(least) {
-    weight_from(entries, least) == weight_from(entries[at..], Int.min_value())
-  }
-
-  // No number before this one is high enough, and every one from here on is.
-  if entries[at].key is :number(least) {
-    prove weight_from(entries[..at], least) == 0
-    prove weight_from(entries[at..], least) == weight_from(entries[at..], Int.min_value())
-  }
-}
-
-fn sorted_rows(odds: Distribution<Outcome>) -> List<MapEntry<Outcome, Nat>> {
-  claim result.sum(row => row.value.value()) + odds.cut_off.value() == odds.total.value()
-  claim is_permutation(result, odds.weights.entry_list()) and numbers_rise(result)
-
-  odds.weights.entry_list().sorted_by(row => row_order(row.key))
-}
-
-// Numbers come first, then yes and no, and then words in the order that the script mentions them.
-pub fn row_order(outcome: Outcome) -> (Int, Int) {
-  match outcome {
-    :number(number) => (0, number)
-    :truth(truth) => (1, Int(not truth))
-    :word(word) => (2, Int(word))
-  }
-}
-
-// No word holds a quote, so a label with quotes is unlike any other.
-pub fn label_of(value: Outcome, words: [Text], tails: Tails, doubtful: Set<Text>) -> Text {
-  label = bare_label(value, words, tails)
-  if value is :word(_) and doubtful.has(label.trim()) { "\"{label}\"" } else { label }
-}
-
-// Returns the labels that could mean two things. Spaces around one look like its column's padding.
-pub fn doubtful_labels(outcomes: [Outcome], words: [Text], tails: Tails) -> Set<Text> {
-  var seen = Set<Text>(), doubtful = Set<Text>()
-  doubtful.add(cut_off_label)
-  for outcome in outcomes {
-    label = bare_label(outcome, words, tails)
-    if not seen.add(label.trim()) { doubtful.add(label.trim()) }
-  }
-
-  doubtful
-}
-
-fn bare_label(value: Outcome, words: [Text], tails: Tails) -> Text {
-  match value {
-    :number(number) => tails.label(number)
-    :truth(truth) => if truth { "yes" } else { "no" }
-    :word(word) => words[word]
-  }
-}
-
-// Rounding never makes a possible event look impossible, or a doubtful one look certain.
-pub fn percent(chance: Fraction) -> Text {
-  rounded = two_places(Fraction(chance.numerator.mul_int(100), chance.denominator))
-  is_whole = chance.denominator.to_u64() == 1
-  match rounded {
-    "0.00" if not is_whole => "<0.01%"
-    "100.00" if not is_whole => ">99.99%"
-    else => "{rounded}%"
-  }
-}
-
-pub fn two_places(number: Fraction) -> Text {
-  hundredths = in_hundredths(number)
-  digits = hundredths.magnitude.decimal().pad_start(3, '0')
-  sign = if hundredths.negative { "-" } else { "" }
-  "{sign}{digits[..digits.size - 2]}.{digits[digits.size - 2..]}"
-}
-
-fn in_hundredths(number: Fraction) -> Integer {
-  // It's never out by more than half of a hundredth.
-  spec error = result.value() * number.denominator.value() - 100 * number.numerator.value()
-  claim -number.denominator.value() <= 2 * error <= number.denominator.value()
-
-  number.numerator.mul_int(100).div_rounded(number.denominator.to_integer(), :half_up)
-    else panic("a denominator is never zero")
 }
 
 // The bar is rounded up to an eighth of a column, so that every outcome can be seen.

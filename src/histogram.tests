@@ -5,10 +5,6 @@ fn drawn(source: Str, shows_fractions: Bool = true, fold: Str? = none) -> Text {
   running.drawn(source, 2, shows_fractions, threshold)[0].text.trim_end()
 }
 
-fn ratio(top: Int, bottom: u64) -> Fraction {
-  Fraction(Integer.from_int(top), Nat.from_u64(bottom))
-}
-
 test "numbers get bars, running totals and an average" {
   expect drawn("show 2d3 - 5") == """
     2d3 - 5
@@ -139,17 +135,6 @@ test "long fractions are listed below" {
         yes: 1/221073919720733357899776
         no: 221073919720733357899775/221073919720733357899776
     """
-}
-
-test "rounding never suggests that something is impossible or certain" {
-  expect percent(ratio(0, 1)) == "0.00%" and percent(ratio(1, 1)) == "100.00%"
-  expect percent(ratio(1, 20_001)) == "<0.01%" and percent(ratio(1, 20_000)) == "0.01%"
-  expect percent(ratio(19_999, 20_000)) == ">99.99%" and percent(ratio(2, 3)) == "66.67%"
-}
-
-test "an average is rounded to two places" {
-  expect two_places(ratio(-1, 8)) == "-0.13" and two_places(ratio(-1, 1000)) == "0.00"
-  expect two_places(ratio(701, 2)) == "350.50"
 }
 
 test "a folded tail leaves the cut-off share and the average as they were" {

@@ -2,9 +2,10 @@
 import unicode
 import ./distribution { Distribution }
 import ./figures { Change, Figure, Measure }
+import ./formats { indented, percent, two_places }
 import ./fraction { Fraction }
-import ./histogram { cut_off_label, percent, two_places, which_runs }
 import ./interpreter { Answer, Sweep }
+import ./labels { cut_off_label, doubtful_labels, label_of, which_runs }
 import ./tails { Tails, Threshold }
 import ./value { Outcome }
 
@@ -56,10 +57,10 @@ fn sheet_of(sides: [Answer], words: [Text], tails: Tails) -> Sheet {
 
   var sheet = Sheet {}
   sheet.add("chance", headings(titles))
-  doubtful = histogram.doubtful_labels(outcomes, words, tails)
+  doubtful = doubtful_labels(outcomes, words, tails)
   for outcome in outcomes {
     chances = sides.map(side => side.odds.map(odds => figures.chance(odds, outcome)))
-    sheet.add(histogram.label_of(outcome, words, tails, doubtful), sheet.cells(chances, :chance))
+    sheet.add(label_of(outcome, words, tails, doubtful), sheet.cells(chances, :chance))
   }
 
   if sides.any(side => side.is_any_cut_off()) {
@@ -85,7 +86,7 @@ fn outcomes_of(sides: [Answer]) -> List<Outcome> {
     if side.odds is some(odds) { outcomes.extend(odds.weights.keys()) }
   }
 
-  outcomes.keys().sorted_by(histogram.row_order)
+  outcomes.keys().sorted_by(outcome => outcome.row_order())
 }
 
 pub fn across(sweep: Sweep) -> Drawn {
@@ -154,7 +155,7 @@ fn Sheet.add(edit self, label: Str, cells: [Cell]) {
 }
 
 fn Sheet.text(self) -> Text {
-  histogram.indented(unicode.format_table(@rows, List.filled(@rows[0].size, unicode.Align.right)))
+  indented(unicode.format_table(@rows, List.filled(@rows[0].size, unicode.Align.right)))
 }
 
 fn rounded(amount: Fraction, measure: Measure) -> Text {

@@ -22,6 +22,15 @@ pub fn of_total(total: i128) -> Value {
 // What a question can show.
 pub type Outcome = number(Int) | truth(Bool) | word(Size)
 
+// Numbers come first, then yes and no, and then words in the order that the script mentions them.
+pub fn Outcome.row_order(self) -> (Int, Int) {
+  match self {
+    :number(number) => (0, number)
+    :truth(truth) => (1, Int(not truth))
+    :word(word) => (2, Int(word))
+  }
+}
+
 pub fn Value.to_number(self, at: Size) -> Int {
   match self {
     :number(number) | :several(number) => number

@@ -70,3 +70,24 @@ proof fn one_number_lower(odds: Distribution<Outcome>, numbers: [Int], at: Int) 
         + (if at + 1 < numbers.size { weight_from(entries, numbers[at + 1]) } else { 0 })
   }
 }
+
+spec fn numbers_rise(entries: [MapEntry<Outcome, Nat>]) -> Bool {
+  every later in 0..entries.size {
+    every earlier in 0..later {
+      if entries[earlier].key is :number(a) and entries[later].key is :number(b) { a < b }
+    }
+  }
+}
+
+proof fn higher_numbers_come_later(entries: [MapEntry<Outcome, Nat>], at: Int) {
+  require numbers_rise(entries), 0 <= at < entries.size
+  claim if entries[at].key is :number(least) {
+    weight_from(entries, least) == weight_from(entries[at..], Int.min_value())
+  }
+
+  // No number before this one is high enough, and every one from here on is.
+  if entries[at].key is :number(least) {
+    prove weight_from(entries[..at], least) == 0
+    prove weight_from(entries[at..], least) == weight_from(entries[at..], Int.min_value())
+  }
+}
