@@ -75,10 +75,10 @@ fn Roller.plan(edit self, take lots: List<Lot>, steps: [Step], need: Need) -> Pl
 // Returns the dice on the table that are sure to be kept, and then the rest, which leaves out those
 // that are sure not to be.
 fn Roller.settle(self, take lots: List<Lot>, kept: Span, route: Route) -> (List<Die>, Rest) {
-  var table = Pool([]), waiting = List<Lot>()
+  var table = List<Die>(), waiting = List<Lot>()
   for lot in take lots {
     match take lot {
-      :on_table(pool) => table = if table.dice.is_empty() { pool } else { table.plus(pool.dice) }
+      :on_table(pool) => table.extend(pool.dice)
       :waiting(throw, count) => add_waiting(edit waiting, throw, count, route)
     }
   }
@@ -89,7 +89,7 @@ fn Roller.settle(self, take lots: List<Lot>, kept: Span, route: Route) -> (List<
   })
 
   var settled = List<Die>(), unsettled = List<Die>(), below = 0
-  for at, die in table.dice {
+  for at, die in Pool(table).dice {
     // The first and last places that it could have, once the others are rolled.
     first = at + reaches.sum(each => if each.highest < die.face { each.count } else { 0 })
     last = at + reaches.sum(each => if each.lowest <= die.face { each.count } else { 0 })
