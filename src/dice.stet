@@ -1,7 +1,7 @@
 // Dice that have been rolled, and choosing among them.
 
-// A custom kind is a position in the script's list of custom dice. A plain number can be put in a
-// pool too.
+// A custom kind is its rank, which custom_dice.stet explains. A plain number can be put in a pool
+// too.
 pub type Kind = plain | sided(Size) | custom(Size)
 
 // A die remembers its kind, so that it can be rolled again.
@@ -17,7 +17,7 @@ pub type Pool { pub readonly dice: List<Die> }
   }
 
 // Of two equal faces, a plain number is the lowest, then come numbered dice by their sides, and
-// then custom dice in the order that they're first written.
+// then custom dice by their ranks.
 pub spec fn is_below(a: Die, b: Die) -> Bool {
   if a.face != b.face { return a.face < b.face }
   match (a.kind, b.kind) {

@@ -1,6 +1,7 @@
 // Reads a script by recursive descent. README.md describes the language.
 part parser/compare, parser/expressions, parser/pools
 
+import ./custom_dice { CustomDice }
 import ./dice { End }
 import ./mistake { Mistake }
 import ./syntax {
@@ -16,8 +17,7 @@ type Parser {
   scope: Scope = Scope {},
   procedures: List<Procedure> = [],
   words: Map<Text, Size> = Map(),
-  custom_dice: List<List<Int>> = [],
-  known_dice: Map<List<Int>, Size> = Map(),  // The positions of those that count as written above.
+  custom_dice: CustomDice = CustomDice(),
 }
 
 // The variables of the script, or of the procedure that's being read.
@@ -31,7 +31,7 @@ pub fn parse(source: Str) -> Script {
     parts,
     variable_count: parser.scope.variable_count,
     words: parser.words.keys(),
-    custom_dice: parser.custom_dice,
+    custom_dice: parser.custom_dice.by_rank,
     procedures: parser.procedures,
   }
 }
@@ -82,10 +82,9 @@ fn Parser.new_name(edit self, is_taken: Bool) -> Token {
   @advance()
 }
 
-// The order in which custom dice are first written breaks ties between them. So a question's own
-// are forgotten, or they could change the odds of a later question or side.
 fn Parser.question(edit self) -> Question {
-  (start, first_own) = (@position, @after_known_dice())
+  start = @position
+  @custom_dice.begin_question()
   subject = @expression()
   assumption: Expression? = if @eat("given") { @expression() } else { none }
   var title = @text_since(start)
@@ -95,7 +94,7 @@ fn Parser.question(edit self) -> Question {
     @position += 1
   }
 
-  @known_dice.retain((_, position) => position < first_own)
+  @custom_dice.end_question()
   Question { title, subject, assumption }
 }
 

@@ -6,7 +6,7 @@ pub data Script {
   parts: List<Part>,
   variable_count: Size,
   words: List<Text>,
-  custom_dice: List<List<Int>>,
+  custom_dice: List<List<Int>>,  // The faces of each, by its rank.
   procedures: List<Procedure>,
 }
 

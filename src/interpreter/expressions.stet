@@ -183,7 +183,7 @@ fn Machine.kind(edit self, roll: Roll, edit work: Work) -> Distribution<Kind> {
   match roll.faces {
     :numbered(sides) =>
       amounts(@operand(sides, edit work), 1, sides.at).map(amount => Kind.sided(amount))
-    :custom(index) => certain(Kind.custom(index))
+    :custom(rank) => certain(Kind.custom(rank))
   }
 }
 

@@ -52,22 +52,7 @@ fn Parser.custom_die(edit self) -> Size {
 
   @demand("]")
   faces.sort()
-  @position_of(faces)
-}
-
-// A die that's new here has to come after those that count as written. If an earlier question left
-// one there, it's used again, so that its rolls needn't be worked out twice.
-fn Parser.position_of(edit self, faces: List<Int>) -> Size {
-  if @known_dice.get(faces) is some(known) { return known }
-  var position = @after_known_dice()
-  while position < @custom_dice.size and @custom_dice[position] != faces { position += 1 }
-  if position == @custom_dice.size { @custom_dice.push(faces) }
-  @known_dice[faces] = position
-  position
-}
-
-fn Parser.after_known_dice(self) -> Size {
-  if @known_dice.is_empty() { 0 } else { @known_dice.value_at(@known_dice.size - 1) + 1 }
+  @custom_dice.write(faces)
 }
 
 fn Parser.step(edit self) -> Step? {

@@ -103,7 +103,7 @@ fn Roller.faces(self, kind: Kind) -> List<Int> {
       check_size(sides, @max_states)  // The list alone could fill the memory.
       List.filled_by(sides, index => index + 1)
     }
-    :custom(index) => @custom_dice[index]
+    :custom(rank) => @custom_dice[rank]
     :plain => []
   }
 }
@@ -111,7 +111,7 @@ fn Roller.faces(self, kind: Kind) -> List<Int> {
 fn Roller.top_face(self, kind: Kind) -> Int? {
   match kind {
     :sided(sides) => sides
-    :custom(index) => @custom_dice[index].last()
+    :custom(rank) => @custom_dice[rank].last()
     :plain => none
   }
 }
