@@ -184,13 +184,15 @@ pub fn Distribution.then<T: Key + Copy + Owned, U: Key + Copy + Owned, E>(
   }
 
   if @weights.size == 1 and @cut_off.is_zero() {
-    only = next(@weights.key_at(0))
+    Sequel { outcome, odds: only } = sequel_of(@weights.key_at(0), next)
     check_size(only.weights.size, max_states)
-    return proved_mixture(only, self, proof_only([only]))
+    proof one_part_is_the_mixture(self, only)
+    return proved_mixture(only, self, proof_only([outcome]), proof_only([only]))
   }
 
   var mixture = Mixture { weights: Map<U, Nat>(), cut_off: copy @cut_off, scale: Nat.from_u64(1) }
   spec var poured = @cut_off.value()
+  spec var followed = List<T>()
   spec var results = List<Distribution<U>>()
   for at in 0..@weights.size {
     invariant poured
@@ -200,32 +202,57 @@ pub fn Distribution.then<T: Key + Copy + Owned, U: Key + Copy + Owned, E>(
     invariant are_positive(mixture.weights) and mixture.weights.size <= max_states
     invariant mixture.cut_off.value() >= @cut_off.value() * mixture.scale.value()
     invariant results.size == at and mixture.is_made_of(self, results)
+    invariant followed.size == at
+      and every done in 0..at { followed[done] == @weights.key_at(done) }
     invariant every done in 0..at {
       next(@weights.key_at(done)) returns part and identical(part, results[done])
     }
 
-    part = next(@weights.key_at(at))
+    Sequel { outcome, odds: part } = sequel_of(@weights.key_at(at), next)
     spec before = mixture
     mixture.pour(@weights.value_at(at), part)
     check_size(mixture.weights.size, max_states)
     proof pouring_adds_a_part(before, mixture, self, results, part)
     spec poured += @weights.value_at(at).value()
+    spec followed = followed + [outcome]
     spec results = results + [part]
   }
 
   Mixture { weights, cut_off, scale } = take mixture
   odds = Distribution { weights, cut_off, total: @total.mul(scale) }
-  proved_mixture(odds, self, proof_only(results))
+  proved_mixture(odds, self, proof_only(followed), proof_only(results))
 }
 
-// `then` returns through this, with what its calls of `next` returned. So its rule is also proved
-// for a `next` that edits something, as the interpreter's do when they remember a roll.
+// What a call of `next` returned, and the outcome that it was given.
+type Sequel<T: Key + Copy + Owned, U: Key + Copy + Owned> {
+  outcome: ProofOnly<T>,
+  odds: Distribution<U>,
+}
+
+// `then` calls `next` only through this, so that its proof can tell which outcome led to which
+// roll.
+fn sequel_of<T: Key + Copy + Owned, U: Key + Copy + Owned, E>(
+  outcome: T,
+  next: fn(T) -> Distribution<U> fails E,
+) -> Sequel<T, U> {
+  Sequel { outcome: proof_only(outcome), odds: next(outcome) }
+}
+
+// `then` returns through this, with what its calls of `next` were given and what they returned. So
+// its whole rule is also proved for a `next` that edits something, as one that remembers a roll
+// does.
 fn proved_mixture<T: Key + Copy + Owned, U: Key + Copy + Owned>(
   take odds: Distribution<U>,
   _first: Distribution<T>,
+  _followed: ProofOnly<List<T>>,
   _parts: ProofOnly<List<Distribution<U>>>,
 ) -> Distribution<U> {
   proved require is_mixture(odds, _first, _parts)
+
+  // Each further roll is matched with the outcome that led to it.
+  proved require _followed.size == _first.weights.size
+    and every at, outcome in _followed { outcome == _first.weights.key_at(at) }
+
   claim identical(result, old odds)
 
   odds

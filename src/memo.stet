@@ -28,6 +28,24 @@ pub fn Memo.with_answer<K: Key + Copy + Owned, V: Copy + Owned, R: Owned, E>(
   work_out: fn(K) -> V fails E,
   finish: fn(V) -> R,
 ) -> R {
+  // What's used for a key is what was stored for it, or else what's worked out for it now.
+  claim if succeeds {
+    if (old @answers).get(old key) is some(known) {
+      identical(result, finish(known))
+    } else {
+      work_out(old key) returns answer and identical(result, finish(answer))
+    }
+  }
+
+  // An answer is only ever stored for the key that it was worked out for.
+  claim every stored_key, stored in @answers {
+    if (old @answers).get(stored_key) is some(before) {
+      identical(stored, before)
+    } else {
+      stored_key == old key and work_out(old key) returns answer and identical(stored, answer)
+    }
+  }
+
   if @answers.get(key) is some(known) { return finish(known) }
   answer = work_out(key)
   finished = finish(answer)
@@ -37,6 +55,11 @@ pub fn Memo.with_answer<K: Key + Copy + Owned, V: Copy + Owned, R: Owned, E>(
 
 // Keeps for good, or else forgets, all that has been added since the last checkpoint.
 pub fn Memo.checkpoint(edit self, fate: Fate) {
+  // No answer that's left has changed, or moved to another key.
+  claim every key, answer in @answers {
+    (old @answers).get(key) is some(before) and identical(answer, before)
+  }
+
   match fate {
     :keep => @lasting = @answers.size
     :forget => while @answers.size > @lasting {

@@ -58,6 +58,14 @@ proof fn pouring_adds_a_part<T: Key + Copy + Owned, U: Key + Copy + Owned>(
   }
 }
 
+proof fn one_part_is_the_mixture<T: Key + Copy + Owned, U: Key + Copy + Owned>(
+  first: Distribution<T>,
+  only: Distribution<U>,
+) {
+  require first.weights.size == 1, first.cut_off.value() == 0
+  claim is_mixture(only, first, [only])
+}
+
 proof fn equal_fractions_add_alike(
   sum: (Int, Int),
   a: (Int, Int),
