@@ -1,9 +1,22 @@
 # odds
 
-Exact odds for house rules. You write a small procedure that rolls dice, and `odds` runs every
-outcome at once, merging the states that match. It prints a histogram with exact fractions.
+`odds` tells a game master what a house rule really does, before the session. You write the rule in a
+small dice language, and it works out the exact chance of every outcome. Nothing is simulated.
+
+Say that your players want to reroll ones when they roll up an ability score. To see how much more
+often they'd get 15 or more than by the book, build the program and compare the two rules:
 
     $ stet build -o odds
+    $ ./odds -e 'compare 4d6 drop lowest >= 15 as "book", 4d6 reroll 1 drop lowest >= 15 as "house"'
+    book vs house
+      chance    book   house  change
+         yes  23.15%  33.08%  +9.93%
+          no  76.85%  66.92%  -9.93%
+
+So a score of 15 or more would come up about one time in three, and not one in four. To look at one
+roll by itself, use `show`, which prints a histogram with exact fractions. It can also assume that
+something happened:
+
     $ ./odds -e 'a = d4; b = d4; show max(a, b) given a + b >= 5'
     max(a, b) given a + b >= 5
          chance  at least                                  exactly
@@ -12,15 +25,18 @@ outcome at once, merging the states that match. It prints a histogram with exact
       Average: 3.70 (exactly 37/10)
       Chance of what's assumed: 62.50% (exactly 5/8)
 
-A script can also come from a file or from standard input, but only one can be given. examples/ has
-four to start from.
+A longer script, such as a whole fight, can come from a file or from standard input. Only one script
+can be given. The folder examples/ has four to start from, and `--help` lists the options.
 
     $ ./odds examples/stats.dice
     $ ./odds examples/duel.dice --limit 8 --no-fractions
 
-It exits with 1 for a mistake in the script, with 2 for a wrong option or an unreadable file, with 3
-if the output couldn't be written, with 4 if the script has too many states, and with 102 if it's
-refused more memory.
+The program exits with 1 for a mistake in the script, with 2 for a wrong option or an unreadable file,
+with 3 if the output couldn't be written, with 4 if the script has too many states, and with 102 if
+it's refused more memory.
+
+The basic sums on chances are proved to be exact. The shortcuts for large rolls are only tested, and
+so is reading and running a script. [The last section](#whats-proved-and-whats-tested) has the details.
 
 ## The language
 
@@ -66,12 +82,16 @@ dice, or `reroll == lowest(p)` to reroll those that show that face.
 
 A procedure sees only its own variables, and can call the procedures above it.
 
-**Questions.** `show` prints the odds of a number, a condition or a word, at that point in the
+## Asking questions
+
+`show` prints the odds of a number, a condition or a word, at that point in the
 script. It can't be inside `{ }`. `given` assumes that something happened, for that question alone,
 and `as` gives a title. A word's row keeps its quotes if another row has the same label, as with
 `"3"` beside 3, and `"(cut off)"` always does. No question changes another's odds.
 
-**Comparing.** `compare` stands wherever `show` can, and sets one or more sides next to each other.
+### Comparing rules
+
+`compare` stands wherever `show` can, and sets one or more sides next to each other.
 A side is anything that could follow `show`, and has the figures that `show` would give it alone.
 The line may break after a comma. There's a `chance` row for each outcome of any side, an `at least`
 row for each number, and then the averages if all are numbers.
@@ -112,7 +132,9 @@ run to average, and so is a change that needs it. A `?` marks a change that the 
 - A change of averages has one if either side's cut-off share is 1% or more. That's only a rule of
   thumb, since a few very long runs can move an average by any amount.
 
-**Folding.** `--fold P` shortens an answer's long tails. P is a percentage from 0.01 to 25, with at
+### Folding long tails
+
+`--fold P` shortens an answer's long tails. P is a percentage from 0.01 to 25, with at
 most two decimal places and no `%`.
 
     $ ./odds -e 'show 6d10 count >= 8' --fold 7.5
@@ -136,14 +158,33 @@ its figures, and so does the average.
   odds. Its row has changes like any other, and the `at least` table leaves out its numbers. A
   `compare` with `for` isn't folded.
 
-**The limit.** A run is cut off if a `while` loop needs more than 20 passes, or a die more than 20
+## What may surprise you
+
+- `4d6 explode count 6` is 0 in every run that finishes. An exploded die stays one die, so it never
+  ends up showing 6.
+- `6d10 count >= 9 - 1` subtracts 1 from the count. To lower the target, write `count >= (9 - 1)`.
+- In `compare a, b given a + b >= 10`, only the last side has the assumption. Write `given` on each
+  side that needs it.
+- A loop that's cut off by the limit takes its share from every later question, even one that has
+  nothing to do with it.
+- A misspelt word in a test is just no. If `w` is `"hit"`, then `w == "Hit"` is no, with no warning.
+- If you repeat an option other than `-e`, only its last value is read.
+- A range is much slower if its first value skips a slow procedure that the others call, since only
+  the first value's work is kept for the rest. Start the range at a value that calls it.
+
+## The limit
+
+A run is cut off if a `while` loop needs more than 20 passes, or a die more than 20
 extra rolls. `--limit` changes that number. Those runs get their own row, `(cut off)`, and the rows
 add up to exactly one. Any other row's true chance is at least what's shown, and at most that plus
 the cut-off share. That holds with `given` too, which never rules out a run that was cut off.
 
-**Size.** Time and memory go by the number of different states. If any one set of chances would hold
-more than 2,000,000, the script is stopped, with a message that says where, and no odds.
-`--max-states` changes that number, and never changes an answer. Each of these is counted by itself:
+## Large scripts
+
+The program follows every run at once, and merges the runs that are in the same state. So time and
+memory go by the number of different states. If any one set of chances would hold more than
+2,000,000, the script is stopped, with a message that says where, and no odds. `--max-states` changes
+that number, and never changes an answer. Each of these is counted by itself:
 - the states at one point in the script, which are the values of the variables that are still
   needed, along with the result of a condition or the count of a `repeat` that's being worked out;
 - the faces of one die, or all that it can add up to if it explodes;
@@ -151,8 +192,9 @@ more than 2,000,000, the script is stopped, with a message that says where, and 
   takes more than n;
 - the outcomes of one expression or question, or of one side of a `compare` at one value.
 
-Equal ones count once, and the cut-off share doesn't count. Time and memory have no cap, and a roll
-of many thousands of dice can still run out of memory.
+Equal ones count once, and the cut-off share doesn't count. Nor does it count how large each state is,
+or how many sets are kept. So time and memory have no cap, and a roll of many thousands of dice can
+still run out of memory.
 
 Saved rolls multiply. Five ability scores have a million states, and six are too many. Add them up
 as you go, and there are only 91:
@@ -163,9 +205,14 @@ as you go, and there are only 91:
 
 `1000d6`, or a fight of 60 hit points against 80, takes a few seconds. A pool that's saved, or passed
 to a procedure, and then looked into die by die costs the most: 15d10 has 1,307,504 states, and takes
-1.5 GB. Exploding dice have many more, so `p = 4d6 explode; show highest(p)` is stopped, and so is
-`4d6 explode reroll lowest`. Then lower `--limit`, or save the pool before it explodes. Steps cost
-least in this order: `reroll` by face and `explode`, then `keep` and `drop`, then `count`.
+1.5 GB. Steps cost least in this order: `reroll` by face and `explode`, then `keep` and `drop`, then
+`count`.
+
+Exploding dice have many more states, so `p = 4d6 explode; show highest(p)` is stopped. If you then
+only add up, keep, drop or count the dice, save the pool before it explodes, and explode it in the
+question, as in `p = 4d6; show highest(p explode)`. That doesn't help if you go on to reroll the
+highest or lowest, so `4d6 explode reroll lowest` is stopped either way. Lower the limit for that
+one: with `--limit 5`, it takes under a second, and about 0.01% is cut off.
 
 A costly roll is worked out once for each set of numbers that goes into it, wherever it's written.
 Three things can still take half a minute or more with few states:
@@ -185,15 +232,15 @@ answer. Two jobs are only tested, for every rule below:
 
 Nor is it proved that a script finishes.
 
-Proved about chances:
+These things are proved about chances:
 - In every set of chances, the outcomes and the cut-off share add up to exactly one. No outcome is
   listed that has no chance.
 - Each face on a die's list is equally likely. Listing the faces is only tested.
 - When outcomes merge, the new one is as likely as all those that it came from.
 - When one roll follows another, chances are multiplied along each way to a result, and those ways
-  are added up. A run that was cut off stays cut off. That each further roll is matched with the
-  outcome that led to it is proved while a pool's dice are added up or put in order. It's only tested
-  from one step of a pool to the next, and elsewhere in a script.
+  are added up. Each further roll is matched with the outcome that led to it, from one step of a pool
+  to the next and everywhere else. A run that was cut off stays cut off. That the further roll is the
+  one that the script asks for, also when it's remembered from earlier work, is only tested.
 - When a branch or a loop divides the runs, each group has just its own runs, with the chances that
   they had. The groups are put back together as in the rule above.
 - Assuming an event removes just the finished runs where it didn't happen. The others and the cut-off
@@ -201,7 +248,7 @@ Proved about chances:
 - A die's faces, and the results of a further roll, never outnumber the states allowed. The rules
   above hold however many are allowed. That a script isn't stopped too soon is only tested.
 
-Proved about dice and numbers:
+These are proved about dice and numbers:
 - A pool is always in order, with ties settled by the kind of die. Once its dice are known, its total
   is exact, and taking the highest or lowest takes the right number, loses none and never passes over
   a better one. But most rolls, even `3d6`, take shortcuts that add, keep, drop or count the dice as
@@ -210,7 +257,7 @@ Proved about dice and numbers:
 - A range's values go from its start, by its step, as far as they can without passing its end. A
   range is refused just if it would have no values, or more than 1,000.
 
-Proved about answers:
+These are proved about answers:
 - No odds are printed unless the script was read and run to its end, without finding a mistake or
   being stopped. Finding the mistakes is only tested.
 - A histogram has a row for each outcome that's left after any folding, and one for the cut-off share
@@ -229,13 +276,13 @@ Proved about answers:
   up between what's shown and that plus its cut-off share. That a higher limit keeps them there is
   only tested.
 
-Checked each time, and not proved: cancelling a fraction divides both of its parts exactly. The proofs
-about further rolls, histograms and `compare` rely on that.
+One thing is checked each time, and not proved: that cancelling a fraction divides both of its parts
+exactly. The proofs about further rolls, histograms and `compare` rely on that.
 
-Only tested: that a script is read and run as this page says, which includes saved and independent
+It's only tested that a script is read and run as this page says. That includes saved and independent
 rolls, pools, the limit, forgetting variables so that states merge, and sharing work between states.
-src/model makes up small scripts, and plays out every run of each, one at a time. The program has to
-agree with it on:
+The model in src/model makes up small scripts, and plays out every run of each, one at a time. The
+program has to agree with it on:
 - every chance, and which operator binds tighter;
 - whether any run reaches a mistake, and that the one reported is of the kind and in the place that
   some run reaches;

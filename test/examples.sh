@@ -4,6 +4,12 @@ set -eu
 . "$(dirname "$0")/helpers.sh"
 examples=$(dirname "$0")/../examples
 
+# README.md's first example, and its two ways round an exploding pool that's stopped.
+expect_printed 'yes  23.15%  33.08%  +9.93%' \
+  -e 'compare 4d6 drop lowest >= 15 as "book", 4d6 reroll 1 drop lowest >= 15 as "house"'
+expect_printed 'finished: 7.65' -e 'p = 4d6; show highest(p explode)'
+expect_printed 'finished: 18.54' -e 'show 4d6 explode reroll lowest' --limit 5
+
 expect_printed 'Average: 12.24 (exactly 15869/1296)' "$examples/stats.dice"
 expect_printed '763/3888' "$examples/pool.dice"
 
