@@ -37,6 +37,8 @@ fn Roller.change_each(edit self, take lots: List<Lot>, step: Step) -> List<Lot> 
   for lot in take lots {
     match take lot {
       :waiting(throw, count) => changed.push(:waiting(@with_change(throw, step), count))
+      :on_table(pool) if not pool.dice.any(die => @is_changed(die, step)) =>
+        changed.push(:on_table(pool))
       :on_table(pool) => @pick_out(pool, step, edit changed)
     }
   }
